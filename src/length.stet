@@ -1,0 +1,23 @@
+// Every diameter, wear, cut and limit is an exact number of hundredths of a millimeter, so a wheel
+// that's right on a limit is never pushed over it by rounding.
+
+pub type Millimeters = Decimal(2)
+pub type Length = Millimeters where it >= 0
+
+pub data InvalidLength { found: Text }
+
+pub InvalidLength is Shown {
+  fn text(self) -> Text {
+    "expected millimeters, 0 or more with at most two decimal places, but found \"{@found}\""
+  }
+}
+
+pub fn parse(text: Str) -> Length {
+  number = Millimeters.read(text) else fail InvalidLength { found: text }
+  Length.of(number) else fail InvalidLength { found: text }
+}
+
+expect parse("851.25") == 851.25
+expect parse("0") == 0
+expect parse("1.500") == 1.5
+expect parse(each("", "-0.01", "1.005", "1,5", "5mm", "NaN", "1e30")) fails InvalidLength { .. }

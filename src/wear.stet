@@ -1,0 +1,22 @@
+// The depot's table that turns flange wear into diameter lost.
+import ./length { Length }
+
+// Restoring a flange with up to this much wear takes `loss` off the wheel's diameter.
+pub data Row { up_to: Length, loss: Length }
+
+// Returns the diameter that restoring this much wear costs, or none if the table stops short of it.
+// The rows may be in any order.
+pub fn diameter_lost(rows: [Row], wear: Length) -> Length? {
+  claim (result is none) == (wear > 0 and every row in rows { row.up_to < wear })
+  claim if wear == 0 { result == 0 }
+  claim if wear > 0 and result is some(loss) {
+    any row in rows { row.loss == loss and is_next_row_up(rows, wear, row) }
+  }
+
+  if wear == 0 { return 0 }
+  rows.filter(row => row.up_to >= wear).min_by(row => row.up_to)?.loss
+}
+
+spec fn is_next_row_up(rows: [Row], wear: Length, row: Row) -> Bool {
+  wear <= row.up_to and every other in rows { other.up_to < wear or row.up_to <= other.up_to }
+}
