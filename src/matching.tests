@@ -1,15 +1,9 @@
+import ./fixtures { position_at }
+
 const usual = Limits { axle: 1, bogie: 5, vehicle: 12 }
 
-// Lays the wheels out two to an axle, and two axles to a bogie.
 fn slots_of(ceilings: [Length]) -> List<Slot> {
-  List.filled_by(ceilings.size, i => Slot {
-    position: Position {
-      bogie: "{i / 4}",
-      axle: "{i / 2 % 2}",
-      side: if i % 2 == 0 { :left } else { :right },
-    },
-    ceiling: ceilings[i],
-  })
+  List.filled_by(ceilings.size, i => Slot { position: position_at(i), ceiling: ceilings[i] })
 }
 
 fn diameters(limits: Limits, ceilings: [Length]) -> List<Length> {

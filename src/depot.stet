@@ -1,0 +1,11 @@
+// The depot's rules, which are the same for every vehicle of a class.
+import ./length { Length }
+import ./matching { Limits }
+import ./wear
+
+pub data Rules {
+  minimum: Length,      // the smallest diameter that may go back into service
+  replacement: Length,  // the diameter of a replacement wheel, before it's turned
+  limits: Limits,
+  wear_table: List<wear.Row>,
+} where replacement >= minimum

@@ -1,0 +1,32 @@
+// Rules and vehicles that several modules' tests share.
+import ./depot { Rules }
+import ./length { Length }
+import ./matching { Limits }
+import ./wear { Row }
+import ./wheel { Position, Wheel }
+
+pub fn usual_rules() -> Rules {
+  Rules {
+    minimum: 840,
+    replacement: 920,
+    limits: Limits { axle: 1, bogie: 5, vehicle: 12 },
+    wear_table: [Row { up_to: 1, loss: 0 }, Row { up_to: 3, loss: 6 }, Row { up_to: 6, loss: 14 }],
+  }
+}
+
+// Lays wheels out two to an axle, and two axles to a bogie.
+pub fn position_at(index: Int) -> Position {
+  Position {
+    bogie: "{index / 4 + 1}",
+    axle: "{index / 2 % 2 + 1}",
+    side: if index % 2 == 0 { :left } else { :right },
+  }
+}
+
+// Takes each wheel's diameter and wear.
+pub fn vehicle(measurements: [(Length, Length)]) -> List<Wheel> {
+  List.filled_by(measurements.size, i => {
+    (diameter, wear) = measurements[i]
+    Wheel { position: position_at(i), diameter, wear }
+  })
+}

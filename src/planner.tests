@@ -1,0 +1,42 @@
+import ./fixtures { usual_rules, vehicle }
+
+fn actions(measurements: [(Length, Length)], rules: Rules = usual_rules()) -> List<Action> {
+  plan(rules, vehicle(measurements)).map(entry => entry.action)
+}
+
+test "a worn flange forces cuts on healthy neighbors" {
+  expect actions([(900, 6), (900, 0), (900, 0), (890, 0), (900, 0), (898, 1)])
+    == [:keep(14), :keep(13), :keep(9), :keep(0), :keep(2), :keep(0)]
+}
+
+test "a wheel may end exactly on the minimum, and no lower" {
+  expect actions([(846, 3), (846, 0)]) == [:keep(6), :keep(5)]
+  expect actions([(845.99, 3), (846, 0)]) == [:condemn(73), :keep(0)]
+}
+
+test "a wheel that's already too small is condemned, even with no wear" {
+  expect actions([(839.99, 0), (840, 0)]) == [:condemn(79), :keep(0)]
+}
+
+test "a flange that needs more than the whole wheel condemns it" {
+  expect actions([(5, 6), (900, 0)]) == [:condemn(19), :keep(0)]
+}
+
+test "a condemned wheel forces no cut on its neighbors" {
+  expect actions([(841, 6), (850, 0), (850, 0), (850, 0)])
+    == [:condemn(69), :keep(0), :keep(0), :keep(0)]
+}
+
+test "if every wheel is condemned, the replacements go on uncut" {
+  expect actions([(800, 0), (841, 6)]) == [:condemn(0), :condemn(0)]
+}
+
+test "a small replacement holds its neighbors down" {
+  rules = Rules { ..usual_rules(), replacement: 845 }
+  expect actions([(841, 6), (850, 0)], rules) == [:condemn(0), :keep(4)]
+}
+
+test "wear beyond the table gives no plan" {
+  wheels = vehicle([(900, 0), (900, 6.01)])
+  expect plan(usual_rules(), wheels) fails WearBeyondTable { wheel: Wheel { wear: 6.01, .. } }
+}
