@@ -30,3 +30,15 @@ pub fn vehicle(measurements: [(Length, Length)]) -> List<Wheel> {
     Wheel { position: position_at(i), diameter, wear }
   })
 }
+
+// The same as `usual_rules`, as a file.
+pub const usual_rules_text = """
+  minimum diameter 840
+  replacement diameter 920
+  axle limit 1
+  bogie limit 5
+  vehicle limit 12
+  wear 1 loses 0
+  wear 3 loses 6
+  wear 6 loses 14
+  """

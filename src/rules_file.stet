@@ -1,0 +1,87 @@
+// Reads the depot's rules. Each line is a setting or a row of the wear table, in any order:
+//
+//     axle limit 1    # a comment
+//     wear 3 loses 6
+import ./depot { Rules }
+import ./input { Mistake, read_length }
+import ./length { Length }
+import ./matching { Limits }
+import ./wear { Row }
+
+table Key     | words: Str {
+  minimum     | "minimum diameter"
+  replacement | "replacement diameter"
+  axle        | "axle limit"
+  bogie       | "bogie limit"
+  vehicle     | "vehicle limit"
+}
+
+// What the lines so far have said.
+type Draft { settings: Map<Key, Length> = Map(), rows: List<Row> = [] }
+
+fn unknown_line(line: Int) -> Mistake {
+  forms = Key.all.map(key => "\"{key.words} N\"").join(", ")
+  Mistake { line, message: "expected {forms} or \"wear N loses N\"" }
+}
+
+fn Draft.add_setting(edit self, name: Str, value: Str, line: Int) {
+  key = Key.all.first_where(key => key.words == name) else fail unknown_line(line)
+  if @settings.has(key) { fail Mistake { line, message: "the {name} is given twice" } }
+  @settings[key] = read_length(value, name, line)
+}
+
+// A table in which more wear costs less has a typo, which could leave a flange unrestored.
+fn contradict(a: Row, b: Row) -> Bool {
+  if a.up_to == b.up_to { return a.loss != b.loss }
+  if a.up_to < b.up_to { a.loss > b.loss } else { a.loss < b.loss }
+}
+
+fn Draft.add_row(edit self, row: Row, line: Int) {
+  if row.up_to == 0 and row.loss > 0 {
+    fail Mistake { line, message: "a flange with no wear can't lose any diameter" }
+  }
+
+  if @rows.first_where(other => contradict(row, other)) is some(other) {
+    fail Mistake { line, message: "this contradicts \"wear {other.up_to} loses {other.loss}\"" }
+  }
+
+  @rows.push(row)
+}
+
+fn Draft.add_line(edit self, text: Str, line: Int) {
+  (content, _) = text.cut('#')
+  match content.words().list() {
+    [] => {}
+    ["wear", up_to, "loses", loss] => {
+      row = Row { up_to: read_length(up_to, "wear", line), loss: read_length(loss, "loss", line) }
+      @add_row(row, line)
+    }
+    [first, second, value] => @add_setting("{first} {second}", value, line)
+    else => fail unknown_line(line)
+  }
+}
+
+fn Draft.setting(self, key: Key) -> Length {
+  @settings.get(key) else fail Mistake { line: none, message: "the {key.words} is missing" }
+}
+
+fn Draft.finish(self) -> Rules {
+  minimum = @setting(:minimum)
+  replacement = @setting(:replacement)
+  limits = Limits { axle: @setting(:axle), bogie: @setting(:bogie), vehicle: @setting(:vehicle) }
+  if replacement < minimum {
+    fail Mistake { line: none, message: "the replacement diameter is below the minimum diameter" }
+  }
+
+  if @rows.is_empty() {
+    fail Mistake { line: none, message: "the wear table is missing" }
+  }
+
+  Rules { minimum, replacement, limits, wear_table: @rows }
+}
+
+pub fn parse(text: Str) -> Rules {
+  var draft = Draft {}
+  for index, line in text.trim_prefix("\u{feff}").lines() { draft.add_line(line, index + 1) }
+  draft.finish()
+}

@@ -1,0 +1,57 @@
+import ./fixtures { usual_rules, usual_rules_text }
+
+fn mistake_in(text: Str) -> Text {
+  _ = parse(text) catch mistake { return "{mistake}" }
+  "no mistake"
+}
+
+fn mistake_in_added(line: Str) -> Text { mistake_in("{usual_rules_text}\n{line}") }
+
+expect parse(usual_rules_text) == usual_rules()
+
+test "comments, blank lines, tabs, CR LF and a byte-order mark make no difference" {
+  spaced = usual_rules_text.replace(" ", " \t").replace("\n", " # note\r\n\r\n")
+  expect parse("\u{feff}{spaced}\r\n") == usual_rules()
+}
+
+test "lines may come in any order" {
+  rules = parse(usual_rules_text.lines().reversed().join("\n"))
+  expect rules == Rules { ..usual_rules(), wear_table: usual_rules().wear_table.reversed() }
+}
+
+test "each setting is needed exactly once" {
+  key = each(Key.all)
+  expect mistake_in(usual_rules_text.replace(key.words, "#")) == "the {key.words} is missing"
+  expect mistake_in_added("{key.words} 900") == "line 9: the {key.words} is given twice"
+}
+
+test "a line that isn't understood is never skipped" {
+  line = each("axel limit 1", "axle limit 1 mm", "wear 7 15", "wear 7 loses", "840")
+  expect mistake_in_added(line).starts_with("line 9: expected \"minimum diameter N\", ")
+}
+
+test "a bad number is named" {
+  expect mistake_in("axle limit -1").starts_with("line 1: axle limit: expected millimeters")
+  expect mistake_in("wear x loses 1").starts_with("line 1: wear: expected millimeters")
+  expect mistake_in("wear 1 loses 0.001").starts_with("line 1: loss: expected millimeters")
+}
+
+test "more wear may cost the same, but never less" {
+  expect mistake_in_added(each("wear 7 loses 14", "wear 2 loses 6", "wear 3 loses 6"))
+    == "no mistake"
+  expect mistake_in_added(each("wear 4 loses 5.99", "wear 2 loses 6.01", "wear 3 loses 7"))
+    == "line 9: this contradicts \"wear 3.00 loses 6.00\""
+}
+
+test "no wear costs nothing" {
+  expect mistake_in_added("wear 0 loses 0") == "no mistake"
+  expect mistake_in("wear 0 loses 1") == "line 1: a flange with no wear can't lose any diameter"
+}
+
+expect mistake_in(usual_rules_text.replace("wear", "#")) == "the wear table is missing"
+
+test "a replacement has to reach the minimum" {
+  expect mistake_in(usual_rules_text.replace("920", "840")) == "no mistake"
+  expect mistake_in(usual_rules_text.replace("920", "839.99"))
+    == "the replacement diameter is below the minimum diameter"
+}
