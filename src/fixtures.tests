@@ -42,3 +42,13 @@ pub const usual_rules_text = """
   wear 3 loses 6
   wear 6 loses 14
   """
+
+pub fn csv_of(wheels: [Wheel]) -> Text {
+  var text = "bogie,axle,side,diameter,wear\n"
+  for wheel in wheels {
+    at = wheel.position
+    text.add("{at.bogie},{at.axle},{at.side.name},{wheel.diameter},{wheel.wear}\n")
+  }
+
+  text
+}

@@ -1,0 +1,53 @@
+import ./fixtures { csv_of, vehicle }
+import ./length { Length }
+
+const header = "bogie,axle,side,diameter,wear\n"
+
+fn mistake_in(text: Str) -> Text {
+  _ = parse(text) catch mistake { return "{mistake}" }
+  "no mistake"
+}
+
+test "any vehicle reads back as it was written" (axles: List<[(Length, Length); 2]>) {
+  var measurements: List<(Length, Length)> = [(900, 1), (899.5, 0)]
+  for axle in axles { measurements.extend(axle) }
+  wheels = vehicle(measurements)
+  expect parse(csv_of(wheels)) == wheels
+}
+
+test "a spreadsheet's export is read, whatever its column order and extra columns" {
+  text = "\u{feff}Wear, Side ,Note,Axle,Bogie,DIAMETER\r\n"
+    + "2.5,L,\"flat, small\",1,1, 900\r\n\r\n0, Right ,,1,1,899.5\r\n"
+  expect parse(text) == vehicle([(900, 2.5), (899.5, 0)])
+}
+
+test "names that differ only in case are the same name" {
+  wheels = parse(header + "Front,x,l,900,0\nfront,X,r,900,0\nFRONT ,y,l,900,0\nFRONT,y,r,900,0")
+  expect wheels.all(wheel => wheel.position.bogie == "Front")
+}
+
+test "a wheel that's repeated or missing is refused" {
+  expect mistake_in(header + "A,1,left,900,0\nA,1,right,900,0\na,1,L,890,0")
+    == "line 4: bogie A axle 1 left is already on line 2"
+  expect mistake_in(header + "A,1,left,900,0\nB,1,right,900,0")
+    == "line 2: this wheel's partner, bogie A axle 1 right, is missing"
+  expect mistake_in(header) == "there are no wheels"
+}
+
+test "a bad cell is named" {
+  expect mistake_in(header + " ,1,left,900,0") == "line 2: the bogie is blank"
+  expect mistake_in(header + "A,,left,900,0") == "line 2: the axle is blank"
+  expect mistake_in(header + "A,1,top,900,0")
+    == "line 2: side: expected left or right, but found \"top\""
+  expect mistake_in(header + "A,1,left,-900,0").starts_with("line 2: diameter: expected")
+  expect mistake_in(header + "A,1,left,900,").starts_with("line 2: wear: expected")
+}
+
+test "a bad header or row is refused" {
+  expect mistake_in("") == "the header has no \"bogie\" column"
+  expect mistake_in("bogie,axle,side,diameter\n") == "the header has no \"wear\" column"
+  expect mistake_in("bogie,axle,side,diameter,wear,Wear\n")
+    == "line 1: two columns have the same name"
+  expect mistake_in(header + "A,1,left,900,5,2")
+    == "line 2: a row has a different number of cells than the header"
+}
