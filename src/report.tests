@@ -1,0 +1,43 @@
+import ./fixtures { usual_rules, vehicle }
+import ./length { Length }
+
+fn report_of(measurements: [(Length, Length)], rules: Rules = usual_rules()) -> Text {
+  render(rules, planner.plan(rules, vehicle(measurements)))
+}
+
+test "each kept wheel has its cut, its final diameter and the reason" {
+  expect report_of([(900, 6), (900, 0), (900, 2), (890, 0.5), (900, 0), (898, 1)]) == """
+    Bogie  Axle  Side   Diameter  Wear    Cut   Final  Reason
+    1      1     left     900.00  6.00  14.00  886.00  restores its flange
+    1      1     right    900.00  0.00  13.00  887.00  axle limit: 1.00 above bogie 1 axle 1 left
+    1      2     left     900.00  2.00   9.00  891.00  bogie limit: 5.00 above bogie 1 axle 1 left (its flange needs 6.00)
+    1      2     right    890.00  0.50   0.00  890.00  needs no cut
+    2      1     left     900.00  0.00   2.00  898.00  vehicle limit: 12.00 above bogie 1 axle 1 left
+    2      1     right    898.00  1.00   0.00  898.00  needs no cut
+
+    6 wheels on 3 axles in 2 bogies: 4 to cut, 2 to leave, 0 condemned.
+    Sizes are in mm. A cut is what comes off the diameter, so its depth is half that.
+
+    """
+}
+
+test "a condemned wheel has no cut, and its replacement has a row of its own" {
+  expect report_of([(850, 6), (850, 0), (839, 0), (852, 0)]).lines()[1..8]
+    == """
+      1      1     left          850.00  6.00      -       -  CONDEMNED: its flange needs 14.00, which would take it below the minimum diameter of 840.00
+      1      1     left (new)    920.00     -  69.00  851.00  axle limit: 1.00 above bogie 1 axle 1 right
+      1      1     right         850.00  0.00   0.00  850.00  needs no cut
+      1      2     left          839.00  0.00      -       -  CONDEMNED: already below the minimum diameter of 840.00
+      1      2     left (new)    920.00     -  67.00  853.00  axle limit: 1.00 above bogie 1 axle 2 right
+      1      2     right         852.00  0.00   0.00  852.00  needs no cut
+
+
+      """.lines()
+}
+
+test "a replacement that holds a wheel down isn't mistaken for the condemned wheel" {
+  lines = report_of([(850, 6), (850, 0)], Rules { ..usual_rules(), replacement: 845 }).lines()
+  expect lines[2].ends_with("845.00     -  0.00  845.00  needs no cut")
+  expect lines[3].ends_with("4.00  846.00  axle limit: 1.00 above the new bogie 1 axle 1 left")
+  expect lines[5] == "2 wheels on 1 axle in 1 bogie: 1 to cut, 0 to leave, 1 condemned."
+}
