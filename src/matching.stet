@@ -4,7 +4,7 @@
 // bogies, and bogies in the vehicle, so if A holds B down and B holds C down, A's own limit with C
 // is at least as tight. Comparing each wheel with the ceiling of each other wheel therefore follows
 // every chain to its end, and names the wheel that began it.
-import ./length { Length }
+import ./length { Length, Millimeters }
 import ./wheel { Position }
 
 pub type Scope = axle | bogie | vehicle
@@ -29,6 +29,30 @@ pub fn Limits.of(self, scope: Scope) -> Length {
   }
 }
 
+pub spec fn holds_both(scope: Scope, a: Position, b: Position) -> Bool {
+  match scope {
+    :axle => a.bogie == b.bogie and a.axle == b.axle
+    :bogie => a.bogie == b.bogie
+    :vehicle => true
+  }
+}
+
+// Whether the wheel at `a` may be larger than the wheel at `b` by this much.
+pub spec fn is_allowed(limits: Limits, a: Position, b: Position, excess: Millimeters) -> Bool {
+  excess <= limits.vehicle
+    and (not holds_both(:bogie, a, b) or excess <= limits.bogie)
+    and (not holds_both(:axle, a, b) or excess <= limits.axle)
+}
+
+// A wheel is at its own ceiling, or else it's below that and exactly a limit above another's.
+spec fn is_explained(limits: Limits, slots: [Slot], slot: Slot, matched: Match) -> Bool {
+  cause = matched.cause else return matched.diameter == slot.ceiling
+  other = slots.get(cause.neighbor) else return false
+  matched.diameter < slot.ceiling
+    and holds_both(cause.scope, slot.position, other.position)
+    and matched.diameter - other.ceiling == limits.of(cause.scope)
+}
+
 // Returns the scope with the smallest limit among those that hold both wheels. That's usually the
 // narrowest one, but nothing stops a depot from making a wider scope's limit tighter.
 fn tightest_scope(limits: Limits, a: Position, b: Position) -> Scope {
@@ -38,8 +62,18 @@ fn tightest_scope(limits: Limits, a: Position, b: Position) -> Scope {
 }
 
 fn match_one(limits: Limits, slots: [Slot], slot: Slot) -> Match {
+  claim is_explained(limits, slots, slot, result)
+  claim every other in slots {
+    is_allowed(limits, slot.position, other.position, result.diameter - other.ceiling)
+  }
+
   var best = Match { diameter: slot.ceiling, cause: none }
   for neighbor, other in slots {
+    invariant is_explained(limits, slots, slot, best)
+    invariant every seen in slots[..neighbor] {
+      is_allowed(limits, slot.position, seen.position, best.diameter - seen.ceiling)
+    }
+
     scope = tightest_scope(limits, slot.position, other.position)
 
     // Subtracting can't overflow, however large the limit is.
@@ -53,5 +87,23 @@ fn match_one(limits: Limits, slots: [Slot], slot: Slot) -> Match {
 
 // Returns a match for each slot, in the same order.
 pub fn match_all(limits: Limits, slots: [Slot]) -> List<Match> {
+  claim result.size == slots.size
+  claim every i in 0..slots.size { is_explained(limits, slots, slots[i], result[i]) }
+  claim every i in 0..slots.size {
+    every j in 0..slots.size {
+      is_allowed(
+        limits,
+        slots[i].position,
+        slots[j].position,
+        result[i].diameter - result[j].diameter,
+      )
+    }
+  }
+
+  // The wheel that's named as a cause began the chain: nothing holds it down in turn.
+  claim every matched in result {
+    if matched.cause is some(cause) { result[cause.neighbor].cause is none }
+  }
+
   slots.map(slot => match_one(limits, slots, slot))
 }

@@ -60,8 +60,8 @@ fn totals(entries: [Entry]) -> Text {
   to_cut = entries.count(entry => entry.action is :keep(cut) and cut > 0)
   condemned = entries.count(entry => entry.action is :condemn(_))
   untouched = entries.size - to_cut - condemned
-  "{entries.size} wheels on {axles} in {bogies}: "
-    + "{to_cut} to cut, {untouched} to leave, {condemned} condemned."
+  "{entries.size.with_commas()} wheels on {axles} in {bogies}: {to_cut.with_commas()} to cut, "
+    + "{untouched.with_commas()} to leave, {condemned.with_commas()} condemned."
 }
 
 pub fn render(rules: Rules, entries: [Entry]) -> Text {
