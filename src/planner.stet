@@ -1,7 +1,7 @@
 // Decides which wheels are condemned, and how much to cut from the others.
 import ./depot { Rules }
-import ./length { Length }
-import ./matching { Cause, Slot }
+import ./length { Length, Millimeters }
+import ./matching { Cause, Slot, holds_both, is_allowed }
 import ./wear
 import ./wheel { Wheel }
 
@@ -48,6 +48,13 @@ fn entry_for(rules: Rules, wheel: Wheel, flange_loss: Length, matched: matching.
 }
 
 fn flange_losses(rules: Rules, wheels: [Wheel]) -> List<Length> {
+  claim fails == any wheel in wheels { wear.diameter_lost(rules.wear_table, wheel.wear) is none }
+  claim if succeeds {
+    result.size == wheels.size and every i in 0..wheels.size {
+      wear.diameter_lost(rules.wear_table, wheels[i].wear) == result[i]
+    }
+  }
+
   var losses = List<Length>()
   for wheel in wheels {
     loss = wear.diameter_lost(rules.wear_table, wheel.wear) else fail WearBeyondTable { wheel }
@@ -59,8 +66,93 @@ fn flange_losses(rules: Rules, wheels: [Wheel]) -> List<Length> {
 
 // Returns an entry for each wheel, in the same order.
 pub fn plan(rules: Rules, wheels: [Wheel]) -> List<Entry> {
+  claim terminates
+  claim never panics
+  claim fails == any wheel in wheels { wear.diameter_lost(rules.wear_table, wheel.wear) is none }
+  claim if succeeds {
+    result.size == wheels.size and every i in 0..wheels.size { result[i].wheel == wheels[i] }
+  }
+
+  // Each flange gets the table's cut, and a wheel is condemned exactly when that's too much for it.
+  claim if succeeds {
+    every entry in result {
+      wear.diameter_lost(rules.wear_table, entry.wheel.wear) == entry.flange_loss
+        and cut_adds_up(rules, entry)
+        and (entry.action is :condemn(_)) == cannot_be_restored(rules, entry)
+    }
+  }
+
+  // Nothing goes back into service too small, or out of match with another wheel.
+  claim if succeeds {
+    every entry in result { entry.final_diameter >= rules.minimum }
+  }
+
+  claim if succeeds {
+    keeps_limits(rules, result, result.map(entry => entry.final_diameter))
+  }
+
+  // No other sound plan leaves any wheel larger, even at the cost of the rest.
+  claim if succeeds {
+    every rival: List<Length> {
+      if restores_flanges(rules, result, rival) and keeps_limits(rules, result, rival) {
+        every i in 0..result.size { rival[i] <= result[i].final_diameter }
+      }
+    }
+  }
+
+  claim if succeeds {
+    every entry in result { reason_is_true(rules, result, entry) }
+  }
+
   losses = flange_losses(rules, wheels)
   slots = List.filled_by(wheels.size, i => slot_for(rules, wheels[i], losses[i]))
   matches = matching.match_all(rules.limits, slots)
   List.filled_by(wheels.size, i => entry_for(rules, wheels[i], losses[i], matches[i]))
+}
+
+// The terms that `plan`'s claims use.
+
+spec fn cannot_be_restored(rules: Rules, entry: Entry) -> Bool {
+  entry.wheel.diameter - entry.flange_loss < rules.minimum
+}
+
+// The largest that the wheel in this place can end up, whether it's the old one or a replacement.
+spec fn largest_possible(rules: Rules, entry: Entry) -> Millimeters {
+  match entry.action {
+    :keep(_) => entry.wheel.diameter - entry.flange_loss
+    :condemn(_) => rules.replacement
+  }
+}
+
+spec fn cut_adds_up(rules: Rules, entry: Entry) -> Bool {
+  match entry.action {
+    :keep(cut) => cut >= entry.flange_loss and entry.final_diameter == entry.wheel.diameter - cut
+    :condemn(cut) => entry.final_diameter == rules.replacement - cut
+  }
+}
+
+// With no cause, a wheel loses only what its flange needs. With one, it loses more, and ends
+// exactly the named limit above the named wheel, which nothing holds down in turn.
+spec fn reason_is_true(rules: Rules, entries: [Entry], entry: Entry) -> Bool {
+  cause = entry.cause else return entry.final_diameter == largest_possible(rules, entry)
+  neighbor = entries.get(cause.neighbor) else return false
+  entry.final_diameter < largest_possible(rules, entry)
+    and holds_both(cause.scope, entry.wheel.position, neighbor.wheel.position)
+    and entry.final_diameter - neighbor.final_diameter == rules.limits.of(cause.scope)
+    and neighbor.cause is none
+}
+
+// Here and below, `diameters` has a final diameter for each entry's place.
+spec fn restores_flanges(rules: Rules, entries: [Entry], diameters: [Length]) -> Bool {
+  diameters.size == entries.size
+    and every i in 0..entries.size { diameters[i] <= largest_possible(rules, entries[i]) }
+}
+
+spec fn keeps_limits(rules: Rules, entries: [Entry], diameters: [Length]) -> Bool {
+  diameters.size == entries.size and every i in 0..entries.size {
+    every j in 0..entries.size {
+      excess = diameters[i] - diameters[j]
+      is_allowed(rules.limits, entries[i].wheel.position, entries[j].wheel.position, excess)
+    }
+  }
 }
