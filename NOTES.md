@@ -19,3 +19,21 @@
 5. A wheel is condemned only if no plan could keep it, and a condemned wheel is never cut.
 6. Every wheel is in the report, and the reason beside it is true.
 7. Files with a mistake in them give an error, and never a plan.
+
+## Other rules
+- A flange with no wear costs nothing. To leave slight wear alone too, add a row that loses 0.
+- Lines in the rules may come in any order. A repeated setting, a table in which more wear costs
+  less, and two different losses for the same wear are all errors.
+- The replacement diameter is needed even if nothing is condemned, and can't be below the minimum.
+  There's one size, in any quantity. If it's smaller than its neighbors, it forces cuts on them.
+- A wheel is condemned and replaced alone, and its partner on the axle stays.
+- A wheel exactly on the minimum, or a difference exactly on a limit, is allowed.
+- All three limits apply to two wheels on an axle, so a wider scope's limit wins if it's tighter.
+- If reasons tie, the wheel's own flange comes first, then the neighbor that's earliest in the file,
+  and then the narrowest scope that holds both.
+- A third decimal place is an error, and is never rounded.
+- Columns may come in any order, and extra ones are ignored. So are case and surrounding spaces, in
+  headings, names and sides. A side may be L or R.
+- An axle's name is local to its bogie. Names aren't numbers, so bogies 1 and 01 are different.
+- A whole axle that's left out can't be detected, so the report ends with a count of what it saw.
+- The report lists the wheels in the file's order. Only the first mistake in the files is reported.
