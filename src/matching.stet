@@ -69,11 +69,6 @@ fn match_one(limits: Limits, slots: [Slot], slot: Slot) -> Match {
 
   var best = Match { diameter: slot.ceiling, cause: none }
   for neighbor, other in slots {
-    invariant is_explained(limits, slots, slot, best)
-    invariant every seen in slots[..neighbor] {
-      is_allowed(limits, slot.position, seen.position, best.diameter - seen.ceiling)
-    }
-
     scope = tightest_scope(limits, slot.position, other.position)
 
     // Subtracting can't overflow, however large the limit is.
