@@ -44,13 +44,47 @@ pub spec fn is_allowed(limits: Limits, a: Position, b: Position, excess: Millime
     and (not holds_both(:axle, a, b) or excess <= limits.axle)
 }
 
+// Whether the wheel at `a` is as far above the wheel at `b` as this scope allows.
+pub spec fn is_at_limit(
+  limits: Limits,
+  scope: Scope,
+  a: Position,
+  b: Position,
+  excess: Millimeters,
+) -> Bool {
+  holds_both(scope, a, b) and match scope {
+    :axle => excess == limits.axle
+    :bogie => excess == limits.bogie
+    :vehicle => excess == limits.vehicle
+  }
+}
+
+// Of two causes that are both true, this is the one to give: the earlier neighbor, and then the
+// narrower scope.
+pub spec fn wins_tie(cause: Cause, neighbor: Int, scope: Scope) -> Bool {
+  if cause.neighbor != neighbor { return cause.neighbor < neighbor }
+  cause.scope == scope or cause.scope is :axle or scope is :vehicle
+}
+
 // A wheel is at its own ceiling, or else it's below that and exactly a limit above another's.
 spec fn is_explained(limits: Limits, slots: [Slot], slot: Slot, matched: Match) -> Bool {
   cause = matched.cause else return matched.diameter == slot.ceiling
   other = slots.get(cause.neighbor) else return false
+  excess = matched.diameter - other.ceiling
   matched.diameter < slot.ceiling
-    and holds_both(cause.scope, slot.position, other.position)
-    and matched.diameter - other.ceiling == limits.of(cause.scope)
+    and is_at_limit(limits, cause.scope, slot.position, other.position, excess)
+}
+
+spec fn has_first_cause(limits: Limits, slots: [Slot], slot: Slot, matched: Match) -> Bool {
+  cause = matched.cause else return true
+  every j, other in slots {
+    every scope: Scope {
+      excess = matched.diameter - other.ceiling
+      if is_at_limit(limits, scope, slot.position, other.position, excess) {
+        wins_tie(cause, j, scope)
+      }
+    }
+  }
 }
 
 // Returns the scope with the smallest limit among those that hold both wheels. That's usually the
@@ -63,6 +97,7 @@ fn tightest_scope(limits: Limits, a: Position, b: Position) -> Scope {
 
 fn match_one(limits: Limits, slots: [Slot], slot: Slot) -> Match {
   claim is_explained(limits, slots, slot, result)
+  claim has_first_cause(limits, slots, slot, result)
   claim every other in slots {
     is_allowed(limits, slot.position, other.position, result.diameter - other.ceiling)
   }
@@ -84,6 +119,7 @@ fn match_one(limits: Limits, slots: [Slot], slot: Slot) -> Match {
 pub fn match_all(limits: Limits, slots: [Slot]) -> List<Match> {
   claim result.size == slots.size
   claim every i in 0..slots.size { is_explained(limits, slots, slots[i], result[i]) }
+  claim every i in 0..slots.size { has_first_cause(limits, slots, slots[i], result[i]) }
   claim every i in 0..slots.size {
     every j in 0..slots.size {
       is_allowed(

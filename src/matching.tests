@@ -34,6 +34,31 @@ test "a wider scope's limit applies on an axle, if it's tighter" {
     == Match { diameter: 893, cause: Cause { neighbor: 1, scope: :vehicle } }
 }
 
+test "of equal limits, the narrowest scope that holds both wheels is named" {
+  (axle, bogie, vehicle, expected): (Length, Length, Length, [Scope; 3]) = each(
+    (2, 2, 2, [:axle, :bogie, :vehicle]),
+    (2, 2, 3, [:axle, :bogie, :vehicle]),
+    (2, 3, 2, [:axle, :vehicle, :vehicle]),
+    (3, 2, 2, [:bogie, :bogie, :vehicle]),
+  )
+  matches = match_all(Limits { axle, bogie, vehicle }, slots_of([890, 900, 900, 900, 900, 900]))
+  for i, wheel in [1, 2, 4] {
+    expect matches[wheel].cause == Cause { neighbor: 0, scope: expected[i] }
+  }
+}
+
+test "of two neighbors that force the same cut, the earlier is named, whatever its scope" {
+  expect match_all(usual, slots_of([890, 890, 900, 894]))[2]
+    == Match { diameter: 895, cause: Cause { neighbor: 0, scope: :bogie } }
+  expect match_all(usual, slots_of([900, 894, 890, 890]))[0]
+    == Match { diameter: 895, cause: Cause { neighbor: 1, scope: :axle } }
+}
+
+test "a neighbor that's held down itself isn't named, even if it's earlier" {
+  expect match_all(Limits { ..usual, axle: 0 }, slots_of([900, 890, 900, 900]))[2]
+    == Match { diameter: 895, cause: Cause { neighbor: 1, scope: :bogie } }
+}
+
 test "the largest limits don't overflow" {
   huge: Length = 92_233_720_368_547_758.07
   expect diameters(Limits { axle: huge, bogie: huge, vehicle: huge }, [huge, 0, 900])

@@ -1,7 +1,7 @@
 // Decides which wheels are condemned, and how much to cut from the others.
 import ./depot { Rules }
 import ./length { Length, Millimeters }
-import ./matching { Cause, Slot, holds_both, is_allowed }
+import ./matching { Cause, Slot, Scope, is_allowed, is_at_limit, wins_tie }
 import ./wear
 import ./wheel { Wheel }
 
@@ -104,6 +104,10 @@ pub fn plan(rules: Rules, wheels: [Wheel]) -> List<Entry> {
     every entry in result { reason_is_true(rules, result, entry) }
   }
 
+  claim if succeeds {
+    every entry in result { reason_wins_ties(rules, result, entry) }
+  }
+
   losses = flange_losses(rules, wheels)
   slots = List.filled_by(wheels.size, i => slot_for(rules, wheels[i], losses[i]))
   matches = matching.match_all(rules.limits, slots)
@@ -137,8 +141,23 @@ spec fn reason_is_true(rules: Rules, entries: [Entry], entry: Entry) -> Bool {
   cause = entry.cause else return entry.final_diameter == largest_possible(rules, entry)
   neighbor = entries.get(cause.neighbor) else return false
   entry.final_diameter < largest_possible(rules, entry)
-    and holds_both(cause.scope, entry.wheel.position, neighbor.wheel.position)
-    and entry.final_diameter - neighbor.final_diameter == rules.limits.of(cause.scope)
+    and holds_down(rules, neighbor, entry, cause.scope)
+}
+
+// No true cause has an earlier neighbor, or the same one and a narrower scope. The wheel's own
+// flange comes before them all, since `reason_is_true` allows no cause where that explains the cut.
+spec fn reason_wins_ties(rules: Rules, entries: [Entry], entry: Entry) -> Bool {
+  cause = entry.cause else return true
+  every j, neighbor in entries {
+    every scope: Scope {
+      if holds_down(rules, neighbor, entry, scope) { wins_tie(cause, j, scope) }
+    }
+  }
+}
+
+spec fn holds_down(rules: Rules, neighbor: Entry, entry: Entry, scope: Scope) -> Bool {
+  excess = entry.final_diameter - neighbor.final_diameter
+  is_at_limit(rules.limits, scope, entry.wheel.position, neighbor.wheel.position, excess)
     and neighbor.cause is none
 }
 

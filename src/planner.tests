@@ -9,6 +9,11 @@ test "a worn flange forces cuts on healthy neighbors" {
     == [:keep(14), :keep(13), :keep(9), :keep(0), :keep(2), :keep(0)]
 }
 
+test "if a flange and a neighbor ask for the same cut, the flange is the reason" {
+  expect plan(usual_rules(), vehicle([(893, 0), (900, 3)]))[1]
+    is Entry { action: :keep(6), cause: none, .. }
+}
+
 test "a wheel may end exactly on the minimum, and no lower" {
   expect actions([(846, 3), (846, 0)]) == [:keep(6), :keep(5)]
   expect actions([(845.99, 3), (846, 0)]) == [:condemn(73), :keep(0)]
