@@ -1,5 +1,6 @@
 // These tests run the real main on a simulated machine.
 import server/scenarios { CommandResult, run_command, start_command, write_file }
+import ./model { Job, Sample }
 
 const example_rules: [u8] = embed "../examples/depot.rules"
 const example_wheels: [u8] = embed "../examples/coach.csv"
@@ -86,100 +87,39 @@ test "a reader that goes away ends the tool with 141" with scenarios {
   })
 }
 
-// A slow model of the spec, in whole millimeters. The ranges are narrow, so that ties, chains of
-// cuts and condemned wheels are all common.
-
-type Small = Int where 0 <= it <= 6
-type BogieNumber = Int where 1 <= it <= 3
-data SampleWheel { extra: Small, wear: Small }
-data SampleAxle { bogie: BogieNumber, left: SampleWheel, right: SampleWheel }
-data SampleRules { axle: Small, bogie: Small, vehicle: Small, spare_extra: Small }
-data ModelWheel { bogie: Int, axle: Int, side: Text, diameter: Int, wear: Int }
-
-fn model_wheels(axles: [SampleAxle]) -> List<ModelWheel> {
-  // All the left wheels come first, so that an axle's rows aren't next to each other.
-  var wheels = List<ModelWheel>()
-  for side in ["left", "right"] {
-    for axle, sample in axles {
-      wheel = if side == "left" { sample.left } else { sample.right }
-      diameter = 839 + 2 * wheel.extra
-      wheels.push(ModelWheel { bogie: sample.bogie, axle, side, diameter, wear: wheel.wear })
-    }
-  }
-
-  wheels
+// Returns the report, having checked every byte of it.
+fn expect_model_report(sample: Sample) -> Text {
+  job = Job(sample)
+  write_file("rules", job.rules_text())
+  write_file("wheels", job.wheels_text())
+  report = job.report()
+  expect run_command("wheels -r rules") == CommandResult { stdout: report }
+  report
 }
 
-fn model_restored(wheel: ModelWheel) -> Int {
-  wheel.diameter - if wheel.wear <= 2 { 0 } else if wheel.wear <= 4 { 1 } else { 3 }
+test "the whole report matches the model's" (sample: Sample) with scenarios {
+  with_examples(() => { _ = expect_model_report(sample) })
 }
 
-// Shaves a millimeter off any wheel that breaks a limit, until none does.
-fn model_finals(rules: SampleRules, wheels: [ModelWheel], spare: Int) -> List<Int> {
-  var sizes =
-    wheels.map(wheel => if model_restored(wheel) < 840 { spare } else { model_restored(wheel) })
-  var changed = true
-  while changed {
-    changed = false
-    for i, a in wheels {
-      for j, b in wheels {
-        excess = sizes[i] - sizes[j]
-        if excess > rules.vehicle
-            or (a.bogie == b.bogie and excess > rules.bogie)
-            or (a.axle == b.axle and excess > rules.axle) {
-          sizes[i] -= 1
-          changed = true
-        }
-      }
-    }
-  }
-
-  sizes
-}
-
-// Returns how each of the report's rows should begin.
-fn model_rows(rules: SampleRules, wheels: [ModelWheel], spare: Int) -> List<Text> {
-  var rows = List<Text>()
-  for i, size in model_finals(rules, wheels, spare) {
-    wheel = wheels[i]
-    place = "{wheel.bogie} {wheel.axle} {wheel.side}"
-    measured = "{place} {wheel.diameter}.00 {wheel.wear}.00"
-    if model_restored(wheel) < 840 {
-      rows.push("{measured} - - CONDEMNED: ")
-      rows.push("{place} (new) {spare}.00 - {spare - size}.00 {size}.00 ")
-    } else {
-      rows.push("{measured} {wheel.diameter - size}.00 {size}.00 ")
-    }
-  }
-
-  rows
-}
-
-test "the printed cuts match the model's" (
-  rules: SampleRules,
-  first: SampleAxle,
-  others: List<SampleAxle>,
-) with scenarios {
-  wheels = model_wheels([first] + others)
-  spare = 840 + 3 * rules.spare_extra
-  rules_text = """
-    minimum diameter 840
-    replacement diameter {spare}
-    axle limit {rules.axle}
-    bogie limit {rules.bogie}
-    vehicle limit {rules.vehicle}
-    wear 6 loses 3
-    wear 2 loses 0
-    wear 4 loses 1
-    """
-  lines = wheels.map(w => "{w.bogie},{w.axle},{w.side},{w.diameter},{w.wear}")
+test "the whole report matches the model's on 500 vehicles, which give every kind of reason"
+    with scenarios {
+  set_time_limit(120s)
   with_examples(() => {
-    write_file("rules", rules_text)
-    write_file("wheels", "bogie,axle,side,diameter,wear\n" + lines.join("\n"))
-    printed =
-      run_command("wheels -r rules").stdout.lines().map(line => line.words().list().join(" "))
-    expected = model_rows(rules, wheels, spare)
-    expect printed.size == expected.size + 4  // the headings, a blank line and the two last lines
-    for i, row in expected { expect printed[i + 1].first_bytes(row.size) == row }
+    reports = List.filled_by(500, seed => expect_model_report(model.even_sample(u32(seed))))
+    for words in [
+      "needs no cut",
+      "restores its flange",
+      "axle limit",
+      "bogie limit",
+      "vehicle limit",
+      "above the new",
+      "(its flange needs",
+      "CONDEMNED: already",
+      "CONDEMNED: its flange",
+      " 0 condemned",
+      "in 1 bogie:",
+    ] {
+      expect reports.count(text => text.contains(words)) >= 20
+    }
   })
 }

@@ -1,0 +1,274 @@
+// A slow model of the whole command, from SPEC.md and NOTES.md. It shares no code with the program,
+// so keep it that way. Sizes are whole hundredths of a millimeter.
+import random
+
+// A sample counts its sizes in steps. The ranges are narrow, so that ties, chains of cuts and
+// wheels that are right on the minimum are all common.
+pub type Small = Int where 0 <= it <= 6
+pub type BogieNumber = Int where 1 <= it <= 3
+pub type Step = Int where 1 <= it <= 100
+pub data SampleWheel { extra: Small, wear: Small }
+pub data SampleAxle { bogie: BogieNumber, left: SampleWheel, right: SampleWheel }
+pub data SampleRules { axle: Small, bogie: Small, vehicle: Small, spare_extra: Small }
+
+// What a row of the wear table adds to the loss of the row before it, if the table has that row.
+pub type SampleRow = Small?
+
+pub data Sample {
+  step: Step,
+  minimum_extra: u8,
+  rules: SampleRules,
+  wear_rows: [SampleRow; 5],  // for 1 to 5 steps of wear
+  last_wear_row: Small,       // for 6 steps, so that the table covers every wheel
+  first: SampleAxle,
+  others: List<SampleAxle>,
+  order_seed: u32,
+}
+
+data Wheel { bogie: Int, axle: Int, side: Text, diameter: Int, wear: Int }
+
+pub type Job {
+  minimum: Int,
+  spare: Int,
+  limits: [(Text, Int); 3],  // from the narrowest scope to the widest
+  wear_rows: List<(Int, Int)>,
+  wheels: List<Wheel>,
+  step: Int,
+  order_seed: u32,
+}
+
+pub fn Job.new(sample: Sample) -> Job {
+  step: Int = sample.step
+  minimum = 84_000 + Int(sample.minimum_extra)
+  var wear_rows = List<(Int, Int)>(), loss = 0
+  for i, row in sample.wear_rows {
+    rise = row else continue
+    loss += rise / 2 * step
+    wear_rows.push(((i + 1) * step, loss))
+  }
+
+  wear_rows.push((6 * step, loss + sample.last_wear_row * step))
+
+  var wheels = List<Wheel>()
+  for pair in [sample.first] + sample.others {
+    for (side, wheel) in [("left", pair.left), ("right", pair.right)] {
+      diameter = minimum + (wheel.extra * (wheel.extra + 1) / 2 - 1) * step
+      wheels.push(Wheel {
+        bogie: pair.bogie,
+        axle: axle_name(wheels, pair.bogie),
+        side,
+        diameter,
+        wear: wheel.wear * step,
+      })
+    }
+  }
+
+  var rng = random.new(sample.order_seed)
+  rng.shuffle(edit wheels)
+  rules = sample.rules
+  Job {
+    minimum,
+    spare: minimum + 3 * rules.spare_extra * step,
+    limits: [
+      ("axle", rules.axle * step),
+      ("bogie", rules.bogie * step),
+      ("vehicle", rules.vehicle * step),
+    ],
+    wear_rows,
+    wheels,
+    step,
+    order_seed: sample.order_seed,
+  }
+}
+
+// Each bogie numbers its own axles from 1, so different bogies have axles of the same name.
+fn axle_name(earlier: [Wheel], bogie: Int) -> Int {
+  earlier.count(wheel => wheel.bogie == bogie) / 2 + 1
+}
+
+// Generated values lean toward the ends of their ranges. This draws them evenly.
+pub fn even_sample(seed: u32) -> Sample {
+  var rng = random.new(seed)
+  Sample {
+    step: [1, 1, 25, 33, 100][rng.below(5)],
+    minimum_extra: u8(rng.below(256)),
+    rules: SampleRules {
+      axle: rng.below(4),
+      bogie: rng.below(5),
+      vehicle: rng.below(7),
+      spare_extra: rng.below(7),
+    },
+    wear_rows: [
+      even_row(edit rng),
+      even_row(edit rng),
+      even_row(edit rng),
+      even_row(edit rng),
+      even_row(edit rng),
+    ],
+    last_wear_row: rng.below(7),
+    first: even_axle(edit rng),
+    others: List.filled_by(rng.below(6), _ => even_axle(edit rng)),
+    order_seed: seed,
+  }
+}
+
+fn even_row(edit rng: random.Rng) -> SampleRow {
+  if rng.below(2) == 0 { none } else { rng.below(7) }
+}
+
+fn even_axle(edit rng: random.Rng) -> SampleAxle {
+  SampleAxle {
+    bogie: rng.below(3) + 1,
+    left: SampleWheel { extra: rng.below(7), wear: rng.below(7) },
+    right: SampleWheel { extra: rng.below(7), wear: rng.below(7) },
+  }
+}
+
+fn mm(size: Int) -> Text { "{size / 100}.{(size % 100).zero_pad(2)}" }
+
+pub fn Job.rules_text(self) -> Text {
+  var lines: List<Text> = ["minimum diameter {mm(@minimum)}", "replacement diameter {mm(@spare)}"]
+  for (scope, limit) in @limits { lines.push("{scope} limit {mm(limit)}") }
+  for (up_to, loss) in @wear_rows { lines.push("wear {mm(up_to)} loses {mm(loss)}") }
+  var rng = random.new(@order_seed)
+  rng.shuffle(edit lines)
+  lines.join("\n")
+}
+
+pub fn Job.wheels_text(self) -> Text {
+  lines = @wheels.map(w => "{w.bogie},{w.axle},{w.side},{mm(w.diameter)},{mm(w.wear)}")
+  "bogie,axle,side,diameter,wear\n" + lines.join("\n")
+}
+
+fn Job.loss(self, wheel: Wheel) -> Int {
+  if wheel.wear == 0 { return 0 }
+  @wear_rows.first_where(row => wheel.wear <= row.0)?.1 else panic("the last row covers all wear")
+}
+
+fn Job.is_condemned(self, wheel: Wheel) -> Bool { wheel.diameter - @loss(wheel) < @minimum }
+
+// The size of what's in this wheel's place, before it's matched to its neighbors.
+fn Job.unmatched(self, wheel: Wheel) -> Int {
+  if @is_condemned(wheel) { @spare } else { wheel.diameter - @loss(wheel) }
+}
+
+fn share(scope: Str, a: Wheel, b: Wheel) -> Bool {
+  scope == "vehicle" or (a.bogie == b.bogie and (scope == "bogie" or a.axle == b.axle))
+}
+
+// Shaves a step off any wheel that breaks a limit, until none does.
+fn Job.finals(self) -> List<Int> {
+  var sizes = @wheels.map(wheel => @unmatched(wheel)), changed = true
+  while changed {
+    changed = false
+    for i, a in @wheels {
+      for j, b in @wheels {
+        for (scope, limit) in @limits {
+          while sizes[i] - sizes[j] > limit and share(scope, a, b) {
+            sizes[i] -= @step
+            changed = true
+          }
+        }
+      }
+    }
+  }
+
+  sizes
+}
+
+// Names the first wheel that wasn't shaved and is a whole limit below wheel i, if that one was.
+fn Job.blame(self, finals: [Int], i: Int) -> Text? {
+  if finals[i] == @unmatched(@wheels[i]) { return none }
+  for j, other in @wheels {
+    if finals[j] != @unmatched(other) { continue }
+    for (scope, limit) in @limits {
+      if share(scope, @wheels[i], other) and finals[i] - finals[j] == limit {
+        new = if @is_condemned(other) { "the new " } else { "" }
+        return "{scope} limit: {mm(limit)} above {new}bogie {other.bogie} axle {other.axle} {other.side}"
+      }
+    }
+  }
+
+  panic("a wheel was shaved for no reason")
+}
+
+fn Job.rows(self, finals: [Int], i: Int) -> List<List<Text>> {
+  wheel = @wheels[i]
+  loss = @loss(wheel)
+  blame = @blame(finals, i)
+  axle: List<Text> = ["{wheel.bogie}", "{wheel.axle}"]
+  measured = axle + [wheel.side, mm(wheel.diameter), mm(wheel.wear)]
+  if @is_condemned(wheel) {
+    why = if wheel.diameter >= @minimum {
+      "its flange needs {mm(loss)}, which would take it"
+    } else {
+      "already"
+    }
+
+    return [
+      measured + ["-", "-", "CONDEMNED: {why} below the minimum diameter of {mm(@minimum)}"],
+      axle + [
+        "{wheel.side} (new)",
+        mm(@spare),
+        "-",
+        mm(@spare - finals[i]),
+        mm(finals[i]),
+        blame else "needs no cut",
+      ],
+    ]
+  }
+
+  reason: Text = match (blame, loss) {
+    (none, 0) => "needs no cut"
+    (none, _) => "restores its flange"
+    (some(limit), 0) => limit
+    (some(limit), _) => "{limit} (its flange needs {mm(loss)})"
+  }
+
+  [measured + [mm(wheel.diameter - finals[i]), mm(finals[i]), reason]]
+}
+
+fn Job.totals(self, finals: [Int]) -> Text {
+  var to_cut = 0, to_leave = 0, condemned = 0
+  for i, wheel in @wheels {
+    if @is_condemned(wheel) {
+      condemned += 1
+    } else if finals[i] == wheel.diameter {
+      to_leave += 1
+    } else {
+      to_cut += 1
+    }
+  }
+
+  axles = @wheels.size / 2
+  bogies = [1, 2, 3].count(bogie => @wheels.any(wheel => wheel.bogie == bogie))
+  "{@wheels.size} wheels on {counted(axles, "axle")} in {counted(bogies, "bogie")}: "
+    + "{to_cut} to cut, {to_leave} to leave, {condemned} condemned."
+}
+
+fn counted(count: Int, noun: Str) -> Text {
+  if count == 1 { "1 {noun}" } else { "{count} {noun}s" }
+}
+
+// Returns all that the command should print.
+pub fn Job.report(self) -> Text {
+  finals = @finals()
+  var rows: List<List<Text>> = [
+    ["Bogie", "Axle", "Side", "Diameter", "Wear", "Cut", "Final", "Reason"],
+  ]
+  for i in 0..@wheels.size { rows.append(@rows(finals, i)) }
+  widths = List.filled_by(7, column => rows.map(row => row[column].size).max() else 0)
+
+  var text = ""
+  for row in rows {
+    for column, width in widths {
+      text.add(if column < 3 { row[column].pad_end(width) } else { row[column].pad_start(width) })
+      text.add("  ")
+    }
+
+    text.add("{row[7]}\n")
+  }
+
+  "{text}\n{@totals(finals)}\n"
+    + "Sizes are in mm. A cut is what comes off the diameter, so its depth is half that.\n"
+}
