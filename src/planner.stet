@@ -116,7 +116,7 @@ pub fn plan(rules: Rules, wheels: [Wheel]) -> List<Entry> {
 
 // The terms that `plan`'s claims use.
 
-spec fn cannot_be_restored(rules: Rules, entry: Entry) -> Bool {
+pub spec fn cannot_be_restored(rules: Rules, entry: Entry) -> Bool {
   entry.wheel.diameter - entry.flange_loss < rules.minimum
 }
 
@@ -128,7 +128,7 @@ spec fn largest_possible(rules: Rules, entry: Entry) -> Millimeters {
   }
 }
 
-spec fn cut_adds_up(rules: Rules, entry: Entry) -> Bool {
+pub spec fn cut_adds_up(rules: Rules, entry: Entry) -> Bool {
   match entry.action {
     :keep(cut) => cut >= entry.flange_loss and entry.final_diameter == entry.wheel.diameter - cut
     :condemn(cut) => entry.final_diameter == rules.replacement - cut
@@ -137,7 +137,7 @@ spec fn cut_adds_up(rules: Rules, entry: Entry) -> Bool {
 
 // With no cause, a wheel loses only what its flange needs. With one, it loses more, and ends
 // exactly the named limit above the named wheel, which nothing holds down in turn.
-spec fn reason_is_true(rules: Rules, entries: [Entry], entry: Entry) -> Bool {
+pub spec fn reason_is_true(rules: Rules, entries: [Entry], entry: Entry) -> Bool {
   cause = entry.cause else return entry.final_diameter == largest_possible(rules, entry)
   neighbor = entries.get(cause.neighbor) else return false
   entry.final_diameter < largest_possible(rules, entry)
@@ -155,7 +155,7 @@ spec fn reason_wins_ties(rules: Rules, entries: [Entry], entry: Entry) -> Bool {
   }
 }
 
-spec fn holds_down(rules: Rules, neighbor: Entry, entry: Entry, scope: Scope) -> Bool {
+pub spec fn holds_down(rules: Rules, neighbor: Entry, entry: Entry, scope: Scope) -> Bool {
   excess = entry.final_diameter - neighbor.final_diameter
   is_at_limit(rules.limits, scope, entry.wheel.position, neighbor.wheel.position, excess)
     and neighbor.cause is none

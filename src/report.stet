@@ -1,6 +1,7 @@
 // Words a plan for the planner: a row for each wheel and each replacement, and then the totals.
 import unicode { Align }
 import ./depot { Rules }
+import ./length { Length }
 import ./matching { Cause }
 import ./planner { Entry }
 
@@ -35,6 +36,9 @@ fn replacement_reason(rules: Rules, entries: [Entry], entry: Entry) -> Text {
 }
 
 fn rows_for(rules: Rules, entries: [Entry], entry: Entry) -> List<List<Text>> {
+  proved require is_planned(rules, entries, entry)
+  claim tells_truth(rules, entries, entry, result)
+
   wheel = entry.wheel
   at = wheel.position
   measured: List<Text> = [at.bogie, at.axle, at.side.name, "{wheel.diameter}", "{wheel.wear}"]
@@ -64,13 +68,102 @@ fn totals(entries: [Entry]) -> Text {
     + "{untouched.with_commas()} to leave, {condemned.with_commas()} condemned."
 }
 
-pub fn render(rules: Rules, entries: [Entry]) -> Text {
+fn table_rows(rules: Rules, entries: [Entry]) -> List<List<Text>> {
+  proved require every entry in entries { is_planned(rules, entries, entry) }
+
+  // The table has every wheel's rows, in order, and no others.
+  claim result == [headings] + entries.flat_map(entry => rows_for(rules, entries, entry))
+
   var rows: List<List<Text>> = [headings]
   for entry in entries { rows.append(rows_for(rules, entries, entry)) }
+  rows
+}
+
+pub fn render(rules: Rules, entries: [Entry]) -> Text {
+  proved require every entry in entries { is_planned(rules, entries, entry) }
+  claim result.starts_with(unicode.format_table(table_rows(rules, entries), alignments))
+
   """
-    {unicode.format_table(rows, alignments)}
+    {unicode.format_table(table_rows(rules, entries), alignments)}
     {totals(entries)}
     Sizes are in mm. A cut is what comes off the diameter, so its depth is half that.
 
     """
+}
+
+// The terms that the claims use. They give the meaning of each thing that the report can say.
+
+// What the wording relies on. It's true of whatever `planner.plan` returns for these rules.
+spec fn is_planned(rules: Rules, entries: [Entry], entry: Entry) -> Bool {
+  planner.cut_adds_up(rules, entry)
+    and (entry.action is :condemn(_)) == planner.cannot_be_restored(rules, entry)
+    and planner.reason_is_true(rules, entries, entry)
+}
+
+// A wheel that stays has one row. A condemned one has no cut, and is followed by its replacement.
+spec fn tells_truth(rules: Rules, entries: [Entry], entry: Entry, rows: [List<Text>]) -> Bool {
+  wheel = entry.wheel
+  at = wheel.position
+  rows.size == (if entry.action is :keep(_) { 1 } else { 2 })
+    and every row in rows { row.size == 8 and row[0] == at.bogie and row[1] == at.axle }
+    and rows[0][2] == at.side.name
+    and rows[0][3] == "{wheel.diameter}"
+    and rows[0][4] == "{wheel.wear}"
+    and match entry.action {
+      :keep(cut) => rows[0][5] == "{cut}"
+        and rows[0][6] == "{entry.final_diameter}"
+        and is_true_of_kept(rules, entries, entry, cut, rows[0][7])
+      :condemn(cut) => rows[0][5] == "-"
+        and rows[0][6] == "-"
+        and is_true_of_condemned(rules, entry, rows[0][7])
+        and rows[1][2] == "{at.side.name} (new)"
+        and rows[1][3] == "{rules.replacement}"
+        and rows[1][4] == "-"
+        and rows[1][5] == "{cut}"
+        and rows[1][6] == "{entry.final_diameter}"
+        and if cut == 0 {
+          rows[1][7] == "needs no cut"
+        } else {
+          blames_truly(rules, entries, entry, rows[1][7], "")
+        }
+    }
+}
+
+spec fn is_true_of_kept(
+  rules: Rules,
+  entries: [Entry],
+  entry: Entry,
+  cut: Length,
+  reason: Str,
+) -> Bool {
+  if cut == 0 { return reason == "needs no cut" }
+  if cut == entry.flange_loss { return reason == "restores its flange" }
+  if entry.flange_loss == 0 { return blames_truly(rules, entries, entry, reason, "") }
+  blames_truly(rules, entries, entry, reason, " (its flange needs {entry.flange_loss})")
+}
+
+spec fn is_true_of_condemned(rules: Rules, entry: Entry, reason: Str) -> Bool {
+  (diameter, loss, minimum) = (entry.wheel.diameter, entry.flange_loss, rules.minimum)
+  (diameter < minimum and reason == "CONDEMNED: already below the minimum diameter of {minimum}")
+    or (diameter - loss < minimum <= diameter
+      and reason
+        == "CONDEMNED: its flange needs {loss}, which would take it below the minimum diameter of {minimum}")
+}
+
+// The figure in the reason is the real difference between the two wheels' final diameters.
+spec fn blames_truly(
+  rules: Rules,
+  entries: [Entry],
+  entry: Entry,
+  reason: Str,
+  ending: Str,
+) -> Bool {
+  cause = entry.cause else return false
+  neighbor = entries.get(cause.neighbor) else return false
+  gap = Length.of(entry.final_diameter - neighbor.final_diameter) else return false
+  at = neighbor.wheel.position
+  planner.holds_down(rules, neighbor, entry, cause.scope) and match neighbor.action {
+    :keep(_) => reason == "{cause.scope.name} limit: {gap} above {at}{ending}"
+    :condemn(_) => reason == "{cause.scope.name} limit: {gap} above the new {at}{ending}"
+  }
 }

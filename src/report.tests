@@ -35,6 +35,17 @@ test "a condemned wheel has no cut, and its replacement has a row of its own" {
       """.lines()
 }
 
+test "a worn wheel that's exactly on the minimum isn't said to be below it already" {
+  expect report_of([(840, 3), (840, 0)])
+    .lines()[1]
+    .ends_with(
+      "CONDEMNED: its flange needs 6.00, which would take it below the minimum diameter of 840.00"
+    )
+  expect report_of([(839.99, 3), (840, 0)])
+    .lines()[1]
+    .ends_with("CONDEMNED: already below the minimum diameter of 840.00")
+}
+
 test "a replacement that holds a wheel down isn't mistaken for the condemned wheel" {
   lines = report_of([(850, 6), (850, 0)], Rules { ..usual_rules(), replacement: 845 }).lines()
   expect lines[2].ends_with("845.00     -  0.00  845.00  needs no cut")
