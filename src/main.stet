@@ -26,6 +26,24 @@ fn read_file(path: Path) -> Text {
 }
 
 fn run(rules_path: Path, wheels_path: Path) {
+  // Nothing is printed until both files have been accepted and planned.
+  claim before io.with_stdout(_) {
+    rules_file.parse returned _ and wheels_file.parse returned _ and planner.plan returned _
+  }
+
+  claim never uses Stdout except [io.with_stdout]
+
+  // All that's printed is the report of the plan for what these two files say.
+  claim if succeeds {
+    any rules_file.parse(rules_text) returned rules {
+      any wheels_file.parse(wheels_text) returned wheels {
+        read_file(rules_path) returned rules_text
+          and read_file(wheels_path) returned wheels_text
+          and io.printed() == report.render(rules, planner.plan(rules, wheels)).bytes
+      }
+    }
+  }
+
   rules_text = read_file(rules_path)
   wheels_text = read_file(wheels_path)
   rules = rules_file.parse(rules_text) catch e { fail Failure.invalid("{rules_path}: {e}") }
@@ -42,6 +60,9 @@ fn report_error(exit_code: u8, message: Str) -> u8 {
 }
 
 fn main() -> u8 {
+  claim if run failed _ { result != 0 }
+  claim never uses Stdout except [run, cli.read, cli.report]  // cli prints --help.
+
   options = cli.read<Options>("reprofile") catch e { return cli.report(e) }
   run(options.rules.path(), options.wheels.path()) catch failure {
     return match failure {
