@@ -14,13 +14,25 @@ fn cell(reader: csv.Reader, column: Column) -> Str {
   unicode.trim(reader.get(column.name) else panic("the header was checked for every column"))
 }
 
+// Text that's pasted into a spreadsheet can bring invisible characters and odd spaces with it.
+// Names that differ only in those look the same in the report, so they have the same key.
+fn spelling_key(name: Str) -> Text {
+  var visible = ""
+  for char in name.chars {
+    if not unicode.is_default_ignorable(char) { visible.push_char(char) }
+  }
+
+  unicode.name_key(unicode.words(visible).join(" "))
+}
+
 fn read_name(reader: csv.Reader, column: Column, edit spellings: Spellings) -> Text {
   name = cell(reader, column)
-  if name.is_empty() {
+  key = spelling_key(name)
+  if key.is_empty() {
     fail Mistake { line: reader.line, message: "the {column.name} is blank" }
   }
 
-  spellings.get_or_insert((column, unicode.name_key(name)), name)
+  spellings.get_or_insert((column, key), name)
 }
 
 fn read_side(reader: csv.Reader) -> Side {

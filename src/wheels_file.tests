@@ -26,6 +26,18 @@ test "names that differ only in case are the same name" {
   expect wheels.all(wheel => wheel.position.bogie == "Front")
 }
 
+test "a difference that can't be seen doesn't split a bogie in two" {
+  other = each("No 1\u{200e}", "\u{feff}No 1", "No 1 \u{200b}", "N\u{ad}o 1", "No\u{a0}1", "No  1")
+  wheels = parse(header + "No 1,1,l,900,0\nNo 1,1,r,900,0\n{other},2,l,890,0\n{other},2,r,890,0")
+  expect wheels.map(wheel => wheel.position.bogie) == ["No 1", "No 1", "No 1", "No 1"]
+}
+
+test "a difference that can be seen makes another bogie" {
+  (one, other) = each(("1", "01"), ("1", "1.0"), ("1 1", "11"), ("e", "é"))
+  wheels = parse(header + "{one},1,l,900,0\n{one},1,r,900,0\n{other},1,l,890,0\n{other},1,r,890,0")
+  expect wheels.map(wheel => wheel.position.bogie) == [one, one, other, other]
+}
+
 test "a wheel that's repeated or missing is refused" {
   expect mistake_in(header + "A,1,left,900,0\nA,1,right,900,0\na,1,L,890,0")
     == "line 4: bogie A axle 1 left is already on line 2"
@@ -36,6 +48,7 @@ test "a wheel that's repeated or missing is refused" {
 
 test "a bad cell is named" {
   expect mistake_in(header + " ,1,left,900,0") == "line 2: the bogie is blank"
+  expect mistake_in(header + "\u{200b},1,left,900,0") == "line 2: the bogie is blank"
   expect mistake_in(header + "A,,left,900,0") == "line 2: the axle is blank"
   expect mistake_in(header + "A,1,top,900,0")
     == "line 2: side: expected left or right, but found \"top\""
