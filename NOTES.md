@@ -31,6 +31,7 @@
 - All three limits apply to two wheels on an axle, so a wider scope's limit wins if it's tighter.
 - If reasons tie, the wheel's own flange comes first, then the neighbor that's earliest in the file,
   and then the narrowest scope that holds both.
+- Lines end with LF or CR LF. A lone CR between two lines is an error, in either file.
 - A third decimal place is an error, and is never rounded.
 - Columns may come in any order, and extra ones are ignored. So are case and surrounding spaces, in
   headings, names and sides. A side may be L or R.

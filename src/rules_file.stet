@@ -49,6 +49,11 @@ fn Draft.add_row(edit self, row: Row, line: Int) {
 }
 
 fn Draft.add_line(edit self, text: Str, line: Int) {
+  // An editor shows a lone CR as a line break, but here a comment would run on past it.
+  if text.trim().has('\r') {
+    fail Mistake { line, message: "a CR isn't followed by an LF" }
+  }
+
   (content, _) = text.cut('#')
   match content.words().list() {
     [] => {}

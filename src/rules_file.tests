@@ -30,6 +30,12 @@ test "a line that isn't understood is never skipped" {
   expect mistake_in_added(line).starts_with("line 9: expected \"minimum diameter N\", ")
 }
 
+test "a line that ends with a lone CR can't hide the next one in its comment" {
+  expect mistake_in_added("wear 4 loses 9 # heavy\rwear 2 loses 4")
+    == "line 9: a CR isn't followed by an LF"
+  expect mistake_in_added(each("wear 4 loses 9\r", "wear 4 loses 9 # heavy\r\r\n")) == "no mistake"
+}
+
 test "a bad number is named" {
   expect mistake_in("axle limit -1").starts_with("line 1: axle limit: expected millimeters")
   expect mistake_in("wear x loses 1").starts_with("line 1: wear: expected millimeters")
