@@ -10,8 +10,43 @@ type Column = bogie | axle | side | diameter | wear
 // silently stop applying between them.
 type Spellings = Map<(Column, Text), Text>
 
-fn cell(reader: csv.Reader, column: Column) -> Str {
-  unicode.trim(reader.get(column.name) else panic("the header was checked for every column"))
+// `headings` has the key of each column's name. Only those of the columns that we read have to be
+// unique, so csv's own named reader is too strict.
+type Sheet { reader: csv.Reader, headings: List<Text> }
+
+fn Sheet.open(text: Str) -> Sheet {
+  var reader = csv.reader(text, ',')
+  var headings = List<Text>()
+  if reader.next() { headings = reader.row.map(name => unicode.name_key(name)) }
+  for column in Column.all {
+    count = headings.count(heading => heading == column.name)
+    if count == 0 {
+      fail Mistake { line: none, message: "the header has no \"{column.name}\" column" }
+    }
+
+    if count > 1 {
+      fail csv.ParseError { line: reader.line, kind: :duplicate_column }
+    }
+  }
+
+  Sheet { reader, headings }
+}
+
+// Moves to the next row, and returns false if there's none.
+fn Sheet.next(edit self) -> Bool {
+  if not @reader.next() { return false }
+  if @reader.row.size != @headings.size {
+    fail csv.ParseError { line: @line(), kind: :wrong_cell_count }
+  }
+
+  true
+}
+
+fn Sheet.line(self) -> Int { @reader.line }
+
+fn Sheet.cell(self, column: Column) -> Str {
+  index = @headings.find(column.name) else panic("the header was checked for every column")
+  unicode.trim(@reader.row[index])
 }
 
 // Text that's pasted into a spreadsheet can bring invisible characters and odd spaces with it.
@@ -25,48 +60,38 @@ fn spelling_key(name: Str) -> Text {
   unicode.name_key(unicode.words(visible).join(" "))
 }
 
-fn read_name(reader: csv.Reader, column: Column, edit spellings: Spellings) -> Text {
-  name = cell(reader, column)
+fn read_name(sheet: Sheet, column: Column, edit spellings: Spellings) -> Text {
+  name = sheet.cell(column)
   key = spelling_key(name)
   if key.is_empty() {
-    fail Mistake { line: reader.line, message: "the {column.name} is blank" }
+    fail Mistake { line: sheet.line(), message: "the {column.name} is blank" }
   }
 
   spellings.get_or_insert((column, key), name)
 }
 
-fn read_side(reader: csv.Reader) -> Side {
-  text = cell(reader, :side)
+fn read_side(sheet: Sheet) -> Side {
+  text = sheet.cell(:side)
   match text.lower_ascii() {
     "left" | "l" => :left
     "right" | "r" => :right
     else => fail Mistake {
-      line: reader.line,
+      line: sheet.line(),
       message: "side: expected left or right, but found \"{text}\"",
     }
   }
 }
 
-fn read_wheel(reader: csv.Reader, edit spellings: Spellings) -> Wheel {
+fn read_wheel(sheet: Sheet, edit spellings: Spellings) -> Wheel {
   Wheel {
     position: Position {
-      bogie: read_name(reader, :bogie, edit spellings),
-      axle: read_name(reader, :axle, edit spellings),
-      side: read_side(reader),
+      bogie: read_name(sheet, :bogie, edit spellings),
+      axle: read_name(sheet, :axle, edit spellings),
+      side: read_side(sheet),
     },
-    diameter: read_length(cell(reader, :diameter), "diameter", reader.line),
-    wear: read_length(cell(reader, :wear), "wear", reader.line),
+    diameter: read_length(sheet.cell(:diameter), "diameter", sheet.line()),
+    wear: read_length(sheet.cell(:wear), "wear", sheet.line()),
   }
-}
-
-fn read_header(text: Str) -> csv.Reader {
-  var reader = csv.named_reader(text, ',')
-  reader.rename_columns(name => unicode.name_key(name))
-  if Column.all.first_where(column => not reader.names.has(column.name)) is some(missing) {
-    fail Mistake { line: none, message: "the header has no \"{missing.name}\" column" }
-  }
-
-  reader
 }
 
 // An unmeasured wheel could be the smallest on the vehicle, so no plan is safe without it.
@@ -80,15 +105,15 @@ fn check_pairs(line_of: Map<Position, Int>) {
 }
 
 fn read_wheels(text: Str) -> List<Wheel> {
-  var reader = read_header(text)
+  var sheet = Sheet.open(text)
   var wheels = List<Wheel>(), line_of = Map<Position, Int>(), spellings: Spellings = Map()
-  while reader.next() {
-    wheel = read_wheel(reader, edit spellings)
+  while sheet.next() {
+    wheel = read_wheel(sheet, edit spellings)
     if line_of.get(wheel.position) is some(earlier) {
-      fail Mistake { line: reader.line, message: "{wheel.position} is already on line {earlier}" }
+      fail Mistake { line: sheet.line(), message: "{wheel.position} is already on line {earlier}" }
     }
 
-    line_of[wheel.position] = reader.line
+    line_of[wheel.position] = sheet.line()
     wheels.push(wheel)
   }
 

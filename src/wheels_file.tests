@@ -21,6 +21,12 @@ test "a spreadsheet's export is read, whatever its column order and extra column
   expect parse(text) == vehicle([(900, 2.5), (899.5, 0)])
 }
 
+test "extra columns are ignored, even if they have the same name or none" {
+  extra = each("note,note", "Note,note", ",")
+  text = "{extra},{header}a,b,1,1,left,900,2.5\n,,1,1,right,899.5,0"
+  expect parse(text) == vehicle([(900, 2.5), (899.5, 0)])
+}
+
 test "names that differ only in case are the same name" {
   wheels = parse(header + "Front,x,l,900,0\nfront,X,r,900,0\nFRONT ,y,l,900,0\nFRONT,y,r,900,0")
   expect wheels.all(wheel => wheel.position.bogie == "Front")
@@ -61,6 +67,6 @@ test "a bad header or row is refused" {
   expect mistake_in("bogie,axle,side,diameter\n") == "the header has no \"wear\" column"
   expect mistake_in("bogie,axle,side,diameter,wear,Wear\n")
     == "line 1: two columns have the same name"
-  expect mistake_in(header + "A,1,left,900,5,2")
+  expect mistake_in(header + each("A,1,left,900,5,2", "A,1,left,900"))
     == "line 2: a row has a different number of cells than the header"
 }
