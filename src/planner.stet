@@ -108,6 +108,11 @@ pub fn plan(rules: Rules, wheels: [Wheel]) -> List<Entry> {
     every entry in result { reason_wins_ties(rules, result, entry) }
   }
 
+  // A vehicle that's fit to run as it is loses no metal and no wheels.
+  claim if is_fit_to_run(rules, wheels) {
+    succeeds and every entry in result { entry.action is :keep(0) }
+  }
+
   losses = flange_losses(rules, wheels)
   slots = List.filled_by(wheels.size, i => slot_for(rules, wheels[i], losses[i]))
   matches = matching.match_all(rules.limits, slots)
@@ -118,6 +123,14 @@ pub fn plan(rules: Rules, wheels: [Wheel]) -> List<Entry> {
 
 pub spec fn cannot_be_restored(rules: Rules, entry: Entry) -> Bool {
   entry.wheel.diameter - entry.flange_loss < rules.minimum
+}
+
+spec fn is_fit_to_run(rules: Rules, wheels: [Wheel]) -> Bool {
+  every a in wheels {
+    a.wear == 0 and a.diameter >= rules.minimum and every b in wheels {
+      is_allowed(rules.limits, a.position, b.position, a.diameter - b.diameter)
+    }
+  }
 }
 
 // The largest that the wheel in this place can end up, whether it's the old one or a replacement.

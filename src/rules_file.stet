@@ -18,6 +18,7 @@ table Key     | words: Str {
 
 // What the lines so far have said.
 type Draft { settings: Map<Key, Length> = Map(), rows: List<Row> = [] }
+  claim wear.is_consistent(@rows)
 
 fn unknown_line(line: Int) -> Mistake {
   forms = Key.all.map(key => "\"{key.words} N\"").join(", ")
@@ -86,6 +87,12 @@ fn Draft.finish(self) -> Rules {
 }
 
 pub fn parse(text: Str) -> Rules {
+  claim terminates
+  claim never panics
+  claim if succeeds {
+    result.wear_table.size > 0 and wear.is_consistent(result.wear_table)
+  }
+
   var draft = Draft {}
   for index, line in text.trim_prefix("\u{feff}").lines() { draft.add_line(line, index + 1) }
   draft.finish()

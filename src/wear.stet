@@ -13,10 +13,25 @@ pub fn diameter_lost(rows: [Row], wear: Length) -> Length? {
     any row in rows { row.loss == loss and is_next_row_up(rows, wear, row) }
   }
 
+  // Whichever rows are tied or out of order, a flange never gets less than a row that it has
+  // reached asks for, nor more than a row that covers it.
+  claim if is_consistent(rows) and result is some(loss) {
+    every row in rows {
+      (wear < row.up_to or loss >= row.loss) and (wear > row.up_to or loss <= row.loss)
+    }
+  }
+
   if wear == 0 { return 0 }
   rows.filter(row => row.up_to >= wear).min_by(row => row.up_to)?.loss
 }
 
 spec fn is_next_row_up(rows: [Row], wear: Length, row: Row) -> Bool {
   wear <= row.up_to and every other in rows { other.up_to < wear or row.up_to <= other.up_to }
+}
+
+// No wear costs nothing, the same wear costs the same, and more wear never costs less.
+pub spec fn is_consistent(rows: [Row]) -> Bool {
+  every a in rows {
+    (a.up_to > 0 or a.loss == 0) and every b in rows { a.up_to > b.up_to or a.loss <= b.loss }
+  }
 }

@@ -96,6 +96,12 @@ fn read_wheel(sheet: Sheet, edit spellings: Spellings) -> Wheel {
 
 // An unmeasured wheel could be the smallest on the vehicle, so no plan is safe without it.
 fn check_pairs(line_of: Map<Position, Int>) {
+  claim if succeeds {
+    every a, _ in line_of {
+      any b, _ in line_of { are_partners(a, b) }
+    }
+  }
+
   for position, line in line_of {
     partner = Position { ..position, side: if position.side is :left { :right } else { :left } }
     if not line_of.has(partner) {
@@ -105,9 +111,20 @@ fn check_pairs(line_of: Map<Position, Int>) {
 }
 
 fn read_wheels(text: Str) -> List<Wheel> {
+  claim if succeeds { has_whole_axles(result) }
+
   var sheet = Sheet.open(text)
   var wheels = List<Wheel>(), line_of = Map<Position, Int>(), spellings: Spellings = Map()
   while sheet.next() {
+    invariant every i, a in wheels {
+      every j, b in wheels { i == j or a.position != b.position }
+    }
+
+    invariant every a in wheels { line_of.has(a.position) }
+    invariant every position, _ in line_of {
+      any a in wheels { a.position == position }
+    }
+
     wheel = read_wheel(sheet, edit spellings)
     if line_of.get(wheel.position) is some(earlier) {
       fail Mistake { line: sheet.line(), message: "{wheel.position} is already on line {earlier}" }
@@ -124,7 +141,26 @@ fn read_wheels(text: Str) -> List<Wheel> {
 
 // Returns the wheels in the file's order.
 pub fn parse(text: Str) -> List<Wheel> {
+  claim terminates
+  claim never panics
+  claim if succeeds { has_whole_axles(result) }
+
   read_wheels(text) catch csv.ParseError(e) {
     fail Mistake { line: e.line, message: "{e.kind.message()}" }
   }
+}
+
+// There's at least one axle, and each has exactly one wheel on each side.
+spec fn has_whole_axles(wheels: [Wheel]) -> Bool {
+  wheels.size > 0
+    and every i, a in wheels {
+      every j, b in wheels { i == j or a.position != b.position }
+    }
+    and every a in wheels {
+      any b in wheels { are_partners(a.position, b.position) }
+    }
+}
+
+spec fn are_partners(a: Position, b: Position) -> Bool {
+  a.bogie == b.bogie and a.axle == b.axle and a.side != b.side
 }
