@@ -60,6 +60,7 @@ fn report_error(exit_code: u8, message: Str) -> u8 {
 }
 
 fn main() -> u8 {
+  claim never panics
   claim if run failed _ { result != 0 }
   claim never uses Stdout except [run, cli.read, cli.report]  // cli prints --help.
 
