@@ -39,4 +39,5 @@
   a name's first spelling.
 - An axle's name is local to its bogie. Names aren't numbers, so bogies 1 and 01 are different.
 - A whole axle that's left out can't be detected, so the report ends with a count of what it saw.
-- The report lists the wheels in the file's order. Only the first mistake in the files is reported.
+- The report lists the wheels in the file's order. Only the first mistake in the files is reported,
+  and the rules are checked before the measurements.

@@ -39,6 +39,15 @@ test "a mistake names its file, and gives no plan" with scenarios {
   })
 }
 
+test "only the first mistake is reported, and the rules come first" with scenarios {
+  with_examples(() => {
+    write_file("rules", "axle limit 1\naxle limit 2\nnonsense")
+    write_file("wheels", "nonsense")
+    expect run_command("wheels -r rules")
+      == refusal(1, "rules: line 2: the axle limit is given twice")
+  })
+}
+
 test "a missing file or option exits with 2" with scenarios {
   with_examples(() => {
     expect run_command("x -r rules") == refusal(2, "x: no such file or folder")

@@ -14,6 +14,30 @@ test "comments, blank lines, tabs, CR LF and a byte-order mark make no differenc
   expect parse("\u{feff}{spaced}\r\n") == usual_rules()
 }
 
+test "a comment runs from the first # to the end of its line" {
+  expect parse("{usual_rules_text}\n# wear 7 loses 20 # retired") == usual_rules()
+}
+
+test "any figures read back as they were written" (a: Length, b: Length, limits: Limits, row: Row) {
+  loss: Length = if row.up_to == 0 { 0 } else { row.loss }
+  rules = Rules {
+    minimum: min(a, b),
+    replacement: max(a, b),
+    limits,
+    wear_table: [Row { ..row, loss }],
+  }
+
+  text = """
+    minimum diameter {rules.minimum}
+    replacement diameter {rules.replacement}
+    axle limit {limits.axle}
+    bogie limit {limits.bogie}
+    vehicle limit {limits.vehicle}
+    wear {row.up_to} loses {loss}
+    """
+  expect parse(text) == rules
+}
+
 test "lines may come in any order" {
   rules = parse(usual_rules_text.lines().reversed().join("\n"))
   expect rules == Rules { ..usual_rules(), wear_table: usual_rules().wear_table.reversed() }
@@ -26,7 +50,15 @@ test "each setting is needed exactly once" {
 }
 
 test "a line that isn't understood is never skipped" {
-  line = each("axel limit 1", "axle limit 1 mm", "wear 7 15", "wear 7 loses", "840")
+  line = each(
+    "axel limit 1",
+    "axle limit 1 mm",
+    "wear 7 15",
+    "wear 7 loses",
+    "840",
+    "wear 7 loses 15 mm",
+    "wear 7 gains 15",
+  )
   expect mistake_in_added(line).starts_with("line 9: expected \"minimum diameter N\", ")
 }
 

@@ -32,6 +32,19 @@ test "names that differ only in case are the same name" {
   expect wheels.all(wheel => wheel.position.bogie == "Front")
 }
 
+test "case and spaces are ignored beyond ASCII too" {
+  wheels = parse(header + "Övre,1,l,900,0\nöVRE,1,\u{a0}r,\u{a0}890,0\u{a0}")
+  expect wheels[1] == Wheel {
+    position: Position { bogie: "Övre", axle: "1", side: :right },
+    diameter: 890,
+    wear: 0,
+  }
+}
+
+test "an axle doesn't take its spelling from a bogie" {
+  expect parse(header + "A,a,l,900,0\nA,a,r,900,0")[0].position.axle == "a"
+}
+
 test "a difference that can't be seen doesn't split a bogie in two" {
   other = each("No 1\u{200e}", "\u{feff}No 1", "No 1 \u{200b}", "N\u{ad}o 1", "No\u{a0}1", "No  1")
   wheels = parse(header + "No 1,1,l,900,0\nNo 1,1,r,900,0\n{other},2,l,890,0\n{other},2,r,890,0")
@@ -58,6 +71,7 @@ test "a bad cell is named" {
   expect mistake_in(header + "A,,left,900,0") == "line 2: the axle is blank"
   expect mistake_in(header + "A,1,top,900,0")
     == "line 2: side: expected left or right, but found \"top\""
+  expect mistake_in(header + "A,1,,900,0") == "line 2: side: expected left or right, but found \"\""
   expect mistake_in(header + "A,1,left,-900,0").starts_with("line 2: diameter: expected")
   expect mistake_in(header + "A,1,left,900,").starts_with("line 2: wear: expected")
 }
@@ -69,4 +83,18 @@ test "a bad header or row is refused" {
     == "line 1: two columns have the same name"
   expect mistake_in(header + each("A,1,left,900,5,2", "A,1,left,900"))
     == "line 2: a row has a different number of cells than the header"
+}
+
+test "broken CSV after a whole axle isn't taken for the end of the file" {
+  (rest, message) = each(
+    ("A,2,l,\"850,0\nA,2,r,850,0", "a quote isn't closed"),
+    ("A,2,l,850\",0\nA,2,r,850,0", "an unquoted cell contains a quote"),
+    ("A,2,l,850,0\rA,2,r,850,0", "a CR isn't followed by an LF"),
+  )
+  expect mistake_in(header + "A,1,l,900,0\nA,1,r,900,0\n" + rest) == "line 4: {message}"
+}
+
+test "line numbers count blank lines, and line breaks inside a cell" {
+  text = "note,{header}\"flat,\nsmall\",A,1,l,900,0\n\n,A,1,r,900,0\n,A,1,r,900,0"
+  expect mistake_in(text) == "line 6: bogie A axle 1 right is already on line 5"
 }
