@@ -64,20 +64,49 @@ It exits with 0 for a plan, even one that condemns wheels, 1 for a mistake in a 
 option or a file that can't be read as UTF-8 text, and 3 if the plan couldn't be written.
 
 ## What's proved, and what's only tested
-Proved, for any rules and measurements once they've been read (src/planner.stet):
-- Planning always finishes, without crashing. It gives a plan for every wheel, unless one has wear
-  beyond the table.
+**Proved of the plan,** for any rules and measurements once they've been read (src/planner.stet and
+src/wear.stet):
+- Planning always finishes. It gives a plan for every wheel, unless one has wear beyond the table.
 - Each wheel that stays is cut by at least what the table gives for its wear.
 - The final diameters keep every axle, bogie and vehicle limit, and none is below the minimum. That
   includes the replacements.
 - No other way of turning those wheels that restores the flanges and keeps the limits leaves any
-  wheel larger.
+  wheel larger. A vehicle with no wear, that's within its limits and has no wheel below the minimum,
+  is left alone.
 - A wheel is condemned exactly when restoring its own flange would leave it below the minimum.
 - A wheel that loses more than its flange needs has a limit and a wheel as its reason. It ends
   exactly that limit above that wheel, which no other wheel holds down.
+- If reasons tie, the wheel's own flange is given, then the earliest such neighbor, and then the
+  narrowest scope that holds both.
 
-Only tested: reading the two files and refusing their mistakes, the wording and figures of the
-printed report, and the exit codes. The tests compare the printed cuts with a slow model's on
-generated vehicles, and feed the command damaged files.
+**Proved of the report** (src/report.stet):
+- Its table has a row for every wheel, in order, and one for each replacement. Each row has the
+  plan's figures, and a condemned wheel's has no cut.
+- The words in the Reason column are true. For instance, "already below" is said only of a wheel
+  that measured below the minimum, and "needs no cut" only beside a cut of 0.
+
+These proofs stop at the text of each cell. How a size or a neighbor's name is spelled there, the
+headings, the lining up of the columns and the two lines below the table are only tested.
+
+**Proved of the two files** (src/rules_file.stet and src/wheels_file.stet):
+- Reading their text always finishes.
+- A wear table that's accepted has a row, and in it no wear costs nothing, the same wear costs the
+  same, and more wear never costs less.
+- A vehicle that's accepted has an axle, and each axle has exactly one wheel on each side.
+
+It's only tested that a good file is accepted, that the figures and names that are read are those in
+the file, with no row left out, that two spellings are one name, and that other mistakes are refused.
+
+**Proved of the command** (src/main.stet):
+- No input crashes it, as long as memory lasts.
+- Apart from its help, it prints nothing to standard output until both files have been accepted and
+  planned. A run that then succeeds has printed exactly the report of that plan.
+- If a file is refused or the plan can't be written, the exit code isn't 0.
+
+Which code it is, the error messages, and which argument names which file are only tested.
+
+**The tests** compare every byte of the report with a slow model's (src/model.tests), on generated
+vehicles, limits and wear tables, in hundredths of a millimeter. They also feed the command damaged
+files. Nothing above rests on a check at run time.
 
 The time grows with the square of the number of wheels, and is under a second for 10,000.
