@@ -39,6 +39,21 @@ test "a mistake names its file, and gives no plan" with scenarios {
   })
 }
 
+test "a wheel that's scrap anyway is condemned, even if its wear is beyond the table"
+    with scenarios {
+  with_examples(() => {
+    write_file("worn", "bogie,axle,side,diameter,wear\nA,1,left,830,7\nA,1,right,853.99,6.1")
+    outcome = run_command("worn -r rules")
+    expect outcome.stderr == ""
+    lines = outcome.stdout.lines()
+    expect lines[1].ends_with("CONDEMNED: already below the minimum diameter of 840.00")
+    expect lines[3].ends_with(
+      "CONDEMNED: its wear is beyond the table, so its flange needs at least 14.00, "
+        + "which would take it below the minimum diameter of 840.00"
+    )
+  })
+}
+
 test "only the first mistake is reported, and the rules come first" with scenarios {
   with_examples(() => {
     write_file("rules", "axle limit 1\naxle limit 2\nnonsense")
