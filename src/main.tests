@@ -111,11 +111,16 @@ test "a reader that goes away ends the tool with 141" with scenarios {
   })
 }
 
-// Returns the report, having checked every byte of it.
+// Returns the report or the refusal, having checked every byte of it.
 fn expect_model_report(sample: Sample) -> Text {
   job = Job(sample)
   write_file("rules", job.rules_text())
   write_file("wheels", job.wheels_text())
+  if job.refusal() is some(message) {
+    expect run_command("wheels -r rules") == refusal(1, "wheels: {message}")
+    return message
+  }
+
   report = job.report()
   expect run_command("wheels -r rules") == CommandResult { stdout: report }
   report
@@ -144,6 +149,20 @@ test "the whole report matches the model's on 500 vehicles, which give every kin
       "in 1 bogie:",
     ] {
       expect reports.count(text => text.contains(words)) >= 20
+    }
+  })
+}
+
+test "wear beyond the table condemns a wheel or stops the plan as the model says, on 200 vehicles"
+    with scenarios {
+  set_time_limit(120s)
+  with_examples(() => {
+    outputs = List.filled_by(200, seed => {
+      expect_model_report(model.even_sample(u32(seed), is_overworn: true))
+    })
+
+    for words in ["needs at least", "beyond the wear table"] {
+      expect outputs.count(text => text.contains(words)) >= 20
     }
   })
 }

@@ -19,7 +19,8 @@ pub data Sample {
   minimum_extra: u8,
   rules: SampleRules,
   wear_rows: [SampleRow; 5],  // for 1 to 5 steps of wear
-  last_wear_row: Small,       // for 6 steps, so that the table covers every wheel
+  last_wear_row: Small,  // for 6 steps
+  is_overworn: Bool,  // whether wheels with 6 steps of wear get 7, which is beyond the table
   first: SampleAxle,
   others: List<SampleAxle>,
   order_seed: u32,
@@ -53,12 +54,13 @@ pub fn Job.new(sample: Sample) -> Job {
   for pair in [sample.first] + sample.others {
     for (side, wheel) in [("left", pair.left), ("right", pair.right)] {
       diameter = minimum + (wheel.extra * (wheel.extra + 1) / 2 - 1) * step
+      wear = if sample.is_overworn and wheel.wear == 6 { 7 } else { wheel.wear }
       wheels.push(Wheel {
         bogie: pair.bogie,
         axle: axle_name(wheels, pair.bogie),
         side,
         diameter,
-        wear: wheel.wear * step,
+        wear: wear * step,
       })
     }
   }
@@ -87,7 +89,7 @@ fn axle_name(earlier: [Wheel], bogie: Int) -> Int {
 }
 
 // Generated values lean toward the ends of their ranges. This draws them evenly.
-pub fn even_sample(seed: u32) -> Sample {
+pub fn even_sample(seed: u32, is_overworn: Bool = false) -> Sample {
   var rng = random.new(seed)
   Sample {
     step: [1, 1, 25, 33, 100][rng.below(5)],
@@ -106,6 +108,7 @@ pub fn even_sample(seed: u32) -> Sample {
       even_row(edit rng),
     ],
     last_wear_row: rng.below(7),
+    is_overworn,
     first: even_axle(edit rng),
     others: List.filled_by(rng.below(6), _ => even_axle(edit rng)),
     order_seed: seed,
@@ -140,12 +143,22 @@ pub fn Job.wheels_text(self) -> Text {
   "bogie,axle,side,diameter,wear\n" + lines.join("\n")
 }
 
+fn Job.is_beyond_table(self, wheel: Wheel) -> Bool { wheel.wear > 6 * @step }
+
+// Beyond the table, this is the least that the wheel could lose.
 fn Job.loss(self, wheel: Wheel) -> Int {
   if wheel.wear == 0 { return 0 }
-  @wear_rows.first_where(row => wheel.wear <= row.0)?.1 else panic("the last row covers all wear")
+  @wear_rows.first_where(row => wheel.wear <= row.0)?.1 else @wear_rows[@wear_rows.size - 1].1
 }
 
 fn Job.is_condemned(self, wheel: Wheel) -> Bool { wheel.diameter - @loss(wheel) < @minimum }
+
+// Returns why there's no plan, if a wheel that might be worth keeping has no known cut.
+pub fn Job.refusal(self) -> Text? {
+  w = try @wheels.first_where(wheel => @is_beyond_table(wheel) and not @is_condemned(wheel))
+  "bogie {w.bogie} axle {w.axle} {w.side} has {mm(w.wear)} mm of flange wear, "
+    + "which is beyond the wear table"
+}
 
 // The size of what's in this wheel's place, before it's matched to its neighbors.
 fn Job.unmatched(self, wheel: Wheel) -> Int {
@@ -199,10 +212,12 @@ fn Job.rows(self, finals: [Int], i: Int) -> List<List<Text>> {
   axle: List<Text> = ["{wheel.bogie}", "{wheel.axle}"]
   measured = axle + [wheel.side, mm(wheel.diameter), mm(wheel.wear)]
   if @is_condemned(wheel) {
-    why = if wheel.diameter >= @minimum {
-      "its flange needs {mm(loss)}, which would take it"
-    } else {
+    why = if wheel.diameter < @minimum {
       "already"
+    } else if @is_beyond_table(wheel) {
+      "its wear is beyond the table, so its flange needs at least {mm(loss)}, which would take it"
+    } else {
+      "its flange needs {mm(loss)}, which would take it"
     }
 
     return [

@@ -68,7 +68,7 @@ fn flange_losses(rules: Rules, wheels: [Wheel]) -> List<Length> {
 pub fn plan(rules: Rules, wheels: [Wheel]) -> List<Entry> {
   claim terminates
   claim never panics
-  claim fails == any wheel in wheels { wear.diameter_lost(rules.wear_table, wheel.wear) is none }
+  claim fails == any wheel in wheels { is_undecided(rules, wheel) }
   claim if succeeds {
     result.size == wheels.size and every i in 0..wheels.size { result[i].wheel == wheels[i] }
   }
@@ -120,6 +120,13 @@ pub fn plan(rules: Rules, wheels: [Wheel]) -> List<Entry> {
 }
 
 // The terms that `plan`'s claims use.
+
+// No row covers this wheel's wear, and neither its size nor any row shows that it's scrap.
+spec fn is_undecided(rules: Rules, wheel: Wheel) -> Bool {
+  wheel.wear > 0 and wheel.diameter >= rules.minimum and every row in rules.wear_table {
+    row.up_to < wheel.wear and wheel.diameter - row.loss >= rules.minimum
+  }
+}
 
 pub spec fn cannot_be_restored(rules: Rules, entry: Entry) -> Bool {
   entry.wheel.diameter - entry.flange_loss < rules.minimum
