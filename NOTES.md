@@ -6,7 +6,9 @@
   never takes a wheel below the smallest one that stays, so what forces a condemnation is always the
   wheel's own diameter and wear, against the minimum diameter. The report gives those figures.
 - **What if a wheel is more worn than the table's last row?** We refuse to plan, and name the wheel.
-  Guessing a cut could leave the flange unrestored, and condemning could scrap a good wheel.
+  Guessing a cut could leave the flange unrestored, and condemning could scrap a good wheel. But if
+  the last row's cut would already leave it below the minimum, it's condemned, since more wear never
+  costs less. Its reason then says that its wear is beyond the table, in case that's a typo.
 - **Should wear between two rows be interpolated?** We take the next row up, which is never too
   small a cut. A depot that wants finer steps can add rows.
 

@@ -40,7 +40,8 @@ A,1,right,860.5,0.8
 ```
 
 **The rules** need all five settings, and at least one `wear` row. Wear between two rows takes the
-next row up, and wear beyond the last row is an error.
+next row up. Wear beyond the last row is an error, unless that row's cut would already condemn the
+wheel.
 
 ```text
 # Made-up figures, in millimeters. Use your own fleet's.
@@ -66,14 +67,16 @@ option or a file that can't be read as UTF-8 text, and 3 if the plan couldn't be
 ## What's proved, and what's only tested
 **Proved of the plan,** for any rules and measurements once they've been read (src/planner.stet and
 src/wear.stet):
-- Planning always finishes. It gives a plan for every wheel, unless one has wear beyond the table.
+- Planning always finishes. It gives a plan for every wheel, unless one has wear beyond the table
+  and is large enough to survive the table's largest cut.
 - Each wheel that stays is cut by at least what the table gives for its wear.
 - The final diameters keep every axle, bogie and vehicle limit, and none is below the minimum. That
   includes the replacements.
 - No other way of turning those wheels that restores the flanges and keeps the limits leaves any
   wheel larger. A vehicle with no wear, that's within its limits and has no wheel below the minimum,
   is left alone.
-- A wheel is condemned exactly when restoring its own flange would leave it below the minimum.
+- A wheel is condemned exactly when restoring its own flange would leave it below the minimum. Wear
+  beyond the table is taken to cost no less than any row.
 - A wheel that loses more than its flange needs has a limit and a wheel as its reason. It ends
   exactly that limit above that wheel, which no other wheel holds down.
 - If reasons tie, the wheel's own flange is given, then the earliest such neighbor, and then the

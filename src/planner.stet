@@ -11,7 +11,7 @@ pub type Action = keep(cut: Length) | condemn(replacement_cut: Length)
 // The plan for one wheel. If it's condemned, `final_diameter` and `cause` are its replacement's.
 pub data Entry {
   wheel: Wheel,
-  flange_loss: Length,
+  flange_loss: Length,  // for wear beyond the table, the least that it could be
   action: Action,
   final_diameter: Length,
   cause: Cause?,
@@ -47,18 +47,26 @@ fn entry_for(rules: Rules, wheel: Wheel, flange_loss: Length, matched: matching.
   Entry { wheel, flange_loss, action, final_diameter: matched.diameter, cause: matched.cause }
 }
 
+// The table has no cut for wear beyond it, but a wheel that's scrap anyway doesn't need one.
+fn flange_loss_of(rules: Rules, wheel: Wheel) -> Length? {
+  claim (result is none) == is_undecided(rules, wheel)
+  claim if result is some(loss) { is_loss_from_table(rules, wheel, loss) }
+
+  if wear.diameter_lost(rules.wear_table, wheel.wear) is some(loss) { return loss }
+  least = wear.largest_loss(rules.wear_table)
+  if restored_diameter(rules, wheel, least) is none { least } else { none }
+}
+
 fn flange_losses(rules: Rules, wheels: [Wheel]) -> List<Length> {
-  claim fails == any wheel in wheels { wear.diameter_lost(rules.wear_table, wheel.wear) is none }
+  claim fails == any wheel in wheels { is_undecided(rules, wheel) }
   claim if succeeds {
-    result.size == wheels.size and every i in 0..wheels.size {
-      wear.diameter_lost(rules.wear_table, wheels[i].wear) == result[i]
-    }
+    result.size == wheels.size
+      and every i in 0..wheels.size { is_loss_from_table(rules, wheels[i], result[i]) }
   }
 
   var losses = List<Length>()
   for wheel in wheels {
-    loss = wear.diameter_lost(rules.wear_table, wheel.wear) else fail WearBeyondTable { wheel }
-    losses.push(loss)
+    losses.push(flange_loss_of(rules, wheel) else fail WearBeyondTable { wheel })
   }
 
   losses
@@ -76,7 +84,7 @@ pub fn plan(rules: Rules, wheels: [Wheel]) -> List<Entry> {
   // Each flange gets the table's cut, and a wheel is condemned exactly when that's too much for it.
   claim if succeeds {
     every entry in result {
-      wear.diameter_lost(rules.wear_table, entry.wheel.wear) == entry.flange_loss
+      is_loss_from_table(rules, entry.wheel, entry.flange_loss)
         and cut_adds_up(rules, entry)
         and (entry.action is :condemn(_)) == cannot_be_restored(rules, entry)
     }
@@ -126,6 +134,14 @@ spec fn is_undecided(rules: Rules, wheel: Wheel) -> Bool {
   wheel.wear > 0 and wheel.diameter >= rules.minimum and every row in rules.wear_table {
     row.up_to < wheel.wear and wheel.diameter - row.loss >= rules.minimum
   }
+}
+
+// The loss is the table's for this wear. If the table stops short of that, the wheel is scrap,
+// since it's too small already or a row for less wear would make it so.
+pub spec fn is_loss_from_table(rules: Rules, wheel: Wheel, loss: Length) -> Bool {
+  if wear.diameter_lost(rules.wear_table, wheel.wear) is some(listed) { return loss == listed }
+  wheel.diameter - loss < rules.minimum
+    and (loss == 0 or any row in rules.wear_table { row.up_to < wheel.wear and row.loss == loss })
 }
 
 pub spec fn cannot_be_restored(rules: Rules, entry: Entry) -> Bool {

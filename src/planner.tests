@@ -41,7 +41,12 @@ test "a small replacement holds its neighbors down" {
   expect actions([(841, 6), (850, 0)], rules) == [:condemn(0), :keep(4)]
 }
 
-test "wear beyond the table gives no plan" {
+test "wear beyond the table gives no plan, if the wheel might be worth keeping" {
   wheels = vehicle([(900, 0), (900, 6.01)])
   expect plan(usual_rules(), wheels) fails WearBeyondTable { wheel: Wheel { wear: 6.01, .. } }
+}
+
+test "wear beyond the table condemns a wheel only if the last row would" {
+  expect actions([(853.99, 6.01), (900, 0)]) == [:condemn(19), :keep(0)]
+  expect actions([(854, 6.01), (900, 0)]) fails WearBeyondTable { .. }
 }

@@ -4,6 +4,7 @@ import ./depot { Rules }
 import ./length { Length }
 import ./matching { Cause }
 import ./planner { Entry }
+import ./wear
 
 const headings: List<Text> = ["Bogie", "Axle", "Side", "Diameter", "Wear", "Cut", "Final", "Reason"]
 const alignments: List<Align> = [:left, :left, :left, :right, :right, :right, :right, :left]
@@ -28,7 +29,13 @@ fn kept_reason(rules: Rules, entries: [Entry], entry: Entry) -> Text {
 fn condemned_reason(rules: Rules, entry: Entry) -> Text {
   limit = "below the minimum diameter of {rules.minimum}"
   if entry.wheel.diameter < rules.minimum { return "CONDEMNED: already {limit}" }
-  "CONDEMNED: its flange needs {entry.flange_loss}, which would take it {limit}"
+  needs = if wear.diameter_lost(rules.wear_table, entry.wheel.wear) is none {
+    "its wear is beyond the table, so its flange needs at least"
+  } else {
+    "its flange needs"
+  }
+
+  "CONDEMNED: {needs} {entry.flange_loss}, which would take it {limit}"
 }
 
 fn replacement_reason(rules: Rules, entries: [Entry], entry: Entry) -> Text {
@@ -95,7 +102,8 @@ pub fn render(rules: Rules, entries: [Entry]) -> Text {
 
 // What the wording relies on. It's true of whatever `planner.plan` returns for these rules.
 spec fn is_planned(rules: Rules, entries: [Entry], entry: Entry) -> Bool {
-  planner.cut_adds_up(rules, entry)
+  planner.is_loss_from_table(rules, entry.wheel, entry.flange_loss)
+    and planner.cut_adds_up(rules, entry)
     and (entry.action is :condemn(_)) == planner.cannot_be_restored(rules, entry)
     and planner.reason_is_true(rules, entries, entry)
 }
@@ -144,10 +152,16 @@ spec fn is_true_of_kept(
 
 spec fn is_true_of_condemned(rules: Rules, entry: Entry, reason: Str) -> Bool {
   (diameter, loss, minimum) = (entry.wheel.diameter, entry.flange_loss, rules.minimum)
-  (diameter < minimum and reason == "CONDEMNED: already below the minimum diameter of {minimum}")
-    or (diameter - loss < minimum <= diameter
-      and reason
-        == "CONDEMNED: its flange needs {loss}, which would take it below the minimum diameter of {minimum}")
+  if diameter < minimum {
+    return reason == "CONDEMNED: already below the minimum diameter of {minimum}"
+  }
+
+  ending = "{loss}, which would take it below the minimum diameter of {minimum}"
+  diameter - loss < minimum and match wear.diameter_lost(rules.wear_table, entry.wheel.wear) {
+    some(listed) => loss == listed and reason == "CONDEMNED: its flange needs {ending}"
+    none => any row in rules.wear_table { row.loss == loss }
+      and reason == "CONDEMNED: its wear is beyond the table, so its flange needs at least {ending}"
+  }
 }
 
 // The figure in the reason is the real difference between the two wheels' final diameters.

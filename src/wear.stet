@@ -25,6 +25,9 @@ pub fn diameter_lost(rows: [Row], wear: Length) -> Length? {
   rows.filter(row => row.up_to >= wear).min_by(row => row.up_to)?.loss
 }
 
+// More wear never costs less, so wear beyond the table costs at least this.
+pub fn largest_loss(rows: [Row]) -> Length { rows.max_by(row => row.loss)?.loss else 0 }
+
 spec fn is_next_row_up(rows: [Row], wear: Length, row: Row) -> Bool {
   wear <= row.up_to and every other in rows { other.up_to < wear or row.up_to <= other.up_to }
 }
