@@ -93,3 +93,8 @@ test "a replacement has to reach the minimum" {
   expect mistake_in(usual_rules_text.replace("920", "839.99"))
     == "the replacement diameter is below the minimum diameter"
 }
+
+test "a minimum that's written with a point for thousands isn't read a thousand times too small" {
+  expect mistake_in(usual_rules_text.replace("840", "1.170").replace("920", "1250"))
+    .starts_with("line 1: minimum diameter: expected millimeters")
+}
