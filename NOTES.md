@@ -34,7 +34,7 @@
 - If reasons tie, the wheel's own flange comes first, then the neighbor that's earliest in the file,
   and then the narrowest scope that holds both.
 - Lines end with LF or CR LF. A lone CR between two lines is an error, in either file.
-- A third decimal place is an error, and is never rounded.
+- A third decimal place is an error even if it's 0, since 1.170 may mean 1,170. So is an exponent.
 - Columns may come in any order, and extra ones are ignored. So are case and surrounding spaces, in
   headings, names and sides. A side may be L or R.
 - In a name, invisible characters are ignored, and any run of spaces counts as one. The report uses
