@@ -68,6 +68,11 @@ test "a line that ends with a lone CR can't hide the next one in its comment" {
   expect mistake_in_added(each("wear 4 loses 9\r", "wear 4 loses 9 # heavy\r\r\n")) == "no mistake"
 }
 
+test "nor can a line that ends with Unicode's line separator" {
+  expect mistake_in_added("wear 4 loses 9 # heavy\u{2028}wear 2 loses 4")
+    == "line 9: a line break isn't LF or CR LF"
+}
+
 test "a bad number is named" {
   expect mistake_in("axle limit -1").starts_with("line 1: axle limit: expected millimeters")
   expect mistake_in("wear x loses 1").starts_with("line 1: wear: expected millimeters")
