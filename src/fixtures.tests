@@ -52,3 +52,7 @@ pub fn csv_of(wheels: [Wheel]) -> Text {
 
   text
 }
+
+pub fn all_chars() -> List<Char> {
+  List.filled_by(0x11_0000, code => u32(code)).filter_map(code => Char.of(code))
+}

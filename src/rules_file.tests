@@ -1,4 +1,5 @@
-import ./fixtures { usual_rules, usual_rules_text }
+import unicode
+import ./fixtures { all_chars, usual_rules, usual_rules_text }
 
 fn mistake_in(text: Str) -> Text {
   _ = parse(text) catch mistake { return "{mistake}" }
@@ -71,6 +72,22 @@ test "a line that ends with a lone CR can't hide the next one in its comment" {
 test "nor can a line that ends with Unicode's line separator" {
   expect mistake_in_added("wear 4 loses 9 # heavy\u{2028}wear 2 loses 4")
     == "line 9: a line break isn't LF or CR LF"
+}
+
+// All white space either moves along the line, or starts a new one in some editor.
+test "what follows a comment's line is read or refused, whatever ends that line" {
+  space = each(all_chars().filter(char => char.is_space()))
+  commented = "{usual_rules_text} # heavy{space}"
+  if space == '\t' or unicode.category(space) is :space_separator {
+    expect parse("{commented}wear 2 loses 4") == usual_rules()
+  } else if space == '\n' {
+    expect parse("{commented}wear 2 loses 4").wear_table.size == 4
+  } else {
+    expect parse("{commented}wear 2 loses 4") fails Mistake { line: 8, .. }
+  }
+
+  // With nothing after it on the line, it can't hide anything.
+  expect parse("{commented}\n") == usual_rules()
 }
 
 test "a bad number is named" {
