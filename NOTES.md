@@ -33,7 +33,8 @@
 - All three limits apply to two wheels on an axle, so a wider scope's limit wins if it's tighter.
 - If reasons tie, the wheel's own flange comes first, then the neighbor that's earliest in the file,
   and then the narrowest scope that holds both.
-- Lines end with LF or CR LF. A lone CR between two lines is an error, in either file.
+- Lines end with LF or CR LF. A lone CR between two lines is an error, in either file. So is any
+  other kind of line break in the rules, such as a form feed or U+2028.
 - A third decimal place is an error even if it's 0, since 1.170 may mean 1,170. So is an exponent.
 - Columns may come in any order, and extra ones are ignored. So are case and surrounding spaces, in
   headings, names and sides. A side may be L or R.

@@ -2,6 +2,7 @@
 //
 //     axle limit 1    # a comment
 //     wear 3 loses 6
+import unicode
 import ./depot { Rules }
 import ./input { Mistake, read_length }
 import ./length { Length }
@@ -49,12 +50,21 @@ fn Draft.add_row(edit self, row: Row, line: Int) {
   @rows.push(row)
 }
 
-fn Draft.add_line(edit self, text: Str, line: Int) {
-  // An editor shows a lone CR as a line break, but here a comment would run on past it.
-  if text.trim().has('\r') {
-    fail Mistake { line, message: "a CR isn't followed by an LF" }
-  }
+// An editor may show any of these as the end of a line, but here a comment would run on past it.
+fn check_line_breaks(text: Str, line: Int) {
+  for char in unicode.trim(text).chars {
+    if char == '\r' {
+      fail Mistake { line, message: "a CR isn't followed by an LF" }
+    }
 
+    if char is '\u{b}' | '\u{c}' | '\u{85}' | '\u{2028}' | '\u{2029}' {
+      fail Mistake { line, message: "a line break isn't LF or CR LF" }
+    }
+  }
+}
+
+fn Draft.add_line(edit self, text: Str, line: Int) {
+  check_line_breaks(text, line)
   (content, _) = text.cut('#')
   match content.words().list() {
     [] => {}
