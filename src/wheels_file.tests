@@ -51,6 +51,11 @@ test "a difference that can't be seen doesn't split a bogie in two" {
   expect wheels.map(wheel => wheel.position.bogie) == ["No 1", "No 1", "No 1", "No 1"]
 }
 
+test "nor does a control character" {
+  wheels = parse(header + "A,1,l,860,0\nA,1,r,860,0\nA\u{7f},2,l,850,0\nA\u{7f},2,r,850,0")
+  expect wheels.map(wheel => wheel.position.bogie) == ["A", "A", "A", "A"]
+}
+
 test "a difference that can be seen makes another bogie" {
   (one, other) = each(("1", "01"), ("1", "1.0"), ("1 1", "11"), ("e", "é"))
   wheels = parse(header + "{one},1,l,900,0\n{one},1,r,900,0\n{other},1,l,890,0\n{other},1,r,890,0")
