@@ -1,4 +1,4 @@
-import ./fixtures { csv_of, vehicle }
+import ./fixtures { all_chars, csv_of, vehicle }
 import ./length { Length }
 
 const header = "bogie,axle,side,diameter,wear\n"
@@ -54,6 +54,22 @@ test "a difference that can't be seen doesn't split a bogie in two" {
 test "nor does a control character" {
   wheels = parse(header + "A,1,l,860,0\nA,1,r,860,0\nA\u{7f},2,l,850,0\nA\u{7f},2,r,850,0")
   expect wheels.map(wheel => wheel.position.bogie) == ["A", "A", "A", "A"]
+}
+
+// An accent or a Hangul vowel has no width of its own, but it shows on the letter before it.
+fn leaves_no_trace(char: Char) -> Bool {
+  unicode.char_width(char) == 0
+    and not unicode.is_letter(char)
+    and unicode.category(char) is not :nonspacing_mark | :enclosing_mark | :spacing_mark
+}
+
+test "no character that leaves no trace on screen splits a bogie, or counts as a name" {
+  for char in all_chars().filter(char => leaves_no_trace(char)) {
+    other = "\"{char}A{char}\""
+    wheels = parse(header + "A,1,l,860,0\nA,1,r,860,0\n{other},2,l,850,0\n{other},2,r,850,0")
+    expect wheels.all(wheel => wheel.position.bogie == "A")
+    expect mistake_in(header + "\"{char}\",1,l,860,0") == "line 2: the bogie is blank"
+  }
 }
 
 test "a difference that can be seen makes another bogie" {
