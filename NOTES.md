@@ -38,8 +38,8 @@
 - A third decimal place is an error even if it's 0, since 1.170 may mean 1,170. So is an exponent.
 - Columns may come in any order, and extra ones are ignored. So are case and surrounding spaces, in
   headings, names and sides. A side may be L or R.
-- In a name, invisible characters are ignored, and any run of spaces counts as one. The report uses
-  a name's first spelling.
+- In a name, invisible and control characters are ignored, and any run of spaces counts as one. The
+  report uses a name's first spelling.
 - An axle's name is local to its bogie. Names aren't numbers, so bogies 1 and 01 are different.
 - A whole axle that's left out can't be detected, so the report ends with a count of what it saw.
 - The report lists the wheels in the file's order. Only the first mistake in the files is reported,

@@ -49,12 +49,18 @@ fn Sheet.cell(self, column: Column) -> Str {
   unicode.trim(@reader.row[index])
 }
 
+// A tab or a line break is a control character too, but it counts as a space.
+fn is_invisible(char: Char) -> Bool {
+  unicode.is_default_ignorable(char)
+    or (unicode.category(char) is :control | :format and not char.is_space())
+}
+
 // Text that's pasted into a spreadsheet can bring invisible characters and odd spaces with it.
-// Names that differ only in those look the same in the report, so they have the same key.
+// Names that differ only in those look the same there, so they have the same key.
 fn spelling_key(name: Str) -> Text {
   var visible = ""
   for char in name.chars {
-    if not unicode.is_default_ignorable(char) { visible.push_char(char) }
+    if not is_invisible(char) { visible.push_char(char) }
   }
 
   unicode.name_key(unicode.words(visible).join(" "))

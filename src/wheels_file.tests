@@ -60,6 +60,7 @@ test "nor does a control character" {
 fn leaves_no_trace(char: Char) -> Bool {
   unicode.char_width(char) == 0
     and not unicode.is_letter(char)
+    and not (0xd7b0 <= Int(char) <= 0xd7ff)  // Hangul's block, with its reserved slots
     and unicode.category(char) is not :nonspacing_mark | :enclosing_mark | :spacing_mark
 }
 
@@ -67,13 +68,13 @@ test "no character that leaves no trace on screen splits a bogie, or counts as a
   for char in all_chars().filter(char => leaves_no_trace(char)) {
     other = "\"{char}A{char}\""
     wheels = parse(header + "A,1,l,860,0\nA,1,r,860,0\n{other},2,l,850,0\n{other},2,r,850,0")
-    expect wheels.all(wheel => wheel.position.bogie == "A")
+    expect wheels.map(wheel => wheel.position.bogie) == ["A", "A", "A", "A"]
     expect mistake_in(header + "\"{char}\",1,l,860,0") == "line 2: the bogie is blank"
   }
 }
 
 test "a difference that can be seen makes another bogie" {
-  (one, other) = each(("1", "01"), ("1", "1.0"), ("1 1", "11"), ("e", "é"))
+  (one, other) = each(("1", "01"), ("1", "1.0"), ("1 1", "11"), ("1\t1", "11"), ("e", "é"))
   wheels = parse(header + "{one},1,l,900,0\n{one},1,r,900,0\n{other},1,l,890,0\n{other},1,r,890,0")
   expect wheels.map(wheel => wheel.position.bogie) == [one, one, other, other]
 }
