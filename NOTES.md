@@ -11,6 +11,18 @@
   costs less. Its reason then says that its wear is beyond the table, in case that's a typo.
 - **Should wear between two rows be interpolated?** We take the next row up, which is never too
   small a cut. A depot that wants finer steps can add rows.
+- **Should the rules say how many axles and bogies a vehicle has?** We plan whatever the file holds,
+  and end the report with a count, which is the only sign of these mistakes. Each can give a wrong
+  plan with no error, and a setting for the expected counts would refuse them all:
+  - A whole axle is left out, or the file is cut short between two axles.
+  - Two ditto marks (`"`) in a notes column make one quoted cell of the axle's rows between them.
+  - Both wheels of an axle have their bogie misspelled, as 01 for 1 or with a Cyrillic А for A. The
+    bogie limit then doesn't apply between that axle and the rest of its bogie.
+  - Two vehicles with different bogie names share a file, and are matched to each other. A `vehicle`
+    column is ignored like any other extra one.
+- **Should an unlikely diameter be refused?** We take any size as it's written. So 8600 for 860.0
+  gets a cut of over 7,000 mm, and 86 condemns a good wheel. A largest diameter and a largest cut in
+  the rules would catch some such typos.
 
 ## Rules that must always hold
 1. Every worn flange that stays on the vehicle gets at least the cut that the table asks for.
@@ -41,6 +53,7 @@
 - In a name, invisible and control characters are ignored, and any run of spaces counts as one. The
   report uses a name's first spelling.
 - An axle's name is local to its bogie. Names aren't numbers, so bogies 1 and 01 are different.
-- A whole axle that's left out can't be detected, so the report ends with a count of what it saw.
+- The totals count the wheels that were measured, so a replacement's cut isn't among those "to cut".
+- A row of empty cells is an error, but an empty line is skipped.
 - The report lists the wheels in the file's order. Only the first mistake in the files is reported,
   and the rules are checked before the measurements.

@@ -27,8 +27,11 @@ The last cell of the second row says that this wheel may end at most 1.00 mm abo
 named. A condemned wheel is never cut. Its replacement has the next row, and is turned down to match
 the rest like any other wheel.
 
+Check the count of wheels, axles and bogies against the vehicle. The command can't tell that a whole
+axle is missing from the file, or is listed under the wrong bogie.
+
 ## The two files
-Sizes are in millimeters, with up to two decimal places.
+Sizes are in millimeters, with up to two decimal places and no mark for thousands.
 
 **The measurements** are CSV, with a row for each wheel of one vehicle. Every axle needs a left and a
 right wheel. A bogie may have any number of axles, and you choose the names.
@@ -62,7 +65,8 @@ wear 6  loses 14
 ```
 
 It exits with 0 for a plan, even one that condemns wheels, 1 for a mistake in a file, 2 for a wrong
-option or a file that can't be read as UTF-8 text, and 3 if the plan couldn't be written.
+option or a file that can't be read as UTF-8 text, and 3 if the plan couldn't be written. A closed
+pipe ends it quietly with 141.
 
 ## What's proved, and what's only tested
 **Proved of the plan,** for any rules and measurements once they've been read (src/planner.stet and
