@@ -8,7 +8,8 @@
 - **What if a wheel is more worn than the table's last row?** We refuse to plan, and name the wheel.
   Guessing a cut could leave the flange unrestored, and condemning could scrap a good wheel. But if
   the last row's cut would already leave it below the minimum, it's condemned, since more wear never
-  costs less. Its reason then says that its wear is beyond the table, in case that's a typo.
+  costs less. If that's the reason, the report says that the wear is beyond the table, in case it's
+  a typo.
 - **Should wear between two rows be interpolated?** We take the next row up, which is never too
   small a cut. A depot that wants finer steps can add rows.
 - **Should the rules say how many axles and bogies a vehicle has?** We plan whatever the file holds,
@@ -22,7 +23,7 @@
     column is ignored like any other extra one.
 - **Should an unlikely diameter be refused?** We take any size as it's written. So 8600 for 860.0
   gets a cut of over 7,000 mm, and 86 condemns a good wheel. A largest diameter and a largest cut in
-  the rules would catch some such typos.
+  the rules would catch some such typos. A file that's cut short inside its last figure is read too.
 
 ## Rules that must always hold
 1. Every worn flange that stays on the vehicle gets at least the cut that the table asks for.

@@ -62,6 +62,8 @@ fn report_error(exit_code: u8, message: Str) -> u8 {
 fn main() -> u8 {
   claim never panics
   claim if run failed _ { result != 0 }
+  claim if result == 0 { run returned _ or cli.report called }
+  claim run.calls.size <= 1
   claim never uses Stdout except [run, cli.read, cli.report]  // cli prints --help.
 
   options = cli.read<Options>("reprofile") catch e { return cli.report(e) }
