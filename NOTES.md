@@ -1,17 +1,6 @@
 # Notes
 
 ## Open questions
-- **Should a condemned wheel take its neighbors with it?** We say no. It leaves the vehicle, so the
-  others are matched to its replacement and not to the diameter that it would have had. Matching
-  never takes a wheel below the smallest one that stays, so what forces a condemnation is always the
-  wheel's own diameter and wear, against the minimum diameter. The report gives those figures.
-- **What if a wheel is more worn than the table's last row?** We refuse to plan, and name the wheel.
-  Guessing a cut could leave the flange unrestored, and condemning could scrap a good wheel. But if
-  the last row's cut would already leave it below the minimum, it's condemned, since more wear never
-  costs less. If that's the reason, the report says that the wear is beyond the table, in case it's
-  a typo.
-- **Should wear between two rows be interpolated?** We take the next row up, which is never too
-  small a cut. A depot that wants finer steps can add rows.
 - **Should the rules say how many axles and bogies a vehicle has?** We plan whatever the file holds,
   and end the report with a count, which is the only sign of these mistakes. Each can give a wrong
   plan with no error, and a setting for the expected counts would refuse them all:
@@ -22,8 +11,8 @@
   - Two vehicles with different bogie names share a file, and are matched to each other. A `vehicle`
     column is ignored like any other extra one.
 - **Should an unlikely diameter be refused?** We take any size as it's written. So 8600 for 860.0
-  gets a cut of over 7,000 mm, and 86 condemns a good wheel. A largest diameter and a largest cut in
-  the rules would catch some such typos. A file that's cut short inside its last figure is read too.
+  gets a cut of over 7,000 mm, and 86 condemns a good wheel. A range of diameters in the rules would
+  catch some such typos. A file that's cut short inside its last figure is read too.
 
 ## Rules that must always hold
 1. Every worn flange that stays on the vehicle gets at least the cut that the table asks for.
@@ -36,6 +25,13 @@
 7. Files with a mistake in them give an error, and never a plan.
 
 ## Other rules
+- A condemned wheel doesn't take its neighbors with it. It leaves the vehicle, so they're matched to
+  its replacement. What forces a condemnation is always the wheel's own diameter and wear.
+- Wear between two rows takes the next row up. A depot that wants finer steps can add rows.
+- Wear beyond the table condemns a wheel that's scrap anyway, which is one that the last row's cut
+  would leave below the minimum. Otherwise it stops the plan, with an error that names the wheel. If
+  such wear is what condemns a wheel, the report says so, in case it's a typo.
+- There's no largest cut.
 - A flange with no wear costs nothing. To leave slight wear alone too, add a row that loses 0.
 - Lines in the rules may come in any order. A repeated setting, a table in which more wear costs
   less, and two different losses for the same wear are all errors.
@@ -58,3 +54,4 @@
 - A row of empty cells is an error, but an empty line is skipped.
 - The report lists the wheels in the file's order. Only the first mistake in the files is reported,
   and the rules are checked before the measurements.
+- If `--rules` is given more than once, the last one wins.
