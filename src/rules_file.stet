@@ -3,7 +3,7 @@
 //     axle limit 1    # a comment
 //     wear 3 loses 6
 import unicode
-import ./depot { Rules }
+import ./depot { Layout, Rules }
 import ./input { Mistake, read_length }
 import ./length { Length }
 import ./matching { Limits }
@@ -18,18 +18,29 @@ table Key     | words: Str {
 }
 
 // What the lines so far have said.
-type Draft { settings: Map<Key, Length> = Map(), rows: List<Row> = [] }
+type Draft { settings: Map<Key, Length> = Map(), rows: List<Row> = [], layout: Layout? = none }
   claim wear.is_consistent(@rows)
 
 fn unknown_line(line: Int) -> Mistake {
   forms = Key.all.map(key => "\"{key.words} N\"").join(", ")
-  Mistake { line, message: "expected {forms} or \"wear N loses N\"" }
+  Mistake { line, message: "expected {forms}, \"layout N N ...\" or \"wear N loses N\"" }
 }
 
 fn Draft.add_setting(edit self, name: Str, value: Str, line: Int) {
   key = Key.all.first_where(key => key.words == name) else fail unknown_line(line)
   if @settings.has(key) { fail Mistake { line, message: "the {name} is given twice" } }
   @settings[key] = read_length(value, name, line)
+}
+
+fn Draft.add_layout(edit self, words: [Str], line: Int) {
+  if @layout is not none { fail Mistake { line, message: "the layout is given twice" } }
+  counts = words.map(word => word.parse_digits(10) else fail bad_layout(words, line))
+  @layout = Layout.of(counts) else fail bad_layout(words, line)
+}
+
+fn bad_layout(words: [Str], line: Int) -> Mistake {
+  expected = "a whole number of axles, 1 or more, for each bogie"
+  Mistake { line, message: "layout: expected {expected}, but found \"{words.join(" ")}\"" }
 }
 
 // A table in which more wear costs less has a typo, which could leave a flange unrestored.
@@ -66,8 +77,10 @@ fn check_line_breaks(text: Str, line: Int) {
 fn Draft.add_line(edit self, text: Str, line: Int) {
   check_line_breaks(text, line)
   (content, _) = text.cut('#')
-  match content.words().list() {
+  words = content.words().list()
+  match words {
     [] => {}
+    ["layout", ..] => @add_layout(words[1..], line)
     ["wear", up_to, "loses", loss] => {
       row = Row { up_to: read_length(up_to, "wear", line), loss: read_length(loss, "loss", line) }
       @add_row(row, line)
@@ -93,7 +106,7 @@ fn Draft.finish(self) -> Rules {
     fail Mistake { line: none, message: "the wear table is missing" }
   }
 
-  Rules { minimum, replacement, limits, wear_table: @rows }
+  Rules { minimum, replacement, limits, wear_table: @rows, layout: @layout }
 }
 
 pub fn parse(text: Str) -> Rules {

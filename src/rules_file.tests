@@ -120,3 +120,18 @@ test "a minimum that's written with a point for thousands isn't read a thousand 
   expect mistake_in(usual_rules_text.replace("840", "1.170").replace("920", "1250"))
     .starts_with("line 1: minimum diameter: expected millimeters")
 }
+
+test "any layout reads back as it was written, on any line" (first: u8, others: List<u8>, at: u8) {
+  layout: Layout = ([first] + others).map(extra => 1 + Int(extra))
+  var lines = usual_rules_text.lines().map(line => "{line}")
+  lines.insert(Int(at) % (lines.size + 1), "layout {layout.map(axles => "{axles}").join(" ")} # ok")
+  expect parse(lines.join("\n")) == Rules { ..usual_rules(), layout }
+}
+
+test "a layout is whole numbers of 1 or more, given once" {
+  counts = each("", "0", "2 0", "-2", "+2", "2.0", "2,2", "two", "2 2 axles", "9223372036854775808")
+  expect mistake_in_added("layout {counts}")
+    == "line 9: layout: expected a whole number of axles, 1 or more, for each bogie, "
+      + "but found \"{counts}\""
+  expect mistake_in_added("layout 2 2\nlayout 2 2") == "line 10: the layout is given twice"
+}
