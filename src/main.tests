@@ -6,6 +6,22 @@ const example_rules: [u8] = embed "../examples/depot.rules"
 const example_wheels: [u8] = embed "../examples/coach.csv"
 const example_plan: [u8] = embed "../examples/coach.plan"
 
+// The example's figures, with no optional setting.
+const bare_rules = """
+  minimum diameter 840
+  replacement diameter 920
+  axle limit 1
+  bogie limit 5
+  vehicle limit 12
+  wear 1 loses 0
+  wear 2 loses 4
+  wear 3 loses 6.5
+  wear 4 loses 9
+  wear 6 loses 14
+  """
+
+const header = "bogie,axle,side,diameter,wear\n"
+
 fn with_examples(scene: fn()) {
   scenarios.run(main, autostart: false, () => {
     write_file("rules", example_rules)
@@ -16,6 +32,13 @@ fn with_examples(scene: fn()) {
 
 fn refusal(exit_code: u8, message: Str) -> CommandResult {
   CommandResult { exit_code, stderr: "reprofile: {message}\n" }
+}
+
+// Runs the command on these measurements, with `settings` added to the bare rules.
+fn run_with(settings: Str, wheels: Str) -> CommandResult {
+  write_file("rules", "{bare_rules}\n{settings}\n")
+  write_file("wheels", wheels)
+  run_command("wheels --rules rules")
 }
 
 test "the example's plan is printed" with scenarios {
@@ -51,6 +74,40 @@ test "a wheel that's scrap anyway is condemned, even if its wear is beyond the t
       "CONDEMNED: its wear is beyond the table, so its flange needs at least 14.00, "
         + "which would take it below the minimum diameter of 840.00"
     )
+  })
+}
+
+test "an axle under a misspelled bogie doesn't fit the layout" with scenarios {
+  with_examples(() => {
+    wheels = header
+      + "1,1,left,860,0\n1,1,right,860,0\n01,2,left,870,0\n01,2,right,870,0\n"
+      + "2,1,left,865,0\n2,1,right,865,0\n2,2,left,865,0\n2,2,right,865,0\n"
+    expect run_with("layout 2 2", wheels) == refusal(
+      1,
+      "wheels: expected the layout 2 2, "
+        + "but found bogie 1 with 1 axle, bogie 01 with 1 axle, bogie 2 with 2 axles",
+    )
+  })
+}
+
+test "the right total of axles isn't enough to fit the layout" with scenarios {
+  with_examples(() => {
+    wheels = header
+      + "A,1,left,860,0\nA,1,right,860,0\nA,2,left,860,0\nA,2,right,860,0\n"
+      + "A,3,left,860,0\nA,3,right,860,0\nB,4,left,870,0\nB,4,right,870,0\n"
+    expect run_with("layout 2 2", wheels) == refusal(
+      1,
+      "wheels: expected the layout 2 2, but found bogie A with 3 axles, bogie B with 1 axle",
+    )
+  })
+}
+
+test "a vehicle that loses an axle between two ditto marks doesn't fit the layout" with scenarios {
+  with_examples(() => {
+    wheels = "bogie,axle,side,diameter,wear,notes\n"
+      + "A,1,left,860,0,ok\nA,1,right,860,0,\"\nA,2,left,850,0,\nA,2,right,850,0,\"\n"
+    expect run_with("layout 2", wheels)
+      == refusal(1, "wheels: expected the layout 2, but found bogie A with 1 axle")
   })
 }
 
