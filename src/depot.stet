@@ -2,6 +2,7 @@
 import ./length { Length }
 import ./matching { Limits }
 import ./wear
+import ./wheel { Wheel, axle_counts }
 
 // Each bogie's count of axles, in any order.
 pub type Layout = List<Int> where it.size > 0 and it.all(axles => axles >= 1)
@@ -13,3 +14,9 @@ pub data Rules {
   wear_table: List<wear.Row>,
   layout: Layout? = none,
 } where replacement >= minimum
+
+// The vehicle has a bogie for each of the layout's counts, and no others.
+pub spec fn fits_layout(rules: Rules, wheels: [Wheel]) -> Bool {
+  layout = rules.layout else return true
+  is_permutation(axle_counts(wheels).values(), layout)
+}

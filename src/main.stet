@@ -5,6 +5,7 @@
 import cli
 import io
 import system
+import ./depot
 import ./planner
 import ./report
 import ./rules_file
@@ -32,6 +33,9 @@ fn run(rules_path: Path, wheels_path: Path) {
   }
 
   claim never uses Stdout except [io.with_stdout]
+
+  // Only a vehicle that fits the rules is ever planned.
+  claim before planner.plan(rules, wheels) { depot.fits_layout(rules, wheels) }
 
   // All that's printed is the report of the plan for what these two files say.
   claim if succeeds {

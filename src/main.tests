@@ -1,6 +1,6 @@
 // These tests run the real main on a simulated machine.
 import server/scenarios { CommandResult, run_command, start_command, write_file }
-import ./model { Job, Sample }
+import ./model { Extras, Job, Sample }
 
 const example_rules: [u8] = embed "../examples/depot.rules"
 const example_wheels: [u8] = embed "../examples/coach.csv"
@@ -169,8 +169,8 @@ test "a reader that goes away ends the tool with 141" with scenarios {
 }
 
 // Returns the report or the refusal, having checked every byte of it.
-fn expect_model_report(sample: Sample) -> Text {
-  job = Job(sample)
+fn expect_model_report(sample: Sample, extras: Extras = Extras {}) -> Text {
+  job = Job(sample, extras)
   write_file("rules", job.rules_text())
   write_file("wheels", job.wheels_text())
   if job.refusal() is some(message) {
@@ -219,6 +219,28 @@ test "wear beyond the table condemns a wheel or stops the plan as the model says
     })
 
     for words in ["needs at least", "beyond the wear table"] {
+      expect outputs.count(text => text.contains(words)) >= 20
+    }
+  })
+}
+
+test "a file is refused or planned as the model says, whatever optional parts there are" (
+  sample: Sample,
+  extras: Extras,
+) with scenarios {
+  with_examples(() => { _ = expect_model_report(sample, extras) })
+}
+
+test "a file that fits has the same plan as with no checks, and others are refused, on 400 vehicles"
+    with scenarios {
+  set_time_limit(120s)
+  with_examples(() => {
+    outputs = List.filled_by(400, seed => {
+      sample = model.even_sample(u32(seed), is_overworn: seed % 2 == 0)
+      expect_model_report(sample, model.even_extras(u32(seed)))
+    })
+
+    for words in ["condemned.", "expected the layout", "beyond the wear table"] {
       expect outputs.count(text => text.contains(words)) >= 20
     }
   })

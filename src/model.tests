@@ -26,6 +26,12 @@ pub data Sample {
   order_seed: u32,
 }
 
+// How the rules' layout differs from the vehicle's. Two changes may cancel out, or swap two bogies.
+pub type LayoutChange = add_axle(BogieNumber) | remove_axle(BogieNumber)
+
+// The optional parts of the two files.
+pub data Extras { layout_changes: List<LayoutChange>? = none }
+
 data Wheel { bogie: Int, axle: Int, side: Text, diameter: Int, wear: Int }
 
 pub type Job {
@@ -34,11 +40,12 @@ pub type Job {
   limits: [(Text, Int); 3],  // from the narrowest scope to the widest
   wear_rows: List<(Int, Int)>,
   wheels: List<Wheel>,
+  layout: List<Int>?,
   step: Int,
   order_seed: u32,
 }
 
-pub fn Job.new(sample: Sample) -> Job {
+pub fn Job.new(sample: Sample, extras: Extras) -> Job {
   step: Int = sample.step
   minimum = 84_000 + Int(sample.minimum_extra)
   var wear_rows = List<(Int, Int)>(), loss = 0
@@ -78,9 +85,26 @@ pub fn Job.new(sample: Sample) -> Job {
     ],
     wear_rows,
     wheels,
+    layout: extras.layout_changes.map(changes => layout_for(wheels, changes)),
     step,
     order_seed: sample.order_seed,
   }
+}
+
+fn axles_of(wheels: [Wheel], bogie: Int) -> Int { wheels.count(wheel => wheel.bogie == bogie) / 2 }
+
+fn layout_for(wheels: [Wheel], changes: [LayoutChange]) -> List<Int> {
+  var counts = [1, 2, 3].map(bogie => axles_of(wheels, bogie))
+  for change in changes {
+    match change {
+      :add_axle(bogie) => counts[bogie - 1] += 1
+      :remove_axle(bogie) => if counts[bogie - 1] > 0 and counts.sum() > 1 {
+        counts[bogie - 1] -= 1
+      }
+    }
+  }
+
+  counts.filter(count => count > 0)
 }
 
 // Each bogie numbers its own axles from 1, so different bogies have axles of the same name.
@@ -115,6 +139,18 @@ pub fn even_sample(seed: u32, is_overworn: Bool = false) -> Sample {
   }
 }
 
+pub fn even_extras(seed: u32) -> Extras {
+  var rng = random.new(~seed)
+  Extras { layout_changes: if rng.below(4) == 0 { none } else { even_changes(edit rng) } }
+}
+
+fn even_changes(edit rng: random.Rng) -> List<LayoutChange> {
+  List.filled_by(rng.below(3), _ => {
+    bogie: BogieNumber = rng.below(3) + 1
+    if rng.below(2) == 0 { LayoutChange.add_axle(bogie) } else { :remove_axle(bogie) }
+  })
+}
+
 fn even_row(edit rng: random.Rng) -> SampleRow {
   if rng.below(2) == 0 { none } else { rng.below(7) }
 }
@@ -129,10 +165,13 @@ fn even_axle(edit rng: random.Rng) -> SampleAxle {
 
 fn mm(size: Int) -> Text { "{size / 100}.{(size % 100).zero_pad(2)}" }
 
+fn layout_line(layout: [Int]) -> Text { "layout " + layout.map(count => "{count}").join(" ") }
+
 pub fn Job.rules_text(self) -> Text {
   var lines: List<Text> = ["minimum diameter {mm(@minimum)}", "replacement diameter {mm(@spare)}"]
   for (scope, limit) in @limits { lines.push("{scope} limit {mm(limit)}") }
   for (up_to, loss) in @wear_rows { lines.push("wear {mm(up_to)} loses {mm(loss)}") }
+  if @layout is some(layout) { lines.push(layout_line(layout)) }
   var rng = random.new(@order_seed)
   rng.shuffle(edit lines)
   lines.join("\n")
@@ -153,8 +192,28 @@ fn Job.loss(self, wheel: Wheel) -> Int {
 
 fn Job.is_condemned(self, wheel: Wheel) -> Bool { wheel.diameter - @loss(wheel) < @minimum }
 
-// Returns why there's no plan, if a wheel that might be worth keeping has no known cut.
-pub fn Job.refusal(self) -> Text? {
+// Returns why there's no plan, if there's none.
+pub fn Job.refusal(self) -> Text? { @layout_refusal() else @wear_refusal() }
+
+// Crosses each bogie's count off the layout. The message lists bogies by their first left wheels.
+fn Job.layout_refusal(self) -> Text? {
+  layout = try @layout
+  var bogies = List<Int>(), unclaimed = copy layout
+  for wheel in @wheels {
+    if wheel.side == "left" { bogies.push_unique(wheel.bogie) }
+  }
+
+  for bogie in bogies {
+    if unclaimed.find(axles_of(@wheels, bogie)) is some(at) { _ = unclaimed.remove(at) }
+  }
+
+  if unclaimed.is_empty() and bogies.size == layout.size { return none }
+  found = bogies.map(bogie => "bogie {bogie} with {counted(axles_of(@wheels, bogie), "axle")}")
+  "expected the {layout_line(layout)}, but found {found.join(", ")}"
+}
+
+// A wheel that might be worth keeping may have no known cut.
+fn Job.wear_refusal(self) -> Text? {
   w = try @wheels.first_where(wheel => @is_beyond_table(wheel) and not @is_condemned(wheel))
   "bogie {w.bogie} axle {w.axle} {w.side} has {mm(w.wear)} mm of flange wear, "
     + "which is beyond the wear table"

@@ -11,3 +11,19 @@ pub Position is Shown {
 }
 
 pub data Wheel { position: Position, diameter: Length, wear: Length }
+
+// Returns each bogie's count of axles, given that each axle has one left wheel.
+pub fn axle_counts(wheels: [Wheel]) -> Map<Text, Int> {
+  claim every _, axles in result { axles >= 1 }
+  claim every bogie: Text {
+    (result.get(bogie) else 0)
+      == wheels.count(wheel => wheel.position.bogie == bogie and wheel.position.side is :left)
+  }
+
+  var counts = Map<Text, Int>()
+  for wheel in wheels {
+    if wheel.position.side is :left { counts.increment(wheel.position.bogie) }
+  }
+
+  counts
+}
