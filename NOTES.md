@@ -1,15 +1,6 @@
 # Notes
 
 ## Open questions
-- **Should the rules say how many axles and bogies a vehicle has?** We plan whatever the file holds,
-  and end the report with a count, which is the only sign of these mistakes. Each can give a wrong
-  plan with no error, and a setting for the expected counts would refuse them all:
-  - A whole axle is left out, or the file is cut short between two axles.
-  - Two ditto marks (`"`) in a notes column make one quoted cell of the axle's rows between them.
-  - Both wheels of an axle have their bogie misspelled, as 01 for 1 or with a Cyrillic А for A. The
-    bogie limit then doesn't apply between that axle and the rest of its bogie.
-  - Two vehicles with different bogie names share a file, and are matched to each other. A `vehicle`
-    column is ignored like any other extra one.
 - **Should an unlikely diameter be refused?** We take any size as it's written. So 8600 for 860.0
   gets a cut of over 7,000 mm, and 86 condemns a good wheel. A range of diameters in the rules would
   catch some such typos. A file that's cut short inside its last figure is read too.
@@ -23,6 +14,8 @@
 5. A wheel is condemned only if no plan could keep it, and a condemned wheel is never cut.
 6. Every wheel is in the report, and the reason beside it is true.
 7. Files with a mistake in them give an error, and never a plan.
+8. There's a plan only if the vehicle fits the layout that the rules give.
+9. That check never refuses a file that fits, and never changes its plan.
 
 ## Other rules
 - A condemned wheel doesn't take its neighbors with it. It leaves the vehicle, so they're matched to
@@ -53,5 +46,6 @@
 - The totals count the wheels that were measured, so a replacement's cut isn't among those "to cut".
 - A row of empty cells is an error, but an empty line is skipped.
 - The report lists the wheels in the file's order. Only the first mistake in the files is reported,
-  and the rules are checked before the measurements.
+  and the rules are checked before the measurements. A mistake in a row, including a wheel with no
+  partner, comes before a wrong layout, and a wrong layout before wear beyond the table.
 - If `--rules` is given more than once, the last one wins.

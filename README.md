@@ -27,9 +27,6 @@ The last cell of the second row says that this wheel may end at most 1.00 mm abo
 named. A condemned wheel is never cut. Its replacement has the next row, and is turned down to match
 the rest like any other wheel.
 
-Check the count of wheels, axles and bogies against the vehicle. The command can't tell that a whole
-axle is missing from the file, or is listed under the wrong bogie.
-
 ## The two files
 Sizes are in millimeters, with up to two decimal places and no mark for thousands.
 
@@ -51,6 +48,9 @@ wheel.
 minimum diameter      840
 replacement diameter  920
 
+# What a whole vehicle looks like
+layout 2 2
+
 # The largest differences in diameter
 axle limit     1
 bogie limit    5
@@ -63,6 +63,10 @@ wear 3  loses 6.5
 wear 4  loses 9
 wear 6  loses 14
 ```
+
+**We recommend the optional `layout` setting.** It gives each bogie's count of axles, in any order,
+and a vehicle with other counts is refused. That catches an axle that's left out, or is listed under
+a misspelled bogie. Without it, check the count at the end of the report against the vehicle.
 
 It exits with 0 for a plan, even one that condemns wheels, 1 for a mistake in a file, 2 for a wrong
 option or a file that can't be read as UTF-8 text, and 3 if the plan couldn't be written. A closed

@@ -2,6 +2,9 @@
 minimum diameter      840
 replacement diameter  920
 
+# What a whole vehicle looks like
+layout 2 2
+
 # The largest differences in diameter
 axle limit     1
 bogie limit    5

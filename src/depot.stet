@@ -15,6 +15,26 @@ pub data Rules {
   layout: Layout? = none,
 } where replacement >= minimum
 
+pub data WrongLayout { expected: Layout, found: Map<Text, Int> }
+
+pub WrongLayout is Shown {
+  fn text(self) -> Text {
+    expected = @expected.map(axles => "{axles}").join(" ")
+    found = @found.map((bogie, axles) => "bogie {bogie} with {axles.with_noun("axle", "axles")}")
+    "expected the layout {expected}, but found {found.join(", ")}"
+  }
+}
+
+// An axle that's missing, or is under the wrong bogie, would escape the limits that it should keep.
+pub fn Rules.check_layout(self, wheels: [Wheel]) {
+  claim terminates
+  claim fails == not fits_layout(self, wheels)
+
+  expected = @layout else return
+  found = axle_counts(wheels)
+  if found.values().sorted() != expected.sorted() { fail WrongLayout { expected, found } }
+}
+
 // The vehicle has a bogie for each of the layout's counts, and no others.
 pub spec fn fits_layout(rules: Rules, wheels: [Wheel]) -> Bool {
   layout = rules.layout else return true

@@ -52,6 +52,7 @@ fn run(rules_path: Path, wheels_path: Path) {
   wheels_text = read_file(wheels_path)
   rules = rules_file.parse(rules_text) catch e { fail Failure.invalid("{rules_path}: {e}") }
   wheels = wheels_file.parse(wheels_text) catch e { fail Failure.invalid("{wheels_path}: {e}") }
+  rules.check_layout(wheels) catch e { fail Failure.invalid("{wheels_path}: {e}") }
   entries = planner.plan(rules, wheels) catch e { fail Failure.invalid("{wheels_path}: {e}") }
   io.with_stdout(print => print(report.render(rules, entries))) catch e {
     fail Failure.write_failed("the plan is incomplete: {e.text()}")

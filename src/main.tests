@@ -54,6 +54,7 @@ test "a mistake names its file, and gives no plan" with scenarios {
     expect run_command("wheels -r bad") == refusal(1, "bad: line 2: the axle limit is given twice")
     expect run_command("bad -r rules") == refusal(1, "bad: the header has no \"bogie\" column")
 
+    write_file("rules", bare_rules)
     write_file("worn", "bogie,axle,side,diameter,wear\nA,1,left,900,0\nA,1,right,900,6.1")
     expect run_command("worn -r rules") == refusal(
       1,
@@ -65,6 +66,7 @@ test "a mistake names its file, and gives no plan" with scenarios {
 test "a wheel that's scrap anyway is condemned, even if its wear is beyond the table"
     with scenarios {
   with_examples(() => {
+    write_file("rules", bare_rules)
     write_file("worn", "bogie,axle,side,diameter,wear\nA,1,left,830,7\nA,1,right,853.99,6.1")
     outcome = run_command("worn -r rules")
     expect outcome.stderr == ""
@@ -111,6 +113,18 @@ test "a vehicle that loses an axle between two ditto marks doesn't fit the layou
   })
 }
 
+test "a mistake in a row comes before a wrong layout, and that before wear beyond the table"
+    with scenarios {
+  with_examples(() => {
+    worn = header + "A,1,left,900,7\nA,1,right,900,0\n"
+    expect run_with("layout 2 2", worn + "A,2,left,900,0")
+      == refusal(1, "wheels: line 4: this wheel's partner, bogie A axle 2 right, is missing")
+    expect run_with("layout 2 2", worn)
+      == refusal(1, "wheels: expected the layout 2 2, but found bogie A with 1 axle")
+    expect run_with("layout 1", worn).stderr.contains("beyond the wear table")
+  })
+}
+
 test "only the first mistake is reported, and the rules come first" with scenarios {
   with_examples(() => {
     write_file("rules", "axle limit 1\naxle limit 2\nnonsense")
@@ -132,6 +146,7 @@ test "a missing file or option exits with 2" with scenarios {
 test "a name can't send control characters to the terminal" with scenarios {
   with_examples(() => {
     one_wheel = "bogie,axle,side,diameter,wear\n\u{1b}[2J,1,left,900,0\n"
+    write_file("rules", bare_rules)
     write_file("half", one_wheel)
     write_file("whole", one_wheel + "\u{1b}[2J,1,right,890,0\n")
     for printed in [run_command("half -r rules").stderr, run_command("whole -r rules").stdout] {
