@@ -7,12 +7,22 @@ import ./wheel { Wheel, axle_counts }
 // Each bogie's count of axles, in any order.
 pub type Layout = List<Int> where it.size > 0 and it.all(axles => axles >= 1)
 
+// The diameters that a wheel could believably measure, including both ends.
+pub data DiameterRange { low: Length, high: Length }
+
+pub DiameterRange is Shown {
+  fn text(self) -> Text { "{@low} to {@high}" }
+}
+
+pub fn DiameterRange.includes(self, diameter: Length) -> Bool { @low <= diameter <= @high }
+
 pub data Rules {
   minimum: Length,      // the smallest diameter that may go back into service
   replacement: Length,  // the diameter of a replacement wheel, before it's turned
   limits: Limits,
   wear_table: List<wear.Row>,
   layout: Layout? = none,
+  diameter_range: DiameterRange? = none,
 } where replacement >= minimum
 
 pub data WrongLayout { expected: Layout, found: Map<Text, Int> }

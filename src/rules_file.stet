@@ -3,7 +3,7 @@
 //     axle limit 1    # a comment
 //     wear 3 loses 6
 import unicode
-import ./depot { Layout, Rules }
+import ./depot { DiameterRange, Layout, Rules }
 import ./input { Mistake, read_length }
 import ./length { Length }
 import ./matching { Limits }
@@ -18,12 +18,18 @@ table Key     | words: Str {
 }
 
 // What the lines so far have said.
-type Draft { settings: Map<Key, Length> = Map(), rows: List<Row> = [], layout: Layout? = none }
+type Draft {
+  settings: Map<Key, Length> = Map(),
+  rows: List<Row> = [],
+  layout: Layout? = none,
+  diameter_range: DiameterRange? = none,
+}
   claim wear.is_consistent(@rows)
 
 fn unknown_line(line: Int) -> Mistake {
   forms = Key.all.map(key => "\"{key.words} N\"").join(", ")
-  Mistake { line, message: "expected {forms}, \"layout N N ...\" or \"wear N loses N\"" }
+  optional_forms = "\"layout N N ...\", \"diameter range N to N\""
+  Mistake { line, message: "expected {forms}, {optional_forms} or \"wear N loses N\"" }
 }
 
 fn Draft.add_setting(edit self, name: Str, value: Str, line: Int) {
@@ -41,6 +47,17 @@ fn Draft.add_layout(edit self, words: [Str], line: Int) {
 fn bad_layout(words: [Str], line: Int) -> Mistake {
   expected = "a whole number of axles, 1 or more, for each bogie"
   Mistake { line, message: "layout: expected {expected}, but found \"{words.join(" ")}\"" }
+}
+
+fn Draft.add_diameter_range(edit self, low: Str, high: Str, line: Int) {
+  if @diameter_range is not none {
+    fail Mistake { line, message: "the diameter range is given twice" }
+  }
+
+  @diameter_range = DiameterRange {
+    low: read_length(low, "diameter range", line),
+    high: read_length(high, "diameter range", line),
+  }
 }
 
 // A table in which more wear costs less has a typo, which could leave a flange unrestored.
@@ -81,6 +98,7 @@ fn Draft.add_line(edit self, text: Str, line: Int) {
   match words {
     [] => {}
     ["layout", ..] => @add_layout(words[1..], line)
+    ["diameter", "range", low, "to", high] => @add_diameter_range(low, high, line)
     ["wear", up_to, "loses", loss] => {
       row = Row { up_to: read_length(up_to, "wear", line), loss: read_length(loss, "loss", line) }
       @add_row(row, line)
@@ -102,11 +120,22 @@ fn Draft.finish(self) -> Rules {
     fail Mistake { line: none, message: "the replacement diameter is below the minimum diameter" }
   }
 
+  if @diameter_range is some(range) and not range.includes(minimum) {
+    fail Mistake { line: none, message: "the diameter range doesn't include the minimum diameter" }
+  }
+
   if @rows.is_empty() {
     fail Mistake { line: none, message: "the wear table is missing" }
   }
 
-  Rules { minimum, replacement, limits, wear_table: @rows, layout: @layout }
+  Rules {
+    minimum,
+    replacement,
+    limits,
+    wear_table: @rows,
+    layout: @layout,
+    diameter_range: @diameter_range,
+  }
 }
 
 pub fn parse(text: Str) -> Rules {
@@ -114,6 +143,10 @@ pub fn parse(text: Str) -> Rules {
   claim never panics
   claim if succeeds {
     result.wear_table.size > 0 and wear.is_consistent(result.wear_table)
+  }
+
+  claim if succeeds and result.diameter_range is some(range) {
+    range.low <= result.minimum <= range.high
   }
 
   var draft = Draft {}

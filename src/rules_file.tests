@@ -135,3 +135,32 @@ test "a layout is whole numbers of 1 or more, given once" {
       + "but found \"{counts}\""
   expect mistake_in_added("layout 2 2\nlayout 2 2") == "line 10: the layout is given twice"
 }
+
+test "a diameter range is read if it includes the minimum, whichever comes first" (
+  range: DiameterRange,
+  is_first: Bool,
+) {
+  line = "diameter range {range.low} to {range.high}"
+  text = if is_first { "{line}\n{usual_rules_text}" } else { "{usual_rules_text}\n{line}" }
+  if range.low <= 840 and range.high >= 840 {
+    expect parse(text) == Rules { ..usual_rules(), diameter_range: range }
+  } else {
+    expect mistake_in(text) == "the diameter range doesn't include the minimum diameter"
+  }
+}
+
+test "the minimum may be on either end of the range, and the replacement outside it" {
+  expect mistake_in_added("diameter range " + each("840 to 900", "800 to 840", "840 to 840"))
+    == "no mistake"
+  expect mistake_in_added("diameter range " + each("840.01 to 925", "800 to 839.99", "925 to 800"))
+    == "the diameter range doesn't include the minimum diameter"
+}
+
+test "a diameter range is two sizes, given once" {
+  expect mistake_in_added("diameter range " + each("800.000 to 925", "800 to 1,170", "-1 to 925"))
+    .starts_with("line 9: diameter range: expected millimeters")
+  malformed = each("", "800", "800 925", "800 to", "800 - 925", "800 to 925 mm")
+  expect mistake_in_added("diameter range {malformed}").contains("\"diameter range N to N\"")
+  expect mistake_in_added("diameter range 800 to 925\ndiameter range 800 to 925")
+    == "line 10: the diameter range is given twice"
+}
