@@ -113,6 +113,16 @@ test "a vehicle that loses an axle between two ditto marks doesn't fit the layou
   })
 }
 
+test "a mistyped diameter is refused, and isn't cut or condemned" with scenarios {
+  with_examples(() => {
+    range = "diameter range 800 to 925"
+    expect run_with(range, header + "A,1,left,8600,0\nA,1,right,860,0\n")
+      == refusal(1, "wheels: line 2: the diameter 8600.00 is outside the range 800.00 to 925.00")
+    expect run_with(range, header + "A,1,left,860,0\nA,1,right,86,0\n")
+      == refusal(1, "wheels: line 3: the diameter 86.00 is outside the range 800.00 to 925.00")
+  })
+}
+
 test "a mistake in a row comes before a wrong layout, and that before wear beyond the table"
     with scenarios {
   with_examples(() => {
