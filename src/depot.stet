@@ -50,3 +50,8 @@ pub spec fn fits_layout(rules: Rules, wheels: [Wheel]) -> Bool {
   layout = rules.layout else return true
   is_permutation(axle_counts(wheels).values(), layout)
 }
+
+pub spec fn fits_range(range: DiameterRange?, wheels: [Wheel]) -> Bool {
+  ends = range else return true
+  every wheel in wheels { ends.low <= wheel.diameter <= ends.high }
+}

@@ -35,7 +35,9 @@ fn run(rules_path: Path, wheels_path: Path) {
   claim never uses Stdout except [io.with_stdout]
 
   // Only a vehicle that fits the rules is ever planned.
-  claim before planner.plan(rules, wheels) { depot.fits_layout(rules, wheels) }
+  claim before planner.plan(rules, wheels) {
+    depot.fits_layout(rules, wheels) and depot.fits_range(rules.diameter_range, wheels)
+  }
 
   // All that's printed is the report of the plan for what these two files say.
   claim if succeeds {

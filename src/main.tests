@@ -265,7 +265,12 @@ test "a file that fits has the same plan as with no checks, and others are refus
       expect_model_report(sample, model.even_extras(u32(seed)))
     })
 
-    for words in ["condemned.", "expected the layout", "beyond the wear table"] {
+    for words in [
+      "condemned.",
+      "expected the layout",
+      "outside the range",
+      "beyond the wear table",
+    ] {
       expect outputs.count(text => text.contains(words)) >= 20
     }
   })

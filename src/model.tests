@@ -29,8 +29,11 @@ pub data Sample {
 // How the rules' layout differs from the vehicle's. Two changes may cancel out, or swap two bogies.
 pub type LayoutChange = add_axle(BogieNumber) | remove_axle(BogieNumber)
 
+// How far a range of diameters reaches from the minimum. Its ends are sizes that wheels often have.
+pub data SampleRange { reaches_below: Bool, top_extra: Small }
+
 // The optional parts of the two files.
-pub data Extras { layout_changes: List<LayoutChange>? = none }
+pub data Extras { layout_changes: List<LayoutChange>? = none, range: SampleRange? = none }
 
 data Wheel { bogie: Int, axle: Int, side: Text, diameter: Int, wear: Int }
 
@@ -41,6 +44,7 @@ pub type Job {
   wear_rows: List<(Int, Int)>,
   wheels: List<Wheel>,
   layout: List<Int>?,
+  range: (Int, Int)?,
   step: Int,
   order_seed: u32,
 }
@@ -60,7 +64,7 @@ pub fn Job.new(sample: Sample, extras: Extras) -> Job {
   var wheels = List<Wheel>()
   for pair in [sample.first] + sample.others {
     for (side, wheel) in [("left", pair.left), ("right", pair.right)] {
-      diameter = minimum + (wheel.extra * (wheel.extra + 1) / 2 - 1) * step
+      diameter = minimum + steps_above_minimum(wheel.extra) * step
       wear = if sample.is_overworn and wheel.wear == 6 { 7 } else { wheel.wear }
       wheels.push(Wheel {
         bogie: pair.bogie,
@@ -86,10 +90,16 @@ pub fn Job.new(sample: Sample, extras: Extras) -> Job {
     wear_rows,
     wheels,
     layout: extras.layout_changes.map(changes => layout_for(wheels, changes)),
+    range: extras.range.map(range => {
+      low = if range.reaches_below { minimum - step } else { minimum }
+      (low, minimum + max(steps_above_minimum(range.top_extra), 0) * step)
+    }),
     step,
     order_seed: sample.order_seed,
   }
 }
+
+fn steps_above_minimum(extra: Small) -> Int { extra * (extra + 1) / 2 - 1 }
 
 fn axles_of(wheels: [Wheel], bogie: Int) -> Int { wheels.count(wheel => wheel.bogie == bogie) / 2 }
 
@@ -141,7 +151,11 @@ pub fn even_sample(seed: u32, is_overworn: Bool = false) -> Sample {
 
 pub fn even_extras(seed: u32) -> Extras {
   var rng = random.new(~seed)
-  Extras { layout_changes: if rng.below(4) == 0 { none } else { even_changes(edit rng) } }
+  range = SampleRange { reaches_below: rng.below(4) > 0, top_extra: min(rng.below(20), 6) }
+  Extras {
+    layout_changes: if rng.below(4) == 0 { none } else { even_changes(edit rng) },
+    range: if rng.below(4) == 0 { none } else { range },
+  }
 }
 
 fn even_changes(edit rng: random.Rng) -> List<LayoutChange> {
@@ -172,6 +186,7 @@ pub fn Job.rules_text(self) -> Text {
   for (scope, limit) in @limits { lines.push("{scope} limit {mm(limit)}") }
   for (up_to, loss) in @wear_rows { lines.push("wear {mm(up_to)} loses {mm(loss)}") }
   if @layout is some(layout) { lines.push(layout_line(layout)) }
+  if @range is some((low, high)) { lines.push("diameter range {mm(low)} to {mm(high)}") }
   var rng = random.new(@order_seed)
   rng.shuffle(edit lines)
   lines.join("\n")
@@ -193,7 +208,18 @@ fn Job.loss(self, wheel: Wheel) -> Int {
 fn Job.is_condemned(self, wheel: Wheel) -> Bool { wheel.diameter - @loss(wheel) < @minimum }
 
 // Returns why there's no plan, if there's none.
-pub fn Job.refusal(self) -> Text? { @layout_refusal() else @wear_refusal() }
+pub fn Job.refusal(self) -> Text? { @row_refusal() else @layout_refusal() else @wear_refusal() }
+
+fn Job.row_refusal(self) -> Text? {
+  for i, wheel in @wheels {
+    if @range is some((low, high)) and (wheel.diameter < low or wheel.diameter > high) {
+      return "line {i + 2}: the diameter {mm(wheel.diameter)} "
+        + "is outside the range {mm(low)} to {mm(high)}"
+    }
+  }
+
+  none
+}
 
 // Crosses each bogie's count off the layout. The message lists bogies by their first left wheels.
 fn Job.layout_refusal(self) -> Text? {
