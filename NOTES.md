@@ -1,9 +1,7 @@
 # Notes
 
 ## Open questions
-- **Should an unlikely diameter be refused?** We take any size as it's written. So 8600 for 860.0
-  gets a cut of over 7,000 mm, and 86 condemns a good wheel. A range of diameters in the rules would
-  catch some such typos. A file that's cut short inside its last figure is read too.
+None.
 
 ## Rules that must always hold
 1. Every worn flange that stays on the vehicle gets at least the cut that the table asks for.
@@ -14,8 +12,8 @@
 5. A wheel is condemned only if no plan could keep it, and a condemned wheel is never cut.
 6. Every wheel is in the report, and the reason beside it is true.
 7. Files with a mistake in them give an error, and never a plan.
-8. There's a plan only if the vehicle fits the layout that the rules give.
-9. That check never refuses a file that fits, and never changes its plan.
+8. There's a plan only if the vehicle fits the layout and the range that the rules give.
+9. Those checks never refuse a file that fits, and never change its plan.
 
 ## Other rules
 - A condemned wheel doesn't take its neighbors with it. It leaves the vehicle, so they're matched to
@@ -46,6 +44,7 @@
 - The totals count the wheels that were measured, so a replacement's cut isn't among those "to cut".
 - A row of empty cells is an error, but an empty line is skipped.
 - The report lists the wheels in the file's order. Only the first mistake in the files is reported,
-  and the rules are checked before the measurements. A mistake in a row, including a wheel with no
-  partner, comes before a wrong layout, and a wrong layout before wear beyond the table.
+  and the rules are checked before the measurements. A mistake in a row, such as a diameter outside
+  the range or a wheel with no partner, comes before a wrong layout, and a wrong layout before wear
+  beyond the table.
 - If `--rules` is given more than once, the last one wins.

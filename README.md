@@ -50,6 +50,7 @@ replacement diameter  920
 
 # What a whole vehicle looks like
 layout 2 2
+diameter range 800 to 925
 
 # The largest differences in diameter
 axle limit     1
@@ -64,9 +65,13 @@ wear 4  loses 9
 wear 6  loses 14
 ```
 
-**We recommend the optional `layout` setting.** It gives each bogie's count of axles, in any order,
-and a vehicle with other counts is refused. That catches an axle that's left out, or is listed under
-a misspelled bogie. Without it, check the count at the end of the report against the vehicle.
+**We recommend both of the optional settings.** Without one, its check isn't made.
+- `layout` gives each bogie's count of axles, in any order, and a vehicle with other counts is
+  refused. That catches an axle that's left out, or is listed under a misspelled bogie.
+- `diameter range` refuses a measured diameter outside it, such as 8600 or 86 for 860. Its ends are
+  allowed, and it has to include the minimum diameter. Start it below the minimum, so that a wheel
+  that has worn too small is condemned and not refused. It doesn't apply to replacements or to final
+  diameters.
 
 It exits with 0 for a plan, even one that condemns wheels, 1 for a mistake in a file, 2 for a wrong
 option or a file that can't be read as UTF-8 text, and 3 if the plan couldn't be written. A closed

@@ -4,6 +4,7 @@ replacement diameter  920
 
 # What a whole vehicle looks like
 layout 2 2
+diameter range 800 to 925
 
 # The largest differences in diameter
 axle limit     1

@@ -39,12 +39,14 @@ fn run(rules_path: Path, wheels_path: Path) {
     depot.fits_layout(rules, wheels) and depot.fits_range(rules.diameter_range, wheels)
   }
 
-  // All that's printed is the report of the plan for what these two files say.
+  // All that's printed is the report of the plan for what these two files say, and they fit.
   claim if succeeds {
     any rules_file.parse(rules_text) returned rules {
-      any wheels_file.parse(wheels_text) returned wheels {
+      any wheels_file.parse(wheels_text, _) returned wheels {
         read_file(rules_path) returned rules_text
           and read_file(wheels_path) returned wheels_text
+          and depot.fits_layout(rules, wheels)
+          and depot.fits_range(rules.diameter_range, wheels)
           and io.printed() == report.render(rules, planner.plan(rules, wheels)).bytes
       }
     }
@@ -53,7 +55,10 @@ fn run(rules_path: Path, wheels_path: Path) {
   rules_text = read_file(rules_path)
   wheels_text = read_file(wheels_path)
   rules = rules_file.parse(rules_text) catch e { fail Failure.invalid("{rules_path}: {e}") }
-  wheels = wheels_file.parse(wheels_text) catch e { fail Failure.invalid("{wheels_path}: {e}") }
+  wheels = wheels_file.parse(wheels_text, rules.diameter_range) catch e {
+    fail Failure.invalid("{wheels_path}: {e}")
+  }
+
   rules.check_layout(wheels) catch e { fail Failure.invalid("{wheels_path}: {e}") }
   entries = planner.plan(rules, wheels) catch e { fail Failure.invalid("{wheels_path}: {e}") }
   io.with_stdout(print => print(report.render(rules, entries))) catch e {

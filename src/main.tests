@@ -123,6 +123,38 @@ test "a mistyped diameter is refused, and isn't cut or condemned" with scenarios
   })
 }
 
+test "a diameter may be on either end of the range, and one below the minimum is still condemned"
+    with scenarios {
+  with_examples(() => {
+    wheels = header
+      + "A,1,left,800,0\nA,1,right,915,0\nA,2,left,914,1.5\nA,2,right,914,0\n"
+      + "B,1,left,918,0\nB,1,right,918,0\nB,2,left,920,0\nB,2,right,920,0\n"
+      + "B,3,left,925,0\nB,3,right,924,0\n"
+    plan = """
+      Bogie  Axle  Side        Diameter  Wear   Cut   Final  Reason
+      A      1     left          800.00  0.00     -       -  CONDEMNED: already below the minimum diameter of 840.00
+      A      1     left (new)    920.00     -  5.00  915.00  bogie limit: 5.00 above bogie A axle 2 left
+      A      1     right         915.00  0.00  0.00  915.00  needs no cut
+      A      2     left          914.00  1.50  4.00  910.00  restores its flange
+      A      2     right         914.00  0.00  3.00  911.00  axle limit: 1.00 above bogie A axle 2 left
+      B      1     left          918.00  0.00  0.00  918.00  needs no cut
+      B      1     right         918.00  0.00  0.00  918.00  needs no cut
+      B      2     left          920.00  0.00  0.00  920.00  needs no cut
+      B      2     right         920.00  0.00  0.00  920.00  needs no cut
+      B      3     left          925.00  0.00  3.00  922.00  vehicle limit: 12.00 above bogie A axle 2 left
+      B      3     right         924.00  0.00  2.00  922.00  vehicle limit: 12.00 above bogie A axle 2 left
+
+      10 wheels on 5 axles in 2 bogies: 4 to cut, 5 to leave, 1 condemned.
+      Sizes are in mm. A cut is what comes off the diameter, so its depth is half that.
+
+      """
+    expect run_with("layout 3 2\ndiameter range 800 to 925", wheels)
+      == CommandResult { stdout: plan }
+    expect run_with("diameter range 800.01 to 925", wheels).stderr.contains("line 2: the diameter")
+    expect run_with("diameter range 800 to 924.99", wheels).stderr.contains("line 10: the diameter")
+  })
+}
+
 test "a mistake in a row comes before a wrong layout, and that before wear beyond the table"
     with scenarios {
   with_examples(() => {

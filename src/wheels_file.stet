@@ -1,6 +1,7 @@
 // Reads one vehicle's measurements, from CSV with a header and a row for each wheel.
 import csv
 import unicode
+import ./depot { DiameterRange }
 import ./input { Mistake, read_length }
 import ./wheel { Position, Side, Wheel }
 
@@ -100,6 +101,15 @@ fn read_wheel(sheet: Sheet, edit spellings: Spellings) -> Wheel {
   }
 }
 
+// A mistyped diameter would get a huge cut, force cuts on the rest, or condemn a good wheel.
+fn check_diameter(wheel: Wheel, range: DiameterRange?, line: Int) {
+  claim fails == not depot.fits_range(range, [wheel])
+
+  if range is some(ends) and not ends.includes(wheel.diameter) {
+    fail Mistake { line, message: "the diameter {wheel.diameter} is outside the range {ends}" }
+  }
+}
+
 // An unmeasured wheel could be the smallest on the vehicle, so no plan is safe without it.
 fn check_pairs(line_of: Map<Position, Int>) {
   claim if succeeds {
@@ -116,8 +126,8 @@ fn check_pairs(line_of: Map<Position, Int>) {
   }
 }
 
-fn read_wheels(text: Str) -> List<Wheel> {
-  claim if succeeds { has_whole_axles(result) }
+fn read_wheels(text: Str, range: DiameterRange?) -> List<Wheel> {
+  claim if succeeds { has_whole_axles(result) and depot.fits_range(range, result) }
 
   var sheet = Sheet.open(text)
   var wheels = List<Wheel>(), line_of = Map<Position, Int>(), spellings: Spellings = Map()
@@ -132,6 +142,7 @@ fn read_wheels(text: Str) -> List<Wheel> {
     }
 
     wheel = read_wheel(sheet, edit spellings)
+    check_diameter(wheel, range, sheet.line())
     if line_of.get(wheel.position) is some(earlier) {
       fail Mistake { line: sheet.line(), message: "{wheel.position} is already on line {earlier}" }
     }
@@ -146,12 +157,12 @@ fn read_wheels(text: Str) -> List<Wheel> {
 }
 
 // Returns the wheels in the file's order.
-pub fn parse(text: Str) -> List<Wheel> {
+pub fn parse(text: Str, range: DiameterRange? = none) -> List<Wheel> {
   claim terminates
   claim never panics
-  claim if succeeds { has_whole_axles(result) }
+  claim if succeeds { has_whole_axles(result) and depot.fits_range(range, result) }
 
-  read_wheels(text) catch csv.ParseError(e) {
+  read_wheels(text, range) catch csv.ParseError(e) {
     fail Mistake { line: e.line, message: "{e.kind.message()}" }
   }
 }
