@@ -155,6 +155,15 @@ test "a diameter may be on either end of the range, and one below the minimum is
   })
 }
 
+test "two vehicles in one file aren't matched to each other" with scenarios {
+  with_examples(() => {
+    wheels = "vehicle,{header}"
+      + "101,A,1,left,900,0\n101,A,1,right,900,0\n102,B,1,left,850,0\n102,B,1,right,850,0\n"
+    expect run_with("", wheels)
+      == refusal(1, "wheels: line 4: vehicle 102 can't share a file with vehicle 101")
+  })
+}
+
 test "a mistake in a row comes before a wrong layout, and that before wear beyond the table"
     with scenarios {
   with_examples(() => {
