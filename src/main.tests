@@ -310,6 +310,7 @@ test "a file that fits has the same plan as with no checks, and others are refus
       "condemned.",
       "expected the layout",
       "outside the range",
+      "can't share a file",
       "beyond the wear table",
     ] {
       expect outputs.count(text => text.contains(words)) >= 20

@@ -32,8 +32,24 @@ pub type LayoutChange = add_axle(BogieNumber) | remove_axle(BogieNumber)
 // How far a range of diameters reaches from the minimum. Its ends are sizes that wheels often have.
 pub data SampleRange { reaches_below: Bool, top_extra: Small }
 
+// What a vehicle column may hold. Cells with the same number name the same vehicle.
+pub table VehicleCell | written: Str | number: Int? {
+  empty               | ""           | none
+  spaces              | " \u{a0}"    | none
+  invisible           | "\u{200b}"   | none
+  plain               | "Car 7"      | 1
+  respaced            | "CAR  7"     | 1
+  pasted              | "car\u{a0}7" | 1
+  other               | "Car 07"     | 2
+  third               | "Car7"       | 3
+}
+
 // The optional parts of the two files.
-pub data Extras { layout_changes: List<LayoutChange>? = none, range: SampleRange? = none }
+pub data Extras {
+  layout_changes: List<LayoutChange>? = none,
+  range: SampleRange? = none,
+  vehicle_cells: List<VehicleCell>? = none,  // for the first rows, and any others are empty
+}
 
 data Wheel { bogie: Int, axle: Int, side: Text, diameter: Int, wear: Int }
 
@@ -45,6 +61,7 @@ pub type Job {
   wheels: List<Wheel>,
   layout: List<Int>?,
   range: (Int, Int)?,
+  vehicle_cells: List<VehicleCell>?,
   step: Int,
   order_seed: u32,
 }
@@ -94,6 +111,7 @@ pub fn Job.new(sample: Sample, extras: Extras) -> Job {
       low = if range.reaches_below { minimum - step } else { minimum }
       (low, minimum + max(steps_above_minimum(range.top_extra), 0) * step)
     }),
+    vehicle_cells: extras.vehicle_cells,
     step,
     order_seed: sample.order_seed,
   }
@@ -155,7 +173,14 @@ pub fn even_extras(seed: u32) -> Extras {
   Extras {
     layout_changes: if rng.below(4) == 0 { none } else { even_changes(edit rng) },
     range: if rng.below(4) == 0 { none } else { range },
+    vehicle_cells: if rng.below(4) == 0 { none } else { even_vehicle_cells(edit rng) },
   }
+}
+
+// Half of the files draw on just the blanks and one vehicle's spellings.
+fn even_vehicle_cells(edit rng: random.Rng) -> List<VehicleCell> {
+  choices = if rng.below(2) == 0 { 6 } else { 8 }
+  List.filled_by(rng.below(13), _ => VehicleCell.all[rng.below(choices)])
 }
 
 fn even_changes(edit rng: random.Rng) -> List<LayoutChange> {
@@ -192,9 +217,17 @@ pub fn Job.rules_text(self) -> Text {
   lines.join("\n")
 }
 
+fn Job.vehicle_cell(self, row: Int) -> VehicleCell { (@vehicle_cells else []).get(row) else :empty }
+
 pub fn Job.wheels_text(self) -> Text {
-  lines = @wheels.map(w => "{w.bogie},{w.axle},{w.side},{mm(w.diameter)},{mm(w.wear)}")
-  "bogie,axle,side,diameter,wear\n" + lines.join("\n")
+  var header: Text = "bogie,axle,side,diameter,wear"
+  var lines = @wheels.map(w => "{w.bogie},{w.axle},{w.side},{mm(w.diameter)},{mm(w.wear)}")
+  if @vehicle_cells is not none {
+    header.add(",vehicle")
+    for i in 0..lines.size { lines[i].add(",{@vehicle_cell(i).written}") }
+  }
+
+  ([header] + lines).join("\n")
 }
 
 fn Job.is_beyond_table(self, wheel: Wheel) -> Bool { wheel.wear > 6 * @step }
@@ -212,6 +245,13 @@ pub fn Job.refusal(self) -> Text? { @row_refusal() else @layout_refusal() else @
 
 fn Job.row_refusal(self) -> Text? {
   for i, wheel in @wheels {
+    cell = @vehicle_cell(i)
+    for earlier in List.filled_by(i, row => @vehicle_cell(row)) {
+      if cell.number is some(this) and earlier.number is some(that) and this != that {
+        return "line {i + 2}: vehicle {cell.written} can't share a file with vehicle {earlier.written}"
+      }
+    }
+
     if @range is some((low, high)) and (wheel.diameter < low or wheel.diameter > high) {
       return "line {i + 2}: the diameter {mm(wheel.diameter)} "
         + "is outside the range {mm(low)} to {mm(high)}"

@@ -87,6 +87,15 @@ test "a wheel that's repeated or missing is refused" {
   expect mistake_in(header) == "there are no wheels"
 }
 
+// The vehicles' wheels have the same places, so the second's could be taken for repeats.
+test "a second vehicle is refused, however its column's heading is typed" {
+  heading = each("vehicle", " VEHICLE\u{a0}", "vehicle\u{200b}", "Ve\u{ad}hicle")
+  expect mistake_in("{heading},{header}7,A,1,l,900,0\n,A,1,r,900,0\n8,A,1,l,850,0\n8,A,1,r,850,0")
+    == "line 4: vehicle 8 can't share a file with vehicle 7"
+  expect mistake_in("vehicle,{heading},{header}7,7,A,1,l,900,0\n7,7,A,1,r,900,0")
+    == "line 1: two columns have the same name"
+}
+
 test "a bad cell is named" {
   expect mistake_in(header + " ,1,left,900,0") == "line 2: the bogie is blank"
   expect mistake_in(header + "\u{200b},1,left,900,0") == "line 2: the bogie is blank"
