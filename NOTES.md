@@ -12,7 +12,8 @@ None.
 5. A wheel is condemned only if no plan could keep it, and a condemned wheel is never cut.
 6. Every wheel is in the report, and the reason beside it is true.
 7. Files with a mistake in them give an error, and never a plan.
-8. There's a plan only if the vehicle fits the layout and the range that the rules give.
+8. There's a plan only if the file names at most one vehicle, and fits the layout and the range that
+   the rules give.
 9. Those checks never refuse a file that fits, and never change its plan.
 
 ## Other rules
@@ -40,6 +41,8 @@ None.
   headings, names and sides. A side may be L or R.
 - In a name, invisible and control characters are ignored, and any run of spaces counts as one. The
   report uses a name's first spelling.
+- Vehicles' names are compared as bogies' are, and so is the `vehicle` heading. The report doesn't
+  show the vehicle.
 - An axle's name is local to its bogie. Names aren't numbers, so bogies 1 and 01 are different.
 - The totals count the wheels that were measured, so a replacement's cut isn't among those "to cut".
 - A row of empty cells is an error, but an empty line is skipped.

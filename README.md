@@ -39,6 +39,9 @@ A,1,left,860,5.2
 A,1,right,860.5,0.8
 ```
 
+A `vehicle` column is optional. If there's one, its cells that aren't blank must all name the same
+vehicle.
+
 **The rules** need all five settings, and at least one `wear` row. Wear between two rows takes the
 next row up. Wear beyond the last row is an error, unless that row's cut would already condemn the
 wheel.

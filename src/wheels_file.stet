@@ -7,6 +7,8 @@ import ./wheel { Position, Side, Wheel }
 
 type Column = bogie | axle | side | diameter | wear
 
+const vehicle_heading = "vehicle"  // This column is optional.
+
 // Each name's first spelling, by its key. If "A" and "a" were two bogies, the bogie limit would
 // silently stop applying between them.
 type Spellings = Map<(Column, Text), Text>
@@ -14,11 +16,18 @@ type Spellings = Map<(Column, Text), Text>
 // `headings` has the key of each column's name. Only those of the columns that we read have to be
 // unique, so csv's own named reader is too strict.
 type Sheet { reader: csv.Reader, headings: List<Text> }
+  claim every column: Column { @headings.has(column.name) }
+
+// A required heading that has an invisible character in it is reported as missing. The vehicle's
+// would be taken for an extra column's, and its check would silently be left out.
+fn heading_key(heading: Str) -> Text {
+  if spelling_key(heading) == vehicle_heading { vehicle_heading } else { unicode.name_key(heading) }
+}
 
 fn Sheet.open(text: Str) -> Sheet {
   var reader = csv.reader(text, ',')
   var headings = List<Text>()
-  if reader.next() { headings = reader.row.map(name => unicode.name_key(name)) }
+  if reader.next() { headings = reader.row.map(name => heading_key(name)) }
   for column in Column.all {
     count = headings.count(heading => heading == column.name)
     if count == 0 {
@@ -30,11 +39,18 @@ fn Sheet.open(text: Str) -> Sheet {
     }
   }
 
+  if headings.count(heading => heading == vehicle_heading) > 1 {
+    fail csv.ParseError { line: reader.line, kind: :duplicate_column }
+  }
+
   Sheet { reader, headings }
 }
 
 // Moves to the next row, and returns false if there's none.
 fn Sheet.next(edit self) -> Bool {
+  claim if succeeds and result { @reader.row.size == @headings.size }
+  claim if succeeds and result { @reader.remaining().size < (old @reader).remaining().size }
+
   if not @reader.next() { return false }
   if @reader.row.size != @headings.size {
     fail csv.ParseError { line: @line(), kind: :wrong_cell_count }
@@ -65,6 +81,21 @@ fn spelling_key(name: Str) -> Text {
   }
 
   unicode.name_key(unicode.words(visible).join(" "))
+}
+
+fn is_blank(cell: Str) -> Bool { spelling_key(cell).is_empty() }
+
+// Returns the vehicle that this row names, if any.
+fn Sheet.vehicle(self) -> Str? {
+  name = unicode.trim(@reader.row[try @headings.find(vehicle_heading)])
+  if is_blank(name) { none } else { name }
+}
+
+// Wheels from two vehicles would be cut to match each other.
+fn check_vehicle(name: Str, first: Str, line: Int) {
+  if spelling_key(name) != spelling_key(first) {
+    fail Mistake { line, message: "vehicle {name} can't share a file with vehicle {first}" }
+  }
 }
 
 fn read_name(sheet: Sheet, column: Column, edit spellings: Spellings) -> Text {
@@ -131,7 +162,9 @@ fn read_wheels(text: Str, range: DiameterRange?) -> List<Wheel> {
 
   var sheet = Sheet.open(text)
   var wheels = List<Wheel>(), line_of = Map<Position, Int>(), spellings: Spellings = Map()
+  var vehicle: Text? = none
   while sheet.next() {
+    decreases sheet.reader.remaining().size
     invariant every i, a in wheels {
       every j, b in wheels { i == j or a.position != b.position }
     }
@@ -139,6 +172,10 @@ fn read_wheels(text: Str, range: DiameterRange?) -> List<Wheel> {
     invariant every a in wheels { line_of.has(a.position) }
     invariant every position, _ in line_of {
       any a in wheels { a.position == position }
+    }
+
+    if sheet.vehicle() is some(name) {
+      if vehicle is some(first) { check_vehicle(name, first, sheet.line()) } else { vehicle = name }
     }
 
     wheel = read_wheel(sheet, edit spellings)
