@@ -164,6 +164,25 @@ test "two vehicles in one file aren't matched to each other" with scenarios {
   })
 }
 
+test "a spreadsheet's export is planned, though it ends with rows of blank cells" with scenarios {
+  with_examples(() => {
+    wheels = "Vehicle,{header}Car 7,A,1,left,860,2\n,A,1,right,860,0\n"
+      + " CAR 7 ,A,2,left,862,0\n,A,2,right,861,0\n,,,,,\n,,,,,\n"
+    plan = """
+      Bogie  Axle  Side   Diameter  Wear   Cut   Final  Reason
+      A      1     left     860.00  2.00  4.00  856.00  restores its flange
+      A      1     right    860.00  0.00  3.00  857.00  axle limit: 1.00 above bogie A axle 1 left
+      A      2     left     862.00  0.00  1.00  861.00  bogie limit: 5.00 above bogie A axle 1 left
+      A      2     right    861.00  0.00  0.00  861.00  needs no cut
+
+      4 wheels on 2 axles in 1 bogie: 3 to cut, 1 to leave, 0 condemned.
+      Sizes are in mm. A cut is what comes off the diameter, so its depth is half that.
+
+      """
+    expect run_with("", wheels) == CommandResult { stdout: plan }
+  })
+}
+
 test "a mistake in a row comes before a wrong layout, and that before wear beyond the table"
     with scenarios {
   with_examples(() => {
