@@ -96,6 +96,42 @@ test "a second vehicle is refused, however its column's heading is typed" {
     == "line 1: two columns have the same name"
 }
 
+table BlankCell | written: Str {
+  empty         | ""
+  spaces        | " \t\u{a0}"
+  quoted        | "\"\""
+  invisible     | "\u{200b}"
+}
+
+// A row has at least two cells, since one empty cell would be an empty line.
+fn blank_row(cells: [BlankCell]) -> Text { cells.map(cell => "{cell.written}").join(",") + ",\n" }
+
+test "blank rows of any length are skipped after the last wheel, and refused before any wheel" (
+  first: List<BlankCell>,
+  others: List<List<BlankCell>>,
+) {
+  wheels = vehicle([(900, 1), (899.5, 0), (898, 0), (897, 2)])
+  blanks = ([first] + others).map(cells => blank_row(cells)).join("")
+  expect parse(csv_of(wheels) + blanks) == wheels
+  expect mistake_in(header + blanks) == "there are no wheels"
+  for line in 2..=5 {
+    var lines = csv_of(wheels).lines().map(text => "{text}\n")
+    lines.insert(line - 1, blanks)
+    expect mistake_in(lines.join("") + blanks).starts_with("line {line}: ")
+  }
+}
+
+test "a last row with anything in it isn't skipped, and nor is a blank row before it" {
+  axle = "vehicle,note,{header}7,,A,1,l,900,0\n7,,A,1,r,900,0\n"
+  last = each("7,,,,,,", ",spare,,,,,", ",,,,,,0", "total", ",,\"")
+  expect mistake_in(axle + last).starts_with("line 4: ")
+  expect mistake_in(axle + ",,,,,,\n" + last) == "line 4: the bogie is blank"
+}
+
+test "a last line of spaces is skipped too" {
+  expect parse(header + "A,1,l,900,0\nA,1,r,900,0\n" + each(" ", " \r\n", ",,,,\r\n\r\n")).size == 2
+}
+
 test "a bad cell is named" {
   expect mistake_in(header + " ,1,left,900,0") == "line 2: the bogie is blank"
   expect mistake_in(header + "\u{200b},1,left,900,0") == "line 2: the bogie is blank"
