@@ -45,7 +45,9 @@ None.
   show the vehicle.
 - An axle's name is local to its bogie. Names aren't numbers, so bogies 1 and 01 are different.
 - The totals count the wheels that were measured, so a replacement's cut isn't among those "to cut".
-- A row of empty cells is an error, but an empty line is skipped.
+- Rows of blank cells after the last wheel are skipped, however many cells they have. One before a
+  wheel is an error, but an empty line is always skipped. A cell is blank if it has only spaces and
+  invisible characters.
 - The report lists the wheels in the file's order. Only the first mistake in the files is reported,
   and the rules are checked before the measurements. A mistake in a row, such as a diameter outside
   the range or a wheel with no partner, comes before a wrong layout, and a wrong layout before wear

@@ -40,7 +40,7 @@ A,1,right,860.5,0.8
 ```
 
 A `vehicle` column is optional. If there's one, its cells that aren't blank must all name the same
-vehicle.
+vehicle. Rows of blank cells after the last wheel are skipped.
 
 **The rules** need all five settings, and at least one `wear` row. Wear between two rows takes the
 next row up. Wear beyond the last row is an error, unless that row's cut would already condemn the

@@ -46,12 +46,24 @@ fn Sheet.open(text: Str) -> Sheet {
   Sheet { reader, headings }
 }
 
-// Moves to the next row, and returns false if there's none.
+// Whether the reader's row and all those after it are blank, as a spreadsheet's export may end. If
+// anything else follows a blank row, even broken CSV, that row is the first mistake.
+fn is_blank_to_end(reader: csv.Reader) -> Bool {
+  var ahead = copy reader
+  while ahead.row.all(cell => is_blank(cell)) {
+    has_more = ahead.next() catch _ { return false }
+    if not has_more { return true }
+  }
+
+  false
+}
+
+// Moves to the next row, and returns false if there's none, or only blank ones.
 fn Sheet.next(edit self) -> Bool {
   claim if succeeds and result { @reader.row.size == @headings.size }
   claim if succeeds and result { @reader.remaining().size < (old @reader).remaining().size }
 
-  if not @reader.next() { return false }
+  if not @reader.next() or is_blank_to_end(@reader) { return false }
   if @reader.row.size != @headings.size {
     fail csv.ParseError { line: @line(), kind: :wrong_cell_count }
   }
