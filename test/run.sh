@@ -51,3 +51,19 @@ awk 'BEGIN {
 expect_exit 0 "$PROGRAM" many --rules rules
 expect_text out '4,000 wheels on 2,000 axles in 1,000 bogies: 4,000 to cut, 0 to leave, 0 condemned.'
 [ "$(grep -c '2.00  898.00  vehicle limit: 12.00 above bogie 999 axle 1999 right' out)" = 3996 ]
+
+# It has the same plan under rules that it fits, with a spreadsheet's empty rows after it.
+mv out unchecked
+awk 'BEGIN { printf "layout"; for (i = 0; i < 1000; i++) printf " 2"; print "" }' >> rules
+echo 'diameter range 800 to 900' >> rules
+awk '{ print (NR == 1 ? "vehicle" : 7) "," $0 } END { for (i = 0; i < 100000; i++) print ",,,,," }' \
+  many > export
+expect_exit 0 "$PROGRAM" export --rules rules
+cmp out unchecked
+
+# With an axle missing, even the last of its bogies is named.
+sed 2,3d many > short
+expect_exit 1 "$PROGRAM" short --rules rules
+expect_text err 'but found bogie 0 with 1 axle, bogie 1 with 2 axles'
+expect_text err 'bogie 999 with 2 axles'
+[ ! -s out ]
