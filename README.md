@@ -42,9 +42,9 @@ A,1,right,860.5,0.8
 A `vehicle` column is optional. If there's one, its cells that aren't blank must all name the same
 vehicle. Rows of blank cells after the last wheel are skipped.
 
-**The rules** need all five settings, and at least one `wear` row. Wear between two rows takes the
-next row up. Wear beyond the last row is an error, unless that row's cut would already condemn the
-wheel.
+**The rules** need the minimum and replacement diameters, all three limits, and at least one `wear`
+row. Wear between two rows takes the next row up. Wear beyond the last row is an error, unless that
+row's cut would already condemn the wheel.
 
 ```text
 # Made-up figures, in millimeters. Use your own fleet's.
@@ -80,6 +80,15 @@ It exits with 0 for a plan, even one that condemns wheels, 1 for a mistake in a 
 option or a file that can't be read as UTF-8 text, and 3 if the plan couldn't be written. A closed
 pipe ends it quietly with 141.
 
+## What still can't be caught
+Even with both settings, these give a wrong plan, so check the report's figures before you cut:
+- A wrong figure that's believable, such as 868 for 886, or 0.5 of wear for 5.0.
+- A file that's cut short inside its last figure, so that wear of 5.5 is read as 5.
+- Wheels or axles that are mixed up in a way that still fits the layout, such as two axles swapped
+  between bogies, or left swapped with right.
+- The wrong vehicle's measurements. So too for rows from two vehicles that together fit the layout,
+  unless a column headed `vehicle` names them both.
+
 ## What's proved, and what's only tested
 **Proved of the plan,** for any rules and measurements once they've been read (src/planner.stet and
 src/wear.stet):
@@ -111,10 +120,21 @@ headings, the lining up of the columns and the two lines below the table are onl
 - Reading their text always finishes.
 - A wear table that's accepted has a row, and in it no wear costs nothing, the same wear costs the
   same, and more wear never costs less.
+- A diameter range that's accepted includes the minimum diameter.
 - A vehicle that's accepted has an axle, and each axle has exactly one wheel on each side.
 
-It's only tested that a good file is accepted, that the figures and names that are read are those in
-the file, with no row left out, that two spellings are one name, and that other mistakes are refused.
+It's only tested that a good file is accepted, that the settings, figures and names that are read
+are those in the file, with no row left out but blank ones at the end, that two spellings are one
+name, and that other mistakes are refused. That includes a file that names two vehicles.
+
+**Proved of the layout and the range** (src/depot.stet, src/wheels_file.stet and src/main.stet), once
+the files have been read:
+- A vehicle is planned only if its bogies have the layout's counts of axles, in some order, and every
+  measured diameter is in the range.
+- The layout's check passes every vehicle that fits, and the range's passes every wheel that does.
+
+It's only tested that a file that fits has the same report with these settings as without them, and
+which mistake is reported first.
 
 **Proved of the command** (src/main.stet):
 - No input crashes it, as long as memory lasts.
@@ -125,7 +145,8 @@ the file, with no row left out, that two spellings are one name, and that other 
 Which code it is, the error messages, and which argument names which file are only tested.
 
 **The tests** compare every byte of the report with a slow model's (src/model.tests), on generated
-vehicles, limits and wear tables, in hundredths of a millimeter. They also feed the command damaged
-files. Nothing above rests on a check at run time.
+vehicles, limits and wear tables, in hundredths of a millimeter. They do the same for plans and
+refusals with generated layouts, ranges and vehicle columns. They also feed the command damaged
+files. Nothing above rests on the program checking its own answer at run time.
 
 The time grows with the square of the number of wheels, and is under a second for 10,000.

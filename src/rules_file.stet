@@ -1,6 +1,7 @@
 // Reads the depot's rules. Each line is a setting or a row of the wear table, in any order:
 //
 //     axle limit 1    # a comment
+//     layout 2 2
 //     wear 3 loses 6
 import unicode
 import ./depot { DiameterRange, Layout, Rules }
