@@ -81,7 +81,7 @@ option or a file that can't be read as UTF-8 text, and 3 if the plan couldn't be
 pipe ends it quietly with 141.
 
 ## What still can't be caught
-Even with both settings, these give a wrong plan, so check the report's figures before you cut:
+Even with both settings, these can give a wrong plan, so check the report's figures before you cut:
 - A wrong figure that's believable, such as 868 for 886, or 0.5 of wear for 5.0.
 - A file that's cut short inside its last figure, so that wear of 5.5 is read as 5.
 - Wheels or axles that are mixed up in a way that still fits the layout, such as two axles swapped
@@ -127,10 +127,10 @@ It's only tested that a good file is accepted, that the settings, figures and na
 are those in the file, with no row left out but blank ones at the end, that two spellings are one
 name, and that other mistakes are refused. That includes a file that names two vehicles.
 
-**Proved of the layout and the range** (src/depot.stet, src/wheels_file.stet and src/main.stet), once
-the files have been read:
-- A vehicle is planned only if its bogies have the layout's counts of axles, in some order, and every
-  measured diameter is in the range.
+**Proved of the layout and the range** (src/depot.stet, src/wheels_file.stet and src/main.stet),
+once the files have been read:
+- A vehicle is planned only if its bogies have the layout's counts of axles, in some order, and
+  every measured diameter is in the range.
 - The layout's check passes every vehicle that fits, and the range's passes every wheel that does.
 
 It's only tested that a file that fits has the same report with these settings as without them, and

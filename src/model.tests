@@ -248,7 +248,8 @@ fn Job.row_refusal(self) -> Text? {
     cell = @vehicle_cell(i)
     for earlier in List.filled_by(i, row => @vehicle_cell(row)) {
       if cell.number is some(this) and earlier.number is some(that) and this != that {
-        return "line {i + 2}: vehicle {cell.written} can't share a file with vehicle {earlier.written}"
+        return "line {i + 2}: vehicle {cell.written} "
+          + "can't share a file with vehicle {earlier.written}"
       }
     }
 
