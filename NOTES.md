@@ -4,37 +4,45 @@
 None.
 
 ## Rules that must always hold
-1. Every worn flange that stays on the vehicle gets at least the cut that the table asks for.
+1. Every worn flange that ends up on the vehicle, a spare's too, gets at least the cut that the
+   table asks for.
 2. After the plan, every axle, every bogie and the vehicle are within their limits, counting the
    replacement wheels.
-3. No wheel loses more metal than it has to.
+3. No wheel loses more metal than it has to, given the wheels that end up on the vehicle.
 4. No wheel goes back into service below the minimum diameter.
-5. A wheel is condemned only if no plan could keep it, and a condemned wheel is never cut.
+5. A wheel is condemned only if no plan could keep it, and a wheel that leaves is never cut.
 6. Every wheel is in the report, and the reason beside it is true.
 7. Files with a mistake in them give an error, and never a plan.
 8. There's a plan only if the file names at most one vehicle, and fits the layout and the range that
    the rules give.
 9. Those checks never refuse a file that fits, and never change its plan.
+10. With `--spares`, no allowed choice of wheelsets costs less than the plan's.
+11. With `--spares`, wheelsets are changed whole, and no spare is fitted twice.
 
 ## Other rules
-- A condemned wheel doesn't take its neighbors with it. It leaves the vehicle, so they're matched to
+- A condemned wheel doesn't condemn its neighbors. It leaves the vehicle, so they're matched to
   its replacement. What forces a condemnation is always the wheel's own diameter and wear.
 - Wear between two rows takes the next row up. A depot that wants finer steps can add rows.
 - Wear beyond the table condemns a wheel that's scrap anyway, which is one that the last row's cut
-  would leave below the minimum. Otherwise it stops the plan, with an error that names the wheel. If
-  such wear is what condemns a wheel, the report says so, in case it's a typo.
+  would leave below the minimum. Otherwise it stops the plan, with an error that names the wheel,
+  unless the wheel leaves with a condemned partner. If such wear is what condemns a wheel, the
+  report says so, in case it's a typo.
 - There's no largest cut.
 - A flange with no wear costs nothing. To leave slight wear alone too, add a row that loses 0.
 - Lines in the rules may come in any order. A repeated setting, a table in which more wear costs
   less, and two different losses for the same wear are all errors.
 - The replacement diameter is needed even if nothing is condemned, and can't be below the minimum.
   There's one size, in any quantity. If it's smaller than its neighbors, it forces cuts on them.
-- A wheel is condemned and replaced alone, and its partner on the axle stays.
+- Without `--spares`, a wheel is condemned and replaced alone, and its partner on the axle stays.
+  `change costs` is then checked, but has no effect.
+- `change costs 0` is allowed. An axle is then changed if that saves any metal at all.
+- A spare that can't be fitted isn't a mistake, and isn't mentioned. It counts toward the 200.
+- A `vehicle` column in the stock is ignored like any other, so spares may come from many vehicles.
 - A wheel exactly on the minimum, or a difference exactly on a limit, is allowed.
 - All three limits apply to two wheels on an axle, so a wider scope's limit wins if it's tighter.
 - If reasons tie, the wheel's own flange comes first, then the neighbor that's earliest in the file,
   and then the narrowest scope that holds both.
-- Lines end with LF or CR LF. A lone CR between two lines is an error, in either file. So is any
+- Lines end with LF or CR LF. A lone CR between two lines is an error, in any file. So is any
   other kind of line break in the rules, such as a form feed or U+2028.
 - A third decimal place is an error even if it's 0, since 1.170 may mean 1,170. So is an exponent.
 - Columns may come in any order, and extra ones are ignored. So are case and surrounding spaces, in
@@ -45,11 +53,13 @@ None.
   show the vehicle.
 - An axle's name is local to its bogie. Names aren't numbers, so bogies 1 and 01 are different.
 - The totals count the wheels that were measured, so a replacement's cut isn't among those "to cut".
+  The metal that's cut has no mark for thousands, and leaves out what `change costs` adds.
 - Rows of blank cells after the last wheel are skipped, however many cells they have. One before a
   wheel is an error, but an empty line is always skipped. A cell is blank if it has only spaces and
   invisible characters.
 - The report lists the wheels in the file's order. Only the first mistake in the files is reported,
   and the rules are checked before the measurements. A mistake in a row, such as a diameter outside
-  the range or a wheel with no partner, comes before a wrong layout, and a wrong layout before wear
-  beyond the table.
-- If `--rules` is given more than once, the last one wins.
+  the range or a wheel with no partner, comes before a wrong layout. Then come a stock that can't be
+  read, a mistake in the stock, too many axles, and wear beyond the table. Too many spares is a
+  mistake in the row that names the 201st.
+- If `--rules` or `--spares` is given more than once, the last one wins.
