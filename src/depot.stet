@@ -23,6 +23,7 @@ pub data Rules {
   wear_table: List<wear.Row>,
   layout: Layout? = none,
   diameter_range: DiameterRange? = none,
+  change_cost: Length? = none,  // the metal that changing a wheelset must save to be worth the work
 } where replacement >= minimum
 
 pub data WrongLayout { expected: Layout, found: Map<Text, Int> }

@@ -24,12 +24,13 @@ type Draft {
   rows: List<Row> = [],
   layout: Layout? = none,
   diameter_range: DiameterRange? = none,
+  change_cost: Length? = none,
 }
   claim wear.is_consistent(@rows)
 
 fn unknown_line(line: Int) -> Mistake {
   forms = Key.all.map(key => "\"{key.words} N\"").join(", ")
-  optional_forms = "\"layout N N ...\", \"diameter range N to N\""
+  optional_forms = "\"change costs N\", \"layout N N ...\", \"diameter range N to N\""
   Mistake { line, message: "expected {forms}, {optional_forms} or \"wear N loses N\"" }
 }
 
@@ -59,6 +60,14 @@ fn Draft.add_diameter_range(edit self, low: Str, high: Str, line: Int) {
     low: read_length(low, "diameter range", line),
     high: read_length(high, "diameter range", line),
   }
+}
+
+fn Draft.add_change_cost(edit self, value: Str, line: Int) {
+  if @change_cost is not none {
+    fail Mistake { line, message: "\"change costs\" is given twice" }
+  }
+
+  @change_cost = read_length(value, "change costs", line)
 }
 
 // A table in which more wear costs less has a typo, which could leave a flange unrestored.
@@ -100,6 +109,7 @@ fn Draft.add_line(edit self, text: Str, line: Int) {
     [] => {}
     ["layout", ..] => @add_layout(words[1..], line)
     ["diameter", "range", low, "to", high] => @add_diameter_range(low, high, line)
+    ["change", "costs", value] => @add_change_cost(value, line)
     ["wear", up_to, "loses", loss] => {
       row = Row { up_to: read_length(up_to, "wear", line), loss: read_length(loss, "loss", line) }
       @add_row(row, line)
@@ -136,6 +146,7 @@ fn Draft.finish(self) -> Rules {
     wear_table: @rows,
     layout: @layout,
     diameter_range: @diameter_range,
+    change_cost: @change_cost,
   }
 }
 

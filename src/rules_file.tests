@@ -164,3 +164,17 @@ test "a diameter range is two sizes, given once" {
   expect mistake_in_added("diameter range 800 to 925\ndiameter range 800 to 925")
     == "line 10: the diameter range is given twice"
 }
+
+test "any cost of a change reads back as it was written" (cost: Length) {
+  expect parse("change costs {cost}\n{usual_rules_text}")
+    == Rules { ..usual_rules(), change_cost: cost }
+}
+
+test "the cost of a change is one size, given once" {
+  expect mistake_in_added("change costs " + each("-1", "40.000", "40mm", "forty"))
+    .starts_with("line 9: change costs: expected millimeters")
+  expect mistake_in_added(each("change costs", "change costs 40 mm", "change cost 40"))
+    .contains("\"change costs N\"")
+  expect mistake_in_added("change costs 40\nchange costs 40")
+    == "line 10: \"change costs\" is given twice"
+}
