@@ -1,3 +1,4 @@
+import unicode
 import ./fixtures { all_chars, csv_of, vehicle }
 import ./length { Length }
 

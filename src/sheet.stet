@@ -1,0 +1,145 @@
+// Reads CSV that has a header and a row for each wheel, as a spreadsheet exports it.
+import csv
+import unicode
+import ./depot { DiameterRange }
+import ./input { Mistake, read_length }
+import ./length { Length }
+import ./wheel { Side }
+
+pub type Column = vehicle | bogie | axle | side | diameter | wear
+
+// Each name's first spelling, by its key. If "A" and "a" were two bogies, the bogie limit would
+// silently stop applying between them.
+pub type Spellings = Map<(Column, Text), Text>
+
+// `headings` has the key of each column's name. Only those of the columns that we read have to be
+// unique, so csv's own named reader is too strict.
+pub type Sheet { pub readonly reader: csv.Reader, pub readonly headings: List<Text> }
+
+// A required heading that has an invisible character in it is reported as missing. An optional
+// one would be taken for an extra column's, and its check would silently be left out.
+fn heading_key(heading: Str, optional: Column?) -> Text {
+  if optional is some(column) and spelling_key(heading) == column.name { return column.name }
+  unicode.name_key(heading)
+}
+
+pub fn Sheet.open(text: Str, required: [Column], optional: Column? = none) -> Sheet {
+  claim if succeeds {
+    every column in required { result.headings.has(column.name) }
+  }
+
+  var reader = csv.reader(text, ',')
+  var headings = List<Text>()
+  if reader.next() {
+    headings = reader.row.map(name => heading_key(name, optional))
+  }
+
+  for column in required {
+    count = headings.count(heading => heading == column.name)
+    if count == 0 {
+      fail Mistake { line: none, message: "the header has no \"{column.name}\" column" }
+    }
+
+    if count > 1 {
+      fail csv.ParseError { line: reader.line, kind: :duplicate_column }
+    }
+  }
+
+  if optional is some(column) and headings.count(heading => heading == column.name) > 1 {
+    fail csv.ParseError { line: reader.line, kind: :duplicate_column }
+  }
+
+  Sheet { reader, headings }
+}
+
+// Whether the reader's row and all those after it are blank, as a spreadsheet's export may end. If
+// anything else follows a blank row, even broken CSV, that row is the first mistake.
+fn is_blank_to_end(reader: csv.Reader) -> Bool {
+  var ahead = copy reader
+  while ahead.row.all(cell => is_blank(cell)) {
+    has_more = ahead.next() catch _ { return false }
+    if not has_more { return true }
+  }
+
+  false
+}
+
+// Moves to the next row, and returns false if there's none, or only blank ones.
+pub fn Sheet.next(edit self) -> Bool {
+  claim if succeeds and result { @reader.row.size == @headings.size }
+  claim if succeeds and result { @reader.remaining().size < (old @reader).remaining().size }
+
+  if not @reader.next() or is_blank_to_end(@reader) { return false }
+  if @reader.row.size != @headings.size {
+    fail csv.ParseError { line: @line(), kind: :wrong_cell_count }
+  }
+
+  true
+}
+
+pub fn Sheet.line(self) -> Int { @reader.line }
+
+fn Sheet.cell(self, column: Column) -> Str {
+  index = @headings.find(column.name) else panic("the header was checked for every column")
+  unicode.trim(@reader.row[index])
+}
+
+// A tab or a line break is a control character too, but it counts as a space.
+fn is_invisible(char: Char) -> Bool {
+  unicode.is_default_ignorable(char)
+    or (unicode.category(char) is :control | :format and not char.is_space())
+}
+
+// Text that's pasted into a spreadsheet can bring invisible characters and odd spaces with it.
+// Names that differ only in those look the same there, so they have the same key.
+pub fn spelling_key(name: Str) -> Text {
+  var visible = ""
+  for char in name.chars {
+    if not is_invisible(char) { visible.push_char(char) }
+  }
+
+  unicode.name_key(unicode.words(visible).join(" "))
+}
+
+fn is_blank(cell: Str) -> Bool { spelling_key(cell).is_empty() }
+
+// Returns the name in an optional column, if there's such a column and the cell isn't blank.
+pub fn Sheet.optional_name(self, column: Column) -> Str? {
+  name = unicode.trim(@reader.row[try @headings.find(column.name)])
+  if is_blank(name) { none } else { name }
+}
+
+pub fn Sheet.name(self, column: Column, edit spellings: Spellings) -> Text {
+  name = @cell(column)
+  key = spelling_key(name)
+  if key.is_empty() {
+    fail Mistake { line: @line(), message: "the {column.name} is blank" }
+  }
+
+  spellings.get_or_insert((column, key), name)
+}
+
+pub fn Sheet.side(self) -> Side {
+  text = @cell(:side)
+  match text.lower_ascii() {
+    "left" | "l" => :left
+    "right" | "r" => :right
+    else => fail Mistake {
+      line: @line(),
+      message: "side: expected left or right, but found \"{text}\"",
+    }
+  }
+}
+
+pub fn Sheet.length(self, column: Column) -> Length {
+  read_length(@cell(column), column.name, @line())
+}
+
+// A mistyped diameter would get a huge cut, force cuts on the rest, or condemn a good wheel.
+pub fn check_diameter(diameter: Length, range: DiameterRange?, line: Int) {
+  claim fails == (range is some(ends) and not (ends.low <= diameter <= ends.high))
+
+  if range is some(ends) and not ends.includes(diameter) {
+    fail Mistake { line, message: "the diameter {diameter} is outside the range {ends}" }
+  }
+}
