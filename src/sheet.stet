@@ -6,7 +6,13 @@ import ./input { Mistake, read_length }
 import ./length { Length }
 import ./wheel { Side }
 
-pub type Column = vehicle | bogie | axle | side | diameter | wear
+pub type Column = vehicle | bogie | axle | wheelset | side | diameter | wear
+
+pub data MissingColumn { column: Column, line: Int }
+
+pub MissingColumn is Shown {
+  fn text(self) -> Text { "the header has no \"{@column.name}\" column" }
+}
 
 // Each name's first spelling, by its key. If "A" and "a" were two bogies, the bogie limit would
 // silently stop applying between them.
@@ -36,10 +42,7 @@ pub fn Sheet.open(text: Str, required: [Column], optional: Column? = none) -> Sh
 
   for column in required {
     count = headings.count(heading => heading == column.name)
-    if count == 0 {
-      fail Mistake { line: none, message: "the header has no \"{column.name}\" column" }
-    }
-
+    if count == 0 { fail MissingColumn { column, line: reader.line } }
     if count > 1 {
       fail csv.ParseError { line: reader.line, kind: :duplicate_column }
     }

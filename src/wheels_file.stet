@@ -2,7 +2,7 @@
 import csv
 import ./depot { DiameterRange }
 import ./input { Mistake }
-import ./sheet { Column, Sheet, Spellings, check_diameter, spelling_key }
+import ./sheet { Column, MissingColumn, Sheet, Spellings, check_diameter, spelling_key }
 import ./wheel { Position, Wheel }
 
 const columns: List<Column> = [:bogie, :axle, :side, :diameter, :wear]
@@ -84,8 +84,12 @@ pub fn parse(text: Str, range: DiameterRange? = none) -> List<Wheel> {
   claim never panics
   claim if succeeds { has_whole_axles(result) and depot.fits_range(range, result) }
 
-  read_wheels(text, range) catch csv.ParseError(e) {
-    fail Mistake { line: e.line, message: "{e.kind.message()}" }
+  read_wheels(text, range) catch e {
+    fail match e {
+      Mistake(mistake) => mistake
+      MissingColumn(missing) => Mistake { line: none, message: "{missing}" }
+      csv.ParseError(broken) => Mistake { line: broken.line, message: "{broken.kind.message()}" }
+    }
   }
 }
 

@@ -23,7 +23,7 @@ test "a spreadsheet's export is read, whatever its column order and extra column
 }
 
 test "extra columns are ignored, even if they have the same name or none" {
-  extra = each("note,note", "Note,note", ",")
+  extra = each("note,note", "Note,note", ",", "wheelset,wheelset")
   text = "{extra},{header}a,b,1,1,left,900,2.5\n,,1,1,right,899.5,0"
   expect parse(text) == vehicle([(900, 2.5), (899.5, 0)])
 }

@@ -1,0 +1,67 @@
+// Reads the depot's spare wheelsets, from CSV with a header and a row for each wheel.
+import csv
+import ./depot { DiameterRange }
+import ./input { Mistake }
+import ./sheet { Column, MissingColumn, Sheet, Spellings, check_diameter }
+import ./stock { Spare, SpareWheel, Stock, max_spares }
+import ./wheel { Side }
+
+const columns: List<Column> = [:wheelset, :side, :diameter, :wear]
+
+data Row { wheel: SpareWheel, line: Int }
+
+// What the rows so far have said of one wheelset.
+data Draft { first_line: Int, left: Row? = none, right: Row? = none }
+
+fn Draft.add(edit self, name: Str, side: Side, row: Row) {
+  edit place = if side is :left { @left } else { @right }
+  if place is some(earlier) {
+    fail Mistake {
+      line: row.line,
+      message: "spare {name} {side.name} is already on line {earlier.line}",
+    }
+  }
+
+  place = row
+}
+
+fn Draft.wheel(self, name: Str, side: Side) -> SpareWheel {
+  row = (if side is :left { @left } else { @right }) else fail Mistake {
+    line: @first_line,
+    message: "this wheel's partner, spare {name} {side.name}, is missing",
+  }
+
+  row.wheel
+}
+
+fn read_spares(text: Str, range: DiameterRange?) -> Stock {
+  var sheet = Sheet.open(text, columns)
+  var drafts = Map<Text, Draft>(), spellings: Spellings = Map()
+  while sheet.next() {
+    decreases sheet.reader.remaining().size
+
+    line = sheet.line()
+    name = sheet.name(:wheelset, edit spellings)
+    side = sheet.side()
+    wheel = SpareWheel { diameter: sheet.length(:diameter), wear: sheet.length(:wear) }
+    check_diameter(wheel.diameter, range, line)
+    drafts.get_or_insert(name, Draft { first_line: line }).add(name, side, Row { wheel, line })
+    if drafts.size > max_spares {
+      fail Mistake { line, message: "too many spares: there may be at most {max_spares}" }
+    }
+  }
+
+  drafts.map((name, draft) => {
+    Spare { name, left: draft.wheel(name, :left), right: draft.wheel(name, :right) }
+  })
+}
+
+pub fn parse(text: Str, range: DiameterRange? = none) -> Stock {
+  read_spares(text, range) catch e {
+    fail match e {
+      Mistake(mistake) => mistake
+      MissingColumn(missing) => Mistake { line: missing.line, message: "{missing}" }
+      csv.ParseError(broken) => Mistake { line: broken.line, message: "{broken.kind.message()}" }
+    }
+  }
+}
