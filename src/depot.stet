@@ -26,6 +26,22 @@ pub data Rules {
   change_cost: Length? = none,  // the metal that changing a wheelset must save to be worth the work
 } where replacement >= minimum
 
+// Whether the wear table has a cut for this much wear.
+pub fn Rules.covers(self, flange_wear: Length) -> Bool {
+  wear.diameter_lost(@wear_table, flange_wear) is not none
+}
+
+// For wear beyond the table, this is the least that the loss could be.
+pub fn Rules.flange_loss(self, flange_wear: Length) -> Length {
+  wear.diameter_lost(@wear_table, flange_wear) else wear.largest_loss(@wear_table)
+}
+
+// Returns a wheel's diameter once its flange is restored, or none if that would condemn it.
+pub fn Rules.restored(self, diameter: Length, flange_wear: Length) -> Length? {
+  remaining = diameter - @flange_loss(flange_wear)
+  if remaining < @minimum { none } else { remaining }
+}
+
 pub data WrongLayout { expected: Layout, found: Map<Text, Int> }
 
 pub WrongLayout is Shown {

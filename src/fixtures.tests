@@ -2,6 +2,7 @@
 import ./depot { Rules }
 import ./length { Length }
 import ./matching { Limits }
+import ./stock { Spare, SpareWheel }
 import ./wear { Row }
 import ./wheel { Position, Wheel }
 
@@ -28,6 +29,16 @@ pub fn vehicle(measurements: [(Length, Length)]) -> List<Wheel> {
   List.filled_by(measurements.size, i => {
     (diameter, wear) = measurements[i]
     Wheel { position: position_at(i), diameter, wear }
+  })
+}
+
+// Takes each spare's left wheel and then its right, and names them W1, W2 and so on.
+pub fn stock_of(measurements: [(Length, Length)]) -> List<Spare> {
+  wheels = measurements.map(((diameter, wear)) => SpareWheel { diameter, wear })
+  List.filled_by(wheels.size / 2, i => Spare {
+    name: "W{i + 1}",
+    left: wheels[2 * i],
+    right: wheels[2 * i + 1],
   })
 }
 

@@ -10,6 +10,11 @@ pub Position is Shown {
   fn text(self) -> Text { "bogie {@bogie} axle {@axle} {@side.name}" }
 }
 
+// The other end of the same axle.
+pub fn Position.partner(self) -> Position {
+  Position { ..self, side: if @side is :left { :right } else { :left } }
+}
+
 pub data Wheel { position: Position, diameter: Length, wear: Length }
 
 // Returns each bogie's count of axles, given that each axle has one left wheel.
@@ -26,4 +31,19 @@ pub fn axle_counts(wheels: [Wheel]) -> Map<Text, Int> {
   }
 
   counts
+}
+
+// There's at least one axle, and each has exactly one wheel on each side.
+pub spec fn has_whole_axles(wheels: [Wheel]) -> Bool {
+  wheels.size > 0
+    and every i, a in wheels {
+      every j, b in wheels { i == j or a.position != b.position }
+    }
+    and every a in wheels {
+      any b in wheels { are_partners(a.position, b.position) }
+    }
+}
+
+pub spec fn are_partners(a: Position, b: Position) -> Bool {
+  a.bogie == b.bogie and a.axle == b.axle and a.side != b.side
 }

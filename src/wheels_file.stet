@@ -3,7 +3,7 @@ import csv
 import ./depot { DiameterRange }
 import ./input { Mistake }
 import ./sheet { Column, MissingColumn, Sheet, Spellings, check_diameter, spelling_key }
-import ./wheel { Position, Wheel }
+import ./wheel { Position, Wheel, are_partners, has_whole_axles }
 
 const columns: List<Column> = [:bogie, :axle, :side, :diameter, :wear]
 
@@ -35,7 +35,7 @@ fn check_pairs(line_of: Map<Position, Int>) {
   }
 
   for position, line in line_of {
-    partner = Position { ..position, side: if position.side is :left { :right } else { :left } }
+    partner = position.partner()
     if not line_of.has(partner) {
       fail Mistake { line, message: "this wheel's partner, {partner}, is missing" }
     }
@@ -91,19 +91,4 @@ pub fn parse(text: Str, range: DiameterRange? = none) -> List<Wheel> {
       csv.ParseError(broken) => Mistake { line: broken.line, message: "{broken.kind.message()}" }
     }
   }
-}
-
-// There's at least one axle, and each has exactly one wheel on each side.
-spec fn has_whole_axles(wheels: [Wheel]) -> Bool {
-  wheels.size > 0
-    and every i, a in wheels {
-      every j, b in wheels { i == j or a.position != b.position }
-    }
-    and every a in wheels {
-      any b in wheels { are_partners(a.position, b.position) }
-    }
-}
-
-spec fn are_partners(a: Position, b: Position) -> Bool {
-  a.bogie == b.bogie and a.axle == b.axle and a.side != b.side
 }
