@@ -68,6 +68,16 @@ pub spec fn fits_layout(rules: Rules, wheels: [Wheel]) -> Bool {
   is_permutation(axle_counts(wheels).values(), layout)
 }
 
+// Restoring this wheel's flange would leave it below the minimum. Wear beyond the table is taken to
+// cost no less than any row.
+pub spec fn is_scrap(rules: Rules, wheel: Wheel) -> Bool {
+  match wear.diameter_lost(rules.wear_table, wheel.wear) {
+    some(loss) => wheel.diameter - loss < rules.minimum
+    none => wheel.diameter < rules.minimum
+      or any row in rules.wear_table { wheel.diameter - row.loss < rules.minimum }
+  }
+}
+
 pub spec fn fits_range(range: DiameterRange?, wheels: [Wheel]) -> Bool {
   ends = range else return true
   every wheel in wheels { ends.low <= wheel.diameter <= ends.high }

@@ -1,20 +1,39 @@
-// Decides which wheels are condemned, and how much to cut from the others.
-import ./depot { Rules }
+// Decides which wheels leave, and how much to cut from those that end up on the vehicle.
+import ./depot { Rules, is_scrap }
 import ./length { Length, Millimeters }
-import ./matching { Cause, Slot, Scope, is_allowed, is_at_limit, wins_tie }
+import ./matching { Cause, Match, Slot, Scope, is_allowed, is_at_limit, wins_tie }
+import ./selection { Choice, max_axles }
+import ./stock { Spare, SpareWheel, Stock }
 import ./wear
-import ./wheel { Wheel }
+import ./wheel { Wheel, are_partners, has_whole_axles }
+import ./wheelsets
 
-// A condemned wheel has no cut of its own. Its replacement may need one, to match the others.
-pub type Action = keep(cut: Length) | condemn(replacement_cut: Length)
+// A wheel that leaves has no cut of its own. Its replacement may need one. A wheel is removed if
+// its wheelset is changed, though it isn't condemned itself.
+pub type Action =
+  | keep(cut: Length)
+  | condemn(replacement_cut: Length)
+  | remove(replacement_cut: Length)
 
-// The plan for one wheel. If it's condemned, `final_diameter` and `cause` are its replacement's.
+// One wheel of the spare that has this index in the stock.
+pub data FittedSpare { index: Size, name: Text, wheel: SpareWheel, flange_loss: Length }
+
+// The plan for one wheel. If it leaves, `final_diameter` and `cause` are its replacement's.
 pub data Entry {
   wheel: Wheel,
   flange_loss: Length,  // for wear beyond the table, the least that it could be
   action: Action,
+  spare: FittedSpare?,  // none if the wheel stays, or its replacement is new
   final_diameter: Length,
   cause: Cause?,
+}
+
+pub data TooManyAxles { count: Int }
+
+pub TooManyAxles is Shown {
+  fn text(self) -> Text {
+    "too many axles to choose spares for: there are {@count}, and there may be at most {max_axles}"
+  }
 }
 
 pub data WearBeyondTable { wheel: Wheel }
@@ -25,58 +44,101 @@ pub WearBeyondTable is Shown {
   }
 }
 
-// Returns the wheel's diameter once its flange is restored, or none if that's below the minimum.
-fn restored_diameter(rules: Rules, wheel: Wheel, flange_loss: Length) -> Length? {
-  remaining = wheel.diameter - flange_loss
-  if remaining < rules.minimum { none } else { remaining }
+fn is_condemned(rules: Rules, wheel: Wheel) -> Bool {
+  rules.restored(wheel.diameter, wheel.wear) is none
 }
 
-// A condemned wheel's slot goes to its replacement, so scrap never forces a cut on a good wheel.
-fn slot_for(rules: Rules, wheel: Wheel, flange_loss: Length) -> Slot {
-  ceiling = restored_diameter(rules, wheel, flange_loss) else rules.replacement
+fn has_condemned_partner(rules: Rules, wheels: [Wheel], wheel: Wheel) -> Bool {
+  partner = wheel.position.partner()
+  wheels.any(other => other.position == partner and is_condemned(rules, other))
+}
+
+// The table has no cut for wear beyond it, but a wheel that has to leave anyway doesn't need one.
+fn check_wear(rules: Rules, wheels: [Wheel], changes_wheelsets: Bool) {
+  for wheel in wheels {
+    if rules.covers(wheel.wear) or is_condemned(rules, wheel) { continue }
+    if changes_wheelsets and has_condemned_partner(rules, wheels, wheel) { continue }
+    fail WearBeyondTable { wheel }
+  }
+}
+
+// Returns what ends up in each wheel's place.
+fn decide(rules: Rules, wheels: [Wheel], stock: Stock?) -> List<Choice> {
+  spares = stock else {
+    check_wear(rules, wheels, changes_wheelsets: false)
+    return wheels.map(wheel => if is_condemned(rules, wheel) { Choice.new } else { :keep })
+  }
+
+  if wheels.size > 2 * max_axles { fail TooManyAxles { count: wheels.size / 2 } }
+  check_wear(rules, wheels, changes_wheelsets: true)
+  wheelsets.choose(rules, spares, wheels)
+}
+
+fn fitted_spare(rules: Rules, spares: [Spare], wheel: Wheel, choice: Choice) -> FittedSpare? {
+  :spare(index) = choice else return none
+  fitted = spares[index].on(wheel.position.side)
+  FittedSpare {
+    index,
+    name: spares[index].name,
+    wheel: fitted,
+    flange_loss: rules.flange_loss(fitted.wear),
+  }
+}
+
+// A wheel that leaves gives its slot to its replacement, so it never forces a cut on a good wheel.
+fn slot_for(rules: Rules, spares: [Spare], wheel: Wheel, choice: Choice) -> Slot {
+  ceiling = if fitted_spare(rules, spares, wheel, choice) is some(spare) {
+    spare.wheel.diameter - spare.flange_loss
+  } else if choice is :keep {
+    wheel.diameter - rules.flange_loss(wheel.wear)
+  } else {
+    rules.replacement
+  }
+
   Slot { position: wheel.position, ceiling }
 }
 
-fn entry_for(rules: Rules, wheel: Wheel, flange_loss: Length, matched: matching.Match) -> Entry {
-  action: Action = if restored_diameter(rules, wheel, flange_loss) is none {
-    :condemn(rules.replacement - matched.diameter)
-  } else {
+fn entry_for(rules: Rules, spares: [Spare], wheel: Wheel, choice: Choice, matched: Match) -> Entry {
+  spare = fitted_spare(rules, spares, wheel, choice)
+  action: Action = if choice is :keep {
     :keep(wheel.diameter - matched.diameter)
+  } else {
+    cut: Length = (spare?.wheel.diameter else rules.replacement) - matched.diameter
+    if is_condemned(rules, wheel) { :condemn(cut) } else { :remove(cut) }
   }
 
-  Entry { wheel, flange_loss, action, final_diameter: matched.diameter, cause: matched.cause }
-}
-
-// The table has no cut for wear beyond it, but a wheel that's scrap anyway doesn't need one.
-fn flange_loss_of(rules: Rules, wheel: Wheel) -> Length? {
-  claim (result is none) == is_undecided(rules, wheel)
-  claim if result is some(loss) { is_loss_from_table(rules, wheel, loss) }
-
-  if wear.diameter_lost(rules.wear_table, wheel.wear) is some(loss) { return loss }
-  least = wear.largest_loss(rules.wear_table)
-  if restored_diameter(rules, wheel, least) is none { least } else { none }
-}
-
-fn flange_losses(rules: Rules, wheels: [Wheel]) -> List<Length> {
-  claim fails == any wheel in wheels { is_undecided(rules, wheel) }
-  claim if succeeds {
-    result.size == wheels.size
-      and every i in 0..wheels.size { is_loss_from_table(rules, wheels[i], result[i]) }
+  Entry {
+    wheel,
+    flange_loss: rules.flange_loss(wheel.wear),
+    action,
+    spare,
+    final_diameter: matched.diameter,
+    cause: matched.cause,
   }
-
-  var losses = List<Length>()
-  for wheel in wheels {
-    losses.push(flange_loss_of(rules, wheel) else fail WearBeyondTable { wheel })
-  }
-
-  losses
 }
 
-// Returns an entry for each wheel, in the same order.
-pub fn plan(rules: Rules, wheels: [Wheel]) -> List<Entry> {
+fn turn(rules: Rules, spares: [Spare], wheels: [Wheel], choices: [Choice]) -> List<Entry> {
+  slots = List.filled_by(wheels.size, i => slot_for(rules, spares, wheels[i], choices[i]))
+  matches = matching.match_all(rules.limits, slots)
+  List.filled_by(wheels.size, i => entry_for(rules, spares, wheels[i], choices[i], matches[i]))
+}
+
+// Returns an entry for each wheel, in the same order. With a stock, wheelsets are changed whole.
+pub fn plan(rules: Rules, wheels: [Wheel], stock: Stock? = none) -> List<Entry> {
+  proved require stock is none or has_whole_axles(wheels)
   claim terminates
   claim never panics
-  claim fails == any wheel in wheels { is_undecided(rules, wheel) }
+  claim if stock is none {
+    fails == any wheel in wheels { is_undecided(rules, wheel) }
+  }
+
+  claim if stock is not none {
+    fails
+      == (wheels.size > 12 or any wheel in wheels {
+        is_undecided(rules, wheel) and not has_scrap_partner(rules, wheels, wheel)
+      })
+  }
+
   claim if succeeds {
     result.size == wheels.size and every i in 0..wheels.size { result[i].wheel == wheels[i] }
   }
@@ -84,9 +146,9 @@ pub fn plan(rules: Rules, wheels: [Wheel]) -> List<Entry> {
   // Each flange gets the table's cut, and a wheel is condemned exactly when that's too much for it.
   claim if succeeds {
     every entry in result {
-      is_loss_from_table(rules, entry.wheel, entry.flange_loss)
+      has_table_losses(rules, entry)
         and cut_adds_up(rules, entry)
-        and (entry.action is :condemn(_)) == cannot_be_restored(rules, entry)
+        and (entry.action is :condemn(_)) == is_scrap(rules, entry.wheel)
     }
   }
 
@@ -121,10 +183,7 @@ pub fn plan(rules: Rules, wheels: [Wheel]) -> List<Entry> {
     succeeds and every entry in result { entry.action is :keep(0) }
   }
 
-  losses = flange_losses(rules, wheels)
-  slots = List.filled_by(wheels.size, i => slot_for(rules, wheels[i], losses[i]))
-  matches = matching.match_all(rules.limits, slots)
-  List.filled_by(wheels.size, i => entry_for(rules, wheels[i], losses[i], matches[i]))
+  turn(rules, stock else [], wheels, decide(rules, wheels, stock))
 }
 
 // The terms that `plan`'s claims use.
@@ -144,8 +203,20 @@ pub spec fn is_loss_from_table(rules: Rules, wheel: Wheel, loss: Length) -> Bool
     and (loss == 0 or any row in rules.wear_table { row.up_to < wheel.wear and row.loss == loss })
 }
 
-pub spec fn cannot_be_restored(rules: Rules, entry: Entry) -> Bool {
-  entry.wheel.diameter - entry.flange_loss < rules.minimum
+// A wheel that's removed needs no cut, so the table needn't cover it. It has to cover a spare.
+pub spec fn has_table_losses(rules: Rules, entry: Entry) -> Bool {
+  (entry.action is :remove(_) or is_loss_from_table(rules, entry.wheel, entry.flange_loss))
+    and if entry.spare is some(spare) {
+      wear.diameter_lost(rules.wear_table, spare.wheel.wear) == spare.flange_loss
+    } else {
+      true
+    }
+}
+
+pub spec fn has_scrap_partner(rules: Rules, wheels: [Wheel], wheel: Wheel) -> Bool {
+  any other in wheels {
+    are_partners(wheel.position, other.position) and is_scrap(rules, other)
+  }
 }
 
 spec fn is_fit_to_run(rules: Rules, wheels: [Wheel]) -> Bool {
@@ -160,14 +231,22 @@ spec fn is_fit_to_run(rules: Rules, wheels: [Wheel]) -> Bool {
 spec fn largest_possible(rules: Rules, entry: Entry) -> Millimeters {
   match entry.action {
     :keep(_) => entry.wheel.diameter - entry.flange_loss
-    :condemn(_) => rules.replacement
+    :condemn(_) | :remove(_) => match entry.spare {
+      some(spare) => spare.wheel.diameter - spare.flange_loss
+      none => rules.replacement
+    }
   }
 }
 
 pub spec fn cut_adds_up(rules: Rules, entry: Entry) -> Bool {
   match entry.action {
-    :keep(cut) => cut >= entry.flange_loss and entry.final_diameter == entry.wheel.diameter - cut
-    :condemn(cut) => entry.final_diameter == rules.replacement - cut
+    :keep(cut) => entry.spare is none
+      and cut >= entry.flange_loss
+      and entry.final_diameter == entry.wheel.diameter - cut
+    :condemn(cut) | :remove(cut) => match entry.spare {
+      some(spare) => cut >= spare.flange_loss and entry.final_diameter == spare.wheel.diameter - cut
+      none => entry.final_diameter == rules.replacement - cut
+    }
   }
 }
 

@@ -1,4 +1,4 @@
-import ./fixtures { usual_rules, vehicle }
+import ./fixtures { stock_of, usual_rules, vehicle }
 
 fn actions(measurements: [(Length, Length)], rules: Rules = usual_rules()) -> List<Action> {
   plan(rules, vehicle(measurements)).map(entry => entry.action)
@@ -49,4 +49,30 @@ test "wear beyond the table gives no plan, if the wheel might be worth keeping" 
 test "wear beyond the table condemns a wheel only if the last row would" {
   expect actions([(853.99, 6.01), (900, 0)]) == [:condemn(19), :keep(0)]
   expect actions([(854, 6.01), (900, 0)]) fails WearBeyondTable { .. }
+}
+
+fn actions_with(spares: [(Length, Length)], measurements: [(Length, Length)]) -> List<Action> {
+  plan(usual_rules(), vehicle(measurements), stock_of(spares)).map(entry => entry.action)
+}
+
+test "a spare is turned like any other wheel, the way round that it's listed" {
+  expect actions_with([(860, 3), (857, 0)], [(839, 0), (900, 0), (860, 0), (859, 0)])
+    == [:condemn(6), :remove(2), :keep(1), :keep(0)]
+}
+
+test "with a stock, wear beyond the table gives no plan unless the wheel or its partner is scrap" {
+  expect actions_with([], [(900, 6.01), (839, 0)]) == [:remove(0), :condemn(0)]
+  expect actions([(900, 6.01), (839, 0)]) fails WearBeyondTable { .. }
+
+  rules = Rules { ..usual_rules(), change_cost: 0 }
+  expect plan(
+    rules,
+    vehicle([(900, 6.01), (900, 0), (839, 0), (839, 0)]),
+    stock_of([]),
+  ) fails WearBeyondTable { .. }
+}
+
+test "with a stock, a vehicle may have six axles and no more, whatever its wear" {
+  expect actions_with([], List.filled(12, (900, 0))).size == 12
+  expect actions_with([], List.filled(14, (900, 7))) fails TooManyAxles { count: 7 }
 }

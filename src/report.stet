@@ -5,25 +5,28 @@ import ./length { Length }
 import ./matching { Cause }
 import ./planner { Entry }
 import ./wear
+import ./wheel { are_partners }
 
 const headings: List<Text> = ["Bogie", "Axle", "Side", "Diameter", "Wear", "Cut", "Final", "Reason"]
 const alignments: List<Align> = [:left, :left, :left, :right, :right, :right, :right, :left]
 
 fn matching_reason(rules: Rules, entries: [Entry], cause: Cause) -> Text {
   neighbor = entries[cause.neighbor]
-  name = match neighbor.action {
-    :keep(_) => "{neighbor.wheel.position}"
-    :condemn(_) => "the new {neighbor.wheel.position}"
+  at = neighbor.wheel.position
+  name = match (neighbor.action, neighbor.spare) {
+    (:keep(_), _) => "{at}"
+    (_, some(spare)) => "spare {spare.name} {at.side.name}"
+    (_, none) => "the new {at}"
   }
 
   "{cause.scope.name} limit: {rules.limits.of(cause.scope)} above {name}"
 }
 
-fn kept_reason(rules: Rules, entries: [Entry], entry: Entry) -> Text {
-  cause = entry.cause
-    else return if entry.flange_loss > 0 { "restores its flange" } else { "needs no cut" }
+// `loss` is what the flange needs, on the wheel that ends up in this entry's place.
+fn cut_reason(rules: Rules, entries: [Entry], entry: Entry, loss: Length) -> Text {
+  cause = entry.cause else return if loss > 0 { "restores its flange" } else { "needs no cut" }
   reason = matching_reason(rules, entries, cause)
-  if entry.flange_loss > 0 { "{reason} (its flange needs {entry.flange_loss})" } else { reason }
+  if loss > 0 { "{reason} (its flange needs {loss})" } else { reason }
 }
 
 fn condemned_reason(rules: Rules, entry: Entry) -> Text {
@@ -38,8 +41,29 @@ fn condemned_reason(rules: Rules, entry: Entry) -> Text {
   "CONDEMNED: {needs} {entry.flange_loss}, which would take it {limit}"
 }
 
-fn replacement_reason(rules: Rules, entries: [Entry], entry: Entry) -> Text {
-  if entry.cause is some(cause) { matching_reason(rules, entries, cause) } else { "needs no cut" }
+fn removed_reason(entries: [Entry], entry: Entry) -> Text {
+  partner = entry.wheel.position.partner()
+  if entries.any(other => other.wheel.position == partner and other.action is :condemn(_)) {
+    "REMOVED: its partner is condemned"
+  } else {
+    "REMOVED: changing this axle costs less than keeping it"
+  }
+}
+
+fn replacement_row(rules: Rules, entries: [Entry], entry: Entry, cut: Length) -> List<Text> {
+  at = entry.wheel.position
+  (side, diameter, flange_wear, loss): (Text, Length, Text, Length) = match entry.spare {
+    some(spare) => (
+      "{at.side.name} (spare {spare.name})",
+      spare.wheel.diameter,
+      "{spare.wheel.wear}",
+      spare.flange_loss,
+    )
+    none => ("{at.side.name} (new)", rules.replacement, "-", 0)
+  }
+
+  reason = cut_reason(rules, entries, entry, loss)
+  [at.bogie, at.axle, side, "{diameter}", flange_wear, "{cut}", "{entry.final_diameter}", reason]
 }
 
 fn rows_for(rules: Rules, entries: [Entry], entry: Entry) -> List<List<Text>> {
@@ -51,15 +75,17 @@ fn rows_for(rules: Rules, entries: [Entry], entry: Entry) -> List<List<Text>> {
   measured: List<Text> = [at.bogie, at.axle, at.side.name, "{wheel.diameter}", "{wheel.wear}"]
   match entry.action {
     :keep(cut) => {
-      [measured + ["{cut}", "{entry.final_diameter}", kept_reason(rules, entries, entry)]]
+      reason = cut_reason(rules, entries, entry, entry.flange_loss)
+      [measured + ["{cut}", "{entry.final_diameter}", reason]]
     }
-    :condemn(cut) => {
-      new: List<Text> = [at.bogie, at.axle, "{at.side.name} (new)", "{rules.replacement}", "-"]
-      [
-        measured + ["-", "-", condemned_reason(rules, entry)],
-        new + ["{cut}", "{entry.final_diameter}", replacement_reason(rules, entries, entry)],
-      ]
-    }
+    :condemn(cut) => [
+      measured + ["-", "-", condemned_reason(rules, entry)],
+      replacement_row(rules, entries, entry, cut),
+    ]
+    :remove(cut) => [
+      measured + ["-", "-", removed_reason(entries, entry)],
+      replacement_row(rules, entries, entry, cut),
+    ]
   }
 }
 
@@ -102,13 +128,13 @@ pub fn render(rules: Rules, entries: [Entry]) -> Text {
 
 // What the wording relies on. It's true of whatever `planner.plan` returns for these rules.
 spec fn is_planned(rules: Rules, entries: [Entry], entry: Entry) -> Bool {
-  planner.is_loss_from_table(rules, entry.wheel, entry.flange_loss)
+  planner.has_table_losses(rules, entry)
     and planner.cut_adds_up(rules, entry)
-    and (entry.action is :condemn(_)) == planner.cannot_be_restored(rules, entry)
+    and (entry.action is :condemn(_)) == depot.is_scrap(rules, entry.wheel)
     and planner.reason_is_true(rules, entries, entry)
 }
 
-// A wheel that stays has one row. A condemned one has no cut, and is followed by its replacement.
+// A wheel that stays has one row. One that leaves has no cut, and is followed by its replacement.
 spec fn tells_truth(rules: Rules, entries: [Entry], entry: Entry, rows: [List<Text>]) -> Bool {
   wheel = entry.wheel
   at = wheel.position
@@ -120,34 +146,60 @@ spec fn tells_truth(rules: Rules, entries: [Entry], entry: Entry, rows: [List<Te
     and match entry.action {
       :keep(cut) => rows[0][5] == "{cut}"
         and rows[0][6] == "{entry.final_diameter}"
-        and is_true_of_kept(rules, entries, entry, cut, rows[0][7])
+        and is_true_of_cut(rules, entries, entry, entry.flange_loss, cut, rows[0][7])
       :condemn(cut) => rows[0][5] == "-"
         and rows[0][6] == "-"
         and is_true_of_condemned(rules, entry, rows[0][7])
-        and rows[1][2] == "{at.side.name} (new)"
-        and rows[1][3] == "{rules.replacement}"
-        and rows[1][4] == "-"
-        and rows[1][5] == "{cut}"
-        and rows[1][6] == "{entry.final_diameter}"
-        and if cut == 0 {
-          rows[1][7] == "needs no cut"
-        } else {
-          blames_truly(rules, entries, entry, rows[1][7], "")
-        }
+        and shows_replacement(rules, entries, entry, cut, rows[1])
+      :remove(cut) => rows[0][5] == "-"
+        and rows[0][6] == "-"
+        and is_true_of_removed(entries, entry, rows[0][7])
+        and shows_replacement(rules, entries, entry, cut, rows[1])
     }
 }
 
-spec fn is_true_of_kept(
+spec fn shows_replacement(
   rules: Rules,
   entries: [Entry],
   entry: Entry,
   cut: Length,
+  row: [Text],
+) -> Bool {
+  side = entry.wheel.position.side
+  row.size == 8 and row[5] == "{cut}" and row[6] == "{entry.final_diameter}" and match entry.spare {
+    some(spare) => row[2] == "{side.name} (spare {spare.name})"
+      and row[3] == "{spare.wheel.diameter}"
+      and row[4] == "{spare.wheel.wear}"
+      and is_true_of_cut(rules, entries, entry, spare.flange_loss, cut, row[7])
+    none => row[2] == "{side.name} (new)"
+      and row[3] == "{rules.replacement}"
+      and row[4] == "-"
+      and is_true_of_cut(rules, entries, entry, 0, cut, row[7])
+  }
+}
+
+spec fn is_true_of_cut(
+  rules: Rules,
+  entries: [Entry],
+  entry: Entry,
+  loss: Length,
+  cut: Length,
   reason: Str,
 ) -> Bool {
   if cut == 0 { return reason == "needs no cut" }
-  if cut == entry.flange_loss { return reason == "restores its flange" }
-  if entry.flange_loss == 0 { return blames_truly(rules, entries, entry, reason, "") }
-  blames_truly(rules, entries, entry, reason, " (its flange needs {entry.flange_loss})")
+  if cut == loss { return reason == "restores its flange" }
+  if loss == 0 { return blames_truly(rules, entries, entry, reason, "") }
+  blames_truly(rules, entries, entry, reason, " (its flange needs {loss})")
+}
+
+// `planner.plan` claims that any plan with fewer changes than its own costs more.
+spec fn is_true_of_removed(entries: [Entry], entry: Entry, reason: Str) -> Bool {
+  has_condemned_partner = any other in entries {
+    are_partners(entry.wheel.position, other.wheel.position) and other.action is :condemn(_)
+  }
+
+  if has_condemned_partner { return reason == "REMOVED: its partner is condemned" }
+  reason == "REMOVED: changing this axle costs less than keeping it"
 }
 
 spec fn is_true_of_condemned(rules: Rules, entry: Entry, reason: Str) -> Bool {
@@ -178,6 +230,10 @@ spec fn blames_truly(
   at = neighbor.wheel.position
   planner.holds_down(rules, neighbor, entry, cause.scope) and match neighbor.action {
     :keep(_) => reason == "{cause.scope.name} limit: {gap} above {at}{ending}"
-    :condemn(_) => reason == "{cause.scope.name} limit: {gap} above the new {at}{ending}"
+    :condemn(_) | :remove(_) => match neighbor.spare {
+      some(spare) =>
+        reason == "{cause.scope.name} limit: {gap} above spare {spare.name} {at.side.name}{ending}"
+      none => reason == "{cause.scope.name} limit: {gap} above the new {at}{ending}"
+    }
   }
 }

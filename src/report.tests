@@ -1,4 +1,4 @@
-import ./fixtures { usual_rules, vehicle }
+import ./fixtures { stock_of, usual_rules, vehicle }
 import ./length { Length }
 
 fn report_of(measurements: [(Length, Length)], rules: Rules = usual_rules()) -> Text {
@@ -51,4 +51,24 @@ test "a replacement that holds a wheel down isn't mistaken for the condemned whe
   expect lines[2].ends_with("845.00     -  0.00  845.00  needs no cut")
   expect lines[3].ends_with("4.00  846.00  axle limit: 1.00 above the new bogie 1 axle 1 left")
   expect lines[5] == "2 wheels on 1 axle in 1 bogie: 1 to cut, 0 to leave, 1 condemned."
+}
+
+fn report_with(spares: [(Length, Length)], measurements: [(Length, Length)]) -> Text {
+  rules = Rules { ..usual_rules(), change_cost: 10 }
+  render(rules, planner.plan(rules, vehicle(measurements), stock_of(spares)))
+}
+
+test "a wheel that leaves has no cut, and a spare has its own figures and reason" {
+  spares: List<(Length, Length)> = [(902, 3), (904, 2), (900, 0), (900, 0)]
+  report = report_with(spares, [(900, 0), (839, 0), (850, 0), (850, 0), (900, 0), (900, 0)])
+  expect report.lines()[1..9].join("\n") == """
+    1      1     left                900.00  0.00     -       -  REMOVED: its partner is condemned
+    1      1     left (spare W1)     902.00  3.00  6.00  896.00  restores its flange
+    1      1     right               839.00  0.00     -       -  CONDEMNED: already below the minimum diameter of 840.00
+    1      1     right (spare W1)    904.00  2.00  7.00  897.00  axle limit: 1.00 above spare W1 left (its flange needs 6.00)
+    1      2     left                850.00  0.00     -       -  REMOVED: changing this axle costs less than keeping it
+    1      2     left (spare W2)     900.00  0.00  0.00  900.00  needs no cut
+    1      2     right               850.00  0.00     -       -  REMOVED: changing this axle costs less than keeping it
+    1      2     right (spare W2)    900.00  0.00  0.00  900.00  needs no cut
+    """
 }
