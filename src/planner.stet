@@ -28,6 +28,18 @@ pub data Entry {
   cause: Cause?,
 }
 
+// The cut on the wheel that ends up in this place.
+pub fn Entry.cut(self) -> Length {
+  match @action {
+    :keep(cut) | :condemn(cut) | :remove(cut) => cut
+  }
+}
+
+// The part of that cut which the wheel's own flange doesn't need.
+pub fn Entry.matching_cut(self) -> Length {
+  @cut() - if @action is :keep(_) { @flange_loss } else { @spare?.flange_loss else 0 }
+}
+
 pub data TooManyAxles { count: Int }
 
 pub TooManyAxles is Shown {

@@ -90,15 +90,35 @@ fn rows_for(rules: Rules, entries: [Entry], entry: Entry) -> List<List<Text>> {
 }
 
 // Counting the axles and bogies shows up one that was left out or misspelled.
-fn totals(entries: [Entry]) -> Text {
+fn counts(entries: [Entry], has_stock: Bool) -> Text {
   positions = entries.map(entry => entry.wheel.position)
   axles = Set.of(positions.map(at => (at.bogie, at.axle))).size.with_noun("axle", "axles")
   bogies = Set.of(positions.map(at => at.bogie)).size.with_noun("bogie", "bogies")
   to_cut = entries.count(entry => entry.action is :keep(cut) and cut > 0)
   condemned = entries.count(entry => entry.action is :condemn(_))
-  untouched = entries.size - to_cut - condemned
+  untouched = entries.count(entry => entry.action is :keep(0))
+  removed = entries.count(entry => entry.action is :remove(_))
+  ending: Text = if has_stock { ", {removed} removed." } else { "." }
   "{entries.size.with_commas()} wheels on {axles} in {bogies}: {to_cut.with_commas()} to cut, "
-    + "{untouched.with_commas()} to leave, {condemned.with_commas()} condemned."
+    + "{untouched.with_commas()} to leave, {condemned.with_commas()} condemned{ending}"
+}
+
+// Several cuts may come to more than a Length can hold.
+fn total(sizes: [Length]) -> Text {
+  hundredths = sizes.sum(size => i128(size.units))
+  "{hundredths / 100}.{Int(hundredths % 100).zero_pad(2)}"
+}
+
+fn metal_totals(entries: [Entry]) -> Text {
+  changed = entries.count(entry => entry.action is not :keep(_)) / 2
+  metal = total(entries.map(entry => entry.cut()))
+  matching_metal = total(entries.map(entry => entry.matching_cut()))
+  "Wheelsets changed: {changed}. Metal cut: {metal}, of which {matching_metal} is for matching."
+}
+
+fn totals(entries: [Entry], has_stock: Bool) -> Text {
+  first_line = counts(entries, has_stock)
+  if has_stock { "{first_line}\n{metal_totals(entries)}" } else { first_line }
 }
 
 fn table_rows(rules: Rules, entries: [Entry]) -> List<List<Text>> {
@@ -112,13 +132,13 @@ fn table_rows(rules: Rules, entries: [Entry]) -> List<List<Text>> {
   rows
 }
 
-pub fn render(rules: Rules, entries: [Entry]) -> Text {
+pub fn render(rules: Rules, entries: [Entry], has_stock: Bool = false) -> Text {
   proved require every entry in entries { is_planned(rules, entries, entry) }
   claim result.starts_with(unicode.format_table(table_rows(rules, entries), alignments))
 
   """
     {unicode.format_table(table_rows(rules, entries), alignments)}
-    {totals(entries)}
+    {totals(entries, has_stock)}
     Sizes are in mm. A cut is what comes off the diameter, so its depth is half that.
 
     """

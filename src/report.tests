@@ -55,7 +55,7 @@ test "a replacement that holds a wheel down isn't mistaken for the condemned whe
 
 fn report_with(spares: [(Length, Length)], measurements: [(Length, Length)]) -> Text {
   rules = Rules { ..usual_rules(), change_cost: 10 }
-  render(rules, planner.plan(rules, vehicle(measurements), stock_of(spares)))
+  render(rules, planner.plan(rules, vehicle(measurements), stock_of(spares)), has_stock: true)
 }
 
 test "a wheel that leaves has no cut, and a spare has its own figures and reason" {
@@ -71,4 +71,17 @@ test "a wheel that leaves has no cut, and a spare has its own figures and reason
     1      2     right               850.00  0.00     -       -  REMOVED: changing this axle costs less than keeping it
     1      2     right (spare W2)    900.00  0.00  0.00  900.00  needs no cut
     """
+  expect report.lines()[12..14] == [
+    "6 wheels on 3 axles in 2 bogies: 0 to cut, 2 to leave, 1 condemned, 3 removed.",
+    "Wheelsets changed: 2. Metal cut: 13.00, of which 1.00 is for matching.",
+  ]
+}
+
+test "the totals may be more than the largest size" {
+  huge: Length = 92_233_720_368_547_758.07
+  entries =
+    planner.plan(usual_rules(), vehicle([(huge, 3), (huge, 0), (huge, 0), (900, 0)]), stock_of([]))
+  expect metal_totals(entries)
+    == "Wheelsets changed: 0. "
+      + "Metal cut: 276701161105640563.21, of which 276701161105640557.21 is for matching."
 }
