@@ -1,23 +1,28 @@
-// reprofile WHEELS --rules RULES
+// reprofile WHEELS --rules RULES [--spares SPARES]
 //
-// Reads the two files and prints the plan. It prints nothing to standard output unless both files
-// are sound.
+// Reads the files and prints the plan. It prints nothing to standard output unless they're all
+// sound.
 import cli
 import io
 import system
-import ./depot
+import ./depot { DiameterRange }
 import ./planner
 import ./report
 import ./rules_file
+import ./spares_file
+import ./stock { Stock }
 import ./wheels_file
 
 // Plans the smallest lathe cuts that restore a vehicle's flanges and keep its diameters matched.
 data Options {
-  wheels: cli.File,  // the measurements: CSV with the columns bogie, axle, side, diameter and wear
-  rules: cli.File,   // the depot's wear table, diameters and limits
+  wheels: cli.File,   // the measurements: CSV with the columns bogie, axle, side, diameter and wear
+  rules: cli.File,    // the depot's wear table, diameters and limits
+  spares: cli.File?,  // change whole wheelsets, choosing from the spares in this CSV
 }
 
-Options is cli.Cli { wheels as "WHEELS", rules as "-r --rules RULES" }
+Options is cli.Cli {
+  wheels as "WHEELS", rules as "-r --rules RULES", spares as "--spares SPARES"
+}
 
 // The ways that a run can fail. Each one holds the message for the user.
 type Failure = invalid(Text) | read_failed(Text) | write_failed(Text)
@@ -26,20 +31,36 @@ fn read_file(path: Path) -> Text {
   io.read_text(path) catch e { fail Failure.read_failed("{e.unquoted()}") }
 }
 
-fn run(rules_path: Path, wheels_path: Path) {
-  // Nothing is printed until both files have been accepted and planned.
+fn read_stock(spares_path: Path?, range: DiameterRange?) -> Stock? {
+  claim if succeeds { (result is none) == (spares_path is none) }
+  claim if succeeds and spares_path is some(path) {
+    any spares_file.parse(text, checked_range) returned spares {
+      read_file(path) returned text and checked_range == range and result == spares
+    }
+  }
+
+  path = try spares_path
+  text = read_file(path)
+  spares_file.parse(text, range) catch e { fail Failure.invalid("{path}: {e}") }
+}
+
+fn run(rules_path: Path, wheels_path: Path, spares_path: Path?) {
+  // Nothing is printed until all the files have been accepted and planned.
   claim before io.with_stdout(_) {
-    rules_file.parse returned _ and wheels_file.parse returned _ and planner.plan returned _
+    rules_file.parse returned _
+      and wheels_file.parse returned _
+      and read_stock returned _
+      and planner.plan returned _
   }
 
   claim never uses Stdout except [io.with_stdout]
 
   // Only a vehicle that fits the rules is ever planned.
-  claim before planner.plan(rules, wheels) {
+  claim before planner.plan(rules, wheels, _) {
     depot.fits_layout(rules, wheels) and depot.fits_range(rules.diameter_range, wheels)
   }
 
-  // All that's printed is the report of the plan for what these two files say, and they fit.
+  // All that's printed is the report of the plan for what these files say, and they fit.
   claim if succeeds {
     any rules_file.parse(rules_text) returned rules {
       any wheels_file.parse(wheels_text, _) returned wheels {
@@ -47,7 +68,16 @@ fn run(rules_path: Path, wheels_path: Path) {
           and read_file(wheels_path) returned wheels_text
           and depot.fits_layout(rules, wheels)
           and depot.fits_range(rules.diameter_range, wheels)
-          and io.printed() == report.render(rules, planner.plan(rules, wheels)).bytes
+          and any read_stock(path, range) returned spares {
+            identical(path, spares_path)
+              and range == rules.diameter_range
+              and io.printed()
+                == report.render(
+                  rules,
+                  planner.plan(rules, wheels, spares),
+                  spares is not none,
+                ).bytes
+          }
       }
     }
   }
@@ -60,8 +90,12 @@ fn run(rules_path: Path, wheels_path: Path) {
   }
 
   rules.check_layout(wheels) catch e { fail Failure.invalid("{wheels_path}: {e}") }
-  entries = planner.plan(rules, wheels) catch e { fail Failure.invalid("{wheels_path}: {e}") }
-  io.with_stdout(print => print(report.render(rules, entries))) catch e {
+  spares = read_stock(spares_path, rules.diameter_range)
+  entries = planner.plan(rules, wheels, spares) catch e {
+    fail Failure.invalid("{wheels_path}: {e}")
+  }
+
+  io.with_stdout(print => print(report.render(rules, entries, spares is not none))) catch e {
     fail Failure.write_failed("the plan is incomplete: {e.text()}")
   }
 }
@@ -79,7 +113,7 @@ fn main() -> u8 {
   claim never uses Stdout except [run, cli.read, cli.report]  // cli prints --help.
 
   options = cli.read<Options>("reprofile") catch e { return cli.report(e) }
-  run(options.rules.path(), options.wheels.path()) catch failure {
+  run(options.rules.path(), options.wheels.path(), options.spares?.path()) catch failure {
     return match failure {
       :invalid(message) => report_error(1, message)
       :read_failed(message) => report_error(2, message)

@@ -5,6 +5,8 @@ import ./model { Extras, Job, Sample }
 const example_rules: [u8] = embed "../examples/depot.rules"
 const example_wheels: [u8] = embed "../examples/coach.csv"
 const example_plan: [u8] = embed "../examples/coach.plan"
+const example_spares: [u8] = embed "../examples/spares.csv"
+const example_spares_plan: [u8] = embed "../examples/coach-spares.plan"
 
 // The example's figures, with no optional setting.
 const bare_rules = """
@@ -21,11 +23,13 @@ const bare_rules = """
   """
 
 const header = "bogie,axle,side,diameter,wear\n"
+const stock_header = "wheelset,side,diameter,wear\n"
 
 fn with_examples(scene: fn()) {
   scenarios.run(main, autostart: false, () => {
     write_file("rules", example_rules)
     write_file("wheels", example_wheels)
+    write_file("spares", example_spares)
     scene()
   })
 }
@@ -35,10 +39,12 @@ fn refusal(exit_code: u8, message: Str) -> CommandResult {
 }
 
 // Runs the command on these measurements, with `settings` added to the bare rules.
-fn run_with(settings: Str, wheels: Str) -> CommandResult {
+fn run_with(settings: Str, wheels: Str, spares: Str? = none) -> CommandResult {
   write_file("rules", "{bare_rules}\n{settings}\n")
   write_file("wheels", wheels)
-  run_command("wheels --rules rules")
+  stock_text = spares else return run_command("wheels --rules rules")
+  write_file("spares", stock_text)
+  run_command("wheels --rules rules --spares spares")
 }
 
 test "the example's plan is printed" with scenarios {
@@ -195,6 +201,200 @@ test "a mistake in a row comes before a wrong layout, and that before wear beyon
   })
 }
 
+test "the example's plan with spares is printed" with scenarios {
+  with_examples(() => {
+    expect run_command("wheels --rules rules --spares spares")
+      == CommandResult { stdout: example_spares_plan.utf8_lossy() }
+  })
+}
+
+test "a small worn wheel's axle is changed, if that saves more than it costs" with scenarios {
+  with_examples(() => {
+    wheels = header
+      + "A,1,left,900,0\nA,1,right,900,0\nA,2,left,900,0\nA,2,right,900,0\n"
+      + "B,1,left,900,0\nB,1,right,900,0\nB,2,left,854,6\nB,2,right,900,0\n"
+    spares = stock_header + "W17,left,880,0\nW17,right,880,0\nW40,left,893,0\nW40,right,893.50,0\n"
+    plan = """
+      Bogie  Axle  Side               Diameter  Wear   Cut   Final  Reason
+      A      1     left                 900.00  0.00  0.00  900.00  needs no cut
+      A      1     right                900.00  0.00  0.00  900.00  needs no cut
+      A      2     left                 900.00  0.00  0.00  900.00  needs no cut
+      A      2     right                900.00  0.00  0.00  900.00  needs no cut
+      B      1     left                 900.00  0.00  2.00  898.00  bogie limit: 5.00 above spare W40 left
+      B      1     right                900.00  0.00  2.00  898.00  bogie limit: 5.00 above spare W40 left
+      B      2     left                 854.00  6.00     -       -  REMOVED: changing this axle costs less than keeping it
+      B      2     left (spare W40)     893.00  0.00  0.00  893.00  needs no cut
+      B      2     right                900.00  0.00     -       -  REMOVED: changing this axle costs less than keeping it
+      B      2     right (spare W40)    893.50  0.00  0.00  893.50  needs no cut
+
+      8 wheels on 4 axles in 2 bogies: 2 to cut, 4 to leave, 0 condemned, 2 removed.
+      Wheelsets changed: 1. Metal cut: 4.00, of which 4.00 is for matching.
+      Sizes are in mm. A cut is what comes off the diameter, so its depth is half that.
+
+      """
+    expect run_with("diameter range 800 to 925\nchange costs 40", wheels, spares)
+      == CommandResult { stdout: plan }
+  })
+}
+
+test "without a stock, the cost of a change makes no difference" with scenarios {
+  with_examples(() => {
+    wheels = header
+      + "A,1,left,900,0\nA,1,right,900,0\nA,2,left,900,0\nA,2,right,900,0\n"
+      + "B,1,left,900,0\nB,1,right,900,0\nB,2,left,854,6\nB,2,right,900,0\n"
+    plan = """
+      Bogie  Axle  Side   Diameter  Wear    Cut   Final  Reason
+      A      1     left     900.00  0.00  48.00  852.00  vehicle limit: 12.00 above bogie B axle 2 left
+      A      1     right    900.00  0.00  48.00  852.00  vehicle limit: 12.00 above bogie B axle 2 left
+      A      2     left     900.00  0.00  48.00  852.00  vehicle limit: 12.00 above bogie B axle 2 left
+      A      2     right    900.00  0.00  48.00  852.00  vehicle limit: 12.00 above bogie B axle 2 left
+      B      1     left     900.00  0.00  55.00  845.00  bogie limit: 5.00 above bogie B axle 2 left
+      B      1     right    900.00  0.00  55.00  845.00  bogie limit: 5.00 above bogie B axle 2 left
+      B      2     left     854.00  6.00  14.00  840.00  restores its flange
+      B      2     right    900.00  0.00  59.00  841.00  axle limit: 1.00 above bogie B axle 2 left
+
+      8 wheels on 4 axles in 2 bogies: 8 to cut, 0 to leave, 0 condemned.
+      Sizes are in mm. A cut is what comes off the diameter, so its depth is half that.
+
+      """
+    expect run_with("diameter range 800 to 925\nchange costs 40", wheels)
+      == CommandResult { stdout: plan }
+  })
+}
+
+test "the spares are chosen for the whole vehicle, and a partner's wear doesn't stop that"
+    with scenarios {
+  with_examples(() => {
+    wheels = header
+      + "A,1,left,838,0\nA,1,right,860,9\nA,2,left,870,0\nA,2,right,870,0\n"
+      + "B,1,left,850,6\nB,1,right,850,6\nB,2,left,862,0\nB,2,right,862,0\n"
+    spares = stock_header + "W1,left,866,0\nW1,right,866,0\nW2,left,875,0\nW2,right,875,0\n"
+    plan = """
+      Bogie  Axle  Side              Diameter  Wear   Cut   Final  Reason
+      A      1     left                838.00  0.00     -       -  CONDEMNED: already below the minimum diameter of 840.00
+      A      1     left (spare W2)     875.00  0.00  1.00  874.00  vehicle limit: 12.00 above bogie B axle 2 left
+      A      1     right               860.00  9.00     -       -  REMOVED: its partner is condemned
+      A      1     right (spare W2)    875.00  0.00  1.00  874.00  vehicle limit: 12.00 above bogie B axle 2 left
+      A      2     left                870.00  0.00  0.00  870.00  needs no cut
+      A      2     right               870.00  0.00  0.00  870.00  needs no cut
+      B      1     left                850.00  6.00     -       -  CONDEMNED: its flange needs 14.00, which would take it below the minimum diameter of 840.00
+      B      1     left (spare W1)     866.00  0.00  0.00  866.00  needs no cut
+      B      1     right               850.00  6.00     -       -  CONDEMNED: its flange needs 14.00, which would take it below the minimum diameter of 840.00
+      B      1     right (spare W1)    866.00  0.00  0.00  866.00  needs no cut
+      B      2     left                862.00  0.00  0.00  862.00  needs no cut
+      B      2     right               862.00  0.00  0.00  862.00  needs no cut
+
+      8 wheels on 4 axles in 2 bogies: 0 to cut, 4 to leave, 3 condemned, 1 removed.
+      Wheelsets changed: 2. Metal cut: 2.00, of which 2.00 is for matching.
+      Sizes are in mm. A cut is what comes off the diameter, so its depth is half that.
+
+      """
+    expect run_with("diameter range 800 to 925", wheels, spares) == CommandResult { stdout: plan }
+  })
+}
+
+test "unfit spares are passed over, and a new wheelset makes up the number" with scenarios {
+  with_examples(() => {
+    wheels = header + "A,1,left,841,2\nA,1,right,841,2\nA,2,left,839,0\nA,2,right,839,0\n"
+    spares = stock_header
+      + "W1,left,845,3\nW1,right,846,0\nW2,left,918,7\nW2,right,918,0\n"
+      + "W3,left,917,0\nW3,right,917,0\n"
+    plan = """
+      Bogie  Axle  Side              Diameter  Wear   Cut   Final  Reason
+      A      1     left                841.00  2.00     -       -  CONDEMNED: its flange needs 4.00, which would take it below the minimum diameter of 840.00
+      A      1     left (spare W3)     917.00  0.00  0.00  917.00  needs no cut
+      A      1     right               841.00  2.00     -       -  CONDEMNED: its flange needs 4.00, which would take it below the minimum diameter of 840.00
+      A      1     right (spare W3)    917.00  0.00  0.00  917.00  needs no cut
+      A      2     left                839.00  0.00     -       -  CONDEMNED: already below the minimum diameter of 840.00
+      A      2     left (new)          920.00     -  0.00  920.00  needs no cut
+      A      2     right               839.00  0.00     -       -  CONDEMNED: already below the minimum diameter of 840.00
+      A      2     right (new)         920.00     -  0.00  920.00  needs no cut
+
+      4 wheels on 2 axles in 1 bogie: 0 to cut, 0 to leave, 4 condemned, 0 removed.
+      Wheelsets changed: 2. Metal cut: 0.00, of which 0.00 is for matching.
+      Sizes are in mm. A cut is what comes off the diameter, so its depth is half that.
+
+      """
+    expect run_with("diameter range 800 to 925", wheels, spares) == CommandResult { stdout: plan }
+  })
+}
+
+test "a change that saves just what it costs isn't made" with scenarios {
+  with_examples(() => {
+    wheels = header + "A,1,left,880,0\nA,1,right,880,0\nA,2,left,870,0\nA,2,right,870,0\n"
+    spares = stock_header + "W1,left,880,0\nW1,right,880,0\n"
+    plan = """
+      Bogie  Axle  Side   Diameter  Wear   Cut   Final  Reason
+      A      1     left     880.00  0.00  5.00  875.00  bogie limit: 5.00 above bogie A axle 2 left
+      A      1     right    880.00  0.00  5.00  875.00  bogie limit: 5.00 above bogie A axle 2 left
+      A      2     left     870.00  0.00  0.00  870.00  needs no cut
+      A      2     right    870.00  0.00  0.00  870.00  needs no cut
+
+      4 wheels on 2 axles in 1 bogie: 2 to cut, 2 to leave, 0 condemned, 0 removed.
+      Wheelsets changed: 0. Metal cut: 10.00, of which 10.00 is for matching.
+      Sizes are in mm. A cut is what comes off the diameter, so its depth is half that.
+
+      """
+    expect run_with("diameter range 800 to 925\nchange costs 10", wheels, spares)
+      == CommandResult { stdout: plan }
+  })
+}
+
+test "with an empty stock, a whole new wheelset is fitted" with scenarios {
+  with_examples(() => {
+    wheels = header + "A,1,left,900,0\nA,1,right,900,0\nA,2,left,845,3\nA,2,right,846,0\n"
+    spares = stock_header
+    plan = """
+      Bogie  Axle  Side         Diameter  Wear    Cut   Final  Reason
+      A      1     left           900.00  0.00   0.00  900.00  needs no cut
+      A      1     right          900.00  0.00   0.00  900.00  needs no cut
+      A      2     left           845.00  3.00      -       -  CONDEMNED: its flange needs 6.50, which would take it below the minimum diameter of 840.00
+      A      2     left (new)     920.00     -  15.00  905.00  bogie limit: 5.00 above bogie A axle 1 left
+      A      2     right          846.00  0.00      -       -  REMOVED: its partner is condemned
+      A      2     right (new)    920.00     -  15.00  905.00  bogie limit: 5.00 above bogie A axle 1 left
+
+      4 wheels on 2 axles in 1 bogie: 0 to cut, 2 to leave, 1 condemned, 1 removed.
+      Wheelsets changed: 1. Metal cut: 30.00, of which 30.00 is for matching.
+      Sizes are in mm. A cut is what comes off the diameter, so its depth is half that.
+
+      """
+    expect run_with("diameter range 800 to 925", wheels, spares) == CommandResult { stdout: plan }
+  })
+}
+
+test "a mistake in the stock names its file and line" with scenarios {
+  with_examples(() => {
+    write_file(
+      "twice",
+      stock_header + "W17,left,880,0\nW17,right,880,0\nw17,left,860,0\nw17,right,860,0\n",
+    )
+    expect run_command("wheels -r rules --spares twice")
+      == refusal(1, "twice: line 4: spare W17 left is already on line 2")
+    write_file("typo", stock_header + "W17,left,8800,0\nW17,right,880,0\n")
+    expect run_command("wheels -r rules --spares typo")
+      == refusal(1, "typo: line 2: the diameter 8800.00 is outside the range 800.00 to 925.00")
+    expect run_command("wheels -r rules --spares x") == refusal(2, "x: no such file or folder")
+    expect run_command("wheels -r rules --spares").exit_code == 2
+    expect run_command("wheels -r rules --spares x --spares spares").exit_code == 0
+  })
+}
+
+test "the stock is checked after the layout, and before the count of axles and the wear"
+    with scenarios {
+  with_examples(() => {
+    worn = header + List.filled_by(7, i => "A,{i},left,900,7\nA,{i},right,900,0\n").join("")
+    expect run_with("layout 6", worn, "").stderr.contains("wheels: expected the layout")
+    expect run_command("wheels -r rules --spares x").stderr.contains("wheels: expected the layout")
+    expect run_with("layout 7", worn, "")
+      == refusal(1, "spares: line 1: the header has no \"wheelset\" column")
+    expect run_with("layout 7", worn, stock_header) == refusal(
+      1,
+      "wheels: too many axles to choose spares for: there are 7, and there may be at most 6",
+    )
+    expect run_with("layout 7", worn).stderr.contains("beyond the wear table")
+  })
+}
+
 test "only the first mistake is reported, and the rules come first" with scenarios {
   with_examples(() => {
     write_file("rules", "axle limit 1\naxle limit 2\nnonsense")
@@ -219,7 +419,15 @@ test "a name can't send control characters to the terminal" with scenarios {
     write_file("rules", bare_rules)
     write_file("half", one_wheel)
     write_file("whole", one_wheel + "\u{1b}[2J,1,right,890,0\n")
-    for printed in [run_command("half -r rules").stderr, run_command("whole -r rules").stdout] {
+    one_spare = stock_header + "\u{1b}[2J,left,855,0\n"
+    write_file("odd", one_spare)
+    write_file("pair", one_spare + "\u{1b}[2J,right,857,0\n")
+    for printed in [
+      run_command("half -r rules").stderr,
+      run_command("whole -r rules").stdout,
+      run_command("wheels -r rules --spares odd").stderr,
+      run_command("wheels -r rules --spares pair").stdout,
+    ] {
       expect printed.contains("[2J") and not printed.contains("\u{1b}")
     }
   })

@@ -1,0 +1,15 @@
+Bogie  Axle  Side               Diameter  Wear    Cut   Final  Reason
+A      1     left                 860.00  5.20  14.00  846.00  restores its flange
+A      1     right                860.50  0.80  13.50  847.00  axle limit: 1.00 above bogie A axle 1 left
+A      2     left                 858.00  1.60   7.00  851.00  bogie limit: 5.00 above bogie A axle 1 left (its flange needs 4.00)
+A      2     right                850.50  0.40   0.00  850.50  needs no cut
+B      1     left                 861.00  0.50   3.00  858.00  vehicle limit: 12.00 above bogie A axle 1 left
+B      1     right                857.50  0.30   0.00  857.50  needs no cut
+B      2     left                 853.00  5.50      -       -  CONDEMNED: its flange needs 14.00, which would take it below the minimum diameter of 840.00
+B      2     left (spare W22)     860.00  1.50   4.00  856.00  restores its flange
+B      2     right                854.00  0.90      -       -  REMOVED: its partner is condemned
+B      2     right (spare W22)    857.50  0.20   0.50  857.00  axle limit: 1.00 above spare W22 left
+
+8 wheels on 4 axles in 2 bogies: 4 to cut, 2 to leave, 1 condemned, 1 removed.
+Wheelsets changed: 1. Metal cut: 42.00, of which 20.00 is for matching.
+Sizes are in mm. A cut is what comes off the diameter, so its depth is half that.
