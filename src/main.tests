@@ -1,6 +1,6 @@
 // These tests run the real main on a simulated machine.
 import server/scenarios { CommandResult, run_command, start_command, write_file }
-import ./model { Extras, Job, Sample }
+import ./model { Extras, Job, Sample, SampleStock }
 
 const example_rules: [u8] = embed "../examples/depot.rules"
 const example_wheels: [u8] = embed "../examples/coach.csv"
@@ -453,6 +453,23 @@ test "a damaged file gives a plan or an error, and never both" (
   })
 }
 
+test "a damaged stock gives a plan or an error, and never both" (position: u16, new_byte: u8?)
+    with scenarios {
+  var damaged = copy example_spares
+  index = Int(position) % damaged.size
+  if new_byte is some(byte) { damaged[index] = byte } else { damaged.truncate(index) }
+  with_examples(() => {
+    write_file("spares", damaged)
+    outcome = run_command("wheels -r rules --spares spares")
+    if outcome.exit_code == 0 {
+      expect outcome.stdout.contains("Wheelsets changed: 1.") and outcome.stderr == ""
+    } else {
+      expect outcome.exit_code == if damaged.utf8() is none { 2 } else { 1 }
+      expect outcome.stdout == "" and outcome.stderr.starts_with("reprofile: spares: ")
+    }
+  })
+}
+
 test "a reader that goes away ends the tool with 141" with scenarios {
   with_examples(() => {
     process = start_command("wheels -r rules")
@@ -462,17 +479,24 @@ test "a reader that goes away ends the tool with 141" with scenarios {
 }
 
 // Returns the report or the refusal, having checked every byte of it.
-fn expect_model_report(sample: Sample, extras: Extras = Extras {}) -> Text {
-  job = Job(sample, extras)
+fn expect_model_report(
+  sample: Sample,
+  extras: Extras = Extras {},
+  stock: SampleStock? = none,
+) -> Text {
+  job = Job(sample, extras, stock)
   write_file("rules", job.rules_text())
   write_file("wheels", job.wheels_text())
+  if job.spares_text() is some(text) { write_file("spares", text) }
+  outcome =
+    run_command(if stock is none { "wheels -r rules" } else { "wheels -r rules --spares spares" })
   if job.refusal() is some(message) {
-    expect run_command("wheels -r rules") == refusal(1, "wheels: {message}")
+    expect outcome == refusal(1, "wheels: {message}")
     return message
   }
 
   report = job.report()
-  expect run_command("wheels -r rules") == CommandResult { stdout: report }
+  expect outcome == CommandResult { stdout: report }
   report
 }
 
@@ -541,6 +565,38 @@ test "a file that fits has the same plan as with no checks, and others are refus
       "beyond the wear table",
     ] {
       expect outputs.count(text => text.contains(words)) >= 20
+    }
+  })
+}
+
+test "with spares, the whole report is that of the model, which tries every choice" (
+  sample: Sample,
+  stock: SampleStock,
+) with scenarios {
+  set_time_limit(120s)
+  with_examples(() => { _ = expect_model_report(sample, stock: stock) })
+}
+
+test "with spares, it's the model's on 400 vehicles, which give every kind of change"
+    with scenarios {
+  set_time_limit(120s)
+  with_examples(() => {
+    outputs = List.filled_by(400, seed => {
+      sample = model.even_sample(u32(seed), is_overworn: seed % 3 == 0)
+      expect_model_report(sample, stock: model.even_stock(u32(seed)))
+    })
+
+    for words in [
+      "its partner is condemned",
+      "costs less than keeping it",
+      "(spare W7)",
+      "(new)",
+      "above spare",
+      "above the new",
+      "Wheelsets changed: 0",
+      "beyond the wear table",
+    ] {
+      expect outputs.count(text => text.contains(words)) >= 10
     }
   })
 }

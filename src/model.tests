@@ -51,7 +51,15 @@ pub data Extras {
   vehicle_cells: List<VehicleCell>? = none,  // for the first rows, and any others are empty
 }
 
-data Wheel { bogie: Int, axle: Int, side: Text, diameter: Int, wear: Int }
+// The model tries every choice, so a stock is small. Spares with 6 steps of wear get 7.
+pub type SampleSpares = List<(SampleWheel, SampleWheel)> where it.size <= 3
+pub data SampleStock { spares: SampleSpares, change_cost: Small? }
+
+data Tread { diameter: Int, wear: Int }
+data Spare { name: Text, left: Tread, right: Tread }
+type Source = kept | from_stock(Spare) | brand_new
+
+data Wheel { bogie: Int, axle: Int, side: Text, diameter: Int, wear: Int, source: Source = :kept }
 
 pub type Job {
   minimum: Int,
@@ -62,11 +70,13 @@ pub type Job {
   layout: List<Int>?,
   range: (Int, Int)?,
   vehicle_cells: List<VehicleCell>?,
+  stock: List<Spare>?,
+  change_cost: Int?,
   step: Int,
   order_seed: u32,
 }
 
-pub fn Job.new(sample: Sample, extras: Extras) -> Job {
+pub fn Job.new(sample: Sample, extras: Extras, stock: SampleStock?) -> Job {
   step: Int = sample.step
   minimum = 84_000 + Int(sample.minimum_extra)
   var wear_rows = List<(Int, Int)>(), loss = 0
@@ -112,9 +122,23 @@ pub fn Job.new(sample: Sample, extras: Extras) -> Job {
       (low, minimum + max(steps_above_minimum(range.top_extra), 0) * step)
     }),
     vehicle_cells: extras.vehicle_cells,
+    stock: stock.map(given => List.filled_by(given.spares.size, i => {
+      (left, right) = given.spares[i]
+      Spare {
+        name: "W{9 - i}",
+        left: tread_for(left, minimum, step),
+        right: tread_for(right, minimum, step),
+      }
+    })),
+    change_cost: (stock?.change_cost).map(steps => steps * step),
     step,
     order_seed: sample.order_seed,
   }
+}
+
+fn tread_for(wheel: SampleWheel, minimum: Int, step: Int) -> Tread {
+  wear = if wheel.wear == 6 { 7 } else { wheel.wear }
+  Tread { diameter: minimum + steps_above_minimum(wheel.extra) * step, wear: wear * step }
 }
 
 fn steps_above_minimum(extra: Small) -> Int { extra * (extra + 1) / 2 - 1 }
@@ -177,6 +201,19 @@ pub fn even_extras(seed: u32) -> Extras {
   }
 }
 
+// Most of these spares can be fitted.
+pub fn even_stock(seed: u32) -> SampleStock {
+  var rng = random.new(seed + 1_000_000)
+  SampleStock {
+    spares: List.filled_by(rng.below(4), _ => (even_spare(edit rng), even_spare(edit rng))),
+    change_cost: if rng.below(3) == 0 { none } else { rng.below(7) },
+  }
+}
+
+fn even_spare(edit rng: random.Rng) -> SampleWheel {
+  SampleWheel { extra: max(rng.below(7), rng.below(5)), wear: min(rng.below(7), rng.below(7)) }
+}
+
 // Half of the files draw on just the blanks and one vehicle's spellings.
 fn even_vehicle_cells(edit rng: random.Rng) -> List<VehicleCell> {
   choices = if rng.below(2) == 0 { 6 } else { 8 }
@@ -212,6 +249,7 @@ pub fn Job.rules_text(self) -> Text {
   for (up_to, loss) in @wear_rows { lines.push("wear {mm(up_to)} loses {mm(loss)}") }
   if @layout is some(layout) { lines.push(layout_line(layout)) }
   if @range is some((low, high)) { lines.push("diameter range {mm(low)} to {mm(high)}") }
+  if @change_cost is some(cost) { lines.push("change costs {mm(cost)}") }
   var rng = random.new(@order_seed)
   rng.shuffle(edit lines)
   lines.join("\n")
@@ -230,6 +268,14 @@ pub fn Job.wheels_text(self) -> Text {
   ([header] + lines).join("\n")
 }
 
+// The left wheels come after all the right ones, in the opposite order.
+pub fn Job.spares_text(self) -> Text? {
+  stock = try @stock
+  rights = stock.map(s => "{s.name},right,{mm(s.right.diameter)},{mm(s.right.wear)}\n")
+  lefts = stock.map(s => "{s.name},left,{mm(s.left.diameter)},{mm(s.left.wear)}\n")
+  "wheelset,side,diameter,wear\n" + (rights + lefts.reversed()).join("")
+}
+
 fn Job.is_beyond_table(self, wheel: Wheel) -> Bool { wheel.wear > 6 * @step }
 
 // Beyond the table, this is the least that the wheel could lose.
@@ -240,8 +286,15 @@ fn Job.loss(self, wheel: Wheel) -> Int {
 
 fn Job.is_condemned(self, wheel: Wheel) -> Bool { wheel.diameter - @loss(wheel) < @minimum }
 
+fn Job.has_to_leave(self, wheel: Wheel) -> Bool {
+  if @stock is none { return @is_condemned(wheel) }
+  @wheels.any(other => share("axle", wheel, other) and @is_condemned(other))
+}
+
 // Returns why there's no plan, if there's none.
-pub fn Job.refusal(self) -> Text? { @row_refusal() else @layout_refusal() else @wear_refusal() }
+pub fn Job.refusal(self) -> Text? {
+  @row_refusal() else @layout_refusal() else @size_refusal() else @wear_refusal()
+}
 
 fn Job.row_refusal(self) -> Text? {
   for i, wheel in @wheels {
@@ -279,16 +332,88 @@ fn Job.layout_refusal(self) -> Text? {
   "expected the {layout_line(layout)}, but found {found.join(", ")}"
 }
 
+// A spare that's outside the range would be the stock's mistake, so no test gives both.
+fn Job.size_refusal(self) -> Text? {
+  if @stock is none or @wheels.size <= 12 { return none }
+  "too many axles to choose spares for: there are {@wheels.size / 2}, and there may be at most 6"
+}
+
 // A wheel that might be worth keeping may have no known cut.
 fn Job.wear_refusal(self) -> Text? {
-  w = try @wheels.first_where(wheel => @is_beyond_table(wheel) and not @is_condemned(wheel))
+  w = try @wheels.first_where(wheel => @is_beyond_table(wheel) and not @has_to_leave(wheel))
   "bogie {w.bogie} axle {w.axle} {w.side} has {mm(w.wear)} mm of flange wear, "
     + "which is beyond the wear table"
 }
 
+// The wheel that ends up in this one's place.
+fn Job.fitted(self, wheel: Wheel) -> Wheel {
+  tread = match wheel.source {
+    :kept => return wheel
+    :from_stock(spare) => if wheel.side == "left" { spare.left } else { spare.right }
+    :brand_new => Tread { diameter: @spare, wear: 0 }
+  }
+
+  Wheel { ..wheel, diameter: tread.diameter, wear: tread.wear }
+}
+
 // The size of what's in this wheel's place, before it's matched to its neighbors.
 fn Job.unmatched(self, wheel: Wheel) -> Int {
-  if @is_condemned(wheel) { @spare } else { wheel.diameter - @loss(wheel) }
+  fitted = @fitted(wheel)
+  fitted.diameter - @loss(fitted)
+}
+
+fn Job.changes(self) -> Int { @wheels.count(wheel => wheel.source is not :kept) / 2 }
+
+fn Job.matching_metal(self) -> Int { @wheels.sum(wheel => @unmatched(wheel)) - @finals().sum() }
+
+// Returns the job with this wheel's axle changed, if that's allowed.
+fn Job.changed(self, at: Wheel, source: Source) -> Job? {
+  if source is :from_stock(_) and @wheels.any(wheel => wheel.source == source) { return none }
+  var job = copy self
+  for edit wheel in job.wheels {
+    if not share("axle", at, wheel) { continue }
+    wheel.source = source
+    if @is_beyond_table(@fitted(wheel)) or @is_condemned(@fitted(wheel)) { return none }
+  }
+
+  job
+}
+
+// Lists every allowed choice of wheelsets, in the order of preference for a tie.
+fn Job.every_choice(self, stock: [Spare]) -> List<Job> {
+  sources = stock.map(spare => Source.from_stock(spare)) + [Source.brand_new]
+  var jobs: List<Job> = [self]
+  for i, wheel in @wheels {
+    if @wheels[..i].any(earlier => share("axle", wheel, earlier)) { continue }
+    jobs = jobs.flat_map(job => {
+      changed = sources.filter_map(source => job.changed(wheel, source))
+      if @has_to_leave(wheel) {
+        changed
+      } else if @change_cost is none {
+        [job]
+      } else {
+        [job] + changed
+      }
+    })
+  }
+
+  jobs
+}
+
+// Returns the job with every wheel's source filled in.
+fn Job.decided(self) -> Job {
+  if @stock is some(stock) {
+    return @every_choice(stock).min_by(job => {
+      (job.matching_metal() + job.changes() * (@change_cost else 0), job.changes())
+    }) else panic("new wheelsets never run out")
+  }
+
+  var job = copy self
+  for edit wheel in job.wheels {
+    if @is_condemned(wheel) { wheel.source = :brand_new }
+  }
+
+  job
 }
 
 fn share(scope: Str, a: Wheel, b: Wheel) -> Bool {
@@ -322,8 +447,14 @@ fn Job.blame(self, finals: [Int], i: Int) -> Text? {
     if finals[j] != @unmatched(other) { continue }
     for (scope, limit) in @limits {
       if share(scope, @wheels[i], other) and finals[i] - finals[j] == limit {
-        new = if @is_condemned(other) { "the new " } else { "" }
-        return "{scope} limit: {mm(limit)} above {new}bogie {other.bogie} axle {other.axle} {other.side}"
+        place = "bogie {other.bogie} axle {other.axle} {other.side}"
+        name = match other.source {
+          :kept => place
+          :from_stock(spare) => "spare {spare.name} {other.side}"
+          :brand_new => "the new {place}"
+        }
+
+        return "{scope} limit: {mm(limit)} above {name}"
       }
     }
   }
@@ -331,49 +462,58 @@ fn Job.blame(self, finals: [Int], i: Int) -> Text? {
   panic("a wheel was shaved for no reason")
 }
 
-fn Job.rows(self, finals: [Int], i: Int) -> List<List<Text>> {
-  wheel = @wheels[i]
-  loss = @loss(wheel)
-  blame = @blame(finals, i)
-  axle: List<Text> = ["{wheel.bogie}", "{wheel.axle}"]
-  measured = axle + [wheel.side, mm(wheel.diameter), mm(wheel.wear)]
-  if @is_condemned(wheel) {
-    why = if wheel.diameter < @minimum {
-      "already"
-    } else if @is_beyond_table(wheel) {
-      "its wear is beyond the table, so its flange needs at least {mm(loss)}, which would take it"
-    } else {
-      "its flange needs {mm(loss)}, which would take it"
-    }
-
-    return [
-      measured + ["-", "-", "CONDEMNED: {why} below the minimum diameter of {mm(@minimum)}"],
-      axle + [
-        "{wheel.side} (new)",
-        mm(@spare),
-        "-",
-        mm(@spare - finals[i]),
-        mm(finals[i]),
-        blame else "needs no cut",
-      ],
-    ]
+fn Job.why_it_leaves(self, wheel: Wheel) -> Text {
+  if not @has_to_leave(wheel) {
+    return "REMOVED: changing this axle costs less than keeping it"
   }
 
-  reason: Text = match (blame, loss) {
+  if not @is_condemned(wheel) { return "REMOVED: its partner is condemned" }
+  loss = @loss(wheel)
+  why = if wheel.diameter < @minimum {
+    "already"
+  } else if @is_beyond_table(wheel) {
+    "its wear is beyond the table, so its flange needs at least {mm(loss)}, which would take it"
+  } else {
+    "its flange needs {mm(loss)}, which would take it"
+  }
+
+  "CONDEMNED: {why} below the minimum diameter of {mm(@minimum)}"
+}
+
+fn Job.rows(self, finals: [Int], i: Int) -> List<List<Text>> {
+  wheel = @wheels[i]
+  fitted = @fitted(wheel)
+  loss = @loss(fitted)
+  reason: Text = match (@blame(finals, i), loss) {
     (none, 0) => "needs no cut"
     (none, _) => "restores its flange"
     (some(limit), 0) => limit
     (some(limit), _) => "{limit} (its flange needs {mm(loss)})"
   }
 
-  [measured + [mm(wheel.diameter - finals[i]), mm(finals[i]), reason]]
+  axle: List<Text> = ["{wheel.bogie}", "{wheel.axle}"]
+  measured = axle + [wheel.side, mm(wheel.diameter), mm(wheel.wear)]
+  turned: List<Text> = [mm(fitted.diameter - finals[i]), mm(finals[i]), reason]
+  arriving: List<Text> = match wheel.source {
+    :kept => return [measured + turned]
+    :from_stock(spare) => [
+      "{wheel.side} (spare {spare.name})",
+      mm(fitted.diameter),
+      mm(fitted.wear),
+    ]
+    :brand_new => ["{wheel.side} (new)", mm(@spare), "-"]
+  }
+
+  [measured + ["-", "-", @why_it_leaves(wheel)], axle + arriving + turned]
 }
 
 fn Job.totals(self, finals: [Int]) -> Text {
-  var to_cut = 0, to_leave = 0, condemned = 0
+  var to_cut = 0, to_leave = 0, condemned = 0, removed = 0
   for i, wheel in @wheels {
     if @is_condemned(wheel) {
       condemned += 1
+    } else if wheel.source is not :kept {
+      removed += 1
     } else if finals[i] == wheel.diameter {
       to_leave += 1
     } else {
@@ -383,8 +523,12 @@ fn Job.totals(self, finals: [Int]) -> Text {
 
   axles = @wheels.size / 2
   bogies = [1, 2, 3].count(bogie => @wheels.any(wheel => wheel.bogie == bogie))
-  "{@wheels.size} wheels on {counted(axles, "axle")} in {counted(bogies, "bogie")}: "
-    + "{to_cut} to cut, {to_leave} to leave, {condemned} condemned."
+  counts = "{@wheels.size} wheels on {counted(axles, "axle")} in {counted(bogies, "bogie")}: "
+    + "{to_cut} to cut, {to_leave} to leave, {condemned} condemned"
+  if @stock is none { return "{counts}." }
+  metal = @wheels.sum(wheel => @fitted(wheel).diameter) - finals.sum()
+  "{counts}, {removed} removed.\nWheelsets changed: {@changes()}. "
+    + "Metal cut: {mm(metal)}, of which {mm(@matching_metal())} is for matching."
 }
 
 fn counted(count: Int, noun: Str) -> Text {
@@ -392,7 +536,9 @@ fn counted(count: Int, noun: Str) -> Text {
 }
 
 // Returns all that the command should print.
-pub fn Job.report(self) -> Text {
+pub fn Job.report(self) -> Text { @decided().written() }
+
+fn Job.written(self) -> Text {
   finals = @finals()
   var rows: List<List<Text>> = [
     ["Bogie", "Axle", "Side", "Diameter", "Wear", "Cut", "Final", "Reason"],
