@@ -67,3 +67,33 @@ expect_exit 1 "$PROGRAM" short --rules rules
 expect_text err 'but found bogie 0 with 1 axle, bogie 1 with 2 axles'
 expect_text err 'bogie 999 with 2 axles'
 [ ! -s out ]
+
+# A vehicle that large is refused spares.
+echo 'wheelset,side,diameter,wear' > spares
+expect_exit 1 "$PROGRAM" many --rules rules --spares spares
+expect_text err 'too many axles'
+
+# The most axles and spares, with every axle condemned. The spares are all close in size, and every
+# bogie would like the last two, which are the only ones whose wheels already match.
+sed '/layout/d' rules > any_layout
+awk 'BEGIN {
+  for (i = 0; i < 198; i++) printf "W%d,L,%.2f,0\nW%d,R,%.2f,0\n", i, 853 + i * 0.03, i, 856 + i * 0.03
+  for (; i < 200; i++) printf "W%d,L,860,0\nW%d,R,860,0\n", i, i
+}' >> spares
+for axles_per_bogie in 1 2 3 6; do
+  awk -v n="$axles_per_bogie" 'BEGIN {
+    print "bogie,axle,side,diameter,wear"
+    for (i = 0; i < 12; i++) print int(i / 2 / n) "," int(i / 2) "," (i % 2 ? "R" : "L") ",830,0"
+  }' > scrap
+  expect_exit 0 timeout 5 "$PROGRAM" scrap --rules any_layout --spares spares
+  expect_text out 'Wheelsets changed: 6. Metal cut: 0.00, of which 0.00 is for matching.'
+
+  # With one axle that has to stay, new wheelsets no longer match for nothing.
+  sed 2,3s/830/860/ scrap > mostly_scrap
+  expect_exit 0 timeout 5 "$PROGRAM" mostly_scrap --rules any_layout --spares spares
+  expect_text out 'Wheelsets changed: 5. Metal cut: 6.00, of which 6.00 is for matching.'
+done
+
+printf 'W200,L,860,0\nW200,R,860,0\n' >> spares
+expect_exit 1 "$PROGRAM" scrap --rules any_layout --spares spares
+expect_text err 'too many spares'
