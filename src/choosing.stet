@@ -6,7 +6,12 @@
 // together, and only a few hundred floors are worth trying.
 import ./length { Length }
 import ./matching { Limits }
-import ./selection { AxleNumber, Choice, Pick, Selection, combine, max_axles }
+import ./selection {
+  AxleNumber, Choice, Pick, Selection, combine, max_axles, are_apart, are_pairs, are_same_spare,
+  is_no_worse, is_pair, stands_in, can_replace, cost_of, changes_in,
+}
+
+part proofs/choosing
 
 // A wheelset that an axle may have, and its diameters once its flanges are restored.
 pub data Candidate { choice: Choice, left: Length, right: Length }
@@ -18,6 +23,8 @@ pub data Problem { limits: Limits, change_cost: Length, axles: List<Axle> }
 
 // A shortlist for one bogie's axles, at one floor.
 data Level { floor: Length, selections: List<Selection> }
+
+data Bogie { name: Text, levels: List<Level> }
 
 // How far above its floor a bogie's wheels may be. The vehicle limit applies within a bogie too.
 fn Problem.bogie_spread(self) -> Length { min(@limits.bogie, @limits.vehicle) }
@@ -32,6 +39,19 @@ fn lowered(diameter: Length, base: Length, limit: Length) -> Length {
 
 // Returns none if the wheelset doesn't reach the floor.
 fn Problem.turn(self, axle: AxleNumber, candidate: Candidate, floor: Length) -> Pick? {
+  claim (result is none) == (candidate.left < floor or candidate.right < floor)
+  claim if result is some(pick) {
+    pick.axle == axle and is_turned_from(self, pick, candidate) and is_on_floor(self, pick, floor)
+  }
+
+  claim if result is some(pick) {
+    every rival: Pick {
+      if is_turned_from(self, rival, candidate) and high_of(rival) - floor <= spread_of(self) {
+        pick.cost <= rival.cost
+      }
+    }
+  }
+
   low = min(candidate.left, candidate.right)
   if low < floor { return none }
   left = lowered(lowered(candidate.left, low, @limits.axle), floor, @bogie_spread())
@@ -42,8 +62,15 @@ fn Problem.turn(self, axle: AxleNumber, candidate: Candidate, floor: Length) -> 
 }
 
 fn Problem.offers(self, axle: AxleNumber, floor: Length) -> List<Selection> {
+  proved require axle < @axles.size
+  claim every offer in result { is_offer(self, offer, axle, floor) }
+  claim has_offers(self, result, floor, @axles[axle].candidates)
+
   var offers = List<Selection>()
-  for candidate in @axles[axle].candidates {
+  for at, candidate in @axles[axle].candidates {
+    invariant every offer in offers { is_offer(self, offer, axle, floor) }
+    invariant has_offers(self, offers, floor, @axles[axle].candidates[..at])
+
     if @turn(axle, candidate, floor) is some(pick) { offers.push(Selection([pick])) }
   }
 
@@ -51,10 +78,20 @@ fn Problem.offers(self, axle: AxleNumber, floor: Length) -> List<Selection> {
 }
 
 fn Problem.level(self, bogie: Str, floor: Length) -> Level {
+  claim result.floor == floor and is_level(self, bogie, floor, @axles.size, result.selections)
+
   var selections: List<Selection> = [Selection([])]
+  proof first_level(self, bogie, floor, selections)
   for number, axle in @axles {
+    invariant is_level(self, bogie, floor, number, selections)
+
     if axle.bogie == bogie {
-      selections = combine(selections, @offers(number, floor), @axles.size)
+      offers = @offers(number, floor)
+      combined = combine(selections, offers, @axles.size)
+      proof axle_joins_level(self, bogie, floor, number, selections, offers, combined)
+      selections = combined
+    } else {
+      proof axle_is_skipped(self, bogie, floor, number, selections)
     }
   }
 
@@ -64,9 +101,21 @@ fn Problem.level(self, bogie: Str, floor: Length) -> Level {
 // A bogie's floor is best at its own smallest wheel, or else as far above the vehicle's smallest
 // wheel as it may be. If that's too large to be a Length, no wheel could reach it.
 fn Problem.floors(self) -> List<Length> {
+  claim has_all_floors(self, result)
+
   var floors = List<Length>()
-  for axle in @axles {
-    for candidate in axle.candidates {
+  for number, axle in @axles {
+    invariant every earlier in @axles[..number] {
+      every candidate in earlier.candidates { has_floors_for(self, floors, candidate) }
+    }
+
+    for at, candidate in axle.candidates {
+      invariant every earlier in @axles[..number] {
+        every other in earlier.candidates { has_floors_for(self, floors, other) }
+      }
+
+      invariant every other in axle.candidates[..at] { has_floors_for(self, floors, other) }
+
       low = min(candidate.left, candidate.right)
       floors.push_unique(low)
       if low.checked_add(@floor_spread()) is some(highest) { floors.push_unique(highest) }
@@ -78,8 +127,12 @@ fn Problem.floors(self) -> List<Length> {
 
 // Returns the selections for one bogie that can share a vehicle with a floor of `lowest`.
 fn Problem.within_reach(self, levels: [Level], lowest: Length) -> List<Selection> {
+  claim are_within_reach(self, levels, lowest, result)
+
   var selections = List<Selection>()
-  for level in levels {
+  for at, level in levels {
+    invariant are_within_reach(self, levels[..at], lowest, selections)
+
     if 0 <= level.floor - lowest <= @floor_spread() { selections.extend(level.selections) }
   }
 
@@ -87,26 +140,152 @@ fn Problem.within_reach(self, levels: [Level], lowest: Length) -> List<Selection
 }
 
 // Returns a shortlist for the whole vehicle, with no floor below `lowest`.
-fn Problem.whole_vehicle(self, bogies: [List<Level>], lowest: Length) -> List<Selection> {
-  var selections: List<Selection> = [Selection([])]
-  for levels in bogies {
-    selections = combine(selections, @within_reach(levels, lowest), @axles.size)
+fn Problem.whole_vehicle(self, bogies: [Bogie], lowest: Length) -> List<Selection> {
+  proved require are_all_bogies(self, bogies)
+  claim every selection in result { is_sound(self, selection.picks) }
+  claim every rival: List<Pick> {
+    if is_rival(self, rival) and is_reached(self, bogies, lowest, rival) {
+      can_replace(result, rival, [])
+    }
   }
 
+  var selections: List<Selection> = [Selection([])]
+  proof no_bogies_yet(self, bogies, lowest, selections)
+  for at, bogie in bogies {
+    invariant is_progress(self, bogies, at, lowest, selections)
+
+    reachable = @within_reach(bogie.levels, lowest)
+    combined = combine(selections, reachable, @axles.size)
+    proof bogie_joins_vehicle(self, bogies, at, lowest, selections, reachable, combined)
+    selections = combined
+  }
+
+  proof all_bogies_done(self, bogies, lowest, selections)
   selections
 }
 
-fn Problem.bogie_names(self) -> List<Text> {
-  var names = List<Text>()
-  for axle in @axles { names.push_unique(axle.bogie) }
-  names
+fn Problem.bogie(self, name: Str, floors: [Length]) -> Bogie {
+  claim result.name == name and has_true_levels(self, result) and has_levels_at(result, floors)
+
+  levels = floors.map(floor => @level(name, floor))
+  prove every i in 0..floors.size { levels[i].floor == floors[i] }
+  Bogie { name, levels }
+}
+
+fn Problem.bogies(self, floors: [Length]) -> List<Bogie> {
+  claim are_all_bogies(self, result) and every bogie in result { has_levels_at(bogie, floors) }
+
+  var bogies = List<Bogie>()
+  for at, axle in @axles {
+    invariant every bogie in bogies {
+      has_true_levels(self, bogie) and has_levels_at(bogie, floors)
+    }
+
+    invariant every i, a in bogies {
+      every j, b in bogies { i == j or a.name != b.name }
+    }
+
+    invariant every earlier in @axles[..at] { has_bogie(bogies, earlier.bogie) }
+
+    if not bogies.any(bogie => bogie.name == axle.bogie) { bogies.push(@bogie(axle.bogie, floors)) }
+  }
+
+  bogies
 }
 
 // Returns a pick for each axle, in no particular order, or none if they can't all have a wheelset.
 pub fn Problem.cheapest(self) -> List<Pick>? {
+  claim terminates
+  claim never panics
+  claim if result is some(picks) { is_sound(self, picks) }
+  claim every rival: List<Pick> {
+    if is_rival(self, rival) { result is some(picks) and is_no_worse(picks, rival) }
+  }
+
   floors = @floors()
-  bogies = @bogie_names().map(bogie => floors.map(floor => @level(bogie, floor)))
+  bogies = @bogies(floors)
   var finalists = List<Selection>()
-  for lowest in floors { finalists.append(@whole_vehicle(bogies, lowest)) }
+  for at, lowest in floors {
+    invariant every finalist in finalists { is_sound(self, finalist.picks) }
+    invariant every rival: List<Pick> {
+      every floor in floors[..at] {
+        if is_rival(self, rival) and is_reached(self, bogies, floor, rival) {
+          can_replace(finalists, rival, [])
+        }
+      }
+    }
+
+    finalists.append(@whole_vehicle(bogies, lowest))
+  }
+
+  prove every rival: List<Pick> {
+    if is_rival(self, rival) { can_replace(finalists, rival, []) }
+  } by {
+    some_floor_is_reached(self, floors, bogies, rival)
+  }
+
   selection.best(finalists, [])?.picks
+}
+
+// The terms that `cheapest`'s claims use.
+
+// The pick is no larger than the candidate, keeps the axle limit, and has the cost of doing so.
+pub spec fn is_turned_from(problem: Problem, pick: Pick, candidate: Candidate) -> Bool {
+  work = if pick.choice is :keep { 0 } else { problem.change_cost.units }
+  pick.choice == candidate.choice
+    and pick.left <= candidate.left
+    and pick.right <= candidate.right
+    and high_of(pick) - low_of(pick) <= problem.limits.axle
+    and pick.cost
+      == candidate.left.units - pick.left.units + candidate.right.units - pick.right.units + work
+}
+
+pub spec fn low_of(pick: Pick) -> Length {
+  if pick.left < pick.right { pick.left } else { pick.right }
+}
+
+pub spec fn high_of(pick: Pick) -> Length {
+  if pick.left < pick.right { pick.right } else { pick.left }
+}
+
+pub spec fn is_offered(problem: Problem, pick: Pick) -> Bool {
+  pick.axle < problem.axles.size and any candidate in problem.axles[pick.axle].candidates {
+    is_turned_from(problem, pick, candidate)
+  }
+}
+
+pub spec fn bogie_of(problem: Problem, pick: Pick) -> Str {
+  if pick.axle < problem.axles.size { problem.axles[pick.axle].bogie } else { "" }
+}
+
+pub spec fn are_matched(problem: Problem, a: Pick, b: Pick) -> Bool {
+  excess = high_of(a) - low_of(b)
+  excess <= problem.limits.vehicle
+    and (bogie_of(problem, a) != bogie_of(problem, b) or excess <= problem.limits.bogie)
+}
+
+// No axle has two picks, no spare is picked twice, and every limit holds.
+pub spec fn fit_together(problem: Problem, picks: [Pick]) -> Bool {
+  every pick in picks { is_offered(problem, pick) } and every i, a in picks {
+    every j, b in picks {
+      are_matched(problem, a, b)
+        and (i == j or (a.axle != b.axle and not are_same_spare(a.choice, b.choice)))
+    }
+  }
+}
+
+pub spec fn has_axle(picks: [Pick], axle: Int) -> Bool {
+  any pick in picks { pick.axle == axle }
+}
+
+pub spec fn is_sound(problem: Problem, picks: [Pick]) -> Bool {
+  fit_together(problem, picks) and every axle in 0..problem.axles.size { has_axle(picks, axle) }
+}
+
+// Any sound way to fit out and turn the vehicle, written in the order of its axles.
+pub spec fn is_rival(problem: Problem, picks: [Pick]) -> Bool {
+  picks.size == problem.axles.size
+    and picks.size > 0
+    and every i, pick in picks { pick.axle == i }
+    and fit_together(problem, picks)
 }

@@ -50,7 +50,7 @@ test "the largest sizes don't overflow" {
 }
 
 // The matching that the planner does, on one candidate for each axle.
-fn cost_of(problem: Problem, chosen: [Candidate]) -> (Int, Int) {
+fn cost_and_changes(problem: Problem, chosen: [Candidate]) -> (Int, Int) {
   var slots = List<matching.Slot>()
   for i, candidate in chosen {
     for (side, ceiling) in [
@@ -78,7 +78,9 @@ fn try_everything(problem: Problem) -> List<Choice>? {
     })
   }
 
-  (try combinations.min_by(chosen => cost_of(problem, chosen))).map(candidate => candidate.choice)
+  (try combinations.min_by(chosen => cost_and_changes(problem, chosen))).map(
+    candidate => candidate.choice
+  )
 }
 
 fn below(edit rng: random.Rng, count: Int) -> Length { length.Millimeters.units(rng.below(count)) }

@@ -41,9 +41,14 @@ fn rank(choice: Choice) -> Int {
 pub fn Selection.new(take picks: List<Pick>) -> Selection {
   claim result.picks == old picks
 
-  var ranks = [0; max_axles]
-  for pick in picks { ranks[pick.axle] = rank(pick.choice) }
-  cost = picks.sum(pick => pick.cost)
+  var ranks = [0; max_axles], cost: i128 = 0
+  for at, pick in picks {
+    invariant cost == cost_of(picks[..at]) and 0 <= cost <= at * 3 * Int.max_value()
+
+    ranks[pick.axle] = rank(pick.choice)
+    cost += pick.cost
+  }
+
   changes = picks.count(pick => pick.choice is not :keep)
   Selection { picks, cost, changes, ranks }
 }
