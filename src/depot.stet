@@ -33,6 +33,12 @@ pub fn Rules.covers(self, flange_wear: Length) -> Bool {
 
 // For wear beyond the table, this is the least that the loss could be.
 pub fn Rules.flange_loss(self, flange_wear: Length) -> Length {
+  claim match wear.diameter_lost(@wear_table, flange_wear) {
+    some(listed) => result == listed
+    none => every row in @wear_table { row.loss <= result }
+      and (result == 0 or any row in @wear_table { row.loss == result })
+  }
+
   wear.diameter_lost(@wear_table, flange_wear) else wear.largest_loss(@wear_table)
 }
 

@@ -68,16 +68,9 @@ fn run(rules_path: Path, wheels_path: Path, spares_path: Path?) {
           and read_file(wheels_path) returned wheels_text
           and depot.fits_layout(rules, wheels)
           and depot.fits_range(rules.diameter_range, wheels)
-          and any read_stock(path, range) returned spares {
-            identical(path, spares_path)
-              and range == rules.diameter_range
-              and io.printed()
-                == report.render(
-                  rules,
-                  planner.plan(rules, wheels, spares),
-                  spares is not none,
-                ).bytes
-          }
+          and last read_stock(spares_path, rules.diameter_range) returned spares
+          and io.printed()
+            == report.render(rules, planner.plan(rules, wheels, spares), spares is not none).bytes
       }
     }
   }

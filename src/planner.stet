@@ -1,12 +1,14 @@
 // Decides which wheels leave, and how much to cut from those that end up on the vehicle.
 import ./depot { Rules, is_scrap }
 import ./length { Length, Millimeters }
-import ./matching { Cause, Match, Slot, Scope, is_allowed, is_at_limit, wins_tie }
+import ./matching { Cause, Match, Slot, Scope, holds_both, is_allowed, is_at_limit, wins_tie }
 import ./selection { Choice, max_axles }
 import ./stock { Spare, SpareWheel, Stock }
 import ./wear
 import ./wheel { Wheel, are_partners, has_whole_axles }
-import ./wheelsets
+import ./wheelsets { can_be_fitted, is_allowed_choice, is_cheapest, restored_size }
+
+part proofs/planner
 
 // A wheel that leaves has no cut of its own. Its replacement may need one. A wheel is removed if
 // its wheelset is changed, though it isn't condemned itself.
@@ -57,6 +59,8 @@ pub WearBeyondTable is Shown {
 }
 
 fn is_condemned(rules: Rules, wheel: Wheel) -> Bool {
+  claim result == is_scrap(rules, wheel)
+
   rules.restored(wheel.diameter, wheel.wear) is none
 }
 
@@ -67,6 +71,11 @@ fn has_condemned_partner(rules: Rules, wheels: [Wheel], wheel: Wheel) -> Bool {
 
 // The table has no cut for wear beyond it, but a wheel that has to leave anyway doesn't need one.
 fn check_wear(rules: Rules, wheels: [Wheel], changes_wheelsets: Bool) {
+  claim fails == any wheel in wheels {
+    is_undecided(rules, wheel)
+      and not (changes_wheelsets and has_scrap_partner(rules, wheels, wheel))
+  }
+
   for wheel in wheels {
     if rules.covers(wheel.wear) or is_condemned(rules, wheel) { continue }
     if changes_wheelsets and has_condemned_partner(rules, wheels, wheel) { continue }
@@ -76,6 +85,9 @@ fn check_wear(rules: Rules, wheels: [Wheel], changes_wheelsets: Bool) {
 
 // Returns what ends up in each wheel's place.
 fn decide(rules: Rules, wheels: [Wheel], stock: Stock?) -> List<Choice> {
+  proved require stock is none or has_whole_axles(wheels)
+  claim if succeeds { are_usable(rules, stock else [], wheels, result) }
+
   spares = stock else {
     check_wear(rules, wheels, changes_wheelsets: false)
     return wheels.map(wheel => if is_condemned(rules, wheel) { Choice.new } else { :keep })
@@ -83,7 +95,9 @@ fn decide(rules: Rules, wheels: [Wheel], stock: Stock?) -> List<Choice> {
 
   if wheels.size > 2 * max_axles { fail TooManyAxles { count: wheels.size / 2 } }
   check_wear(rules, wheels, changes_wheelsets: true)
-  wheelsets.choose(rules, spares, wheels)
+  choices = wheelsets.choose(rules, spares, wheels)
+  proof allowed_is_usable(rules, spares, wheels, choices)
+  choices
 }
 
 fn fitted_spare(rules: Rules, spares: [Spare], wheel: Wheel, choice: Choice) -> FittedSpare? {
@@ -99,6 +113,11 @@ fn fitted_spare(rules: Rules, spares: [Spare], wheel: Wheel, choice: Choice) -> 
 
 // A wheel that leaves gives its slot to its replacement, so it never forces a cut on a good wheel.
 fn slot_for(rules: Rules, spares: [Spare], wheel: Wheel, choice: Choice) -> Slot {
+  proved require is_usable(rules, spares, wheel, choice)
+  claim result.position == wheel.position
+  claim result.ceiling == restored_size(rules, spares, wheel, choice)
+    and result.ceiling >= rules.minimum
+
   ceiling = if fitted_spare(rules, spares, wheel, choice) is some(spare) {
     spare.wheel.diameter - spare.flange_loss
   } else if choice is :keep {
@@ -111,6 +130,11 @@ fn slot_for(rules: Rules, spares: [Spare], wheel: Wheel, choice: Choice) -> Slot
 }
 
 fn entry_for(rules: Rules, spares: [Spare], wheel: Wheel, choice: Choice, matched: Match) -> Entry {
+  proved require is_usable(rules, spares, wheel, choice)
+  proved require matched.diameter <= restored_size(rules, spares, wheel, choice)
+  claim result.wheel == wheel and follows_choice(rules, spares, result, choice)
+  claim result.final_diameter == matched.diameter and result.cause == matched.cause
+
   spare = fitted_spare(rules, spares, wheel, choice)
   action: Action = if choice is :keep {
     :keep(wheel.diameter - matched.diameter)
@@ -130,6 +154,17 @@ fn entry_for(rules: Rules, spares: [Spare], wheel: Wheel, choice: Choice, matche
 }
 
 fn turn(rules: Rules, spares: [Spare], wheels: [Wheel], choices: [Choice]) -> List<Entry> {
+  proved require are_usable(rules, spares, wheels, choices)
+  claim result.size == wheels.size and every i in 0..wheels.size {
+    result[i].wheel == wheels[i] and follows_choice(rules, spares, result[i], choices[i])
+  }
+
+  claim every entry in result { entry.final_diameter >= rules.minimum }
+  claim keeps_limits(rules, result, result.map(entry => entry.final_diameter))
+  claim leaves_the_most(rules, result)
+  claim every entry in result { reason_is_true(rules, result, entry) }
+  claim every entry in result { reason_wins_ties(rules, result, entry) }
+
   slots = List.filled_by(wheels.size, i => slot_for(rules, spares, wheels[i], choices[i]))
   matches = matching.match_all(rules.limits, slots)
   List.filled_by(wheels.size, i => entry_for(rules, spares, wheels[i], choices[i], matches[i]))
@@ -174,13 +209,7 @@ pub fn plan(rules: Rules, wheels: [Wheel], stock: Stock? = none) -> List<Entry> 
   }
 
   // No other sound plan leaves any wheel larger, even at the cost of the rest.
-  claim if succeeds {
-    every rival: List<Length> {
-      if restores_flanges(rules, result, rival) and keeps_limits(rules, result, rival) {
-        every i in 0..result.size { rival[i] <= result[i].final_diameter }
-      }
-    }
-  }
+  claim if succeeds { leaves_the_most(rules, result) }
 
   claim if succeeds {
     every entry in result { reason_is_true(rules, result, entry) }
@@ -190,12 +219,43 @@ pub fn plan(rules: Rules, wheels: [Wheel], stock: Stock? = none) -> List<Entry> 
     every entry in result { reason_wins_ties(rules, result, entry) }
   }
 
+  // Without a stock, only a condemned wheel leaves, and its replacement is new.
+  claim if succeeds and stock is none {
+    every entry in result { entry.action is not :remove(_) and entry.spare is none }
+  }
+
+  // With one, the choice of wheelsets is allowed, and no other allowed choice costs less.
+  claim if succeeds and stock is some(spares) {
+    choices = result.map(entry => choice_in(entry))
+    every entry in result { is_from_stock(spares, entry) }
+      and is_allowed_choice(rules, spares, wheels, choices)
+      and is_cheapest(rules, spares, wheels, choices, result.map(entry => entry.final_diameter))
+  }
+
+  // Nobody is sent to fetch a spare that's on another axle, or to split a wheelset.
+  claim if succeeds and stock is not none {
+    every a in result {
+      every b in result {
+        if holds_both(:axle, a.wheel.position, b.wheel.position) {
+          (a.action is :keep(_)) == (b.action is :keep(_)) and a.spare?.index == b.spare?.index
+        } else {
+          a.spare is none or a.spare?.index != b.spare?.index
+        }
+      }
+    }
+  }
+
   // A vehicle that's fit to run as it is loses no metal and no wheels.
-  claim if is_fit_to_run(rules, wheels) {
+  claim if is_fit_to_run(rules, wheels) and (stock is none or wheels.size <= 12) {
     succeeds and every entry in result { entry.action is :keep(0) }
   }
 
-  turn(rules, stock else [], wheels, decide(rules, wheels, stock))
+  choices = decide(rules, wheels, stock)
+  entries = turn(rules, stock else [], wheels, choices)
+  proof entries_are_the_plan(rules, stock else [], wheels, choices, entries)
+  proof fit_vehicle_is_kept(rules, stock else [], wheels, choices, entries)
+  proof kept_vehicle_is_uncut(rules, stock else [], wheels, choices, entries)
+  entries
 }
 
 // The terms that `plan`'s claims use.
@@ -286,6 +346,27 @@ pub spec fn holds_down(rules: Rules, neighbor: Entry, entry: Entry, scope: Scope
   excess = entry.final_diameter - neighbor.final_diameter
   is_at_limit(rules.limits, scope, entry.wheel.position, neighbor.wheel.position, excess)
     and neighbor.cause is none
+}
+
+spec fn leaves_the_most(rules: Rules, entries: [Entry]) -> Bool {
+  every rival: List<Length> {
+    if restores_flanges(rules, entries, rival) and keeps_limits(rules, entries, rival) {
+      every i in 0..entries.size { rival[i] <= entries[i].final_diameter }
+    }
+  }
+}
+
+spec fn choice_in(entry: Entry) -> Choice {
+  if entry.action is :keep(_) { return :keep }
+  if entry.spare is some(spare) { :spare(spare.index) } else { :new }
+}
+
+// A spare has the stock's name for it, and the figures of its wheel on this side.
+spec fn is_from_stock(spares: [Spare], entry: Entry) -> Bool {
+  fitted = entry.spare else return true
+  spare = spares.get(fitted.index) else return false
+  fitted.name == spare.name
+    and fitted.wheel == if entry.wheel.position.side is :left { spare.left } else { spare.right }
 }
 
 // Here and below, `diameters` has a final diameter for each entry's place.

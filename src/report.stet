@@ -24,12 +24,21 @@ fn matching_reason(rules: Rules, entries: [Entry], cause: Cause) -> Text {
 
 // `loss` is what the flange needs, on the wheel that ends up in this entry's place.
 fn cut_reason(rules: Rules, entries: [Entry], entry: Entry, loss: Length) -> Text {
+  proved require is_planned(rules, entries, entry)
+  proved require loss
+    == if entry.action is :keep(_) { entry.flange_loss } else { entry.spare?.flange_loss else 0 }
+  claim is_true_of_cut(rules, entries, entry, loss, entry.cut(), result)
+
   cause = entry.cause else return if loss > 0 { "restores its flange" } else { "needs no cut" }
   reason = matching_reason(rules, entries, cause)
   if loss > 0 { "{reason} (its flange needs {loss})" } else { reason }
 }
 
 fn condemned_reason(rules: Rules, entry: Entry) -> Text {
+  proved require planner.is_loss_from_table(rules, entry.wheel, entry.flange_loss)
+  proved require depot.is_scrap(rules, entry.wheel)
+  claim is_true_of_condemned(rules, entry, result)
+
   limit = "below the minimum diameter of {rules.minimum}"
   if entry.wheel.diameter < rules.minimum { return "CONDEMNED: already {limit}" }
   needs = if wear.diameter_lost(rules.wear_table, entry.wheel.wear) is none {
@@ -42,6 +51,8 @@ fn condemned_reason(rules: Rules, entry: Entry) -> Text {
 }
 
 fn removed_reason(entries: [Entry], entry: Entry) -> Text {
+  claim is_true_of_removed(entries, entry, result)
+
   partner = entry.wheel.position.partner()
   if entries.any(other => other.wheel.position == partner and other.action is :condemn(_)) {
     "REMOVED: its partner is condemned"
@@ -51,6 +62,12 @@ fn removed_reason(entries: [Entry], entry: Entry) -> Text {
 }
 
 fn replacement_row(rules: Rules, entries: [Entry], entry: Entry, cut: Length) -> List<Text> {
+  proved require is_planned(rules, entries, entry)
+    and entry.action is not :keep(_)
+    and cut == entry.cut()
+  claim shows_replacement(rules, entries, entry, cut, result)
+  claim result[0] == entry.wheel.position.bogie and result[1] == entry.wheel.position.axle
+
   at = entry.wheel.position
   (side, diameter, flange_wear, loss): (Text, Length, Text, Length) = match entry.spare {
     some(spare) => (

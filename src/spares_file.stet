@@ -35,10 +35,17 @@ fn Draft.wheel(self, name: Str, side: Side) -> SpareWheel {
 }
 
 fn read_spares(text: Str, range: DiameterRange?) -> Stock {
+  claim if succeeds { is_sound_stock(range, result) }
+
   var sheet = Sheet.open(text, columns)
   var drafts = Map<Text, Draft>(), spellings: Spellings = Map()
   while sheet.next() {
     decreases sheet.reader.remaining().size
+    invariant drafts.size <= max_spares
+    invariant every _, draft in drafts {
+      (if draft.left is some(row) { is_in(range, row.wheel) } else { true })
+        and (if draft.right is some(row) { is_in(range, row.wheel) } else { true })
+    }
 
     line = sheet.line()
     name = sheet.name(:wheelset, edit spellings)
@@ -57,6 +64,10 @@ fn read_spares(text: Str, range: DiameterRange?) -> Stock {
 }
 
 pub fn parse(text: Str, range: DiameterRange? = none) -> Stock {
+  claim terminates
+  claim never panics
+  claim if succeeds { is_sound_stock(range, result) }
+
   read_spares(text, range) catch e {
     fail match e {
       Mistake(mistake) => mistake
@@ -64,4 +75,18 @@ pub fn parse(text: Str, range: DiameterRange? = none) -> Stock {
       csv.ParseError(broken) => Mistake { line: broken.line, message: "{broken.kind.message()}" }
     }
   }
+}
+
+// No two spares have the same name, and every diameter is in the range.
+spec fn is_sound_stock(range: DiameterRange?, spares: [Spare]) -> Bool {
+  every i, a in spares {
+    is_in(range, a.left)
+      and is_in(range, a.right)
+      and every j, b in spares { i == j or a.name != b.name }
+  }
+}
+
+spec fn is_in(range: DiameterRange?, wheel: SpareWheel) -> Bool {
+  ends = range else return true
+  ends.low <= wheel.diameter <= ends.high
 }

@@ -1,0 +1,141 @@
+// How a plan's entries follow from the choice for each wheel.
+part of planner
+
+// What's chosen for this wheel's place has a cut in the table, and survives it.
+spec fn is_usable(rules: Rules, spares: [Spare], wheel: Wheel, choice: Choice) -> Bool {
+  match choice {
+    :keep => not is_scrap(rules, wheel) and not is_undecided(rules, wheel)
+    :new => true
+    :spare(index) => index < spares.size
+      and can_be_fitted(rules, spares[index].left)
+      and can_be_fitted(rules, spares[index].right)
+  }
+}
+
+spec fn are_usable(rules: Rules, spares: [Spare], wheels: [Wheel], choices: [Choice]) -> Bool {
+  choices.size == wheels.size
+    and every i, wheel in wheels { is_usable(rules, spares, wheel, choices[i]) }
+}
+
+proof fn allowed_is_usable(rules: Rules, spares: [Spare], wheels: [Wheel], choices: [Choice]) {
+  require has_whole_axles(wheels) and is_allowed_choice(rules, spares, wheels, choices)
+  require every wheel in wheels {
+    not is_undecided(rules, wheel) or has_scrap_partner(rules, wheels, wheel)
+  }
+
+  claim are_usable(rules, spares, wheels, choices)
+}
+
+spec fn follows_choice(rules: Rules, spares: [Spare], entry: Entry, choice: Choice) -> Bool {
+  choice_in(entry) == choice
+    and is_from_stock(spares, entry)
+    and has_table_losses(rules, entry)
+    and cut_adds_up(rules, entry)
+    and (entry.action is :condemn(_)) == is_scrap(rules, entry.wheel)
+    and largest_possible(rules, entry) == restored_size(rules, spares, entry.wheel, choice)
+}
+
+spec fn are_turned(
+  rules: Rules,
+  spares: [Spare],
+  wheels: [Wheel],
+  choices: [Choice],
+  entries: [Entry],
+) -> Bool {
+  choices.size == wheels.size
+    and entries.size == wheels.size
+    and leaves_the_most(rules, entries)
+    and every i in 0..wheels.size {
+      entries[i].wheel == wheels[i] and follows_choice(rules, spares, entries[i], choices[i])
+    }
+}
+
+proof fn entries_are_the_plan(
+  rules: Rules,
+  spares: [Spare],
+  wheels: [Wheel],
+  choices: [Choice],
+  entries: [Entry],
+) {
+  require are_turned(rules, spares, wheels, choices, entries)
+  claim entries.map(entry => choice_in(entry)) == choices
+  claim wheelsets.wastes_nothing(
+    rules,
+    spares,
+    wheels,
+    choices,
+    entries.map(entry => entry.final_diameter),
+  )
+
+  prove every rival: List<Length> {
+    if wheelsets.is_sound_turning(rules, spares, wheels, choices, rival) {
+      restores_flanges(rules, entries, rival) and keeps_limits(rules, entries, rival)
+    }
+  }
+}
+
+// Keeping everything costs nothing and changes nothing, so no other choice is as good.
+proof fn fit_vehicle_is_kept(
+  rules: Rules,
+  spares: [Spare],
+  wheels: [Wheel],
+  choices: [Choice],
+  entries: [Entry],
+) {
+  require are_turned(rules, spares, wheels, choices, entries)
+  claim if is_fit_to_run(rules, wheels)
+      and has_whole_axles(wheels)
+      and wheels.size <= 12
+      and is_allowed_choice(rules, spares, wheels, choices)
+      and is_cheapest(rules, spares, wheels, choices, entries.map(entry => entry.final_diameter)) {
+    every choice in choices { choice is :keep }
+  }
+
+  finals = entries.map(entry => entry.final_diameter)
+  if is_fit_to_run(rules, wheels)
+      and has_whole_axles(wheels)
+      and wheels.size <= 12
+      and is_allowed_choice(rules, spares, wheels, choices)
+      and is_cheapest(rules, spares, wheels, choices, finals) {
+    (kept, measured) = (wheels.map(_ => Choice.keep), wheels.map(wheel => wheel.diameter))
+    places = range_list(0, wheels.size)
+    prove is_allowed_choice(rules, spares, wheels, kept)
+    prove wheelsets.is_sound_turning(rules, spares, wheels, kept, measured)
+    prove every i in places {
+      wheelsets.cost_at(rules, spares, wheels, kept, measured, i) == 0
+    }
+
+    prove wheelsets.total_cost(rules, spares, wheels, kept, measured) == 0
+    prove wheelsets.total_changes(wheels, kept) == 0
+    prove every i in places {
+      wheelsets.cost_at(rules, spares, wheels, choices, finals, i) >= 0
+    }
+
+    prove wheelsets.total_cost(rules, spares, wheels, choices, finals) >= 0
+    prove wheelsets.total_changes(wheels, choices) <= 0
+    prove every i in 0..wheels.size { wheelsets.change_at(wheels, choices, i) == 0 }
+  }
+}
+
+proof fn kept_vehicle_is_uncut(
+  rules: Rules,
+  spares: [Spare],
+  wheels: [Wheel],
+  choices: [Choice],
+  entries: [Entry],
+) {
+  require are_turned(rules, spares, wheels, choices, entries)
+  claim if is_fit_to_run(rules, wheels)
+      and wheels.size <= 1 << 48
+      and every choice in choices { choice is :keep } {
+    every entry in entries { entry.action is :keep(0) }
+  }
+
+  if is_fit_to_run(rules, wheels)
+      and wheels.size <= 1 << 48
+      and every choice in choices { choice is :keep } {
+    measured = wheels.map(wheel => wheel.diameter)
+    prove restores_flanges(rules, entries, measured) and keeps_limits(rules, entries, measured)
+    prove every i in 0..wheels.size { measured[i] <= entries[i].final_diameter }
+  }
+}
