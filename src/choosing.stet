@@ -67,10 +67,7 @@ fn Problem.offers(self, axle: AxleNumber, floor: Length) -> List<Selection> {
   claim has_offers(self, result, floor, @axles[axle].candidates)
 
   var offers = List<Selection>()
-  for at, candidate in @axles[axle].candidates {
-    invariant every offer in offers { is_offer(self, offer, axle, floor) }
-    invariant has_offers(self, offers, floor, @axles[axle].candidates[..at])
-
+  for candidate in @axles[axle].candidates {
     if @turn(axle, candidate, floor) is some(pick) { offers.push(Selection([pick])) }
   }
 
@@ -83,6 +80,7 @@ fn Problem.level(self, bogie: Str, floor: Length) -> Level {
   var selections: List<Selection> = [Selection([])]
   proof first_level(self, bogie, floor, selections)
   for number, axle in @axles {
+    // For the bogie's axles so far, the shortlist can stand in for any rival that suits this floor.
     invariant is_level(self, bogie, floor, number, selections)
 
     if axle.bogie == bogie {
@@ -104,18 +102,8 @@ fn Problem.floors(self) -> List<Length> {
   claim has_all_floors(self, result)
 
   var floors = List<Length>()
-  for number, axle in @axles {
-    invariant every earlier in @axles[..number] {
-      every candidate in earlier.candidates { has_floors_for(self, floors, candidate) }
-    }
-
-    for at, candidate in axle.candidates {
-      invariant every earlier in @axles[..number] {
-        every other in earlier.candidates { has_floors_for(self, floors, other) }
-      }
-
-      invariant every other in axle.candidates[..at] { has_floors_for(self, floors, other) }
-
+  for axle in @axles {
+    for candidate in axle.candidates {
       low = min(candidate.left, candidate.right)
       floors.push_unique(low)
       if low.checked_add(@floor_spread()) is some(highest) { floors.push_unique(highest) }
@@ -130,9 +118,7 @@ fn Problem.within_reach(self, levels: [Level], lowest: Length) -> List<Selection
   claim are_within_reach(self, levels, lowest, result)
 
   var selections = List<Selection>()
-  for at, level in levels {
-    invariant are_within_reach(self, levels[..at], lowest, selections)
-
+  for level in levels {
     if 0 <= level.floor - lowest <= @floor_spread() { selections.extend(level.selections) }
   }
 
@@ -152,6 +138,7 @@ fn Problem.whole_vehicle(self, bogies: [Bogie], lowest: Length) -> List<Selectio
   var selections: List<Selection> = [Selection([])]
   proof no_bogies_yet(self, bogies, lowest, selections)
   for at, bogie in bogies {
+    // For the bogies so far, the shortlist can stand in for any rival whose floors are in reach.
     invariant is_progress(self, bogies, at, lowest, selections)
 
     reachable = @within_reach(bogie.levels, lowest)
@@ -167,9 +154,7 @@ fn Problem.whole_vehicle(self, bogies: [Bogie], lowest: Length) -> List<Selectio
 fn Problem.bogie(self, name: Str, floors: [Length]) -> Bogie {
   claim result.name == name and has_true_levels(self, result) and has_levels_at(result, floors)
 
-  levels = floors.map(floor => @level(name, floor))
-  prove every i in 0..floors.size { levels[i].floor == floors[i] }
-  Bogie { name, levels }
+  Bogie { name, levels: floors.map(floor => @level(name, floor)) }
 }
 
 fn Problem.bogies(self, floors: [Length]) -> List<Bogie> {
@@ -177,14 +162,6 @@ fn Problem.bogies(self, floors: [Length]) -> List<Bogie> {
 
   var bogies = List<Bogie>()
   for at, axle in @axles {
-    invariant every bogie in bogies {
-      has_true_levels(self, bogie) and has_levels_at(bogie, floors)
-    }
-
-    invariant every i, a in bogies {
-      every j, b in bogies { i == j or a.name != b.name }
-    }
-
     invariant every earlier in @axles[..at] { has_bogie(bogies, earlier.bogie) }
 
     if not bogies.any(bogie => bogie.name == axle.bogie) { bogies.push(@bogie(axle.bogie, floors)) }

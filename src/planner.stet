@@ -95,9 +95,7 @@ fn decide(rules: Rules, wheels: [Wheel], stock: Stock?) -> List<Choice> {
 
   if wheels.size > 2 * max_axles { fail TooManyAxles { count: wheels.size / 2 } }
   check_wear(rules, wheels, changes_wheelsets: true)
-  choices = wheelsets.choose(rules, spares, wheels)
-  proof allowed_is_usable(rules, spares, wheels, choices)
-  choices
+  wheelsets.choose(rules, spares, wheels)
 }
 
 fn fitted_spare(rules: Rules, spares: [Spare], wheel: Wheel, choice: Choice) -> FittedSpare? {

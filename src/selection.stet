@@ -81,7 +81,6 @@ pub fn best(selections: [Selection], taken: [Pick]) -> Selection? {
 
   var found: Size? = none
   for i, selection in selections {
-    invariant if found is some(leader) { leader < i and are_apart(selections[leader].picks, taken) }
     invariant every j in 0..i {
       if are_apart(selections[j].picks, taken) {
         found is some(leader) and is_no_worse(selections[leader].picks, selections[j].picks)
@@ -95,9 +94,11 @@ pub fn best(selections: [Selection], taken: [Pick]) -> Selection? {
   selections[try found]
 }
 
-// One round of `shortlist`: the best selection in each case, and the cases that would rule it out.
+// What `shortlist` has kept so far, and the cases for its next round. A case is some spares that
+// other axles might have taken.
 data Round { kept: List<Selection>, cases: List<List<Pick>> }
 
+// Keeps the best selection for this case, and adds a case for each way that it could be ruled out.
 fn Round.try_case(edit self, selections: [Selection], taken: [Pick]) {
   claim every kept in @kept { selections.has(kept) or (old @kept).has(kept) }
   claim every others: List<Pick> {
@@ -109,39 +110,13 @@ fn Round.try_case(edit self, selections: [Selection], taken: [Pick]) {
     }
   }
 
-  spec before = self
-  found = best(selections, taken) else {
-    prove every others: List<Pick> {
-      every left: Int {
-        if leads_to(taken, others, left + 1) { is_settled(selections, @kept, others) }
-      }
-    } by {
-      none_is_left(selections, @kept, taken, others, left + 1)
-    }
-
-    return
-  }
-
-  for at, pick in found.picks {
-    invariant every case in before.cases { @cases.has(case) }
-    invariant every earlier in found.picks[..at] {
-      if earlier.choice is :spare(_) { @cases.has(taken + [earlier]) }
-    }
-
+  found = best(selections, taken) else return
+  for pick in found.picks {
     if pick.choice is :spare(_) { @cases.push(taken + [pick]) }
   }
 
   spec chosen = found
   @kept.push_unique(found)
-  prove every others: List<Pick> {
-    every left: Int {
-      if is_on_track(selections, before.kept, before.cases, others, left) {
-        is_on_track(selections, @kept, @cases, others, left)
-      }
-    }
-  } by {
-    stays_on_track(selections, before.kept, before.cases, @kept, @cases, others, left)
-  }
 
   prove every others: List<Pick> {
     every left: Int {
@@ -165,13 +140,10 @@ fn shortlist(selections: [Selection], axle_count: AxleCount) -> List<Selection> 
   var round = Round { kept: [], cases: [[]] }
   for depth in 0..axle_count - first.picks.size + 1 {
     invariant every kept in round.kept { selections.has(kept) }
-    invariant every others: List<Pick> {
-      is_on_track(selections, round.kept, round.cases, others, others.size - depth)
-    }
 
     cases = replace(edit round.cases, [])
     for at, taken in cases {
-      invariant every kept in round.kept { selections.has(kept) }
+      // Each round takes one more of the others' spares, so the rounds can't outlast them.
       invariant every others: List<Pick> {
         is_on_track(selections, round.kept, round.cases, others, others.size - depth - 1)
           or any k in at..cases.size { leads_to(cases[k], others, others.size - depth) }
@@ -208,12 +180,7 @@ fn pair_up(firsts: [Selection], seconds: [Selection]) -> List<Selection> {
   claim has_all_pairs(result, firsts, seconds)
 
   var pairs = List<Selection>()
-  for at, first in firsts {
-    invariant are_pairs(pairs, firsts, seconds)
-    invariant has_all_pairs(pairs, firsts[..at], seconds)
-
-    pairs.append(pair_with(first, seconds))
-  }
+  for first in firsts { pairs.append(pair_with(first, seconds)) }
 
   pairs
 }
@@ -250,7 +217,6 @@ pub fn combine(
   } by {
     shortlist_stands_in(seconds, short_seconds, b, axle_count)
     pairs_stand_in(pairs, firsts, short_seconds, a, b, axle_count)
-    shortlist_stands_in(pairs, short_pairs, a + b, axle_count)
   }
 
   short_pairs

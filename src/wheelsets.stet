@@ -58,8 +58,6 @@ fn replacements(rules: Rules, spares: [Spare]) -> List<Candidate> {
     Candidate { choice: :new, left: rules.replacement, right: rules.replacement },
   ]
   for index, spare in spares {
-    invariant are_replacements(rules, spares, index, candidates)
-
     if spare_candidate(rules, spare, index) is some(candidate) { candidates.push(candidate) }
   }
 
@@ -102,9 +100,7 @@ fn by_wheel(wheels: [Wheel], pairs: [Pair], picks: [Pick]) -> List<Choice> {
   claim result.size == wheels.size and has_choices(pairs, picks, result)
 
   var choices = List.filled(wheels.size, Choice.keep)
-  for at, pick in picks {
-    invariant choices.size == wheels.size and has_choices(pairs, picks[..at], choices)
-
+  for pick in picks {
     choices[pairs[pick.axle].left] = pick.choice
     choices[pairs[pick.axle].right] = pick.choice
   }

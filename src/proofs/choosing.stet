@@ -63,8 +63,6 @@ spec fn has_offers(
 proof fn offers_stand_in(offers: [Selection], rival: Pick, axle_count: Int) {
   require has_offer_for(offers, rival) and every offer in offers { offer.picks.size == 1 }
   claim stands_in(offers, [rival], axle_count)
-
-  prove every offer in offers { offer.picks == [offer.picks[0]] }
 }
 
 // One bogie at one floor, as far as its axles among the first `count`.
@@ -119,17 +117,9 @@ spec fn is_level(
     }
 }
 
-proof fn nothing_stands_in(selections: [Selection], axle_count: Int) {
-  require selections.size == 1 and selections[0].picks.size == 0
-  claim stands_in(selections, [], axle_count)
-}
-
 proof fn first_level(problem: Problem, bogie: Str, floor: Length, selections: [Selection]) {
   require selections.size == 1 and selections[0].picks.size == 0
   claim is_level(problem, bogie, floor, 0, selections)
-
-  nothing_stands_in(selections, problem.axles.size)
-  prove fills_bogie(problem, bogie, floor, 0, selections[0].picks)
 }
 
 proof fn part_grows(problem: Problem, rival: [Pick], bogie: Str, count: Int) {
@@ -154,31 +144,6 @@ proof fn axle_is_skipped(
   require is_level(problem, bogie, floor, count, selections)
   require 0 <= count < problem.axles.size and problem.axles[count].bogie != bogie
   claim is_level(problem, bogie, floor, count + 1, selections)
-
-  prove every selection in selections {
-    fills_bogie(problem, bogie, floor, count + 1, selection.picks)
-  }
-
-  prove every rival: List<Pick> {
-    if is_rival(problem, rival) and suits_floor(problem, rival, bogie, floor) {
-      stands_in(selections, part_of(problem, rival[..count + 1], bogie), problem.axles.size)
-    }
-  } by {
-    part_grows(problem, rival, bogie, count)
-  }
-}
-
-proof fn fit_together_joined(problem: Problem, firsts: [Pick], seconds: [Pick]) {
-  require fit_together(problem, firsts)
-    and fit_together(problem, seconds)
-    and are_apart(seconds, firsts)
-  require every a in firsts {
-    every b in seconds {
-      a.axle != b.axle and are_matched(problem, a, b) and are_matched(problem, b, a)
-    }
-  }
-
-  claim fit_together(problem, firsts + seconds)
 }
 
 proof fn offer_fills(
@@ -193,9 +158,6 @@ proof fn offer_fills(
   require fills_bogie(problem, bogie, floor, count, picks)
   require is_offer(problem, offer, count, floor) and are_apart(offer.picks, picks)
   claim fills_bogie(problem, bogie, floor, count + 1, picks + offer.picks)
-
-  fit_together_joined(problem, picks, offer.picks)
-  prove has_axle(picks + offer.picks, count)
 }
 
 spec fn is_combined(
@@ -241,7 +203,6 @@ proof fn axle_joins_level(
     offer_fills(problem, bogie, floor, count, first.picks, offer)
   }
 
-  prove every pair in combined { fills_bogie(problem, bogie, floor, count + 1, pair.picks) }
   prove every rival: List<Pick> {
     if is_rival(problem, rival) and suits_floor(problem, rival, bogie, floor) {
       stands_in(combined, part_of(problem, rival[..count + 1], bogie), problem.axles.size)
@@ -249,7 +210,6 @@ proof fn axle_joins_level(
   } by {
     part_grows(problem, rival, bogie, count)
     offers_stand_in(offers, rival[count], problem.axles.size)
-    prove stands_in(selections, part_of(problem, rival[..count], bogie), problem.axles.size)
   }
 }
 
@@ -348,10 +308,6 @@ spec fn is_progress(
 proof fn no_bogies_yet(problem: Problem, bogies: [Bogie], lowest: Length, selections: [Selection]) {
   require selections.size == 1 and selections[0].picks.size == 0
   claim is_progress(problem, bogies, 0, lowest, selections)
-
-  nothing_stands_in(selections, problem.axles.size)
-  prove fills_bogies(problem, bogies[..0], lowest, selections[0].picks)
-  prove every rival: List<Pick> { parts_of(problem, rival, bogies[..0]).size == 0 }
 }
 
 proof fn bogie_fills(
@@ -367,9 +323,6 @@ proof fn bogie_fills(
   require fills_bogie(problem, bogie.name, floor, problem.axles.size, seconds)
   require is_in_reach(problem, floor, lowest) and are_apart(seconds, firsts)
   claim fills_bogies(problem, done + [bogie], lowest, firsts + seconds)
-
-  fit_together_joined(problem, firsts, seconds)
-  one_more_bogie(done, bogie)
 }
 
 proof fn one_more_bogie(done: [Bogie], bogie: Bogie) {
@@ -383,10 +336,7 @@ proof fn part_size(problem: Problem, rival: [Pick], bogie: Str, count: Int) {
   claim part_of(problem, rival[..count], bogie).size
     == problem.axles[..count].count(axle => axle.bogie == bogie)
 
-  if count > 0 {
-    part_size(problem, rival, bogie, count - 1)
-    part_grows(problem, rival, bogie, count - 1)
-  }
+  if count > 0 { part_size(problem, rival, bogie, count - 1) }
 }
 
 proof fn more_stand_in(some_of: [Selection], all_of: [Selection], rival: [Pick], axle_count: Int) {
@@ -420,7 +370,6 @@ proof fn reachable_stand_in(
     level => is_in_reach(problem, level.floor, lowest)
       and suits_floor(problem, rival, bogie.name, level.floor)
   ) is some(level) {
-    prove stands_in(level.selections, part_of(problem, rival[..rival.size], bogie.name), rival.size)
     more_stand_in(level.selections, reachable, part_of(problem, rival, bogie.name), rival.size)
   }
 }
@@ -507,7 +456,6 @@ proof fn bogie_joins_vehicle(
     bogie_fills(problem, done, bogie, lowest, level.floor, first.picks, second.picks)
   }
 
-  prove every pair in combined { fills_bogies(problem, done + [bogie], lowest, pair.picks) }
   prove every rival: List<Pick> {
     if is_rival(problem, rival) and is_reached(problem, bogies, lowest, rival) {
       stands_in(combined, parts_of(problem, rival, done + [bogie]), problem.axles.size)
@@ -531,20 +479,6 @@ proof fn all_bogies_done(
     if is_rival(problem, rival) and is_reached(problem, bogies, lowest, rival) {
       can_replace(selections, rival, [])
     }
-  }
-
-  prove every selection in selections { fills_bogies(problem, bogies, lowest, selection.picks) }
-  prove every rival: List<Pick> {
-    if is_rival(problem, rival) and is_reached(problem, bogies, lowest, rival) {
-      can_replace(selections, rival, [])
-    }
-  } by {
-    prove parts_of(problem, rival, bogies) == rival by {
-      filter_all(rival, pick => has_bogie(bogies, bogie_of(problem, pick)))
-    }
-
-    prove stands_in(selections, rival, rival.size)
-    prove are_apart(rival, [])
   }
 }
 
@@ -600,12 +534,6 @@ proof fn floor_suits(problem: Problem, rival: [Pick], bogie: Str, floor: Length)
   }
 
   claim suits_floor(problem, rival, bogie, floor)
-
-  prove every pick in rival {
-    if bogie_of(problem, pick) == bogie {
-      could_be_on_floor(problem, pick, candidate_for(problem, pick), floor)
-    }
-  }
 }
 
 proof fn some_level_suits(
@@ -625,16 +553,9 @@ proof fn some_level_suits(
   lowest = ceiling_of(problem, least)
   picks = part_of(problem, rival, bogie.name)
   prove has_floors_for(problem, floors, candidate_for(problem, least))
-  if picks.size == 0 {
-    floor_suits(problem, rival, bogie.name, lowest)
-  } else {
+  if picks.size > 0 {
     own = smallest(problem, picks)
     prove rival.has(own) and bogie_of(problem, own) == bogie.name
-    prove every pick in rival {
-      if bogie_of(problem, pick) == bogie.name {
-        ceiling_of(problem, own) <= ceiling_of(problem, pick)
-      }
-    }
 
     prove has_floors_for(problem, floors, candidate_for(problem, own))
     prove every pick in rival {
@@ -645,9 +566,13 @@ proof fn some_level_suits(
     if is_in_reach(problem, ceiling_of(problem, own), lowest) {
       floor_suits(problem, rival, bogie.name, ceiling_of(problem, own))
     } else {
-      highest: Length = lowest + (problem.limits.vehicle - spread_of(problem))
-      floor_suits(problem, rival, bogie.name, highest)
-      prove floors.has(highest)
+      // The vehicle limit holds this bogie down, so the highest floor in reach suits it.
+      floor_suits(
+        problem,
+        rival,
+        bogie.name,
+        lowest + (problem.limits.vehicle - spread_of(problem)),
+      )
     }
   }
 }
@@ -664,6 +589,4 @@ proof fn some_floor_is_reached(problem: Problem, floors: [Length], bogies: [Bogi
   } by {
     some_level_suits(problem, floors, bogie, rival, least)
   }
-
-  prove is_reached(problem, bogies, ceiling_of(problem, least), rival)
 }

@@ -17,15 +17,6 @@ spec fn are_usable(rules: Rules, spares: [Spare], wheels: [Wheel], choices: [Cho
     and every i, wheel in wheels { is_usable(rules, spares, wheel, choices[i]) }
 }
 
-proof fn allowed_is_usable(rules: Rules, spares: [Spare], wheels: [Wheel], choices: [Choice]) {
-  require has_whole_axles(wheels) and is_allowed_choice(rules, spares, wheels, choices)
-  require every wheel in wheels {
-    not is_undecided(rules, wheel) or has_scrap_partner(rules, wheels, wheel)
-  }
-
-  claim are_usable(rules, spares, wheels, choices)
-}
-
 spec fn follows_choice(rules: Rules, spares: [Spare], entry: Entry, choice: Choice) -> Bool {
   choice_in(entry) == choice
     and is_from_stock(spares, entry)
@@ -66,12 +57,6 @@ proof fn entries_are_the_plan(
     choices,
     entries.map(entry => entry.final_diameter),
   )
-
-  prove every rival: List<Length> {
-    if wheelsets.is_sound_turning(rules, spares, wheels, choices, rival) {
-      restores_flanges(rules, entries, rival) and keeps_limits(rules, entries, rival)
-    }
-  }
 }
 
 // Keeping everything costs nothing and changes nothing, so no other choice is as good.

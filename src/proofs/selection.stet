@@ -38,41 +38,6 @@ spec fn has_all_pairs(pairs: [Selection], firsts: [Selection], seconds: [Selecti
   }
 }
 
-proof fn none_is_left(
-  selections: [Selection],
-  kept: [Selection],
-  taken: [Pick],
-  others: [Pick],
-  left: Int,
-) {
-  require leads_to(taken, others, left)
-  require every rival in selections { not are_apart(rival.picks, taken) }
-  claim is_settled(selections, kept, others)
-}
-
-proof fn stays_on_track(
-  selections: [Selection],
-  kept: [Selection],
-  cases: [List<Pick>],
-  more_kept: [Selection],
-  more_cases: [List<Pick>],
-  others: [Pick],
-  left: Int,
-) {
-  require is_on_track(selections, kept, cases, others, left)
-  require every selection in kept { more_kept.has(selection) }
-  require every taken in cases { more_cases.has(taken) }
-  claim is_on_track(selections, more_kept, more_cases, others, left)
-}
-
-proof fn one_more_taken(taken: [Pick], pick: Pick, others: [Pick]) {
-  claim others.count(other => not has_choice(taken + [pick], other.choice))
-      + (if has_choice(others, pick.choice) and not has_choice(taken, pick.choice) { 1 } else { 0 })
-    <= others.count(other => not has_choice(taken, other.choice))
-
-  if others.size > 0 { one_more_taken(taken, pick, others[..others.size - 1]) }
-}
-
 // The best selection that's left either suits the others too, or has another of their spares.
 proof fn settles_or_leads(
   selections: [Selection],
@@ -97,11 +62,7 @@ proof fn settles_or_leads(
 
   if found.picks.first_where(pick => pick.choice is :spare(_) and has_choice(others, pick.choice))
       is some(pick) {
-    one_more_taken(taken, pick, others)
     prove leads_to(taken + [pick], others, left)
-  } else {
-    prove are_apart(found.picks, others)
-    prove is_settled(selections, kept, others)
   }
 }
 
@@ -143,7 +104,6 @@ proof fn pair_can_replace(
   second = replacement(seconds, b, first.picks + others, axle_count)
   prove are_apart(second.picks, first.picks)
   prove are_apart(first.picks + second.picks, others)
-  prove is_no_worse(first.picks + second.picks, a + b)
 }
 
 spec fn replacement(

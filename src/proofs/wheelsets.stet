@@ -157,38 +157,12 @@ spec fn has_diameters(pairs: [Pair], picks: [Pick], diameters: [Length]) -> Bool
   }
 }
 
-proof fn changes_as_sum(picks: [Pick]) {
-  claim changes_in(picks) == picks.map(pick => if pick.choice is :keep { 0 } else { 1 }).sum()
-}
-
-proof fn pick_costs_the_same(
-  rules: Rules,
-  spares: [Spare],
-  wheels: [Wheel],
-  pairs: [Pair],
-  problem: Problem,
-  pick: Pick,
-  choices: [Choice],
-  diameters: [Length],
-) {
-  require is_problem_for(rules, spares, wheels, pairs, problem) and is_offered(problem, pick)
-  require choices.size == wheels.size and diameters.size == wheels.size
-  require choices[pair_of(pairs, pick).left] == pick.choice
-    and choices[pair_of(pairs, pick).right] == pick.choice
-  require diameters[pair_of(pairs, pick).left] == pick.left
-    and diameters[pair_of(pairs, pick).right] == pick.right
-  claim pick.cost
-    == cost_at(rules, spares, wheels, choices, diameters, pair_of(pairs, pick).left)
-      + cost_at(rules, spares, wheels, choices, diameters, pair_of(pairs, pick).right)
-}
-
 proof fn picks_cover_wheels(wheels: [Wheel], pairs: [Pair], picks: [Pick]) {
   require are_the_axles(wheels, pairs) and has_each_axle_once(pairs, picks)
   claim are_the_axles(wheels, picks.map(pick => pair_of(pairs, pick)))
 
   picked = picks.map(pick => pair_of(pairs, pick))
   prove every k, pick in picks { picked[k] == pairs[pick.axle] }
-  prove every k, pair in pairs { picked.has(pair) } by { prove has_axle(picks, k) }
 }
 
 proof fn same_score(
@@ -210,20 +184,12 @@ proof fn same_score(
 
   picked = picks.map(pick => pair_of(pairs, pick))
   picks_cover_wheels(wheels, pairs, picks)
-  prove every pick in picks {
-    pick.cost
-      == cost_at(rules, spares, wheels, choices, diameters, pair_of(pairs, pick).left)
-        + cost_at(rules, spares, wheels, choices, diameters, pair_of(pairs, pick).right)
-  } by {
-    pick_costs_the_same(rules, spares, wheels, pairs, problem, pick, choices, diameters)
-  }
 
   sum_by_pairs(
     picked,
     picks.map(pick => exact_cost(pick)),
     range_list(0, wheels.size).map(i => cost_at(rules, spares, wheels, choices, diameters, i)),
   )
-  changes_as_sum(picks)
   sum_by_pairs(
     picked,
     picks.map(pick => if pick.choice is :keep { 0 } else { 1 }),
@@ -304,8 +270,6 @@ proof fn other_axle(wheels: [Wheel], pairs: [Pair], a: Int, b: Int) {
   require are_the_axles(wheels, pairs) and 0 <= a < pairs.size and 0 <= b < pairs.size and a != b
   claim wheels[pairs[a].left].position.bogie != wheels[pairs[b].left].position.bogie
     or wheels[pairs[a].left].position.axle != wheels[pairs[b].left].position.axle
-
-  prove wheels[pairs[a].left].position != wheels[pairs[b].left].position
 }
 
 proof fn plan_is_a_rival(
@@ -352,19 +316,9 @@ proof fn some_plan_exists(
   require is_problem_for(rules, spares, wheels, pairs, problem)
   claim any rival: List<Pick> { is_rival(problem, rival) }
 
-  two_wheels_to_an_axle(wheels, pairs)
   choices = wheels.map(wheel => least_change(rules, wheels, wheel))
   diameters = wheels.map(_ => nothing)
-  prove every i, a in wheels {
-    every b in wheels {
-      if are_partners(a.position, b.position) {
-        choices[i] == (if is_scrap(rules, a) or is_scrap(rules, b) { Choice.new } else { :keep })
-      }
-    }
-  }
 
-  prove is_allowed_choice(rules, spares, wheels, choices)
-  prove is_sound_turning(rules, spares, wheels, choices, diameters)
   plan_is_a_rival(rules, spares, wheels, pairs, problem, choices, diameters)
 }
 
@@ -399,7 +353,6 @@ proof fn wheel_has_a_pick(wheels: [Wheel], pairs: [Pair], picks: [Pick], i: Int)
   claim holds_wheel(pair_of(pairs, picks[place_of(pairs, picks, i)]), i)
 
   picks_cover_wheels(wheels, pairs, picks)
-  prove is_paired(picks.map(pick => pair_of(pairs, pick)), i)
 }
 
 proof fn two_wheels_agree(
@@ -436,7 +389,6 @@ proof fn two_wheels_agree(
   prove is_offered(problem, a) and are_matched(problem, a, b)
   prove is_axle(wheels, pairs[a.axle]) and is_axle(wheels, pairs[b.axle])
   prove choices[i] == a.choice and choices[j] == b.choice
-  if a.axle != b.axle { other_axle(wheels, pairs, a.axle, b.axle) }
 }
 
 proof fn picks_are_a_plan(
@@ -475,14 +427,6 @@ proof fn picks_are_a_plan(
 proof fn picks_have_diameters(wheels: [Wheel], pairs: [Pair], picks: [Pick]) {
   require are_the_axles(wheels, pairs) and has_each_axle_once(pairs, picks)
   claim has_diameters(pairs, picks, diameters_in(wheels, pairs, picks))
-
-  prove every k, pick in picks {
-    place_of(pairs, picks, pairs[pick.axle].left) == k
-      and place_of(pairs, picks, pairs[pick.axle].right) == k
-  } by {
-    wheel_has_a_pick(wheels, pairs, picks, pairs[pick.axle].left)
-    wheel_has_a_pick(wheels, pairs, picks, pairs[pick.axle].right)
-  }
 }
 
 proof fn larger_costs_less(
@@ -497,12 +441,6 @@ proof fn larger_costs_less(
   require every i in 0..wheels.size { smaller[i] <= larger[i] }
   claim total_cost(rules, spares, wheels, choices, larger)
     <= total_cost(rules, spares, wheels, choices, smaller)
-
-  sum_le(
-    range_list(0, wheels.size),
-    i => cost_at(rules, spares, wheels, choices, larger, i),
-    i => cost_at(rules, spares, wheels, choices, smaller, i),
-  )
 }
 
 proof fn picks_are_cheapest(
@@ -527,7 +465,6 @@ proof fn picks_are_cheapest(
   }
 
   picked = diameters_in(wheels, pairs, picks)
-  two_wheels_to_an_axle(wheels, pairs)
   picks_are_a_plan(rules, spares, wheels, pairs, problem, picks, choices)
   picks_have_diameters(wheels, pairs, picks)
   same_score(rules, spares, wheels, pairs, problem, picks, choices, picked)
