@@ -2,7 +2,8 @@
 
 `reprofile` plans the smallest lathe cuts that restore one vehicle's worn flanges and keep its wheel
 diameters matched across each axle, each bogie and the vehicle. It prints each wheel's cut, its
-final diameter and the reason, and condemns a wheel that would end up below the minimum.
+final diameter and the reason, and condemns a wheel that would end up below the minimum. Given
+the depot's spares, it also chooses which whole wheelsets to change.
 
     stet build -o tmp/reprofile
     tmp/reprofile examples/coach.csv --rules examples/depot.rules
@@ -27,7 +28,7 @@ The last cell of the second row says that this wheel may end at most 1.00 mm abo
 named. A condemned wheel is never cut. Its replacement has the next row, and is turned down to match
 the rest like any other wheel.
 
-## The two files
+## The files
 Sizes are in millimeters, with up to two decimal places and no mark for thousands.
 
 **The measurements** are CSV, with a row for each wheel of one vehicle. Every axle needs a left and a
@@ -80,6 +81,59 @@ It exits with 0 for a plan, even one that condemns wheels, 1 for a mistake in a 
 option or a file that can't be read as UTF-8 text, and 3 if the plan couldn't be written. A closed
 pipe ends it quietly with 141.
 
+## Changing whole wheelsets
+With `--spares`, an axle with a condemned wheel is changed whole, for a spare or a new wheelset.
+
+    tmp/reprofile examples/coach.csv --rules examples/depot.rules --spares examples/spares.csv
+
+**The stock** is CSV, with a row for each wheel. Every wheelset needs a left and a right wheel. It's
+read as the measurements are, range included, and any other column is ignored. A header alone is an
+empty stock.
+
+```text
+wheelset,side,diameter,wear
+W17,left,880,0
+W17,right,880,0
+W22,left,860,1.5
+W22,right,857.5,0.2
+W31,left,844,0
+W31,right,844,0
+```
+
+```text
+Bogie  Axle  Side               Diameter  Wear    Cut   Final  Reason
+A      1     left                 860.00  5.20  14.00  846.00  restores its flange
+A      1     right                860.50  0.80  13.50  847.00  axle limit: 1.00 above bogie A axle 1 left
+A      2     left                 858.00  1.60   7.00  851.00  bogie limit: 5.00 above bogie A axle 1 left (its flange needs 4.00)
+A      2     right                850.50  0.40   0.00  850.50  needs no cut
+B      1     left                 861.00  0.50   3.00  858.00  vehicle limit: 12.00 above bogie A axle 1 left
+B      1     right                857.50  0.30   0.00  857.50  needs no cut
+B      2     left                 853.00  5.50      -       -  CONDEMNED: its flange needs 14.00, which would take it below the minimum diameter of 840.00
+B      2     left (spare W22)     860.00  1.50   4.00  856.00  restores its flange
+B      2     right                854.00  0.90      -       -  REMOVED: its partner is condemned
+B      2     right (spare W22)    857.50  0.20   0.50  857.00  axle limit: 1.00 above spare W22 left
+
+8 wheels on 4 axles in 2 bogies: 4 to cut, 2 to leave, 1 condemned, 1 removed.
+Wheelsets changed: 1. Metal cut: 42.00, of which 20.00 is for matching.
+Sizes are in mm. A cut is what comes off the diameter, so its depth is half that.
+```
+
+The first line of the totals counts the wheels that were measured. The metal includes fitted ones.
+
+Spares are fitted the way round that they're listed, and turned like any other wheels. One with a
+wheel that would be condemned, or has wear beyond the table, is never fitted. New wheelsets, with
+both wheels at the replacement diameter, never run out. A condemned wheel's partner leaves too, so
+its wear may be beyond the table.
+
+Other axles are changed only if the rules have a line such as `change costs 40`, which is the
+millimeters that a change must save to be worth the work. A plan's cost is its metal cut for
+matching, which is each cut less what that wheel's flange needs, plus that figure for each axle
+changed. The plan is the cheapest for the whole vehicle. If plans tie, it has the fewest changes.
+Then each axle, in the order of the measurements, prefers to be kept, then the earliest spare, and
+then a new wheelset.
+
+With `--spares`, more than six axles or 200 spares is refused, with exit code 1.
+
 ## What still can't be caught
 Even with both settings, these can give a wrong plan, so check the report's figures before you cut:
 - A wrong figure that's believable, such as 868 for 886, or 0.5 of wear for 5.0.
@@ -88,13 +142,16 @@ Even with both settings, these can give a wrong plan, so check the report's figu
   between bogies, or left swapped with right.
 - The wrong vehicle's measurements. So too for rows from two vehicles that together fit the layout,
   unless a column headed `vehicle` names them both.
+- A stock that's out of date. The command never changes it, so take a spare off it once it's fitted.
 
 ## What's proved, and what's only tested
-**Proved of the plan,** for any rules and measurements once they've been read (src/planner.stet and
-src/wear.stet):
+**Proved of the plan,** for any rules, measurements and stock once they've been read
+(src/planner.stet and src/wear.stet):
 - Planning always finishes. It gives a plan for every wheel, unless one has wear beyond the table
-  and is large enough to survive the table's largest cut.
-- Each wheel that stays is cut by at least what the table gives for its wear.
+  and is large enough to survive the table's largest cut. With a stock, a condemned wheel's partner
+  doesn't stop it, and more than six axles does.
+- Each wheel that stays, and each spare that's fitted, is cut by at least what the table gives for
+  its wear.
 - The final diameters keep every axle, bogie and vehicle limit, and none is below the minimum. That
   includes the replacements.
 - No other way of turning those wheels that restores the flanges and keeps the limits leaves any
@@ -107,27 +164,42 @@ src/wear.stet):
 - If reasons tie, the wheel's own flange is given, then the earliest such neighbor, and then the
   narrowest scope that holds both.
 
+**Proved of the choice of wheelsets** (src/planner.stet and src/wheelsets.stet):
+- Without a stock, only condemned wheels leave, and their replacements are new.
+- With one, wheelsets are changed whole, and no spare is fitted twice. An axle with a condemned
+  wheel is always changed, and any other only if the rules have `change costs`.
+- A spare that's fitted has the stock's figures for each side, and neither of its wheels would be
+  condemned or has wear beyond the table.
+- No allowed choice of wheelsets, however it's turned, costs less than the plan's. None that costs
+  the same has fewer changes.
+
+Which plan is taken when both of those tie is only tested.
+
 **Proved of the report** (src/report.stet):
 - Its table has a row for every wheel, in order, and one for each replacement. Each row has the
-  plan's figures, and a condemned wheel's has no cut.
+  plan's figures, and that of a wheel that leaves has no cut.
 - The words in the Reason column are true. For instance, "already below" is said only of a wheel
-  that measured below the minimum, and "needs no cut" only beside a cut of 0.
+  that measured below the minimum, and "needs no cut" only beside a cut of 0. A wheel that's removed
+  is said to have a condemned partner exactly when it has one. Otherwise changing its axle is said
+  to cost less, which follows from the last point about the choice, and has no proof of its own.
 
 These proofs stop at the text of each cell. How a size or a neighbor's name is spelled there, the
-headings, the lining up of the columns and the two lines below the table are only tested.
+headings, the lining up of the columns and the lines below the table are only tested.
 
-**Proved of the two files** (src/rules_file.stet and src/wheels_file.stet):
+**Proved of the files** (src/rules_file.stet, src/wheels_file.stet and src/spares_file.stet):
 - Reading their text always finishes.
 - A wear table that's accepted has a row, and in it no wear costs nothing, the same wear costs the
   same, and more wear never costs less.
 - A diameter range that's accepted includes the minimum diameter.
 - A vehicle that's accepted has an axle, and each axle has exactly one wheel on each side.
+- A stock that's accepted has every diameter in the range.
 
 It's only tested that a good file is accepted, that the settings, figures and names that are read
 are those in the file, with no row left out but blank ones at the end, that two spellings are one
-name, and that other mistakes are refused. That includes a file that names two vehicles.
+name, and that other mistakes are refused. That includes a file that names two vehicles, and a
+spare with a wheel that's missing or repeated.
 
-**Proved of the layout and the range** (src/depot.stet, src/wheels_file.stet and src/main.stet),
+**Proved of the layout and the range** (src/depot.stet, src/sheet.stet and src/main.stet),
 once the files have been read:
 - A vehicle is planned only if its bogies have the layout's counts of axles, in some order, and
   every measured diameter is in the range.
@@ -138,15 +210,18 @@ which mistake is reported first.
 
 **Proved of the command** (src/main.stet):
 - No input crashes it, as long as memory lasts.
-- Apart from its help, it prints nothing to standard output until both files have been accepted and
-  planned. A run that then succeeds has printed exactly the report of that plan.
+- Apart from its help, it prints nothing to standard output until all the files have been accepted
+  and planned. A run that then succeeds has printed exactly the report of that plan.
 - If a file is refused or the plan can't be written, the exit code isn't 0.
 
 Which code it is, the error messages, and which argument names which file are only tested.
 
 **The tests** compare every byte of the report with a slow model's (src/model.tests), on generated
 vehicles, limits and wear tables, in hundredths of a millimeter. They do the same for plans and
-refusals with generated layouts, ranges and vehicle columns. They also feed the command damaged
-files. Nothing above rests on the program checking its own answer at run time.
+refusals with generated layouts, ranges and vehicle columns, and with stocks of up to three spares,
+for which the model tries every choice. The search alone is compared with every choice from larger
+stocks. They also feed the command damaged files. Nothing above rests on the program checking its
+own answer at run time.
 
-The time grows with the square of the number of wheels, and is under a second for 10,000.
+The time grows with the square of the number of wheels, and is under a second for 10,000. Choosing
+for six axles from 200 spares took under half a second on every stock that we tried.
