@@ -18,16 +18,22 @@ None.
 9. Those checks never refuse a file that fits, and never change its plan.
 10. With `--spares`, no allowed choice of wheelsets costs less than the plan's.
 11. With `--spares`, wheelsets are changed whole, and no spare is fitted twice.
+12. Every wheel that ends up on the vehicle, a spare's too, is cut by at least its skim.
+13. A skim that's no larger than what its wheel's flange needs changes nothing in the report.
 
 ## Other rules
 - A condemned wheel doesn't condemn its neighbors. It leaves the vehicle, so they're matched to
-  its replacement. What forces a condemnation is always the wheel's own diameter and wear.
+  its replacement. What forces a condemnation is always the wheel's own diameter, wear and skim.
+- A skim that would leave a wheel below the minimum condemns it, and keeps a spare from being
+  fitted. The reason names the tread if the skim is the larger, even if the flange alone would
+  condemn the wheel. One that's already below the minimum is only said to be that.
 - Wear between two rows takes the next row up. A depot that wants finer steps can add rows.
-- Wear beyond the table condemns a wheel that's scrap anyway, which is one that the last row's cut
-  would leave below the minimum. Otherwise it stops the plan, with an error that names the wheel,
-  unless the wheel leaves with a condemned partner. If such wear is what condemns a wheel, the
-  report says so, in case it's a typo.
-- There's no largest cut.
+- Wear beyond the table condemns a wheel that's scrap anyway, which is one that its skim or the last
+  row's cut would leave below the minimum. Otherwise it stops the plan, however large the skim, with
+  an error that names the wheel, unless the wheel leaves with a condemned partner. If such wear is
+  what condemns a wheel, the report says so, in case it's a typo. It names the tread instead if the
+  skim is larger than the last row's cut.
+- There's no largest cut, and no largest skim.
 - A flange with no wear costs nothing. To leave slight wear alone too, add a row that loses 0.
 - Lines in the rules may come in any order. A repeated setting, a table in which more wear costs
   less, and two different losses for the same wear are all errors.
@@ -49,8 +55,8 @@ None.
   headings, names and sides. A side may be L or R.
 - In a name, invisible and control characters are ignored, and any run of spaces counts as one. The
   report uses a name's first spelling.
-- Vehicles' names are compared as bogies' are, and so is the `vehicle` heading. The report doesn't
-  show the vehicle.
+- Vehicles' names are compared as bogies' are, and so are the `vehicle` and `skim` headings. The
+  report doesn't show the vehicle.
 - An axle's name is local to its bogie. Names aren't numbers, so bogies 1 and 01 are different.
 - The totals count the wheels that were measured, so a replacement's cut isn't among those "to cut".
   The metal that's cut has no mark for thousands, and leaves out what `change costs` adds.
