@@ -6,7 +6,7 @@ import ./input { Mistake, read_length }
 import ./length { Length }
 import ./wheel { Side }
 
-pub type Column = vehicle | bogie | axle | wheelset | side | diameter | wear
+pub type Column = vehicle | bogie | axle | wheelset | side | diameter | wear | skim
 
 pub data MissingColumn { column: Column, line: Int }
 
@@ -23,13 +23,13 @@ pub type Spellings = Map<(Column, Text), Text>
 pub type Sheet { pub readonly reader: csv.Reader, pub readonly headings: List<Text> }
 
 // A required heading that has an invisible character in it is reported as missing. An optional
-// one would be taken for an extra column's, and its check would silently be left out.
-fn heading_key(heading: Str, optional: Column?) -> Text {
-  if optional is some(column) and spelling_key(heading) == column.name { return column.name }
-  unicode.name_key(heading)
+// one would be taken for an extra column's, and its cells would silently be left out.
+fn heading_key(heading: Str, optional: [Column]) -> Text {
+  key = spelling_key(heading)
+  if optional.any(column => column.name == key) { key } else { unicode.name_key(heading) }
 }
 
-pub fn Sheet.open(text: Str, required: [Column], optional: Column? = none) -> Sheet {
+pub fn Sheet.open(text: Str, required: [Column], optional: [Column]) -> Sheet {
   claim if succeeds {
     every column in required { result.headings.has(column.name) }
   }
@@ -48,8 +48,10 @@ pub fn Sheet.open(text: Str, required: [Column], optional: Column? = none) -> Sh
     }
   }
 
-  if optional is some(column) and headings.count(heading => heading == column.name) > 1 {
-    fail csv.ParseError { line: reader.line, kind: :duplicate_column }
+  for column in optional {
+    if headings.count(heading => heading == column.name) > 1 {
+      fail csv.ParseError { line: reader.line, kind: :duplicate_column }
+    }
   }
 
   Sheet { reader, headings }
@@ -106,10 +108,10 @@ pub fn spelling_key(name: Str) -> Text {
 
 fn is_blank(cell: Str) -> Bool { spelling_key(cell).is_empty() }
 
-// Returns the name in an optional column, if there's such a column and the cell isn't blank.
-pub fn Sheet.optional_name(self, column: Column) -> Str? {
-  name = unicode.trim(@reader.row[try @headings.find(column.name)])
-  if is_blank(name) { none } else { name }
+// Returns the cell in an optional column, if there's such a column and the cell isn't blank.
+pub fn Sheet.optional_cell(self, column: Column) -> Str? {
+  text = unicode.trim(@reader.row[try @headings.find(column.name)])
+  if is_blank(text) { none } else { text }
 }
 
 pub fn Sheet.name(self, column: Column, edit spellings: Spellings) -> Text {
@@ -136,6 +138,11 @@ pub fn Sheet.side(self) -> Side {
 
 pub fn Sheet.length(self, column: Column) -> Length {
   read_length(@cell(column), column.name, @line())
+}
+
+// A blank cell means 0, and so does having no such column.
+pub fn Sheet.skim(self) -> Length {
+  if @optional_cell(:skim) is none { 0 } else { @length(:skim) }
 }
 
 // A mistyped diameter would get a huge cut, force cuts on the rest, or condemn a good wheel.

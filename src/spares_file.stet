@@ -37,7 +37,7 @@ fn Draft.wheel(self, name: Str, side: Side) -> SpareWheel {
 fn read_spares(text: Str, range: DiameterRange?) -> Stock {
   claim if succeeds { is_sound_stock(range, result) }
 
-  var sheet = Sheet.open(text, columns)
+  var sheet = Sheet.open(text, columns, optional: [:skim])
   var drafts = Map<Text, Draft>(), spellings: Spellings = Map()
   while sheet.next() {
     decreases sheet.reader.remaining().size
@@ -50,7 +50,12 @@ fn read_spares(text: Str, range: DiameterRange?) -> Stock {
     line = sheet.line()
     name = sheet.name(:wheelset, edit spellings)
     side = sheet.side()
-    wheel = SpareWheel { diameter: sheet.length(:diameter), wear: sheet.length(:wear) }
+    wheel = SpareWheel {
+      diameter: sheet.length(:diameter),
+      wear: sheet.length(:wear),
+      skim: sheet.skim(),
+    }
+
     check_diameter(wheel.diameter, range, line)
     drafts.get_or_insert(name, Draft { first_line: line }).add(name, side, Row { wheel, line })
     if drafts.size > max_spares {

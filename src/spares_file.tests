@@ -15,13 +15,13 @@ test "any stock reads back as it was written, in the order of its first rows" (p
   spares =
     List.filled_by(pairs.size, i => { Spare { name: "W{i}", left: pairs[i].0, right: pairs[i].1 } })
 
-  var text: Text = header
+  var text = "wheelset,side,diameter,wear,skim\n"
   for spare in spares {
-    text.add("{spare.name},right,{spare.right.diameter},{spare.right.wear}\n")
+    text.add("{spare.name},right,{spare.right.diameter},{spare.right.wear},{spare.right.skim}\n")
   }
 
   for spare in reverse spares {
-    text.add("{spare.name},left,{spare.left.diameter},{spare.left.wear}\n")
+    text.add("{spare.name},left,{spare.left.diameter},{spare.left.wear},{spare.left.skim}\n")
   }
 
   expect parse(text) == spares
@@ -66,6 +66,14 @@ test "a bad header, row or cell is refused, with its line" {
   expect mistake_in(header + "W1,top,900,0").starts_with("line 2: side: expected")
   expect mistake_in(header + "W1,l,900.000,0").starts_with("line 2: diameter: expected")
   expect mistake_in(header + "W1,l,900,").starts_with("line 2: wear: expected")
+}
+
+test "a spare's skim is read as a measured wheel's is" {
+  heading = each("skim", " SKIM ", "skim\u{200b}")
+  spare = parse("{heading},{header} ,W1,l,900,0\n1.5,W1,r,900,0")[0]
+  expect (spare.left.skim, spare.right.skim) == (0, 1.5)
+  expect mistake_in("{heading},{header}-1,W1,l,900,0").starts_with("line 2: skim: expected")
+  expect mistake_in("skim,{heading},{header}") == "line 1: two columns have the same name"
 }
 
 test "a spare's diameter has to be in the range, and may be on either end" {

@@ -4,7 +4,7 @@ import ./wheel { Side }
 
 pub const max_spares = 200
 
-pub data SpareWheel { diameter: Length, wear: Length }
+pub data SpareWheel { diameter: Length, wear: Length, skim: Length = 0 }
 
 // A spare is fitted the way round that it's listed.
 pub data Spare { name: Text, left: SpareWheel, right: SpareWheel }

@@ -15,7 +15,8 @@ pub fn Position.partner(self) -> Position {
   Position { ..self, side: if @side is :left { :right } else { :left } }
 }
 
-pub data Wheel { position: Position, diameter: Length, wear: Length }
+// The skim is what has to come off the diameter to clear a flat from the tread.
+pub data Wheel { position: Position, diameter: Length, wear: Length, skim: Length = 0 }
 
 // Returns each bogie's count of axles, given that each axle has one left wheel.
 pub fn axle_counts(wheels: [Wheel]) -> Map<Text, Int> {

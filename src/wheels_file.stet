@@ -23,6 +23,7 @@ fn read_wheel(sheet: Sheet, edit spellings: Spellings) -> Wheel {
     },
     diameter: sheet.length(:diameter),
     wear: sheet.length(:wear),
+    skim: sheet.skim(),
   }
 }
 
@@ -45,7 +46,7 @@ fn check_pairs(line_of: Map<Position, Int>) {
 fn read_wheels(text: Str, range: DiameterRange?) -> List<Wheel> {
   claim if succeeds { has_whole_axles(result) and depot.fits_range(range, result) }
 
-  var sheet = Sheet.open(text, columns, optional: :vehicle)
+  var sheet = Sheet.open(text, columns, optional: [:vehicle, :skim])
   var wheels = List<Wheel>(), line_of = Map<Position, Int>(), spellings: Spellings = Map()
   var vehicle: Text? = none
   while sheet.next() {
@@ -59,7 +60,7 @@ fn read_wheels(text: Str, range: DiameterRange?) -> List<Wheel> {
       any a in wheels { a.position == position }
     }
 
-    if sheet.optional_name(:vehicle) is some(name) {
+    if sheet.optional_cell(:vehicle) is some(name) {
       if vehicle is some(first) { check_vehicle(name, first, sheet.line()) } else { vehicle = name }
     }
 

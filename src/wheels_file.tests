@@ -133,6 +133,26 @@ test "a last line of spaces is skipped too" {
   expect parse(header + "A,1,l,900,0\nA,1,r,900,0\n" + each(" ", " \r\n", ",,,,\r\n\r\n")).size == 2
 }
 
+test "a skim is read however its heading is typed, and the heading can't be repeated" {
+  heading = each("skim", " SKIM\u{a0}", "skim\u{200b}", "Sk\u{ad}im")
+  wheels = parse("{heading},vehicle,{header} 1.5 ,7,A,1,l,900,0\n0.01,7,A,1,r,900,0\n,,,,,,")
+  expect wheels.map(wheel => wheel.skim) == [1.5, 0.01]
+  expect mistake_in("skim,{heading},{header},,A,1,l,900,0\n,,A,1,r,900,0")
+    == "line 1: two columns have the same name"
+}
+
+test "a blank skim is 0" {
+  blank = each(BlankCell.all).written
+  wheels = parse("skim,{header}2,A,1,l,900,0\n{blank},A,1,r,900,0")
+  expect wheels.map(wheel => wheel.skim) == [2, 0]
+}
+
+test "any other skim has to be a size" {
+  skim = each("yes", "-", "-1", "1.500", "1e1", "1.5mm", "\"1,5\"")
+  expect mistake_in("skim,{header},A,1,l,900,0\n{skim},A,1,r,900,0")
+    .starts_with("line 3: skim: expected millimeters")
+}
+
 test "a bad cell is named" {
   expect mistake_in(header + " ,1,left,900,0") == "line 2: the bogie is blank"
   expect mistake_in(header + "\u{200b},1,left,900,0") == "line 2: the bogie is blank"
