@@ -13,7 +13,7 @@ import ./selection {
 
 part proofs/choosing
 
-// A wheelset that an axle may have, and its diameters once its flanges are restored.
+// A wheelset that an axle may have, and its diameters once its flanges and treads are restored.
 pub data Candidate { choice: Choice, left: Length, right: Length }
 
 pub data Axle { bogie: Text, candidates: List<Candidate> }

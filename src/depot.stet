@@ -42,9 +42,14 @@ pub fn Rules.flange_loss(self, flange_wear: Length) -> Length {
   wear.diameter_lost(@wear_table, flange_wear) else wear.largest_loss(@wear_table)
 }
 
-// Returns a wheel's diameter once its flange is restored, or none if that would condemn it.
-pub fn Rules.restored(self, diameter: Length, flange_wear: Length) -> Length? {
-  remaining = diameter - @flange_loss(flange_wear)
+// What a wheel loses before it's matched. One cut both restores its flange and clears its tread.
+pub fn Rules.own_cut(self, flange_wear: Length, skim: Length) -> Length {
+  max(@flange_loss(flange_wear), skim)
+}
+
+// Returns a wheel's diameter after its own cut, or none if that would condemn it.
+pub fn Rules.restored(self, diameter: Length, flange_wear: Length, skim: Length) -> Length? {
+  remaining = diameter - @own_cut(flange_wear, skim)
   if remaining < @minimum { none } else { remaining }
 }
 
@@ -74,9 +79,10 @@ pub spec fn fits_layout(rules: Rules, wheels: [Wheel]) -> Bool {
   is_permutation(axle_counts(wheels).values(), layout)
 }
 
-// Restoring this wheel's flange would leave it below the minimum. Wear beyond the table is taken to
-// cost no less than any row.
+// Clearing this wheel's tread or restoring its flange would leave it below the minimum. Wear beyond
+// the table is taken to cost no less than any row.
 pub spec fn is_scrap(rules: Rules, wheel: Wheel) -> Bool {
+  if wheel.diameter - wheel.skim < rules.minimum { return true }
   match wear.diameter_lost(rules.wear_table, wheel.wear) {
     some(loss) => wheel.diameter - loss < rules.minimum
     none => wheel.diameter < rules.minimum

@@ -32,6 +32,14 @@ pub fn vehicle(measurements: [(Length, Length)]) -> List<Wheel> {
   })
 }
 
+// Takes each wheel's diameter, wear and skim.
+pub fn skimmed_vehicle(measurements: [(Length, Length, Length)]) -> List<Wheel> {
+  List.filled_by(measurements.size, i => {
+    (diameter, wear, skim) = measurements[i]
+    Wheel { position: position_at(i), diameter, wear, skim }
+  })
+}
+
 // Takes each spare's left wheel and then its right, and names them W1, W2 and so on.
 pub fn stock_of(measurements: [(Length, Length)]) -> List<Spare> {
   wheels = measurements.map(((diameter, wear)) => SpareWheel { diameter, wear })

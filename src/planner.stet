@@ -37,9 +37,11 @@ pub fn Entry.cut(self) -> Length {
   }
 }
 
-// The part of that cut which the wheel's own flange doesn't need.
+// The part of that cut which neither the wheel's own flange nor its tread needs.
 pub fn Entry.matching_cut(self) -> Length {
-  @cut() - if @action is :keep(_) { @flange_loss } else { @spare?.flange_loss else 0 }
+  if @action is :keep(cut) { return cut - max(@flange_loss, @wheel.skim) }
+  spare = @spare else return @cut()
+  @cut() - max(spare.flange_loss, spare.wheel.skim)
 }
 
 pub data TooManyAxles { count: Int }
@@ -61,7 +63,7 @@ pub WearBeyondTable is Shown {
 fn is_condemned(rules: Rules, wheel: Wheel) -> Bool {
   claim result == is_scrap(rules, wheel)
 
-  rules.restored(wheel.diameter, wheel.wear) is none
+  rules.restored(wheel.diameter, wheel.wear, wheel.skim) is none
 }
 
 fn has_condemned_partner(rules: Rules, wheels: [Wheel], wheel: Wheel) -> Bool {
@@ -117,9 +119,9 @@ fn slot_for(rules: Rules, spares: [Spare], wheel: Wheel, choice: Choice) -> Slot
     and result.ceiling >= rules.minimum
 
   ceiling = if fitted_spare(rules, spares, wheel, choice) is some(spare) {
-    spare.wheel.diameter - spare.flange_loss
+    spare.wheel.diameter - rules.own_cut(spare.wheel.wear, spare.wheel.skim)
   } else if choice is :keep {
-    wheel.diameter - rules.flange_loss(wheel.wear)
+    wheel.diameter - rules.own_cut(wheel.wear, wheel.skim)
   } else {
     rules.replacement
   }
@@ -188,7 +190,8 @@ pub fn plan(rules: Rules, wheels: [Wheel], stock: Stock? = none) -> List<Entry> 
     result.size == wheels.size and every i in 0..wheels.size { result[i].wheel == wheels[i] }
   }
 
-  // Each flange gets the table's cut, and a wheel is condemned exactly when that's too much for it.
+  // Each flange gets the table's cut and each tread its skim, and a wheel is condemned exactly when
+  // either is too much for it.
   claim if succeeds {
     every entry in result {
       has_table_losses(rules, entry)
@@ -258,18 +261,20 @@ pub fn plan(rules: Rules, wheels: [Wheel], stock: Stock? = none) -> List<Entry> 
 
 // The terms that `plan`'s claims use.
 
-// No row covers this wheel's wear, and neither its size nor any row shows that it's scrap.
+// No row covers this wheel's wear, and neither its skim nor any row shows that it's scrap.
 spec fn is_undecided(rules: Rules, wheel: Wheel) -> Bool {
-  wheel.wear > 0 and wheel.diameter >= rules.minimum and every row in rules.wear_table {
-    row.up_to < wheel.wear and wheel.diameter - row.loss >= rules.minimum
-  }
+  wheel.wear > 0
+    and wheel.diameter - wheel.skim >= rules.minimum
+    and every row in rules.wear_table {
+      row.up_to < wheel.wear and wheel.diameter - row.loss >= rules.minimum
+    }
 }
 
 // The loss is the table's for this wear. If the table stops short of that, the wheel is scrap,
-// since it's too small already or a row for less wear would make it so.
+// since it's too small already, or its skim or a row for less wear would make it so.
 pub spec fn is_loss_from_table(rules: Rules, wheel: Wheel, loss: Length) -> Bool {
   if wear.diameter_lost(rules.wear_table, wheel.wear) is some(listed) { return loss == listed }
-  wheel.diameter - loss < rules.minimum
+  wheel.diameter - max(loss, wheel.skim) < rules.minimum
     and (loss == 0 or any row in rules.wear_table { row.up_to < wheel.wear and row.loss == loss })
 }
 
@@ -291,7 +296,7 @@ pub spec fn has_scrap_partner(rules: Rules, wheels: [Wheel], wheel: Wheel) -> Bo
 
 spec fn is_fit_to_run(rules: Rules, wheels: [Wheel]) -> Bool {
   every a in wheels {
-    a.wear == 0 and a.diameter >= rules.minimum and every b in wheels {
+    a.wear == 0 and a.skim == 0 and a.diameter >= rules.minimum and every b in wheels {
       is_allowed(rules.limits, a.position, b.position, a.diameter - b.diameter)
     }
   }
@@ -300,9 +305,9 @@ spec fn is_fit_to_run(rules: Rules, wheels: [Wheel]) -> Bool {
 // The largest that the wheel in this place can end up, whether it's the old one or a replacement.
 spec fn largest_possible(rules: Rules, entry: Entry) -> Millimeters {
   match entry.action {
-    :keep(_) => entry.wheel.diameter - entry.flange_loss
+    :keep(_) => entry.wheel.diameter - max(entry.flange_loss, entry.wheel.skim)
     :condemn(_) | :remove(_) => match entry.spare {
-      some(spare) => spare.wheel.diameter - spare.flange_loss
+      some(spare) => spare.wheel.diameter - max(spare.flange_loss, spare.wheel.skim)
       none => rules.replacement
     }
   }
@@ -312,16 +317,19 @@ pub spec fn cut_adds_up(rules: Rules, entry: Entry) -> Bool {
   match entry.action {
     :keep(cut) => entry.spare is none
       and cut >= entry.flange_loss
+      and cut >= entry.wheel.skim
       and entry.final_diameter == entry.wheel.diameter - cut
     :condemn(cut) | :remove(cut) => match entry.spare {
-      some(spare) => cut >= spare.flange_loss and entry.final_diameter == spare.wheel.diameter - cut
+      some(spare) => cut >= spare.flange_loss
+        and cut >= spare.wheel.skim
+        and entry.final_diameter == spare.wheel.diameter - cut
       none => entry.final_diameter == rules.replacement - cut
     }
   }
 }
 
-// With no cause, a wheel loses only what its flange needs. With one, it loses more, and ends
-// exactly the named limit above the named wheel, which nothing holds down in turn.
+// With no cause, a wheel loses only what its flange or its tread needs. With one, it loses more,
+// and ends exactly the named limit above the named wheel, which nothing holds down in turn.
 pub spec fn reason_is_true(rules: Rules, entries: [Entry], entry: Entry) -> Bool {
   cause = entry.cause else return entry.final_diameter == largest_possible(rules, entry)
   neighbor = entries.get(cause.neighbor) else return false
@@ -330,7 +338,7 @@ pub spec fn reason_is_true(rules: Rules, entries: [Entry], entry: Entry) -> Bool
 }
 
 // No true cause has an earlier neighbor, or the same one and a narrower scope. The wheel's own
-// flange comes before them all, since `reason_is_true` allows no cause where that explains the cut.
+// need comes before them all, since `reason_is_true` allows no cause where that explains the cut.
 spec fn reason_wins_ties(rules: Rules, entries: [Entry], entry: Entry) -> Bool {
   cause = entry.cause else return true
   every j, neighbor in entries {
@@ -348,7 +356,7 @@ pub spec fn holds_down(rules: Rules, neighbor: Entry, entry: Entry, scope: Scope
 
 spec fn leaves_the_most(rules: Rules, entries: [Entry]) -> Bool {
   every rival: List<Length> {
-    if restores_flanges(rules, entries, rival) and keeps_limits(rules, entries, rival) {
+    if restores_wheels(rules, entries, rival) and keeps_limits(rules, entries, rival) {
       every i in 0..entries.size { rival[i] <= entries[i].final_diameter }
     }
   }
@@ -368,7 +376,7 @@ spec fn is_from_stock(spares: [Spare], entry: Entry) -> Bool {
 }
 
 // Here and below, `diameters` has a final diameter for each entry's place.
-spec fn restores_flanges(rules: Rules, entries: [Entry], diameters: [Length]) -> Bool {
+spec fn restores_wheels(rules: Rules, entries: [Entry], diameters: [Length]) -> Bool {
   diameters.size == entries.size
     and every i in 0..entries.size { diameters[i] <= largest_possible(rules, entries[i]) }
 }

@@ -1,4 +1,4 @@
-import ./fixtures { stock_of, usual_rules, vehicle }
+import ./fixtures { skimmed_vehicle, stock_of, usual_rules, vehicle }
 
 fn actions(measurements: [(Length, Length)], rules: Rules = usual_rules()) -> List<Action> {
   plan(rules, vehicle(measurements)).map(entry => entry.action)
@@ -75,4 +75,27 @@ test "with a stock, wear beyond the table gives no plan unless the wheel or its 
 test "with a stock, a vehicle may have six axles and no more, whatever its wear" {
   expect actions_with([], List.filled(12, (900, 0))).size == 12
   expect actions_with([], List.filled(14, (900, 7))) fails TooManyAxles { count: 7 }
+}
+
+fn skimmed_actions(measurements: [(Length, Length, Length)], stock: Stock? = none) -> List<Action> {
+  plan(usual_rules(), skimmed_vehicle(measurements), stock).map(entry => entry.action)
+}
+
+test "one cut restores the flange and clears the tread" {
+  expect skimmed_actions([(900, 3, 5.99), (900, 3, 6.01), (900, 0, 0.5), (890, 0, 0)])
+    == [:keep(6), :keep(6.01), :keep(9), :keep(0)]
+}
+
+test "a skim may take a wheel exactly to the minimum, and any more condemns it" {
+  expect skimmed_actions([(842, 0, 2), (842, 0, 0)]) == [:keep(2), :keep(1)]
+  skim: Length = each(2.01, 92_233_720_368_547_758.07)
+  expect skimmed_actions([(842, 0, skim), (842, 0, 0)]) == [:condemn(77), :keep(0)]
+  expect skimmed_actions([(842, 0, skim), (842, 0, 1)], stock_of([])) == [:condemn(0), :remove(0)]
+}
+
+test "a skim settles wear beyond the table only by condemning the wheel or its wheelset" {
+  expect skimmed_actions([(900, 6.01, 60), (900, 0, 0)]) fails WearBeyondTable { .. }
+  expect skimmed_actions([(900, 6.01, 60.01), (900, 0, 0)]) == [:condemn(19), :keep(0)]
+  expect skimmed_actions([(900, 6.01, 0), (900, 0, 60.01)], stock_of([]))
+    == [:remove(0), :condemn(0)]
 }

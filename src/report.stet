@@ -22,15 +22,23 @@ fn matching_reason(rules: Rules, entries: [Entry], cause: Cause) -> Text {
   "{cause.scope.name} limit: {rules.limits.of(cause.scope)} above {name}"
 }
 
-// `loss` is what the flange needs, on the wheel that ends up in this entry's place.
-fn cut_reason(rules: Rules, entries: [Entry], entry: Entry, loss: Length) -> Text {
+// `loss` is what the flange needs and `skim` what the tread does, on the wheel that ends up in this
+// entry's place.
+fn cut_reason(rules: Rules, entries: [Entry], entry: Entry, loss: Length, skim: Length) -> Text {
   proved require is_planned(rules, entries, entry)
   proved require loss
     == if entry.action is :keep(_) { entry.flange_loss } else { entry.spare?.flange_loss else 0 }
-  claim is_true_of_cut(rules, entries, entry, loss, entry.cut(), result)
+  proved require skim
+    == if entry.action is :keep(_) { entry.wheel.skim } else { entry.spare?.wheel.skim else 0 }
+  claim is_true_of_cut(rules, entries, entry, loss, skim, entry.cut(), result)
 
-  cause = entry.cause else return if loss > 0 { "restores its flange" } else { "needs no cut" }
+  cause = entry.cause else {
+    if skim > loss { return "clears its tread" }
+    return if loss > 0 { "restores its flange" } else { "needs no cut" }
+  }
+
   reason = matching_reason(rules, entries, cause)
+  if skim > loss { return "{reason} (its tread needs {skim})" }
   if loss > 0 { "{reason} (its flange needs {loss})" } else { reason }
 }
 
@@ -41,6 +49,10 @@ fn condemned_reason(rules: Rules, entry: Entry) -> Text {
 
   limit = "below the minimum diameter of {rules.minimum}"
   if entry.wheel.diameter < rules.minimum { return "CONDEMNED: already {limit}" }
+  if entry.wheel.skim > entry.flange_loss {
+    return "CONDEMNED: its tread needs {entry.wheel.skim}, which would take it {limit}"
+  }
+
   needs = if wear.diameter_lost(rules.wear_table, entry.wheel.wear) is none {
     "its wear is beyond the table, so its flange needs at least"
   } else {
@@ -79,7 +91,7 @@ fn replacement_row(rules: Rules, entries: [Entry], entry: Entry, cut: Length) ->
     none => ("{at.side.name} (new)", rules.replacement, "-", 0)
   }
 
-  reason = cut_reason(rules, entries, entry, loss)
+  reason = cut_reason(rules, entries, entry, loss, entry.spare?.wheel.skim else 0)
   [at.bogie, at.axle, side, "{diameter}", flange_wear, "{cut}", "{entry.final_diameter}", reason]
 }
 
@@ -92,7 +104,7 @@ fn rows_for(rules: Rules, entries: [Entry], entry: Entry) -> List<List<Text>> {
   measured: List<Text> = [at.bogie, at.axle, at.side.name, "{wheel.diameter}", "{wheel.wear}"]
   match entry.action {
     :keep(cut) => {
-      reason = cut_reason(rules, entries, entry, entry.flange_loss)
+      reason = cut_reason(rules, entries, entry, entry.flange_loss, wheel.skim)
       [measured + ["{cut}", "{entry.final_diameter}", reason]]
     }
     :condemn(cut) => [
@@ -183,7 +195,7 @@ spec fn tells_truth(rules: Rules, entries: [Entry], entry: Entry, rows: [List<Te
     and match entry.action {
       :keep(cut) => rows[0][5] == "{cut}"
         and rows[0][6] == "{entry.final_diameter}"
-        and is_true_of_cut(rules, entries, entry, entry.flange_loss, cut, rows[0][7])
+        and is_true_of_cut(rules, entries, entry, entry.flange_loss, wheel.skim, cut, rows[0][7])
       :condemn(cut) => rows[0][5] == "-"
         and rows[0][6] == "-"
         and is_true_of_condemned(rules, entry, rows[0][7])
@@ -207,11 +219,11 @@ spec fn shows_replacement(
     some(spare) => row[2] == "{side.name} (spare {spare.name})"
       and row[3] == "{spare.wheel.diameter}"
       and row[4] == "{spare.wheel.wear}"
-      and is_true_of_cut(rules, entries, entry, spare.flange_loss, cut, row[7])
+      and is_true_of_cut(rules, entries, entry, spare.flange_loss, spare.wheel.skim, cut, row[7])
     none => row[2] == "{side.name} (new)"
       and row[3] == "{rules.replacement}"
       and row[4] == "-"
-      and is_true_of_cut(rules, entries, entry, 0, cut, row[7])
+      and is_true_of_cut(rules, entries, entry, 0, 0, cut, row[7])
   }
 }
 
@@ -220,11 +232,17 @@ spec fn is_true_of_cut(
   entries: [Entry],
   entry: Entry,
   loss: Length,
+  skim: Length,
   cut: Length,
   reason: Str,
 ) -> Bool {
   if cut == 0 { return reason == "needs no cut" }
   if cut == loss { return reason == "restores its flange" }
+  if cut == skim { return reason == "clears its tread" }
+  if skim > loss {
+    return blames_truly(rules, entries, entry, reason, " (its tread needs {skim})")
+  }
+
   if loss == 0 { return blames_truly(rules, entries, entry, reason, "") }
   blames_truly(rules, entries, entry, reason, " (its flange needs {loss})")
 }
@@ -243,6 +261,14 @@ spec fn is_true_of_condemned(rules: Rules, entry: Entry, reason: Str) -> Bool {
   (diameter, loss, minimum) = (entry.wheel.diameter, entry.flange_loss, rules.minimum)
   if diameter < minimum {
     return reason == "CONDEMNED: already below the minimum diameter of {minimum}"
+  }
+
+  skim = entry.wheel.skim
+  if skim > loss {
+    return diameter - skim < minimum
+      and reason
+        == "CONDEMNED: its tread needs {skim}, "
+          + "which would take it below the minimum diameter of {minimum}"
   }
 
   ending = "{loss}, which would take it below the minimum diameter of {minimum}"

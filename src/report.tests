@@ -1,4 +1,4 @@
-import ./fixtures { stock_of, usual_rules, vehicle }
+import ./fixtures { skimmed_vehicle, stock_of, usual_rules, vehicle }
 import ./length { Length }
 
 fn report_of(measurements: [(Length, Length)], rules: Rules = usual_rules()) -> Text {
@@ -51,6 +51,33 @@ test "a replacement that holds a wheel down isn't mistaken for the condemned whe
   expect lines[2].ends_with("845.00     -  0.00  845.00  needs no cut")
   expect lines[3].ends_with("4.00  846.00  axle limit: 1.00 above the new bogie 1 axle 1 left")
   expect lines[5] == "2 wheels on 1 axle in 1 bogie: 1 to cut, 0 to leave, 1 condemned."
+}
+
+// Returns the reason for a wheel with this diameter, wear and skim, whose partner is sound at 900.
+fn reason_for(measured: (Length, Length, Length)) -> Text {
+  entries = planner.plan(usual_rules(), skimmed_vehicle([measured, (900, 0, 0)]))
+  table_rows(usual_rules(), entries)[1][7]
+}
+
+test "a cut's reason names the tread only if the skim is more than the flange needs" {
+  expect reason_for((906, 3, 6)) == "restores its flange"
+  expect reason_for((906, 3, 6.01)) == "clears its tread"
+
+  limit = "axle limit: 1.00 above bogie 1 axle 1 right"
+  expect reason_for((910, 3, 6)) == "{limit} (its flange needs 6.00)"
+  expect reason_for((910, 3, 6.01)) == "{limit} (its tread needs 6.01)"
+  expect reason_for((910, 3, 9)) == "clears its tread"
+}
+
+test "so does the reason for condemning a wheel" {
+  ending = "which would take it below the minimum diameter of 840.00"
+  expect reason_for((840, 0, 0.01)) == "CONDEMNED: its tread needs 0.01, {ending}"
+  expect reason_for((845, 3, 6)) == "CONDEMNED: its flange needs 6.00, {ending}"
+  expect reason_for((845, 3, 6.01)) == "CONDEMNED: its tread needs 6.01, {ending}"
+  expect reason_for((845, 7, 14))
+    == "CONDEMNED: its wear is beyond the table, so its flange needs at least 14.00, {ending}"
+  expect reason_for((each(845, 854), 7, 14.01)) == "CONDEMNED: its tread needs 14.01, {ending}"
+  expect reason_for((839, 0, 2)) == "CONDEMNED: already below the minimum diameter of 840.00"
 }
 
 fn report_with(spares: [(Length, Length)], measurements: [(Length, Length)]) -> Text {

@@ -46,8 +46,8 @@ fn spare_candidate(rules: Rules, spare: Spare, index: Size) -> Candidate? {
   if not rules.covers(spare.left.wear) or not rules.covers(spare.right.wear) { return none }
   Candidate {
     choice: :spare(index),
-    left: try rules.restored(spare.left.diameter, spare.left.wear),
-    right: try rules.restored(spare.right.diameter, spare.right.wear),
+    left: try rules.restored(spare.left.diameter, spare.left.wear, spare.left.skim),
+    right: try rules.restored(spare.right.diameter, spare.right.wear, spare.right.skim),
   }
 }
 
@@ -70,8 +70,8 @@ fn kept_candidate(rules: Rules, left: Wheel, right: Wheel) -> Candidate? {
 
   Candidate {
     choice: :keep,
-    left: try rules.restored(left.diameter, left.wear),
-    right: try rules.restored(right.diameter, right.wear),
+    left: try rules.restored(left.diameter, left.wear, left.skim),
+    right: try rules.restored(right.diameter, right.wear, right.skim),
   }
 }
 
@@ -138,6 +138,7 @@ pub fn choose(rules: Rules, spares: [Spare], wheels: [Wheel]) -> List<Choice> {
 pub spec fn can_be_fitted(rules: Rules, wheel: SpareWheel) -> Bool {
   wear.diameter_lost(rules.wear_table, wheel.wear) is some(loss)
     and wheel.diameter - loss >= rules.minimum
+    and wheel.diameter - wheel.skim >= rules.minimum
 }
 
 // Whether the axle with these two wheels may have this wheelset.
@@ -172,7 +173,7 @@ pub spec fn is_allowed_choice(
   }
 }
 
-// The diameter of what ends up in this wheel's place, less what its flange needs.
+// The diameter of what ends up in this wheel's place, less what its flange or its tread needs.
 pub spec fn restored_size(
   rules: Rules,
   spares: [Spare],
@@ -180,17 +181,17 @@ pub spec fn restored_size(
   choice: Choice,
 ) -> Millimeters {
   match choice {
-    :keep => wheel.diameter - rules.flange_loss(wheel.wear)
+    :keep => wheel.diameter - max(rules.flange_loss(wheel.wear), wheel.skim)
     :new => rules.replacement
     :spare(index) => {
       spare = spares.get(index) else return 0
       fitted = if wheel.position.side is :left { spare.left } else { spare.right }
-      fitted.diameter - rules.flange_loss(fitted.wear)
+      fitted.diameter - max(rules.flange_loss(fitted.wear), fitted.skim)
     }
   }
 }
 
-// These diameters restore every flange, and keep every limit.
+// These diameters restore every flange, clear every tread, and keep every limit.
 pub spec fn is_sound_turning(
   rules: Rules,
   spares: [Spare],

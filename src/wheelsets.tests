@@ -31,6 +31,16 @@ test "what a spare's flanges need isn't part of its cost" {
   expect choose(usual_rules(), spares, wheels)[2] == :spare(1)
 }
 
+test "a spare isn't fitted if either wheel's skim would take it below the minimum" {
+  wheels = vehicle([(840, 0), (840, 0), (839, 0), (839, 0)])
+  var spares = stock_of([(842, 0), (842, 0), (842, 0), (842, 0), (842, 0), (842, 0)])
+  spares[0].left.skim = 2.01
+  spares[1].right.skim = 2.01
+  spares[2].left.skim = 2
+  expect choose(usual_rules(), spares[..2], wheels)[2] == :new
+  expect choose(usual_rules(), spares, wheels)[2] == :spare(2)
+}
+
 test "in a tie, the axle that appears first has the earliest spare, whichever wheel that's by" {
   in_order = vehicle([(839, 0), (839, 0), (839, 0), (839, 0)])
   wheels = [3, 0, 1, 2].map(i => in_order[i])

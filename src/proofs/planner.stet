@@ -120,7 +120,7 @@ proof fn kept_vehicle_is_uncut(
       and wheels.size <= 1 << 48
       and every choice in choices { choice is :keep } {
     measured = wheels.map(wheel => wheel.diameter)
-    prove restores_flanges(rules, entries, measured) and keeps_limits(rules, entries, measured)
+    prove restores_wheels(rules, entries, measured) and keeps_limits(rules, entries, measured)
     prove every i in 0..wheels.size { measured[i] <= entries[i].final_diameter }
   }
 }

@@ -64,8 +64,9 @@ spec fn is_replacement(rules: Rules, spares: [Spare], candidate: Candidate) -> B
     :spare(index) => spares.get(index) is some(spare)
       and can_be_fitted(rules, spare.left)
       and can_be_fitted(rules, spare.right)
-      and candidate.left == spare.left.diameter - rules.flange_loss(spare.left.wear)
-      and candidate.right == spare.right.diameter - rules.flange_loss(spare.right.wear)
+      and candidate.left == spare.left.diameter - rules.own_cut(spare.left.wear, spare.left.skim)
+      and candidate.right
+        == spare.right.diameter - rules.own_cut(spare.right.wear, spare.right.skim)
   }
 }
 
