@@ -395,6 +395,136 @@ test "the stock is checked after the layout, and before the count of axles and t
   })
 }
 
+test "a flat is skimmed off a wheel whose flange is perfect" with scenarios {
+  with_examples(() => {
+    wheels = "bogie,axle,side,diameter,wear,skim\n"
+      + "A,1,left,860,0,1.50\nA,1,right,860,0,\n"
+      + "A,2,left,861,0.50,0\nA,2,right,861,0,\n"
+    plan = """
+      Bogie  Axle  Side   Diameter  Wear   Cut   Final  Reason
+      A      1     left     860.00  0.00  1.50  858.50  clears its tread
+      A      1     right    860.00  0.00  0.50  859.50  axle limit: 1.00 above bogie A axle 1 left
+      A      2     left     861.00  0.50  0.00  861.00  needs no cut
+      A      2     right    861.00  0.00  0.00  861.00  needs no cut
+
+      4 wheels on 2 axles in 1 bogie: 2 to cut, 2 to leave, 0 condemned.
+      Sizes are in mm. A cut is what comes off the diameter, so its depth is half that.
+
+      """
+    expect run_with("", wheels) == CommandResult { stdout: plan }
+  })
+}
+
+test "a skim is the reason only where it's more than the flange needs" with scenarios {
+  with_examples(() => {
+    wheels = "bogie,axle,side, Skim ,diameter,wear\n"
+      + "A,1,left,3,870,1.5\nA,1,right,4,870,1.5\n"
+      + "A,2,left,4.01,870,1.5\nA,2,right,3.01,870,0\n"
+    plan = """
+      Bogie  Axle  Side   Diameter  Wear   Cut   Final  Reason
+      A      1     left     870.00  1.50  4.00  866.00  restores its flange
+      A      1     right    870.00  1.50  4.00  866.00  restores its flange
+      A      2     left     870.00  1.50  4.01  865.99  clears its tread
+      A      2     right    870.00  0.00  3.01  866.99  clears its tread
+
+      4 wheels on 2 axles in 1 bogie: 4 to cut, 0 to leave, 0 condemned.
+      Sizes are in mm. A cut is what comes off the diameter, so its depth is half that.
+
+      """
+    expect run_with("", wheels) == CommandResult { stdout: plan }
+  })
+}
+
+test "a skim forces cuts through every limit, and each reason has the wheel's larger need"
+    with scenarios {
+  with_examples(() => {
+    wheels = "bogie,axle,side,diameter,wear,skim\n"
+      + "A,1,left,880,0,16\nA,1,right,880,0,1.50\n"
+      + "A,2,left,879,1.50,4\nA,2,right,879,1.50,5\n"
+      + "B,1,left,880,0,\nB,1,right,878,0,2\n"
+    plan = """
+      Bogie  Axle  Side   Diameter  Wear    Cut   Final  Reason
+      A      1     left     880.00  0.00  16.00  864.00  clears its tread
+      A      1     right    880.00  0.00  15.00  865.00  axle limit: 1.00 above bogie A axle 1 left (its tread needs 1.50)
+      A      2     left     879.00  1.50  10.00  869.00  bogie limit: 5.00 above bogie A axle 1 left (its flange needs 4.00)
+      A      2     right    879.00  1.50  10.00  869.00  bogie limit: 5.00 above bogie A axle 1 left (its tread needs 5.00)
+      B      1     left     880.00  0.00   4.00  876.00  vehicle limit: 12.00 above bogie A axle 1 left
+      B      1     right    878.00  0.00   2.00  876.00  clears its tread
+
+      6 wheels on 3 axles in 2 bogies: 6 to cut, 0 to leave, 0 condemned.
+      Sizes are in mm. A cut is what comes off the diameter, so its depth is half that.
+
+      """
+    expect run_with("", wheels) == CommandResult { stdout: plan }
+  })
+}
+
+test "a spare's skim is cut, and isn't counted as matching" with scenarios {
+  with_examples(() => {
+    wheels = "bogie,axle,side,diameter,wear\n"
+      + "A,1,left,860,0\nA,1,right,860,0\n"
+      + "A,2,left,838,0\nA,2,right,845,0\n"
+    spares = "wheelset,side,diameter,wear,skim\n"
+      + "W1,left,860,0,10\nW1,right,860,0,\n"
+      + "W2,left,866,0,\nW2,right,866,0,\n"
+      + "W3,left,868,0,4\nW3,right,868,0,2\n"
+    plan = """
+      Bogie  Axle  Side              Diameter  Wear   Cut   Final  Reason
+      A      1     left                860.00  0.00  0.00  860.00  needs no cut
+      A      1     right               860.00  0.00  0.00  860.00  needs no cut
+      A      2     left                838.00  0.00     -       -  CONDEMNED: already below the minimum diameter of 840.00
+      A      2     left (spare W3)     868.00  0.00  4.00  864.00  clears its tread
+      A      2     right               845.00  0.00     -       -  REMOVED: its partner is condemned
+      A      2     right (spare W3)    868.00  0.00  3.00  865.00  bogie limit: 5.00 above bogie A axle 1 left (its tread needs 2.00)
+
+      4 wheels on 2 axles in 1 bogie: 0 to cut, 2 to leave, 1 condemned, 1 removed.
+      Wheelsets changed: 1. Metal cut: 7.00, of which 1.00 is for matching.
+      Sizes are in mm. A cut is what comes off the diameter, so its depth is half that.
+
+      """
+    expect run_with("", wheels, spares) == CommandResult { stdout: plan }
+  })
+}
+
+test "an axle with a deep flat is changed, if that saves more than it costs" with scenarios {
+  with_examples(() => {
+    wheels = "bogie,axle,side,diameter,wear,skim\n"
+      + "A,1,left,880,0,20\nA,1,right,880,0,\n"
+      + "A,2,left,880,0,1\nA,2,right,880,0,\n"
+    spares = "wheelset,side,diameter,wear\n" + "W1,left,882,0\nW1,right,882,0\n"
+    plan = """
+      Bogie  Axle  Side              Diameter  Wear   Cut   Final  Reason
+      A      1     left                880.00  0.00     -       -  REMOVED: changing this axle costs less than keeping it
+      A      1     left (spare W1)     882.00  0.00  0.00  882.00  needs no cut
+      A      1     right               880.00  0.00     -       -  REMOVED: changing this axle costs less than keeping it
+      A      1     right (spare W1)    882.00  0.00  0.00  882.00  needs no cut
+      A      2     left                880.00  0.00  1.00  879.00  clears its tread
+      A      2     right               880.00  0.00  0.00  880.00  needs no cut
+
+      4 wheels on 2 axles in 1 bogie: 1 to cut, 1 to leave, 0 condemned, 2 removed.
+      Wheelsets changed: 1. Metal cut: 1.00, of which 0.00 is for matching.
+      Sizes are in mm. A cut is what comes off the diameter, so its depth is half that.
+
+      """
+    expect run_with("change costs 40", wheels, spares) == CommandResult { stdout: plan }
+  })
+}
+
+test "a mistake in a skim names its file, line and column" with scenarios {
+  with_examples(() => {
+    expected = "skim: expected millimeters, 0 or more with at most two decimal places"
+    columns = "bogie,axle,side,diameter,wear,skim"
+    expect run_with("", "{columns}\nA,1,left,860,0,\nA,1,right,860,0,yes\n")
+      == refusal(1, "wheels: line 3: {expected}, but found \"yes\"")
+    expect run_with("", "{columns},SKIM\nA,1,left,860,0,1,2\nA,1,right,860,0,,\n")
+      == refusal(1, "wheels: line 1: two columns have the same name")
+
+    spares = "wheelset,side,diameter,wear,skim\nW1,left,860,0,-1\nW1,right,860,0,\n"
+    expect run_with("", header + "A,1,left,860,0\nA,1,right,860,0\n", spares)
+      == refusal(1, "spares: line 2: {expected}, but found \"-1\"")
+  })
+}
+
 test "only the first mistake is reported, and the rules come first" with scenarios {
   with_examples(() => {
     write_file("rules", "axle limit 1\naxle limit 2\nnonsense")
