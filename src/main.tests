@@ -1,6 +1,6 @@
 // These tests run the real main on a simulated machine.
 import server/scenarios { CommandResult, run_command, start_command, write_file }
-import ./model { Extras, Job, Sample, SampleStock }
+import ./model { Extras, Job, Sample, SampleSkims, SampleStock }
 
 const example_rules: [u8] = embed "../examples/depot.rules"
 const example_wheels: [u8] = embed "../examples/coach.csv"
@@ -702,9 +702,10 @@ test "a file that fits has the same plan as with no checks, and others are refus
 test "with spares, the whole report is that of the model, which tries every choice" (
   sample: Sample,
   stock: SampleStock,
+  skims: SampleSkims?,
 ) with scenarios {
   set_time_limit(120s)
-  with_examples(() => { _ = expect_model_report(sample, stock: stock) })
+  with_examples(() => { _ = expect_model_report(sample, Extras { skims }, stock) })
 }
 
 test "with spares, it's the model's on 400 vehicles, which give every kind of change"
@@ -724,6 +725,36 @@ test "with spares, it's the model's on 400 vehicles, which give every kind of ch
       "above spare",
       "above the new",
       "Wheelsets changed: 0",
+      "beyond the wear table",
+    ] {
+      expect outputs.count(text => text.contains(words)) >= 10
+    }
+  })
+}
+
+test "with skims, it's the model's on 800 vehicles, most of which have spares" with scenarios {
+  set_time_limit(120s)
+  with_examples(() => {
+    outputs = List.filled_by(800, seed => {
+      sample = model.even_sample(u32(seed), is_overworn: seed % 3 == 0)
+      extras = Extras { skims: model.even_skims(u32(seed)) }
+      stock = SampleStock {
+        ..model.even_stock(u32(seed)),
+        skims: model.even_skims(u32(seed + 800)),
+      }
+
+      expect_model_report(sample, extras, if seed % 4 > 0 { stock } else { none })
+    })
+
+    for words in [
+      "clears its tread",
+      "restores its flange",
+      "(its tread needs",
+      "(its flange needs",
+      "CONDEMNED: its tread",
+      "CONDEMNED: its flange",
+      "above spare",
+      "costs less than keeping it",
       "beyond the wear table",
     ] {
       expect outputs.count(text => text.contains(words)) >= 10

@@ -44,22 +44,34 @@ pub table VehicleCell | written: Str | number: Int? {
   third               | "Car7"       | 3
 }
 
+// A skim column's cells, for the first wheels. Any others are blank, as none is.
+pub type SampleSkims = List<Small?>
+
 // The optional parts of the two files.
 pub data Extras {
   layout_changes: List<LayoutChange>? = none,
   range: SampleRange? = none,
   vehicle_cells: List<VehicleCell>? = none,  // for the first rows, and any others are empty
+  skims: SampleSkims? = none,
 }
 
 // The model tries every choice, so a stock is small. Spares with 6 steps of wear get 7.
 pub type SampleSpares = List<(SampleWheel, SampleWheel)> where it.size <= 3
-pub data SampleStock { spares: SampleSpares, change_cost: Small? }
+pub data SampleStock { spares: SampleSpares, change_cost: Small?, skims: SampleSkims? = none }
 
-data Tread { diameter: Int, wear: Int }
+data Tread { diameter: Int, wear: Int, skim: Int? }
 data Spare { name: Text, left: Tread, right: Tread }
 type Source = kept | from_stock(Spare) | brand_new
 
-data Wheel { bogie: Int, axle: Int, side: Text, diameter: Int, wear: Int, source: Source = :kept }
+data Wheel {
+  bogie: Int,
+  axle: Int,
+  side: Text,
+  diameter: Int,
+  wear: Int,
+  skim: Int? = none,
+  source: Source = :kept,
+}
 
 pub type Job {
   minimum: Int,
@@ -105,6 +117,7 @@ pub fn Job.new(sample: Sample, extras: Extras, stock: SampleStock?) -> Job {
 
   var rng = random.new(sample.order_seed)
   rng.shuffle(edit wheels)
+  for i in 0..wheels.size { wheels[i].skim = skim_at(extras.skims, i, step) }
   rules = sample.rules
   Job {
     minimum,
@@ -126,8 +139,8 @@ pub fn Job.new(sample: Sample, extras: Extras, stock: SampleStock?) -> Job {
       (left, right) = given.spares[i]
       Spare {
         name: "W{9 - i}",
-        left: tread_for(left, minimum, step),
-        right: tread_for(right, minimum, step),
+        left: tread_for(left, skim_at(given.skims, 2 * i, step), minimum, step),
+        right: tread_for(right, skim_at(given.skims, 2 * i + 1, step), minimum, step),
       }
     })),
     change_cost: (stock?.change_cost).map(steps => steps * step),
@@ -136,9 +149,14 @@ pub fn Job.new(sample: Sample, extras: Extras, stock: SampleStock?) -> Job {
   }
 }
 
-fn tread_for(wheel: SampleWheel, minimum: Int, step: Int) -> Tread {
+fn skim_at(skims: SampleSkims?, index: Int, step: Int) -> Int? {
+  cells = try skims
+  if index < cells.size { cells[index].map(steps => steps * step) } else { none }
+}
+
+fn tread_for(wheel: SampleWheel, skim: Int?, minimum: Int, step: Int) -> Tread {
   wear = if wheel.wear == 6 { 7 } else { wheel.wear }
-  Tread { diameter: minimum + steps_above_minimum(wheel.extra) * step, wear: wear * step }
+  Tread { diameter: minimum + steps_above_minimum(wheel.extra) * step, wear: wear * step, skim }
 }
 
 fn steps_above_minimum(extra: Small) -> Int { extra * (extra + 1) / 2 - 1 }
@@ -210,6 +228,15 @@ pub fn even_stock(seed: u32) -> SampleStock {
   }
 }
 
+pub fn even_skims(seed: u32) -> SampleSkims {
+  var rng = random.new(seed + 2_000_000)
+  List.filled_by(12, _ => even_skim(edit rng))
+}
+
+fn even_skim(edit rng: random.Rng) -> Small? {
+  if rng.below(3) == 0 { none } else { rng.below(7) }
+}
+
 fn even_spare(edit rng: random.Rng) -> SampleWheel {
   SampleWheel { extra: max(rng.below(7), rng.below(5)), wear: min(rng.below(7), rng.below(7)) }
 }
@@ -241,6 +268,8 @@ fn even_axle(edit rng: random.Rng) -> SampleAxle {
 
 fn mm(size: Int) -> Text { "{size / 100}.{(size % 100).zero_pad(2)}" }
 
+fn skim_cell(skim: Int?) -> Text { skim.map(size => mm(size)) else "" }
+
 fn layout_line(layout: [Int]) -> Text { "layout " + layout.map(count => "{count}").join(" ") }
 
 pub fn Job.rules_text(self) -> Text {
@@ -265,15 +294,29 @@ pub fn Job.wheels_text(self) -> Text {
     for i in 0..lines.size { lines[i].add(",{@vehicle_cell(i).written}") }
   }
 
+  if @wheels.any(wheel => wheel.skim is not none) {
+    header.add(",skim")
+    for i, wheel in @wheels { lines[i].add(",{skim_cell(wheel.skim)}") }
+  }
+
   ([header] + lines).join("\n")
 }
 
 // The left wheels come after all the right ones, in the opposite order.
 pub fn Job.spares_text(self) -> Text? {
   stock = try @stock
-  rights = stock.map(s => "{s.name},right,{mm(s.right.diameter)},{mm(s.right.wear)}\n")
-  lefts = stock.map(s => "{s.name},left,{mm(s.left.diameter)},{mm(s.left.wear)}\n")
-  "wheelset,side,diameter,wear\n" + (rights + lefts.reversed()).join("")
+  rights = stock.map(s => ("{s.name},right", s.right))
+  lefts = stock.map(s => ("{s.name},left", s.left))
+  rows = rights + lefts.reversed()
+  has_skims = rows.any(row => row.1.skim is not none)
+  var text = "wheelset,side,diameter,wear"
+  if has_skims { text.add(",skim") }
+  for (name, tread) in rows {
+    text.add("\n{name},{mm(tread.diameter)},{mm(tread.wear)}")
+    if has_skims { text.add(",{skim_cell(tread.skim)}") }
+  }
+
+  text + "\n"
 }
 
 fn Job.is_beyond_table(self, wheel: Wheel) -> Bool { wheel.wear > 6 * @step }
@@ -284,7 +327,9 @@ fn Job.loss(self, wheel: Wheel) -> Int {
   @wear_rows.first_where(row => wheel.wear <= row.0)?.1 else @wear_rows[@wear_rows.size - 1].1
 }
 
-fn Job.is_condemned(self, wheel: Wheel) -> Bool { wheel.diameter - @loss(wheel) < @minimum }
+fn Job.need(self, wheel: Wheel) -> Int { max(@loss(wheel), wheel.skim else 0) }
+
+fn Job.is_condemned(self, wheel: Wheel) -> Bool { wheel.diameter - @need(wheel) < @minimum }
 
 fn Job.has_to_leave(self, wheel: Wheel) -> Bool {
   if @stock is none { return @is_condemned(wheel) }
@@ -350,16 +395,16 @@ fn Job.fitted(self, wheel: Wheel) -> Wheel {
   tread = match wheel.source {
     :kept => return wheel
     :from_stock(spare) => if wheel.side == "left" { spare.left } else { spare.right }
-    :brand_new => Tread { diameter: @spare, wear: 0 }
+    :brand_new => Tread { diameter: @spare, wear: 0, skim: none }
   }
 
-  Wheel { ..wheel, diameter: tread.diameter, wear: tread.wear }
+  Wheel { ..wheel, diameter: tread.diameter, wear: tread.wear, skim: tread.skim }
 }
 
 // The size of what's in this wheel's place, before it's matched to its neighbors.
 fn Job.unmatched(self, wheel: Wheel) -> Int {
   fitted = @fitted(wheel)
-  fitted.diameter - @loss(fitted)
+  fitted.diameter - @need(fitted)
 }
 
 fn Job.changes(self) -> Int { @wheels.count(wheel => wheel.source is not :kept) / 2 }
@@ -471,6 +516,8 @@ fn Job.why_it_leaves(self, wheel: Wheel) -> Text {
   loss = @loss(wheel)
   why = if wheel.diameter < @minimum {
     "already"
+  } else if @need(wheel) != loss {
+    "its tread needs {mm(@need(wheel))}, which would take it"
   } else if @is_beyond_table(wheel) {
     "its wear is beyond the table, so its flange needs at least {mm(loss)}, which would take it"
   } else {
@@ -483,12 +530,13 @@ fn Job.why_it_leaves(self, wheel: Wheel) -> Text {
 fn Job.rows(self, finals: [Int], i: Int) -> List<List<Text>> {
   wheel = @wheels[i]
   fitted = @fitted(wheel)
-  loss = @loss(fitted)
-  reason: Text = match (@blame(finals, i), loss) {
+  need = @need(fitted)
+  (verb, surface) = if need == @loss(fitted) { ("restores", "flange") } else { ("clears", "tread") }
+  reason: Text = match (@blame(finals, i), need) {
     (none, 0) => "needs no cut"
-    (none, _) => "restores its flange"
+    (none, _) => "{verb} its {surface}"
     (some(limit), 0) => limit
-    (some(limit), _) => "{limit} (its flange needs {mm(loss)})"
+    (some(limit), _) => "{limit} (its {surface} needs {mm(need)})"
   }
 
   axle: List<Text> = ["{wheel.bogie}", "{wheel.axle}"]

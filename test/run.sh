@@ -94,6 +94,13 @@ for axles_per_bogie in 1 2 3 6; do
   expect_text out 'Wheelsets changed: 5. Metal cut: 6.00, of which 6.00 is for matching.'
 done
 
+# The same again with a flat on every spare, whose skims bring both its wheels to 850.
+awk -F, '{ print $0 "," (NR == 1 ? "skim" : sprintf("%.2f", $3 - 850)) }' spares > flats
+sed 2,3s/830/850/ scrap > mostly_scrap
+expect_exit 0 timeout 5 "$PROGRAM" mostly_scrap --rules any_layout --spares flats
+expect_text out 'Wheelsets changed: 5. Metal cut: 45.60, of which 0.00 is for matching.'
+[ "$(grep -c '850.00  clears its tread' out)" = 10 ]
+
 printf 'W200,L,860,0\nW200,R,860,0\n' >> spares
 expect_exit 1 "$PROGRAM" scrap --rules any_layout --spares spares
 expect_text err 'too many spares'
