@@ -1,6 +1,7 @@
 // Decides which wheels leave, and how much to cut from those that end up on the vehicle.
 import ./depot { Rules, is_scrap }
 import ./length { Length, Millimeters }
+import ./likeness { are_like_spare_wheels, are_like_stocks, are_like_vehicles, are_like_wheels }
 import ./matching { Cause, Match, Slot, Scope, holds_both, is_allowed, is_at_limit, wins_tie }
 import ./selection { Choice, max_axles }
 import ./stock { Spare, SpareWheel, Stock }
@@ -129,6 +130,16 @@ fn slot_for(rules: Rules, spares: [Spare], wheel: Wheel, choice: Choice) -> Slot
   Slot { position: wheel.position, ceiling }
 }
 
+fn slots_for(rules: Rules, spares: [Spare], wheels: [Wheel], choices: [Choice]) -> List<Slot> {
+  proved require are_usable(rules, spares, wheels, choices)
+  claim result.size == wheels.size and every i, wheel in wheels {
+    result[i].position == wheel.position
+      and result[i].ceiling == restored_size(rules, spares, wheel, choices[i])
+  }
+
+  List.filled_by(wheels.size, i => slot_for(rules, spares, wheels[i], choices[i]))
+}
+
 fn entry_for(rules: Rules, spares: [Spare], wheel: Wheel, choice: Choice, matched: Match) -> Entry {
   proved require is_usable(rules, spares, wheel, choice)
   proved require matched.diameter <= restored_size(rules, spares, wheel, choice)
@@ -164,9 +175,16 @@ fn turn(rules: Rules, spares: [Spare], wheels: [Wheel], choices: [Choice]) -> Li
   claim leaves_the_most(rules, result)
   claim every entry in result { reason_is_true(rules, result, entry) }
   claim every entry in result { reason_wins_ties(rules, result, entry) }
+  claim if matching.match_all(
+    rules.limits,
+    slots_for(rules, spares, wheels, choices),
+  ) returns matched {
+    every i, wheel in wheels {
+      result[i] == entry_for(rules, spares, wheel, choices[i], matched[i])
+    }
+  }
 
-  slots = List.filled_by(wheels.size, i => slot_for(rules, spares, wheels[i], choices[i]))
-  matches = matching.match_all(rules.limits, slots)
+  matches = matching.match_all(rules.limits, slots_for(rules, spares, wheels, choices))
   List.filled_by(wheels.size, i => entry_for(rules, spares, wheels[i], choices[i], matches[i]))
 }
 

@@ -2,10 +2,14 @@
 import unicode { Align }
 import ./depot { Rules }
 import ./length { Length }
+import ./likeness { are_like_stocks, are_like_vehicles }
 import ./matching { Cause }
 import ./planner { Entry }
+import ./stock { Stock }
 import ./wear
-import ./wheel { are_partners }
+import ./wheel { Wheel, are_partners, has_whole_axles }
+
+part proofs/report
 
 const headings: List<Text> = ["Bogie", "Axle", "Side", "Diameter", "Wear", "Cut", "Final", "Reason"]
 const alignments: List<Align> = [:left, :left, :left, :right, :right, :right, :right, :left]
@@ -155,6 +159,7 @@ fn table_rows(rules: Rules, entries: [Entry]) -> List<List<Text>> {
 
   // The table has every wheel's rows, in order, and no others.
   claim result == [headings] + entries.flat_map(entry => rows_for(rules, entries, entry))
+  claim every entry in entries { rows_for(rules, entries, entry) returns _ }
 
   var rows: List<List<Text>> = [headings]
   for entry in entries { rows.append(rows_for(rules, entries, entry)) }
@@ -171,6 +176,27 @@ pub fn render(rules: Rules, entries: [Entry], has_stock: Bool = false) -> Text {
     Sizes are in mm. A cut is what comes off the diameter, so its depth is half that.
 
     """
+}
+
+// A skim that's no larger than what its wheel's flange needs changes nothing in the report. Here a
+// vehicle that's refused has no entries, so both vehicles are refused or neither is.
+pub proof fn covered_skims_change_nothing(
+  rules: Rules,
+  a: [Wheel],
+  b: [Wheel],
+  stock_a: Stock?,
+  stock_b: Stock?,
+) {
+  require has_whole_axles(a) and has_whole_axles(b) and are_like_vehicles(rules, a, b)
+  require (stock_a is none) == (stock_b is none)
+  require are_like_stocks(rules, stock_a else [], stock_b else [])
+  claim render(rules, planner.plan(rules, a, stock_a) catch _ { [] }, stock_a is not none)
+    == render(rules, planner.plan(rules, b, stock_b) catch _ { [] }, stock_b is not none)
+
+  planner.same_plan(rules, a, b, stock_a, stock_b)
+  plan_a = planner.plan(rules, a, stock_a) catch _ { [] }
+  plan_b = planner.plan(rules, b, stock_b) catch _ { [] }
+  same_report(rules, plan_a, plan_b, stock_a is not none)
 }
 
 // The terms that the claims use. They give the meaning of each thing that the report can say.
@@ -236,6 +262,7 @@ spec fn is_true_of_cut(
   cut: Length,
   reason: Str,
 ) -> Bool {
+  opaque
   if cut == 0 { return reason == "needs no cut" }
   if cut == loss { return reason == "restores its flange" }
   if cut == skim { return reason == "clears its tread" }

@@ -4,6 +4,7 @@ import ./choosing {
 }
 import ./depot { Rules, is_scrap }
 import ./length { Length, Millimeters }
+import ./likeness { are_like_stocks, are_like_vehicles }
 import ./matching { is_allowed }
 import ./selection { Choice, Pick, are_same_spare, changes_in, cost_of, is_no_worse, max_axles }
 import ./stock { Spare, SpareWheel }
@@ -19,10 +20,12 @@ data Pair { left: Size, right: Size }
 fn pair_up(wheels: [Wheel]) -> List<Pair> {
   proved require has_whole_axles(wheels)
   claim are_the_axles(wheels, result)
+  claim result == pairs_before(wheels, wheels.size)
 
   var pairs = List<Pair>()
   for i, wheel in wheels {
     invariant every pair in pairs { is_axle(wheels, pair) and (pair.left < i or pair.right < i) }
+    invariant pairs == pairs_before(wheels, i)
     invariant are_separate(pairs)
     invariant every k in 0..i { is_paired(pairs, k) }
 
@@ -53,6 +56,7 @@ fn spare_candidate(rules: Rules, spare: Spare, index: Size) -> Candidate? {
 
 fn replacements(rules: Rules, spares: [Spare]) -> List<Candidate> {
   claim are_replacements(rules, spares, spares.size, result)
+  claim result == replacements_before(rules, spares, spares.size)
 
   var candidates: List<Candidate> = [
     Candidate { choice: :new, left: rules.replacement, right: rules.replacement },
@@ -86,6 +90,10 @@ fn candidates_for(rules: Rules, spares: [Spare], left: Wheel, right: Wheel) -> L
 fn problem_for(rules: Rules, spares: [Spare], wheels: [Wheel], pairs: [Pair]) -> Problem {
   proved require are_the_axles(wheels, pairs) and pairs.size <= max_axles
   claim is_problem_for(rules, spares, wheels, pairs, result)
+  claim every k, pair in pairs {
+    (left, right) = (wheels[pair.left], wheels[pair.right])
+    result.axles[k].candidates == candidates_for(rules, spares, left, right)
+  }
 
   axles = pairs.map(pair => {
     (left, right) = (wheels[pair.left], wheels[pair.right])

@@ -124,3 +124,84 @@ proof fn kept_vehicle_is_uncut(
     prove every i in 0..wheels.size { measured[i] <= entries[i].final_diameter }
   }
 }
+
+// Skims that the flanges' cuts cover make no difference to the rest of a plan.
+
+pub spec fn are_like_entries(rules: Rules, a: Entry, b: Entry) -> Bool {
+  a == Entry { ..b, wheel: a.wheel, spare: a.spare }
+    and are_like_wheels(rules, a.wheel, b.wheel)
+    and a.flange_loss == rules.flange_loss(a.wheel.wear)
+    and match (a.spare, b.spare) {
+      (some(x), some(y)) =>
+        x == FittedSpare { ..y, wheel: x.wheel } and are_like_spare_wheels(rules, x.wheel, y.wheel)
+      (none, none) => true
+      else => false
+    }
+}
+
+pub spec fn are_like_plans(rules: Rules, a: [Entry], b: [Entry]) -> Bool {
+  a.size == b.size and every i in 0..a.size { are_like_entries(rules, a[i], b[i]) }
+}
+
+proof fn same_entry(
+  rules: Rules,
+  a: Wheel,
+  b: Wheel,
+  spares_a: [Spare],
+  spares_b: [Spare],
+  choice: Choice,
+  matched: Match,
+) {
+  require are_like_wheels(rules, a, b) and are_like_stocks(rules, spares_a, spares_b)
+  require is_usable(rules, spares_a, a, choice) and is_usable(rules, spares_b, b, choice)
+  require matched.diameter <= restored_size(rules, spares_a, a, choice)
+  claim are_like_entries(
+    rules,
+    entry_for(rules, spares_a, a, choice, matched),
+    entry_for(rules, spares_b, b, choice, matched),
+  )
+}
+
+proof fn same_turning(
+  rules: Rules,
+  a: [Wheel],
+  b: [Wheel],
+  spares_a: [Spare],
+  spares_b: [Spare],
+  choices: [Choice],
+) {
+  require are_like_vehicles(rules, a, b) and are_like_stocks(rules, spares_a, spares_b)
+  require are_usable(rules, spares_a, a, choices) and are_usable(rules, spares_b, b, choices)
+  claim are_like_plans(rules, turn(rules, spares_a, a, choices), turn(rules, spares_b, b, choices))
+
+  (plan_a, plan_b) = (turn(rules, spares_a, a, choices), turn(rules, spares_b, b, choices))
+  slots = slots_for(rules, spares_a, a, choices)
+  prove slots == slots_for(rules, spares_b, b, choices)
+  matches = matching.match_all(rules.limits, slots)
+  prove every i in 0..a.size { are_like_entries(rules, plan_a[i], plan_b[i]) } by {
+    prove plan_a[i] == entry_for(rules, spares_a, a[i], choices[i], matches[i])
+    prove plan_b[i] == entry_for(rules, spares_b, b[i], choices[i], matches[i])
+    same_entry(rules, a[i], b[i], spares_a, spares_b, choices[i], matches[i])
+  }
+}
+
+pub proof fn same_plan(rules: Rules, a: [Wheel], b: [Wheel], stock_a: Stock?, stock_b: Stock?) {
+  require has_whole_axles(a) and has_whole_axles(b) and are_like_vehicles(rules, a, b)
+  require (stock_a is none) == (stock_b is none)
+    and are_like_stocks(rules, stock_a else [], stock_b else [])
+  claim are_like_plans(
+    rules,
+    plan(rules, a, stock_a) catch _ { [] },
+    plan(rules, b, stock_b) catch _ { [] },
+  )
+
+  if stock_a is some(spares_a) and stock_b is some(spares_b) and a.size <= 2 * max_axles {
+    wheelsets.same_choice(rules, a, b, spares_a, spares_b)
+  }
+
+  choices = decide(rules, a, stock_a) catch _ { [] }
+  prove choices == (decide(rules, b, stock_b) catch _ { [] })
+  if choices.size > 0 {
+    same_turning(rules, a, b, stock_a else [], stock_b else [], choices)
+  }
+}

@@ -489,3 +489,88 @@ proof fn picks_are_cheapest(
     larger_costs_less(rules, spares, wheels, choices, picked, diameters)
   }
 }
+
+// Skims that the flanges' cuts cover make no difference to the choice.
+
+spec fn pairs_before(wheels: [Wheel], count: Int) -> [Pair] {
+  decreases count
+
+  i = count - 1
+  wheel = wheels.get(i) else return []
+  earlier = pairs_before(wheels, i)
+  partner = wheel.position.partner()
+  j = wheels.find_where(other => other.position == partner) else return earlier
+  if j <= i or j > 1 << 48 { return earlier }
+  earlier
+    + [if partner.side is :right { Pair { left: i, right: j } } else { Pair { left: j, right: i } }]
+}
+
+proof fn same_pairs(rules: Rules, a: [Wheel], b: [Wheel], count: Int) {
+  require are_like_vehicles(rules, a, b)
+  claim pairs_before(a, count) == pairs_before(b, count)
+  decreases count
+
+  if count > 0 { same_pairs(rules, a, b, count - 1) }
+}
+
+spec fn replacements_before(rules: Rules, spares: [Spare], count: Size) -> [Candidate] {
+  decreases count
+
+  spare = spares.get(count - 1)
+    else return [Candidate { choice: :new, left: rules.replacement, right: rules.replacement }]
+
+  earlier = replacements_before(rules, spares, count - 1)
+  candidate = spare_candidate(rules, spare, count - 1) else return earlier
+  earlier + [candidate]
+}
+
+proof fn same_replacements(rules: Rules, a: [Spare], b: [Spare], count: Size) {
+  require are_like_stocks(rules, a, b)
+  claim replacements_before(rules, a, count) == replacements_before(rules, b, count)
+  decreases count
+
+  if count > 0 { same_replacements(rules, a, b, count - 1) }
+}
+
+pub proof fn same_choice(
+  rules: Rules,
+  a: [Wheel],
+  b: [Wheel],
+  spares_a: [Spare],
+  spares_b: [Spare],
+) {
+  require are_like_vehicles(rules, a, b) and are_like_stocks(rules, spares_a, spares_b)
+  require has_whole_axles(a) and has_whole_axles(b) and a.size <= 2 * max_axles
+  claim choose(rules, spares_a, a) == choose(rules, spares_b, b)
+
+  same_pairs(rules, a, b, a.size)
+  same_replacements(rules, spares_a, spares_b, spares_a.size)
+  pairs = pair_up(a)
+  prove pairs == pair_up(b)
+  two_wheels_to_an_axle(a, pairs)
+  prove every pair in pairs {
+    candidates_for(rules, spares_a, a[pair.left], a[pair.right])
+      == candidates_for(rules, spares_b, b[pair.left], b[pair.right])
+  }
+
+  problem_a = problem_for(rules, spares_a, a, pairs)
+  problem_b = problem_for(rules, spares_b, b, pairs)
+  prove every k, pair in pairs {
+    problem_a.axles[k].candidates == candidates_for(rules, spares_a, a[pair.left], a[pair.right])
+  }
+
+  prove every k, pair in pairs {
+    problem_b.axles[k].candidates == candidates_for(rules, spares_b, b[pair.left], b[pair.right])
+  }
+
+  prove every k in 0..pairs.size { problem_a.axles[k] == problem_b.axles[k] }
+  prove problem_a == problem_b
+  prove problem_a.cheapest() == problem_b.cheapest()
+  if problem_a.cheapest() is some(picks) {
+    prove choose(rules, spares_a, a) == by_wheel(a, pairs, picks)
+    prove choose(rules, spares_b, b) == by_wheel(b, pairs, picks)
+    prove every i in 0..a.size { by_wheel(a, pairs, picks)[i] == by_wheel(b, pairs, picks)[i] } by {
+      wheel_has_a_pick(a, pairs, picks, i)
+    }
+  }
+}

@@ -1,0 +1,120 @@
+// Why skims that the flanges' cuts cover leave no trace in the report.
+part of report
+
+proof fn same_removal(rules: Rules, a: [Entry], b: [Entry], x: Entry, y: Entry) {
+  require planner.are_like_plans(rules, a, b) and planner.are_like_entries(rules, x, y)
+  claim removed_reason(a, x) == removed_reason(b, y)
+}
+
+proof fn same_cut_reason(
+  rules: Rules,
+  a: [Entry],
+  b: [Entry],
+  x: Entry,
+  y: Entry,
+  loss: Length,
+  skim_a: Length,
+  skim_b: Length,
+  cut: Length,
+  reason_a: Str,
+  reason_b: Str,
+) {
+  require planner.are_like_plans(rules, a, b) and planner.are_like_entries(rules, x, y)
+  require max(loss, skim_a) == max(loss, skim_b) and cut >= loss
+  require is_true_of_cut(rules, a, x, loss, skim_a, cut, reason_a)
+  require is_true_of_cut(rules, b, y, loss, skim_b, cut, reason_b)
+  claim reason_a == reason_b
+
+  if x.cause is some(cause) and cause.neighbor < a.size {
+    prove planner.are_like_entries(rules, a[cause.neighbor], b[cause.neighbor])
+    prove identical(a[cause.neighbor].wheel.position, b[cause.neighbor].wheel.position)
+  }
+}
+
+proof fn same_rows(rules: Rules, a: [Entry], b: [Entry], x: Entry, y: Entry) {
+  require planner.are_like_plans(rules, a, b) and planner.are_like_entries(rules, x, y)
+  require is_planned(rules, a, x) and is_planned(rules, b, y)
+  claim rows_for(rules, a, x) == rows_for(rules, b, y)
+
+  (rows_a, rows_b) = (rows_for(rules, a, x), rows_for(rules, b, y))
+  same_removal(rules, a, b, x, y)
+  if x.cause is some(cause) {
+    prove planner.are_like_entries(rules, a[cause.neighbor], b[cause.neighbor])
+  }
+
+  if x.action is :keep(cut) {
+    same_cut_reason(
+      rules,
+      a,
+      b,
+      x,
+      y,
+      x.flange_loss,
+      x.wheel.skim,
+      y.wheel.skim,
+      cut,
+      rows_a[0][7],
+      rows_b[0][7],
+    )
+  }
+
+  if x.action is :condemn(_) { prove rows_a[0][7] == rows_b[0][7] }
+  if x.action is :remove(_) { prove rows_a[0][7] == rows_b[0][7] }
+  prove rows_a[0] == rows_b[0]
+  if x.action is :condemn(cut) | :remove(cut) {
+    (skim_a, skim_b) = (x.spare?.wheel.skim else 0, y.spare?.wheel.skim else 0)
+    loss = x.spare?.flange_loss else 0
+    same_cut_reason(rules, a, b, x, y, loss, skim_a, skim_b, cut, rows_a[1][7], rows_b[1][7])
+    prove rows_a[1] == rows_b[1]
+  }
+}
+
+proof fn same_counts(rules: Rules, a: [Entry], b: [Entry], has_stock: Bool) {
+  require planner.are_like_plans(rules, a, b)
+  claim counts(a, has_stock) == counts(b, has_stock)
+
+  prove a.map(entry => entry.wheel.position) == b.map(entry => entry.wheel.position)
+  prove every i in 0..a.size { a[i].action == b[i].action }
+  prove a.count(entry => entry.action is :keep(cut) and cut > 0)
+    == b.count(entry => entry.action is :keep(cut) and cut > 0)
+  prove a.count(entry => entry.action is :condemn(_))
+    == b.count(entry => entry.action is :condemn(_))
+  prove a.count(entry => entry.action is :keep(0)) == b.count(entry => entry.action is :keep(0))
+  prove a.count(entry => entry.action is :remove(_)) == b.count(entry => entry.action is :remove(_))
+}
+
+proof fn same_metal(rules: Rules, a: [Entry], b: [Entry]) {
+  require planner.are_like_plans(rules, a, b)
+  require every entry in a {
+    planner.cut_adds_up(rules, entry) and planner.has_table_losses(rules, entry)
+  }
+
+  claim if metal_totals(a) returns line_a and metal_totals(b) returns line_b { line_a == line_b }
+
+  prove every entry in a { entry.matching_cut() returns _ }
+  prove every entry in b { entry.matching_cut() returns _ }
+  prove every i in 0..a.size { a[i].action == b[i].action }
+  prove every i in 0..a.size { a[i].matching_cut() == b[i].matching_cut() }
+  prove a.count(entry => entry.action is not :keep(_))
+    == b.count(entry => entry.action is not :keep(_))
+  prove identical(a.map(entry => entry.cut()), b.map(entry => entry.cut()))
+  prove identical(a.map(entry => entry.matching_cut()), b.map(entry => entry.matching_cut()))
+}
+
+proof fn same_report(rules: Rules, a: [Entry], b: [Entry], has_stock: Bool) {
+  require planner.are_like_plans(rules, a, b)
+  require every entry in a { is_planned(rules, a, entry) }
+  require every entry in b { is_planned(rules, b, entry) }
+  claim render(rules, a, has_stock) == render(rules, b, has_stock)
+
+  (table_a, table_b) = (table_rows(rules, a), table_rows(rules, b))
+  prove every i in 0..a.size { rows_for(rules, a, a[i]) == rows_for(rules, b, b[i]) } by {
+    same_rows(rules, a, b, a[i], b[i])
+  }
+
+  flat_map_same(a, entry => rows_for(rules, a, entry), b, entry => rows_for(rules, b, entry))
+  prove table_a == table_b
+
+  same_counts(rules, a, b, has_stock)
+  same_metal(rules, a, b)
+}
