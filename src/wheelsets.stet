@@ -25,7 +25,6 @@ fn pair_up(wheels: [Wheel]) -> List<Pair> {
   var pairs = List<Pair>()
   for i, wheel in wheels {
     invariant every pair in pairs { is_axle(wheels, pair) and (pair.left < i or pair.right < i) }
-    invariant pairs == pairs_before(wheels, i)
     invariant are_separate(pairs)
     invariant every k in 0..i { is_paired(pairs, k) }
 

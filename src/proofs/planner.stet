@@ -179,8 +179,6 @@ proof fn same_turning(
   prove slots == slots_for(rules, spares_b, b, choices)
   matches = matching.match_all(rules.limits, slots)
   prove every i in 0..a.size { are_like_entries(rules, plan_a[i], plan_b[i]) } by {
-    prove plan_a[i] == entry_for(rules, spares_a, a[i], choices[i], matches[i])
-    prove plan_b[i] == entry_for(rules, spares_b, b[i], choices[i], matches[i])
     same_entry(rules, a[i], b[i], spares_a, spares_b, choices[i], matches[i])
   }
 }

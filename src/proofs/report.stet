@@ -24,11 +24,6 @@ proof fn same_cut_reason(
   require is_true_of_cut(rules, a, x, loss, skim_a, cut, reason_a)
   require is_true_of_cut(rules, b, y, loss, skim_b, cut, reason_b)
   claim reason_a == reason_b
-
-  if x.cause is some(cause) and cause.neighbor < a.size {
-    prove planner.are_like_entries(rules, a[cause.neighbor], b[cause.neighbor])
-    prove identical(a[cause.neighbor].wheel.position, b[cause.neighbor].wheel.position)
-  }
 }
 
 proof fn same_rows(rules: Rules, a: [Entry], b: [Entry], x: Entry, y: Entry) {
@@ -38,9 +33,6 @@ proof fn same_rows(rules: Rules, a: [Entry], b: [Entry], x: Entry, y: Entry) {
 
   (rows_a, rows_b) = (rows_for(rules, a, x), rows_for(rules, b, y))
   same_removal(rules, a, b, x, y)
-  if x.cause is some(cause) {
-    prove planner.are_like_entries(rules, a[cause.neighbor], b[cause.neighbor])
-  }
 
   if x.action is :keep(cut) {
     same_cut_reason(
@@ -58,14 +50,10 @@ proof fn same_rows(rules: Rules, a: [Entry], b: [Entry], x: Entry, y: Entry) {
     )
   }
 
-  if x.action is :condemn(_) { prove rows_a[0][7] == rows_b[0][7] }
-  if x.action is :remove(_) { prove rows_a[0][7] == rows_b[0][7] }
-  prove rows_a[0] == rows_b[0]
   if x.action is :condemn(cut) | :remove(cut) {
     (skim_a, skim_b) = (x.spare?.wheel.skim else 0, y.spare?.wheel.skim else 0)
     loss = x.spare?.flange_loss else 0
     same_cut_reason(rules, a, b, x, y, loss, skim_a, skim_b, cut, rows_a[1][7], rows_b[1][7])
-    prove rows_a[1] == rows_b[1]
   }
 }
 
@@ -91,12 +79,7 @@ proof fn same_metal(rules: Rules, a: [Entry], b: [Entry]) {
 
   claim if metal_totals(a) returns line_a and metal_totals(b) returns line_b { line_a == line_b }
 
-  prove every entry in a { entry.matching_cut() returns _ }
-  prove every entry in b { entry.matching_cut() returns _ }
   prove every i in 0..a.size { a[i].action == b[i].action }
-  prove every i in 0..a.size { a[i].matching_cut() == b[i].matching_cut() }
-  prove a.count(entry => entry.action is not :keep(_))
-    == b.count(entry => entry.action is not :keep(_))
   prove identical(a.map(entry => entry.cut()), b.map(entry => entry.cut()))
   prove identical(a.map(entry => entry.matching_cut()), b.map(entry => entry.matching_cut()))
 }

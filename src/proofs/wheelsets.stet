@@ -555,20 +555,9 @@ pub proof fn same_choice(
 
   problem_a = problem_for(rules, spares_a, a, pairs)
   problem_b = problem_for(rules, spares_b, b, pairs)
-  prove every k, pair in pairs {
-    problem_a.axles[k].candidates == candidates_for(rules, spares_a, a[pair.left], a[pair.right])
-  }
-
-  prove every k, pair in pairs {
-    problem_b.axles[k].candidates == candidates_for(rules, spares_b, b[pair.left], b[pair.right])
-  }
 
   prove every k in 0..pairs.size { problem_a.axles[k] == problem_b.axles[k] }
-  prove problem_a == problem_b
-  prove problem_a.cheapest() == problem_b.cheapest()
   if problem_a.cheapest() is some(picks) {
-    prove choose(rules, spares_a, a) == by_wheel(a, pairs, picks)
-    prove choose(rules, spares_b, b) == by_wheel(b, pairs, picks)
     prove every i in 0..a.size { by_wheel(a, pairs, picks)[i] == by_wheel(b, pairs, picks)[i] } by {
       wheel_has_a_pick(a, pairs, picks, i)
     }
