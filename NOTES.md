@@ -46,8 +46,8 @@ None.
 - A `vehicle` column in the stock is ignored like any other, so spares may come from many vehicles.
 - A wheel exactly on the minimum, or a difference exactly on a limit, is allowed.
 - All three limits apply to two wheels on an axle, so a wider scope's limit wins if it's tighter.
-- If reasons tie, the wheel's own flange comes first, then the neighbor that's earliest in the file,
-  and then the narrowest scope that holds both.
+- If reasons tie, the wheel's own flange comes first, then its tread, then the neighbor that's
+  earliest in the file, and then the narrowest scope that holds both.
 - Lines end with LF or CR LF. A lone CR between two lines is an error, in any file. So is any
   other kind of line break in the rules, such as a form feed or U+2028.
 - A third decimal place is an error even if it's 0, since 1.170 may mean 1,170. So is an exponent.

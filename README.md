@@ -43,9 +43,24 @@ A,1,right,860.5,0.8
 A `vehicle` column is optional. If there's one, its cells that aren't blank must all name the same
 vehicle. Rows of blank cells after the last wheel are skipped.
 
+A `skim` column is optional too, and is for a wheel that has slid and got a flat. It gives the
+millimeters that must come off the wheel's diameter to clear its tread, which is **twice the flat's
+depth**. So a flat that's 0.75 deep has a skim of 1.5. A blank cell means 0.
+
+```text
+bogie,axle,side,diameter,wear,skim
+A,1,left,860,0,1.5
+A,1,right,860,0,
+```
+
+One cut does both jobs, so a wheel loses its skim or what its flange needs, whichever is larger, and
+then whatever matching takes. Where the skim is the larger, the reason is `clears its tread`, or if
+a limit takes more, it ends like `(its tread needs 1.50)`. A skim that would take a wheel below the
+minimum condemns it.
+
 **The rules** need the minimum and replacement diameters, all three limits, and at least one `wear`
 row. Wear between two rows takes the next row up. Wear beyond the last row is an error, unless that
-row's cut would already condemn the wheel.
+row's cut or the wheel's skim would already condemn the wheel.
 
 ```text
 # Made-up figures, in millimeters. Use your own fleet's.
@@ -87,8 +102,8 @@ With `--spares`, an axle with a condemned wheel is changed whole, for a spare or
     tmp/reprofile examples/coach.csv --rules examples/depot.rules --spares examples/spares.csv
 
 **The stock** is CSV, with a row for each wheel. Every wheelset needs a left and a right wheel. It's
-read as the measurements are, range included, and any other column is ignored. A header alone is an
-empty stock.
+read as the measurements are, with the range and the optional `skim`, and any other column is
+ignored. A header alone is an empty stock.
 
 ```text
 wheelset,side,diameter,wear
@@ -127,16 +142,21 @@ its wear may be beyond the table.
 
 Other axles are changed only if the rules have a line such as `change costs 40`, which is the
 millimeters that a change must save to be worth the work. A plan's cost is its metal cut for
-matching, which is each cut less what that wheel's flange needs, plus that figure for each axle
-changed. The plan is the cheapest for the whole vehicle. If plans tie, it has the fewest changes.
-Then each axle, in the order of the measurements, prefers to be kept, then the earliest spare, and
-then a new wheelset.
+matching, plus that figure for each axle changed. Metal cut for matching is each cut less that
+wheel's skim or what its flange needs, whichever is larger. The plan is the cheapest for the whole
+vehicle. If plans tie, it has the fewest changes. Then each axle, in the order of the measurements,
+prefers to be kept, then the earliest spare, and then a new wheelset.
+
+**Don't set `change costs` too low.** A new wheelset costs the same as a spare, and new ones all
+match each other. So a very small `change costs` can renew every axle to save a little metal.
 
 With `--spares`, more than six axles or 200 spares is refused, with exit code 1.
 
 ## What still can't be caught
 Even with both settings, these can give a wrong plan, so check the report's figures before you cut:
 - A wrong figure that's believable, such as 868 for 886, or 0.5 of wear for 5.0.
+- A flat's depth given as its skim, or skims under another heading, such as `skim mm`. That column
+  is ignored like any extra one.
 - A file that's cut short inside its last figure, so that wear of 5.5 is read as 5.
 - Wheels or axles that are mixed up in a way that still fits the layout, such as two axles swapped
   between bogies, or left swapped with right.
@@ -148,21 +168,21 @@ Even with both settings, these can give a wrong plan, so check the report's figu
 **Proved of the plan,** for any rules, measurements and stock once they've been read
 (src/planner.stet and src/wear.stet):
 - Planning always finishes. It gives a plan for every wheel, unless one has wear beyond the table
-  and is large enough to survive the table's largest cut. With a stock, a condemned wheel's partner
-  doesn't stop it, and more than six axles does.
+  and is large enough to survive its skim and the table's largest cut. With a stock, a condemned
+  wheel's partner doesn't stop it, and more than six axles does.
 - Each wheel that stays, and each spare that's fitted, is cut by at least what the table gives for
-  its wear.
+  its wear, and by at least its skim.
 - The final diameters keep every axle, bogie and vehicle limit, and none is below the minimum. That
   includes the replacements.
-- No other way of turning those wheels that restores the flanges and keeps the limits leaves any
-  wheel larger. A vehicle with no wear, that's within its limits and has no wheel below the minimum,
-  is left alone.
-- A wheel is condemned exactly when restoring its own flange would leave it below the minimum. Wear
-  beyond the table is taken to cost no less than any row.
-- A wheel that loses more than its flange needs has a limit and a wheel as its reason. It ends
-  exactly that limit above that wheel, which no other wheel holds down.
-- If reasons tie, the wheel's own flange is given, then the earliest such neighbor, and then the
-  narrowest scope that holds both.
+- No other way of turning those wheels that restores the flanges, clears the treads and keeps the
+  limits leaves any wheel larger. A vehicle with no wear and no skims, that's within its limits and
+  has no wheel below the minimum, is left alone.
+- A wheel is condemned exactly when restoring its own flange or clearing its own tread would leave
+  it below the minimum. Wear beyond the table is taken to cost no less than any row.
+- A wheel that loses more than its flange and its tread need has a limit and a wheel as its reason.
+  It ends exactly that limit above that wheel, which no other wheel holds down.
+- If reasons tie, the wheel's own flange is given, then its tread, then the earliest such neighbor,
+  and then the narrowest scope that holds both.
 
 **Proved of the choice of wheelsets** (src/planner.stet and src/wheelsets.stet):
 - Without a stock, only condemned wheels leave, and their replacements are new.
@@ -182,8 +202,11 @@ Which plan is taken when both of those tie is only tested.
   that measured below the minimum, and "needs no cut" only beside a cut of 0. A wheel that's removed
   is said to have a condemned partner exactly when it has one. Otherwise changing its axle is said
   to cost less, which follows from the last point about the choice, and has no proof of its own.
+- A skim that's no larger than what its wheel's flange needs, on the vehicle or in the stock,
+  changes no byte of the report, nor whether there's a plan. For wear beyond the table, that covers
+  skims up to the table's largest cut.
 
-These proofs stop at the text of each cell. How a size or a neighbor's name is spelled there, the
+The first two stop at the text of each cell. How a size or a neighbor's name is spelled there, the
 headings, the lining up of the columns and the lines below the table are only tested.
 
 **Proved of the files** (src/rules_file.stet, src/wheels_file.stet and src/spares_file.stet):
@@ -196,8 +219,8 @@ headings, the lining up of the columns and the lines below the table are only te
 
 It's only tested that a good file is accepted, that the settings, figures and names that are read
 are those in the file, with no row left out but blank ones at the end, that two spellings are one
-name, and that other mistakes are refused. That includes a file that names two vehicles, and a
-spare with a wheel that's missing or repeated.
+name, and that other mistakes are refused. That includes a file that names two vehicles, a spare
+with a wheel that's missing or repeated, and all of reading the `skim` column.
 
 **Proved of the layout and the range** (src/depot.stet, src/sheet.stet and src/main.stet),
 once the files have been read:
@@ -218,10 +241,10 @@ Which code it is, the error messages, and which argument names which file are on
 
 **The tests** compare every byte of the report with a slow model's (src/model.tests), on generated
 vehicles, limits and wear tables, in hundredths of a millimeter. They do the same for plans and
-refusals with generated layouts, ranges and vehicle columns, and with stocks of up to three spares,
-for which the model tries every choice. The search alone is compared with every choice from larger
-stocks. They also feed the command damaged files. Nothing above rests on the program checking its
-own answer at run time.
+refusals with generated layouts, ranges, vehicle columns and skims, and with stocks of up to three
+spares, for which the model tries every choice. The search alone is compared with every choice from
+larger stocks. They also feed the command damaged files. Nothing above rests on the program checking
+its own answer at run time.
 
 The time grows with the square of the number of wheels, and is under a second for 10,000. Choosing
 for six axles from 200 spares took under half a second on every stock that we tried.

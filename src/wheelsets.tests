@@ -17,6 +17,12 @@ test "a sound axle is changed only if that saves more than the rules say a chang
   expect choose(with_cost(each(0, 9.99)), spares, wheels) == [:keep, :keep, :spare(0), :spare(0)]
 }
 
+test "a very small cost of change renews every axle to save a little metal" {
+  wheels = vehicle([(900, 0), (901.03, 0), (900, 0), (900, 0)])
+  expect choose(with_cost(0.01), [], wheels) == [:new, :new, :new, :new]
+  expect choose(with_cost(0.02), [], wheels) == [:keep, :keep, :keep, :keep]
+}
+
 test "a spare isn't fitted if either wheel would be condemned, or has wear beyond the table" {
   wheels = vehicle([(840, 0), (840, 0), (839, 0), (839, 0)])
   unfit: (Length, Length) = each((839.99, 0), (845.99, 3), (854, 6.01))
