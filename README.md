@@ -165,11 +165,13 @@ Even with both settings, these can give a wrong plan, so check the report's figu
 - A stock that's out of date. The command never changes it, so take a spare off it once it's fitted.
 
 ## What's proved, and what's only tested
-**Proved of the plan,** for any rules, measurements and stock once they've been read
-(src/planner.stet and src/wear.stet):
-- Planning always finishes. It gives a plan for every wheel, unless one has wear beyond the table
-  and is large enough to survive its skim and the table's largest cut. With a stock, a condemned
-  wheel's partner doesn't stop it, and more than six axles does.
+The proofs are about the rules, wheels and spares as the program has read them. It's only tested that
+those are what your files say, with no row or skim left out.
+
+**Proved of the plan** (src/planner.stet and src/wear.stet):
+- Planning always finishes, and gives a plan for every wheel, except in two cases. One is a stock
+  used with more than six axles. The other is wear beyond the table, on a wheel that isn't condemned
+  and isn't leaving with a condemned partner.
 - Each wheel that stays, and each spare that's fitted, is cut by at least what the table gives for
   its wear, and by at least its skim.
 - The final diameters keep every axle, bogie and vehicle limit, and none is below the minimum. That
@@ -179,10 +181,10 @@ Even with both settings, these can give a wrong plan, so check the report's figu
   has no wheel below the minimum, is left alone.
 - A wheel is condemned exactly when restoring its own flange or clearing its own tread would leave
   it below the minimum. Wear beyond the table is taken to cost no less than any row.
-- A wheel that loses more than its flange and its tread need has a limit and a wheel as its reason.
-  It ends exactly that limit above that wheel, which no other wheel holds down.
-- If reasons tie, the wheel's own flange is given, then its tread, then the earliest such neighbor,
-  and then the narrowest scope that holds both.
+- If a wheel loses any metal for matching, its reason names a limit and a neighbor. It ends exactly
+  that limit above that neighbor, which itself loses nothing for matching.
+- If reasons tie, the wheel's own flange is given, then its tread, and then the neighbor that's
+  earliest in the file. If limits tie, the axle's is given, then the bogie's, and then the vehicle's.
 
 **Proved of the choice of wheelsets** (src/planner.stet and src/wheelsets.stet):
 - Without a stock, only condemned wheels leave, and their replacements are new.
@@ -193,21 +195,24 @@ Even with both settings, these can give a wrong plan, so check the report's figu
 - No allowed choice of wheelsets, however it's turned, costs less than the plan's. None that costs
   the same has fewer changes.
 
-Which plan is taken when both of those tie is only tested.
+It's only tested which plan is taken when two have the same cost and the same number of changes.
 
 **Proved of the report** (src/report.stet):
 - Its table has a row for every wheel, in order, and one for each replacement. Each row has the
   plan's figures, and that of a wheel that leaves has no cut.
 - The words in the Reason column are true. For instance, "already below" is said only of a wheel
   that measured below the minimum, and "needs no cut" only beside a cut of 0. A wheel that's removed
-  is said to have a condemned partner exactly when it has one. Otherwise changing its axle is said
-  to cost less, which follows from the last point about the choice, and has no proof of its own.
+  is said to have a condemned partner exactly when it has one.
 - A skim that's no larger than what its wheel's flange needs, on the vehicle or in the stock,
   changes no byte of the report, nor whether there's a plan. For wear beyond the table, that covers
   skims up to the table's largest cut.
 
-The first two stop at the text of each cell. How a size or a neighbor's name is spelled there, the
-headings, the lining up of the columns and the lines below the table are only tested.
+One reason has no proof of its own. "Changing this axle costs less than keeping it" follows from
+what's proved of the choice, if the other axles have the wheelsets that the plan gives them. Changing
+another axle instead may cost the same.
+
+The totals below the table, including the metal cut, are only tested. So are the headings, the lining
+up of the columns, and how a size or a neighbor's name is written out.
 
 **Proved of the files** (src/rules_file.stet, src/wheels_file.stet and src/spares_file.stet):
 - Reading their text always finishes.
@@ -217,16 +222,15 @@ headings, the lining up of the columns and the lines below the table are only te
 - A vehicle that's accepted has an axle, and each axle has exactly one wheel on each side.
 - A stock that's accepted has every diameter in the range.
 
-It's only tested that a good file is accepted, that the settings, figures and names that are read
-are those in the file, with no row left out but blank ones at the end, that two spellings are one
-name, and that other mistakes are refused. That includes a file that names two vehicles, a spare
-with a wheel that's missing or repeated, and all of reading the `skim` column.
+It's only tested that a good file is accepted, that spellings such as A and a are one name, and that
+other mistakes are refused. Those include a file that names two vehicles, a spare with a wheel that's
+missing or repeated, and a skim that isn't a size.
 
-**Proved of the layout and the range** (src/depot.stet, src/sheet.stet and src/main.stet),
-once the files have been read:
+**Proved of the layout and the range** (src/depot.stet, src/sheet.stet and src/main.stet):
 - A vehicle is planned only if its bogies have the layout's counts of axles, in some order, and
   every measured diameter is in the range.
-- The layout's check passes every vehicle that fits, and the range's passes every wheel that does.
+- The layout's check never refuses a vehicle that fits, and the range's never refuses a diameter
+  that's in it.
 
 It's only tested that a file that fits has the same report with these settings as without them, and
 which mistake is reported first.
@@ -237,7 +241,8 @@ which mistake is reported first.
   and planned. A run that then succeeds has printed exactly the report of that plan.
 - If a file is refused or the plan can't be written, the exit code isn't 0.
 
-Which code it is, the error messages, and which argument names which file are only tested.
+It's only tested that good files get a report and an exit code of 0. So are the other exit codes'
+values, the error messages, and which argument names which file.
 
 **The tests** compare every byte of the report with a slow model's (src/model.tests), on generated
 vehicles, limits and wear tables, in hundredths of a millimeter. They do the same for plans and
@@ -247,4 +252,4 @@ larger stocks. They also feed the command damaged files. Nothing above rests on 
 its own answer at run time.
 
 The time grows with the square of the number of wheels, and is under a second for 10,000. Choosing
-for six axles from 200 spares took under half a second on every stock that we tried.
+for six axles from 200 spares took under a second on every stock that we tried.
