@@ -48,3 +48,54 @@ Each statement was read against its claims. None is false, but two could mislead
 - "Changing this axle costs less than keeping it" holds with the other axles' wheelsets as planned.
   With axles of 860 and 880 in a bogie, a spare of each size and `change costs 10`, changing either
   costs the same, and the one that's later in the file gets that reason.
+
+## 2027-01-06, at 601af77
+**No bug found.** This review looked where the one above didn't.
+
+### What was tried
+All of this ran through the built program.
+- The choice from large stocks, where the last tie rule isn't proved. 5,206 vehicles of four to six
+  axles, with 30 to 200 spares, many ties and shuffled rows, got the same wheelsets and cost as from
+  a separate exact search. 1,336 had six axles and 200 spares. Another 458 were too slow for that
+  search, and weren't tried.
+- A search that kept changing the stock, layout and limits to make planning slower. The slowest of
+  3,276 runs took 0.8 s. A wear table of 20,000 rows, with 200 spares, took 0.3 s.
+- All 127 mixes of seven kinds of mistake. Each gave the one that NOTES.md puts first, with its exit
+  code and no plan.
+- Mistyped and damaged rules, wrong and swapped arguments, accented and look-alike names, notes of
+  several lines, extra columns among the needed ones, and one file as both measurements and stock.
+
+### For the owner to decide
+Each of these exits with 0 and no warning, and could hurt. The worst is first. They use the files in
+examples/, with both recommended settings.
+
+1. **Ditto marks can give a spare another spare's figures.** This is worse than 3 above, where spares
+   only drop out. It happens if the notes come before the sizes, as in this stock:
+
+   ```text
+   wheelset,side,note,diameter,wear
+   W1,left,ok,856,0
+   W1,right,",862,0
+   W2,left,ok,856,0
+   W2,right,",856,0
+   ```
+
+   W1 is fitted, and its right wheel is shown as 856.00 and "needs no cut". It measured 862, so the
+   axle would run 6 mm apart against a limit of 1. With `ok` for each mark, W2 is fitted. It isn't
+   counted as a bug only because the file is valid CSV, with one note of three lines. Should a cell
+   that has a line break be refused?
+2. **A slip in the wear table's last row isn't caught,** since no later row contradicts it. With
+   `wear 60` for `wear 6`, wear of 9 on A 1 left gets 14.00 and "restores its flange", where it should
+   stop the plan. Nothing in the report shows the slip. `loses 140` for 14 condemns A 1 left.
+3. **A wrong minimum may not show in the report.** With 804 for 840, B 2 left is turned to 839.00 and
+   goes back into service. README.md says to check the report's figures, but the minimum is printed
+   only beside a condemned wheel. Should the report list the rules that it used? That would show 2 too.
+4. **A spare that's marked as gone is still fitted.** W22 is chosen with `#` before its rows, as in
+   the rules, or with `fitted` in a `status` column. It's chosen for B 2 even if a `wheelset` column in
+   the measurements says that it's on B 1. README.md does say to take a fitted spare off the stock.
+5. **A decimal comma can slip through under any extra last column,** and not only `skim` as in 4
+   above. With `note` last and its blank cell left off, `B,1,right,857,5,0.3` has wear of 5. That
+   healthy wheel loses 14.00, and its partner 17.00 in place of 3.00.
+6. **Rules that are cut short can still give a plan.** Cut inside `wear 3 loses 6.5`, they give wear
+   of 2.5 a cut of 6.00, if no wheel has more than 3. A last line of `change costs 40`, cut to 4,
+   changes all four wheelsets in place of one. README.md warns of this only with an example of wear.
