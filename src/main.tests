@@ -525,6 +525,18 @@ test "a mistake in a skim names its file, line and column" with scenarios {
   })
 }
 
+test "a skim under a heading that's nearly right isn't dropped" with scenarios {
+  with_examples(() => {
+    advice = "isn't read: use \"skim\" for the column of skims"
+    wheels = "bogie,axle,side,Diameter,Wear,Skim (mm)\nA,1,left,860,0,1.5\nA,1,right,860,0,\n"
+    expect run_with("", wheels) == refusal(1, "wheels: line 1: the heading \"Skim (mm)\" {advice}")
+
+    spares = "wheelset,side,diameter,wear,tread skims\nW22,left,860,1.5,\nW22,right,857.5,0.2,3\n"
+    expect run_with("", example_wheels.utf8_lossy(), spares)
+      == refusal(1, "spares: line 1: the heading \"tread skims\" {advice}")
+  })
+}
+
 test "only the first mistake is reported, and the rules come first" with scenarios {
   with_examples(() => {
     write_file("rules", "axle limit 1\naxle limit 2\nnonsense")
