@@ -57,6 +57,8 @@ None.
   report uses a name's first spelling.
 - Vehicles' names are compared as bogies' are, and so are the `vehicle` and `skim` headings. The
   report doesn't show the vehicle.
+- In a file with no `skim` column, a heading that contains "skim" is an error, whatever its case and
+  invisible characters. The first one is quoted. A missing or repeated column is reported before it.
 - An axle's name is local to its bogie. Names aren't numbers, so bogies 1 and 01 are different.
 - The totals count the wheels that were measured, so a replacement's cut isn't among those "to cut".
   The metal that's cut has no mark for thousands, and leaves out what `change costs` adds.

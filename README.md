@@ -45,7 +45,9 @@ vehicle. Rows of blank cells after the last wheel are skipped.
 
 A `skim` column is optional too, and is for a wheel that has slid and got a flat. It gives the
 millimeters that must come off the wheel's diameter to clear its tread, which is **twice the flat's
-depth**. So a flat that's 0.75 deep has a skim of 1.5. A blank cell means 0.
+depth**. So a flat that's 0.75 deep has a skim of 1.5. A blank cell means 0. If there's no `skim`
+column, any heading that contains "skim", such as `Skim (mm)`, is refused. Beside a real one, others
+such as `last skimmed` are ignored.
 
 ```text
 bogie,axle,side,diameter,wear,skim
@@ -155,8 +157,8 @@ With `--spares`, more than six axles or 200 spares is refused, with exit code 1.
 ## What still can't be caught
 Even with both settings, these can give a wrong plan, so check the report's figures before you cut:
 - A wrong figure that's believable, such as 868 for 886, or 0.5 of wear for 5.0.
-- A flat's depth given as its skim, or skims under another heading, such as `skim mm`. That column
-  is ignored like any extra one.
+- A flat's depth given as its skim, or skims under a heading that doesn't contain "skim", such as
+  `flat`. That column is ignored like any extra one, and so is a `skim mm` beside a real `skim`.
 - A file that's cut short inside its last figure, so that wear of 5.5 is read as 5.
 - Wheels or axles that are mixed up in a way that still fits the layout, such as two axles swapped
   between bogies, or left swapped with right.

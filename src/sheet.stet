@@ -29,6 +29,16 @@ fn heading_key(heading: Str, optional: [Column]) -> Text {
   if optional.any(column => column.name == key) { key } else { unicode.name_key(heading) }
 }
 
+// Skims under a heading such as "Skim (mm)" would be left out, and their flats left on the wheels.
+fn check_skim_heading(header: [Text], line: Int) {
+  if header.any(heading => spelling_key(heading) == "skim") { return }
+  near = header.first_where(heading => spelling_key(heading).contains("skim")) else return
+  fail Mistake {
+    line,
+    message: "the heading \"{unicode.trim(near)}\" isn't read: use \"skim\" for the column of skims",
+  }
+}
+
 pub fn Sheet.open(text: Str, required: [Column], optional: [Column]) -> Sheet {
   claim if succeeds {
     every column in required { result.headings.has(column.name) }
@@ -54,6 +64,7 @@ pub fn Sheet.open(text: Str, required: [Column], optional: [Column]) -> Sheet {
     }
   }
 
+  check_skim_heading(reader.row, reader.line)
   Sheet { reader, headings }
 }
 
