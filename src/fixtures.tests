@@ -62,6 +62,9 @@ pub const usual_rules_text = """
   wear 6 loses 14
   """
 
+pub const ditto_message =
+  "a cell holds a line break and a comma, so ditto marks (\") may have joined rows together"
+
 pub fn csv_of(wheels: [Wheel]) -> Text {
   var text = "bogie,axle,side,diameter,wear\n"
   for wheel in wheels {

@@ -1,5 +1,6 @@
 // These tests run the real main on a simulated machine.
 import server/scenarios { CommandResult, run_command, start_command, write_file }
+import ./fixtures { ditto_message }
 import ./model { Extras, Job, Sample, SampleSkims, SampleStock }
 
 const example_rules: [u8] = embed "../examples/depot.rules"
@@ -534,6 +535,19 @@ test "a skim under a heading that's nearly right isn't dropped" with scenarios {
     spares = "wheelset,side,diameter,wear,tread skims\nW22,left,860,1.5,\nW22,right,857.5,0.2,3\n"
     expect run_with("", example_wheels.utf8_lossy(), spares)
       == refusal(1, "spares: line 1: the heading \"tread skims\" {advice}")
+  })
+}
+
+test "ditto marks don't give a spare another's figures, or hide it" with scenarios {
+  with_examples(() => {
+    notes_first = "wheelset,side,note,diameter,wear\n"
+      + "W1,left,ok,856,0\nW1,right,\",862,0\nW2,left,ok,856,0\nW2,right,\",856,0\n"
+    notes_last = "wheelset,side,diameter,wear,note\n"
+      + "W1,left,856,0,ok\nW1,right,862,0,\"\nW2,left,856,0,ok\nW2,right,856,0,\"\n"
+    for spares in [notes_first, notes_last] {
+      expect run_with("", example_wheels.utf8_lossy(), spares)
+        == refusal(1, "spares: line 3: {ditto_message}")
+    }
   })
 }
 
