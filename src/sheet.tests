@@ -1,4 +1,5 @@
 // What holds of both the measurements and the stock.
+import ./fixtures { ditto_message }
 import ./spares_file
 import ./stock { SpareWheel }
 import ./wheels_file
@@ -84,4 +85,71 @@ test "a heading that doesn't have the word is still ignored" {
   file = each(File.all)
   text = file.with_columns(each("ski m", "skid", "flat"), "1.5")
   expect file.figures(text).map(wheel => wheel.skim) == [0, 0]
+}
+
+// Two columns of notes go before, among or after the figures. Each bit of `marks` puts a ditto mark
+// in one of their ten cells, counting the headings.
+test "wherever there are ditto marks, every wheel has its own figures or the file is refused" {
+  file = each(File.all)
+  lines = [file.header()] + List.filled_by(4, i => file.row(i))
+  diameters: List<Length> = [850, 851, 852, 853]
+  figures = diameters.map(diameter => SpareWheel { diameter, wear: 0 })
+  width = file.header().split(',').count()
+  places = each([0, width - 2], [0, width], [width - 2, width - 2], [width - 2, width])
+  for marks in 0..1024 {
+    var text = ""
+    for i, line in lines {
+      var cells = line.split(',').list()
+      for j, place in reverse places {
+        cells.insert(place, if ((marks >> (2 * i + j)) & 1) == 1 { "\"" } else { "note" })
+      }
+
+      text.add("{cells.join(",")}\n")
+    }
+
+    found = file.figures(text) catch _ {
+      expect marks > 0
+      continue
+    }
+
+    expect (text, found) == (text, figures)
+  }
+}
+
+table LineBreak       | written: Str {
+  lf                  | "\n"
+  cr_lf               | "\r\n"
+  cr                  | "\r"
+  vertical_tab        | "\u{b}"
+  form_feed           | "\u{c}"
+  next_line           | "\u{85}"
+  line_separator      | "\u{2028}"
+  paragraph_separator | "\u{2029}"
+}
+
+test "a cell or a heading may hold a line break or a comma, but not both" {
+  file = each(File.all)
+  line_break = each(LineBreak.all).written
+  one = "\"slid{line_break}on leaves\",\"checked, fine\""
+  expect file.figures(file.with_columns(one, one)) == file.figures(file.with_columns("note", "ok"))
+
+  both = each("\"slid,{line_break}twice\"", "\"{line_break},\"")
+  expect file.mistake_in(file.with_columns(both, "ok")) == "line 1: {ditto_message}"
+  expect file.mistake_in(file.with_columns("note", both)) == "line 2: {ditto_message}"
+}
+
+test "such a cell is reported where its row starts, and only broken CSV in that row comes first" {
+  file = each(File.all)
+  both = "\"a,\nb\""
+  for header in [both, "{file.header()},wear,{both}", "{file.header()},skims,{both}"] {
+    expect file.mistake_in("\n{header}\n") == "line 2: {ditto_message}"
+  }
+
+  axle = file.with_columns("note", "\"two\nlines\"")
+  for row in [both, "\"two\nlines\",{both}", "{file.row(0)},{both}", "{file.row(2)}x,{both}"] {
+    expect file.mistake_in("{axle}{row}\n") == "line 6: {ditto_message}"
+  }
+
+  expect file.mistake_in("{axle}{both},5\"\n") == "line 7: an unquoted cell contains a quote"
+  expect file.mistake_in("{axle}{file.row(2)}x,ok\n{both}\n").starts_with("line 6: wear: expected")
 }
