@@ -20,6 +20,7 @@ None.
 11. With `--spares`, wheelsets are changed whole, and no spare is fitted twice.
 12. Every wheel that ends up on the vehicle, a spare's too, is cut by at least its skim.
 13. A skim that's no larger than what its wheel's flange needs changes nothing in the report.
+14. Ditto marks never hide a row, or give a wheel another's figures.
 
 ## Other rules
 - A condemned wheel doesn't condemn its neighbors. It leaves the vehicle, so they're matched to
@@ -50,6 +51,10 @@ None.
   earliest in the file, and then the narrowest scope that holds both.
 - Lines end with LF or CR LF. A lone CR between two lines is an error, in any file. So is any
   other kind of line break in the rules, such as a form feed or U+2028.
+- A cell or a heading that holds a comma and any of those line breaks is an error, at the line where
+  its row starts. It comes before the row's other mistakes, except broken CSV.
+- A blank heading that holds a line break is an error too, unless it's the last. Otherwise ditto
+  marks that end the header and start the next row would turn that row into headings.
 - A third decimal place is an error even if it's 0, since 1.170 may mean 1,170. So is an exponent.
 - Columns may come in any order, and extra ones are ignored. So are case and surrounding spaces, in
   headings, names and sides. A side may be L or R.

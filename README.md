@@ -43,6 +43,10 @@ A,1,right,860.5,0.8
 A `vehicle` column is optional. If there's one, its cells that aren't blank must all name the same
 vehicle. Rows of blank cells after the last wheel are skipped.
 
+Don't use ditto marks (`"`), since CSV takes all that's between two of them for one cell. Any cell or
+heading that holds both a line break and a comma is refused, and so is a heading before the last
+that's only a line break. A note may have a line break or a comma.
+
 A `skim` column is optional too, and is for a wheel that has slid and got a flat. It gives the
 millimeters that must come off the wheel's diameter to clear its tread, which is **twice the flat's
 depth**. So a flat that's 0.75 deep has a skim of 1.5. A blank cell means 0. If there's no `skim`

@@ -14,3 +14,8 @@ pub Mistake is Shown {
 pub fn read_length(text: Str, name: Str, line: Int) -> Length {
   length.parse(text) catch e { fail Mistake { line, message: "{name}: {e}" } }
 }
+
+// An editor may show any of these as the end of a line.
+pub fn is_line_break(char: Char) -> Bool {
+  char is '\n' | '\r' | '\u{b}' | '\u{c}' | '\u{85}' | '\u{2028}' | '\u{2029}'
+}

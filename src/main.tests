@@ -111,12 +111,13 @@ test "the right total of axles isn't enough to fit the layout" with scenarios {
   })
 }
 
-test "a vehicle that loses an axle between two ditto marks doesn't fit the layout" with scenarios {
+test "a vehicle can't lose an axle between two ditto marks, even with no layout" with scenarios {
   with_examples(() => {
     wheels = "bogie,axle,side,diameter,wear,notes\n"
       + "A,1,left,860,0,ok\nA,1,right,860,0,\"\nA,2,left,850,0,\nA,2,right,850,0,\"\n"
-    expect run_with("layout 2", wheels)
-      == refusal(1, "wheels: expected the layout 2, but found bogie A with 1 axle")
+    for settings in ["layout 2", ""] {
+      expect run_with(settings, wheels) == refusal(1, "wheels: line 3: {ditto_message}")
+    }
   })
 }
 

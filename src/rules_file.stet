@@ -5,7 +5,7 @@
 //     wear 3 loses 6
 import unicode
 import ./depot { DiameterRange, Layout, Rules }
-import ./input { Mistake, read_length }
+import ./input { Mistake, is_line_break, read_length }
 import ./length { Length }
 import ./matching { Limits }
 import ./wear { Row }
@@ -88,14 +88,14 @@ fn Draft.add_row(edit self, row: Row, line: Int) {
   @rows.push(row)
 }
 
-// An editor may show any of these as the end of a line, but here a comment would run on past it.
+// A comment would run on past any line break but LF or CR LF.
 fn check_line_breaks(text: Str, line: Int) {
   for char in unicode.trim(text).chars {
     if char == '\r' {
       fail Mistake { line, message: "a CR isn't followed by an LF" }
     }
 
-    if char is '\u{b}' | '\u{c}' | '\u{85}' | '\u{2028}' | '\u{2029}' {
+    if is_line_break(char) {
       fail Mistake { line, message: "a line break isn't LF or CR LF" }
     }
   }

@@ -2,7 +2,7 @@
 import csv
 import unicode
 import ./depot { DiameterRange }
-import ./input { Mistake, read_length }
+import ./input { Mistake, is_line_break, read_length }
 import ./length { Length }
 import ./wheel { Side }
 
@@ -29,6 +29,26 @@ fn heading_key(heading: Str, optional: [Column]) -> Text {
   if optional.any(column => column.name == key) { key } else { unicode.name_key(heading) }
 }
 
+fn has_line_break(cell: Str) -> Bool { cell.chars.any(char => is_line_break(char)) }
+
+fn joined_rows(sign: Str, line: Int) -> Mistake {
+  Mistake { line, message: "{sign}, so ditto marks (\") may have joined rows together" }
+}
+
+// CSV takes all that's between two ditto marks for one cell, even if that's several rows.
+fn check_ditto_marks(row: [Text], line: Int) {
+  if row.any(cell => cell.has(',') and has_line_break(cell)) {
+    fail joined_rows("a cell holds a line break and a comma", line)
+  }
+}
+
+// Marks that end one line and start the next have no comma between them. Two whole rows then have
+// too many cells, but a row that's joined to the header would pass for more headings.
+fn check_header_end(header: [Text], line: Int) {
+  at = header.find_where(heading => has_line_break(heading) and is_blank(heading)) else return
+  if at < header.size - 1 { fail joined_rows("a heading is only a line break", line) }
+}
+
 // Skims under a heading such as "Skim (mm)" would be left out, and their flats left on the wheels.
 fn check_skim_heading(header: [Text], line: Int) {
   if header.any(heading => spelling_key(heading) == "skim") { return }
@@ -47,6 +67,8 @@ pub fn Sheet.open(text: Str, required: [Column], optional: [Column]) -> Sheet {
   var reader = csv.reader(text, ',')
   var headings = List<Text>()
   if reader.next() {
+    check_ditto_marks(reader.row, reader.line)
+    check_header_end(reader.row, reader.line)
     headings = reader.row.map(name => heading_key(name, optional))
   }
 
@@ -86,6 +108,7 @@ pub fn Sheet.next(edit self) -> Bool {
   claim if succeeds and result { @reader.remaining().size < (old @reader).remaining().size }
 
   if not @reader.next() or is_blank_to_end(@reader) { return false }
+  check_ditto_marks(@reader.row, @line())
   if @reader.row.size != @headings.size {
     fail csv.ParseError { line: @line(), kind: :wrong_cell_count }
   }

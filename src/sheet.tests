@@ -116,6 +116,15 @@ test "wherever there are ditto marks, every wheel has its own figures or the fil
   }
 }
 
+test "ditto marks with no comma between them can't make rows part of the header" {
+  file = each(File.all)
+  expect file.mistake_in("note,{file.header()},\"\n\",{file.row(0)},\"\n\",{file.row(1)},ok\n")
+    == "line 1: a heading is only a line break, so ditto marks (\") may have joined rows together"
+
+  // As the last heading, it has no row after it to hide.
+  expect file.figures(file.with_columns("\"\n\"", "ok")).size == 2
+}
+
 table LineBreak       | written: Str {
   lf                  | "\n"
   cr_lf               | "\r\n"

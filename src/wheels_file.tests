@@ -183,6 +183,6 @@ test "broken CSV after a whole axle isn't taken for the end of the file" {
 }
 
 test "line numbers count blank lines, and line breaks inside a cell" {
-  text = "note,{header}\"flat,\nsmall\",A,1,l,900,0\n\n,A,1,r,900,0\n,A,1,r,900,0"
+  text = "note,{header}\"small\nflat\",A,1,l,900,0\n\n,A,1,r,900,0\n,A,1,r,900,0"
   expect mistake_in(text) == "line 6: bogie A axle 1 right is already on line 5"
 }
