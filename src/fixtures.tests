@@ -65,6 +65,8 @@ pub const usual_rules_text = """
 pub const ditto_message =
   "a cell holds a line break and a comma, so ditto marks (\") may have joined rows together"
 
+pub const comment_message = "the stock can't have a comment, so remove this row or its #"
+
 pub fn csv_of(wheels: [Wheel]) -> Text {
   var text = "bogie,axle,side,diameter,wear\n"
   for wheel in wheels {

@@ -1,6 +1,6 @@
 // These tests run the real main on a simulated machine.
 import server/scenarios { CommandResult, run_command, start_command, write_file }
-import ./fixtures { ditto_message }
+import ./fixtures { comment_message, ditto_message }
 import ./model { Extras, Job, Sample, SampleSkims, SampleStock }
 
 const example_rules: [u8] = embed "../examples/depot.rules"
@@ -549,6 +549,14 @@ test "ditto marks don't give a spare another's figures, or hide it" with scenari
       expect run_with("", example_wheels.utf8_lossy(), spares)
         == refusal(1, "spares: line 3: {ditto_message}")
     }
+  })
+}
+
+test "a spare that's commented out isn't fitted" with scenarios {
+  with_examples(() => {
+    write_file("spares", example_spares.utf8_lossy().replace("W22", "#W22"))
+    expect run_command("wheels -r rules --spares spares")
+      == refusal(1, "spares: line 4: {comment_message}")
   })
 }
 
