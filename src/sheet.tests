@@ -1,5 +1,5 @@
 // What holds of both the measurements and the stock.
-import ./fixtures { ditto_message }
+import ./fixtures { comment_message, ditto_message }
 import ./spares_file
 import ./stock { SpareWheel }
 import ./wheels_file
@@ -161,4 +161,46 @@ test "such a cell is reported where its row starts, and only broken CSV in that 
 
   expect file.mistake_in("{axle}{both},5\"\n") == "line 7: an unquoted cell contains a quote"
   expect file.mistake_in("{axle}{file.row(2)}x,ok\n{both}\n").starts_with("line 6: wear: expected")
+}
+
+table Indent | written: Str {
+  space      | " "
+  tab        | "\t"
+  no_break   | "\u{a0}"
+  zero_width | "\u{200b}"
+  order_mark | "\u{feff}"
+  control    | "\u{7f}"
+}
+
+test "a comment in the stock is refused, wherever it is and whatever it says" (
+  indents: List<Indent>,
+  position: u8,
+) {
+  mark = indents.map(indent => "{indent.written}").join("") + "#"
+  stock_file = File.spares
+  at = Int(position) % 5 + 1
+  for comment in [
+    mark,
+    "{mark}{stock_file.row(4)}\n{mark}{stock_file.row(5)}",
+    "{mark} on coach 7",
+    "{mark},,,",
+    "\"{mark}W9\",top,big,0,extra",
+  ] {
+    var lines = [stock_file.header()] + List.filled_by(4, i => stock_file.row(i))
+    lines.insert(at, comment)
+    expect stock_file.mistake_in(lines.join("\n")) == "line {at + 1}: {comment_message}"
+  }
+}
+
+test "ditto marks come before a comment in the same row" {
+  expect File.spares.mistake_in("{File.spares.header()}\n#W1,\"\nW2,\"")
+    == "line 2: {ditto_message}"
+}
+
+test "a # anywhere else is still part of a heading, a name or a note" {
+  file = each(File.all)
+  expect file.figures("#,{file.header()}\nNo #1,#{file.row(0)}\n,#{file.row(1)}").size == 2
+  if file is :measurements {
+    expect file.figures("{file.header()}\n#{file.row(0)}\n#{file.row(1)}").size == 2
+  }
 }
