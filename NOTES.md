@@ -44,6 +44,9 @@ None.
   `change costs` is then checked, but has no effect.
 - `change costs 0` is allowed. An axle is then changed if that saves any metal at all.
 - A spare that can't be fitted isn't a mistake, and isn't mentioned. It counts toward the 200.
+- A row of the stock whose first cell begins with `#`, after any spaces and invisible characters, is
+  an error. That's checked just after ditto marks, and so before the count of cells. The stock's
+  header, its other cells and the measurements may use `#`.
 - A `vehicle` column in the stock is ignored like any other, so spares may come from many vehicles.
 - A wheel exactly on the minimum, or a difference exactly on a limit, is allowed.
 - All three limits apply to two wheels on an axle, so a wider scope's limit wins if it's tighter.

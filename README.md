@@ -109,7 +109,8 @@ With `--spares`, an axle with a condemned wheel is changed whole, for a spare or
 
 **The stock** is CSV, with a row for each wheel. Every wheelset needs a left and a right wheel. It's
 read as the measurements are, with the range and the optional `skim`, and any other column is
-ignored. A header alone is an empty stock.
+ignored. A header alone is an empty stock. The stock can't have comments, so a row below the header
+whose first cell begins with `#` is refused. To take a spare off, delete its rows.
 
 ```text
 wheelset,side,diameter,wear

@@ -102,13 +102,21 @@ fn is_blank_to_end(reader: csv.Reader) -> Bool {
   false
 }
 
+// A spare that's commented out mustn't be fitted, but "#22" could be a name, so it isn't skipped.
+fn check_comment(row: [Text], line: Int) {
+  if row.first() is some(cell) and spelling_key(cell).starts_with("#") {
+    fail Mistake { line, message: "the stock can't have a comment, so remove this row or its #" }
+  }
+}
+
 // Moves to the next row, and returns false if there's none, or only blank ones.
-pub fn Sheet.next(edit self) -> Bool {
+pub fn Sheet.next(edit self, is_stock: Bool = false) -> Bool {
   claim if succeeds and result { @reader.row.size == @headings.size }
   claim if succeeds and result { @reader.remaining().size < (old @reader).remaining().size }
 
   if not @reader.next() or is_blank_to_end(@reader) { return false }
   check_ditto_marks(@reader.row, @line())
+  if is_stock { check_comment(@reader.row, @line()) }
   if @reader.row.size != @headings.size {
     fail csv.ParseError { line: @line(), kind: :wrong_cell_count }
   }

@@ -39,7 +39,7 @@ fn read_spares(text: Str, range: DiameterRange?) -> Stock {
 
   var sheet = Sheet.open(text, columns, optional: [:skim])
   var drafts = Map<Text, Draft>(), spellings: Spellings = Map()
-  while sheet.next() {
+  while sheet.next(is_stock: true) {
     decreases sheet.reader.remaining().size
     invariant drafts.size <= max_spares
     invariant every _, draft in drafts {
