@@ -560,6 +560,18 @@ test "a spare that's commented out isn't fitted" with scenarios {
   })
 }
 
+test "a mistyped replacement diameter doesn't cost healthy wheels their metal" with scenarios {
+  with_examples(() => {
+    write_file("rules", example_rules.utf8_lossy().replace("920", "9200"))
+    wheels = header
+      + "A,1,left,915,0\nA,1,right,915,0\nA,2,left,915,0\nA,2,right,915,0\n"
+      + "B,1,left,915,0\nB,1,right,915,0\nB,2,left,838,0\nB,2,right,838,0\n"
+    write_file("wheels", wheels)
+    expect run_command("wheels -r rules --spares spares")
+      == refusal(1, "rules: the diameter range doesn't include the replacement diameter")
+  })
+}
+
 test "only the first mistake is reported, and the rules come first" with scenarios {
   with_examples(() => {
     write_file("rules", "axle limit 1\naxle limit 2\nnonsense")
