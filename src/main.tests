@@ -668,7 +668,7 @@ fn expect_model_report(
   outcome =
     run_command(if stock is none { "wheels -r rules" } else { "wheels -r rules --spares spares" })
   if job.refusal() is some(message) {
-    expect outcome == refusal(1, "wheels: {message}")
+    expect outcome == refusal(1, message)
     return message
   }
 
@@ -738,6 +738,7 @@ test "a file that fits has the same plan as with no checks, and others are refus
       "condemned.",
       "expected the layout",
       "outside the range",
+      "doesn't include the replacement",
       "can't share a file",
       "beyond the wear table",
     ] {

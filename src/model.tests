@@ -336,9 +336,14 @@ fn Job.has_to_leave(self, wheel: Wheel) -> Bool {
   @wheels.any(other => share("axle", wheel, other) and @is_condemned(other))
 }
 
-// Returns why there's no plan, if there's none.
+// Returns the file at fault and why there's no plan, if there's none.
 pub fn Job.refusal(self) -> Text? {
-  @row_refusal() else @layout_refusal() else @size_refusal() else @wear_refusal()
+  if @range is some((low, high)) and (@spare < low or @spare > high) {
+    return "rules: the diameter range doesn't include the replacement diameter"
+  }
+
+  why = try (@row_refusal() else @layout_refusal() else @size_refusal() else @wear_refusal())
+  "wheels: {why}"
 }
 
 fn Job.row_refusal(self) -> Text? {

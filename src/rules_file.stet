@@ -158,7 +158,7 @@ pub fn parse(text: Str) -> Rules {
   }
 
   claim if succeeds and result.diameter_range is some(range) {
-    range.low <= result.minimum <= range.high
+    range.low <= result.minimum <= range.high and range.low <= result.replacement <= range.high
   }
 
   var draft = Draft {}
