@@ -40,6 +40,8 @@ None.
   less, and two different losses for the same wear are all errors.
 - The replacement diameter is needed even if nothing is condemned, and can't be below the minimum.
   There's one size, in any quantity. If it's smaller than its neighbors, it forces cuts on them.
+- A `diameter range` has to include the minimum, and then the replacement diameter. A replacement
+  that's below the minimum is reported as that, before either.
 - Without `--spares`, a wheel is condemned and replaced alone, and its partner on the axle stays.
   `change costs` is then checked, but has no effect.
 - `change costs 0` is allowed. An axle is then changed if that saves any metal at all.

@@ -94,9 +94,8 @@ wear 6  loses 14
 - `layout` gives each bogie's count of axles, in any order, and a vehicle with other counts is
   refused. That catches an axle that's left out, or is listed under a misspelled bogie.
 - `diameter range` refuses a measured diameter outside it, such as 8600 or 86 for 860. Its ends are
-  allowed, and it has to include the minimum diameter. Start it below the minimum, so that a wheel
-  that has worn too small is condemned and not refused. It doesn't apply to replacements or to final
-  diameters.
+  allowed, and it has to include both the minimum and the replacement diameter. Start it below the
+  minimum, so that a wheel that has worn too small is condemned and not refused.
 
 It exits with 0 for a plan, even one that condemns wheels, 1 for a mistake in a file, 2 for a wrong
 option or a file that can't be read as UTF-8 text, and 3 if the plan couldn't be written. A closed
@@ -225,7 +224,7 @@ up of the columns, and how a size or a neighbor's name is written out.
 - Reading their text always finishes.
 - A wear table that's accepted has a row, and in it no wear costs nothing, the same wear costs the
   same, and more wear never costs less.
-- A diameter range that's accepted includes the minimum diameter.
+- A diameter range that's accepted includes the minimum and the replacement diameter.
 - A vehicle that's accepted has an axle, and each axle has exactly one wheel on each side.
 - A stock that's accepted has every diameter in the range.
 

@@ -135,6 +135,13 @@ fn Draft.finish(self) -> Rules {
     fail Mistake { line: none, message: "the diameter range doesn't include the minimum diameter" }
   }
 
+  if @diameter_range is some(range) and not range.includes(replacement) {
+    fail Mistake {
+      line: none,
+      message: "the diameter range doesn't include the replacement diameter",
+    }
+  }
+
   if @rows.is_empty() {
     fail Mistake { line: none, message: "the wear table is missing" }
   }

@@ -136,22 +136,28 @@ test "a layout is whole numbers of 1 or more, given once" {
   expect mistake_in_added("layout 2 2\nlayout 2 2") == "line 10: the layout is given twice"
 }
 
-test "a diameter range is read if it includes the minimum, whichever comes first" (
-  range: DiameterRange,
+test "a diameter range is read if it includes the minimum and the replacement, wherever it is" (
+  drawn: DiameterRange,
   is_first: Bool,
 ) {
+  // A drawn range hardly ever ends between the two.
+  range = each(drawn, DiameterRange { ..drawn, high: 900 })
   line = "diameter range {range.low} to {range.high}"
   text = if is_first { "{line}\n{usual_rules_text}" } else { "{usual_rules_text}\n{line}" }
-  if range.low <= 840 and range.high >= 840 {
+  if range.low <= 840 and range.high >= 920 {
     expect parse(text) == Rules { ..usual_rules(), diameter_range: range }
+  } else if range.low <= 840 and range.high >= 840 {
+    expect mistake_in(text) == "the diameter range doesn't include the replacement diameter"
   } else {
     expect mistake_in(text) == "the diameter range doesn't include the minimum diameter"
   }
 }
 
-test "the minimum may be on either end of the range, and the replacement outside it" {
-  expect mistake_in_added("diameter range " + each("840 to 900", "800 to 840", "840 to 840"))
-    == "no mistake"
+test "the minimum and the replacement may be on either end of the range, but not outside it" {
+  expect mistake_in_added("diameter range 840 to 920") == "no mistake"
+  short = "diameter range " + each("840 to 919.99", "840 to 900", "800 to 840", "840 to 840")
+  expect mistake_in("{usual_rules_text.replace("920", "840")}\n{short}") == "no mistake"
+  expect mistake_in_added(short) == "the diameter range doesn't include the replacement diameter"
   expect mistake_in_added("diameter range " + each("840.01 to 925", "800 to 839.99", "925 to 800"))
     == "the diameter range doesn't include the minimum diameter"
 }

@@ -55,7 +55,7 @@ expect_text out '4,000 wheels on 2,000 axles in 1,000 bogies: 4,000 to cut, 0 to
 # It has the same plan under rules that it fits, with a spreadsheet's empty rows after it.
 mv out unchecked
 awk 'BEGIN { printf "layout"; for (i = 0; i < 1000; i++) printf " 2"; print "" }' >> rules
-echo 'diameter range 800 to 900' >> rules
+echo 'diameter range 800 to 920' >> rules
 awk '{ print (NR == 1 ? "vehicle" : 7) "," $0 } END { for (i = 0; i < 100000; i++) print ",,,,," }' \
   many > export
 expect_exit 0 "$PROGRAM" export --rules rules
