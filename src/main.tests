@@ -572,6 +572,46 @@ test "a mistyped replacement diameter doesn't cost healthy wheels their metal" w
   })
 }
 
+test "a slip in the minimum shows in the report, though nothing is condemned" with scenarios {
+  with_examples(() => {
+    write_file("rules", example_rules.utf8_lossy().replace("840", "804"))
+    plan = """
+      Bogie  Axle  Side   Diameter  Wear    Cut   Final  Reason
+      A      1     left     860.00  5.20  14.00  846.00  restores its flange
+      A      1     right    860.50  0.80  13.50  847.00  axle limit: 1.00 above bogie A axle 1 left
+      A      2     left     858.00  1.60   7.00  851.00  bogie limit: 5.00 above bogie A axle 1 left (its flange needs 4.00)
+      A      2     right    850.50  0.40   0.00  850.50  needs no cut
+      B      1     left     861.00  0.50  17.00  844.00  bogie limit: 5.00 above bogie B axle 2 left
+      B      1     right    857.50  0.30  13.50  844.00  bogie limit: 5.00 above bogie B axle 2 left
+      B      2     left     853.00  5.50  14.00  839.00  restores its flange
+      B      2     right    854.00  0.90  14.00  840.00  axle limit: 1.00 above bogie B axle 2 left
+
+      8 wheels on 4 axles in 2 bogies: 7 to cut, 1 to leave, 0 condemned.
+      Sizes are in mm. A cut is what comes off the diameter, so its depth is half that.
+
+      Rules used: minimum diameter 804.00, replacement diameter 920.00, axle limit 1.00, bogie limit 5.00, vehicle limit 12.00.
+      Wear table: 1.00 loses 0.00, 2.00 loses 4.00, 3.00 loses 6.50, 4.00 loses 9.00, 6.00 loses 14.00.
+
+      """
+    expect run_command("wheels -r rules") == CommandResult { stdout: plan }
+  })
+}
+
+test "a slip in the wear table shows in the report" with scenarios {
+  with_examples(() => {
+    write_file("rules", bare_rules.replace("wear 6", "wear 60"))
+    write_file("wheels", header + "A,1,left,860,9\nA,1,right,860,0\n")
+    expect run_command("wheels -r rules").stdout.ends_with("4.00 loses 9.00, 60.00 loses 14.00.\n")
+  })
+}
+
+test "a stock that's cut short shows in the report" with scenarios {
+  with_examples(() => {
+    write_file("spares", example_spares.utf8_lossy().cut_text("W22").0)
+    expect run_command("wheels -r rules --spares spares").stdout.ends_with("\nSpares read: 1.\n")
+  })
+}
+
 test "only the first mistake is reported, and the rules come first" with scenarios {
   with_examples(() => {
     write_file("rules", "axle limit 1\naxle limit 2\nnonsense")
