@@ -849,3 +849,36 @@ test "with skims, it's the model's on 800 vehicles, most of which have spares" w
     }
   })
 }
+
+// Returns a file of rules that says just what the report lists.
+fn rules_listed_in(report: Str) -> Text {
+  var text = ""
+  for line in report.lines() {
+    items = line.trim_suffix(".").replace(", ", "\n")
+    if items.strip_prefix("Rules used: ") is some(settings) { text.add("{settings}\n") }
+    if items.strip_prefix("Wear table: ") is some(rows) {
+      for row in rows.lines() { text.add("wear {row}\n") }
+    }
+  }
+
+  text
+}
+
+test "the rules that a report lists are enough to give that report again" (
+  sample: Sample,
+  stock: SampleStock,
+  uses_stock: Bool,
+) with scenarios {
+  job = Job(sample, Extras {}, stock)
+  command = if uses_stock { "wheels -r rules --spares spares" } else { "wheels -r rules" }
+  with_examples(() => {
+    write_file("rules", job.rules_text())
+    write_file("wheels", job.wheels_text())
+    write_file("spares", job.spares_text() else panic("the job has a stock"))
+    first = run_command(command)
+    if first.exit_code == 0 {
+      write_file("rules", rules_listed_in(first.stdout))
+      expect run_command(command) == first
+    }
+  })
+}

@@ -272,14 +272,18 @@ fn skim_cell(skim: Int?) -> Text { skim.map(size => mm(size)) else "" }
 
 fn layout_line(layout: [Int]) -> Text { "layout " + layout.map(count => "{count}").join(" ") }
 
+// The lines are in any order, and a row of the wear table is given up to three times.
 pub fn Job.rules_text(self) -> Text {
   var lines: List<Text> = ["minimum diameter {mm(@minimum)}", "replacement diameter {mm(@spare)}"]
   for (scope, limit) in @limits { lines.push("{scope} limit {mm(limit)}") }
-  for (up_to, loss) in @wear_rows { lines.push("wear {mm(up_to)} loses {mm(loss)}") }
+  var rng = random.new(@order_seed)
+  for (up_to, loss) in @wear_rows {
+    for _ in 0..=rng.below(3) { lines.push("wear {mm(up_to)} loses {mm(loss)}") }
+  }
+
   if @layout is some(layout) { lines.push(layout_line(layout)) }
   if @range is some((low, high)) { lines.push("diameter range {mm(low)} to {mm(high)}") }
   if @change_cost is some(cost) { lines.push("change costs {mm(cost)}") }
-  var rng = random.new(@order_seed)
   rng.shuffle(edit lines)
   lines.join("\n")
 }
@@ -589,7 +593,20 @@ fn counted(count: Int, noun: Str) -> Text {
 }
 
 // Returns all that the command should print.
-pub fn Job.report(self) -> Text { @decided().written() }
+pub fn Job.report(self) -> Text { "{@decided().written()}\n{@listing()}" }
+
+fn Job.listing(self) -> Text {
+  var text = "Rules used: minimum diameter {mm(@minimum)}, replacement diameter {mm(@spare)}"
+  for (scope, limit) in @limits { text.add(", {scope} limit {mm(limit)}") }
+  if @stock is not none and @change_cost is some(cost) { text.add(", change costs {mm(cost)}") }
+  text.add(".\nWear table")
+  for i, (up_to, loss) in @wear_rows {
+    text.add("{if i == 0 { ":" } else { "," }} {mm(up_to)} loses {mm(loss)}")
+  }
+
+  if @stock is some(stock) { text.add(".\nSpares read: {stock.size}") }
+  text + ".\n"
+}
 
 fn Job.written(self) -> Text {
   finals = @finals()
