@@ -21,6 +21,7 @@ None.
 12. Every wheel that ends up on the vehicle, a spare's too, is cut by at least its skim.
 13. A skim that's no larger than what its wheel's flange needs changes nothing in the report.
 14. Ditto marks never hide a row, or give a wheel another's figures.
+15. The rules that a report lists are the ones that its plan used.
 
 ## Other rules
 - A condemned wheel doesn't condemn its neighbors. It leaves the vehicle, so they're matched to
@@ -45,7 +46,7 @@ None.
 - Without `--spares`, a wheel is condemned and replaced alone, and its partner on the axle stays.
   `change costs` is then checked, but has no effect.
 - `change costs 0` is allowed. An axle is then changed if that saves any metal at all.
-- A spare that can't be fitted isn't a mistake, and isn't mentioned. It counts toward the 200.
+- A spare that can't be fitted isn't a mistake, and isn't named. It counts toward the 200.
 - A row of the stock whose first cell begins with `#`, after any spaces and invisible characters, is
   an error. That's checked just after ditto marks, and so before the count of cells. The stock's
   header, its other cells and the measurements may use `#`.

@@ -22,11 +22,18 @@ B      2     right         854.00  0.90   0.00  854.00  needs no cut
 
 8 wheels on 4 axles in 2 bogies: 4 to cut, 3 to leave, 1 condemned.
 Sizes are in mm. A cut is what comes off the diameter, so its depth is half that.
+
+Rules used: minimum diameter 840.00, replacement diameter 920.00, axle limit 1.00, bogie limit 5.00, vehicle limit 12.00.
+Wear table: 1.00 loses 0.00, 2.00 loses 4.00, 3.00 loses 6.50, 4.00 loses 9.00, 6.00 loses 14.00.
 ```
 
 The last cell of the second row says that this wheel may end at most 1.00 mm above the wheel that's
 named. A condemned wheel is never cut. Its replacement has the next row, and is turned down to match
 the rest like any other wheel.
+
+The report ends with the rules that the plan used, so **check those for a slip.** The wear table has
+the rows that you gave, in order of wear, and a repeated row once. The layout and the range aren't
+listed.
 
 ## The files
 Sizes are in millimeters, with up to two decimal places and no mark for thousands.
@@ -137,9 +144,15 @@ B      2     right (spare W22)    857.50  0.20   0.50  857.00  axle limit: 1.00 
 8 wheels on 4 axles in 2 bogies: 4 to cut, 2 to leave, 1 condemned, 1 removed.
 Wheelsets changed: 1. Metal cut: 42.00, of which 20.00 is for matching.
 Sizes are in mm. A cut is what comes off the diameter, so its depth is half that.
+
+Rules used: minimum diameter 840.00, replacement diameter 920.00, axle limit 1.00, bogie limit 5.00, vehicle limit 12.00.
+Wear table: 1.00 loses 0.00, 2.00 loses 4.00, 3.00 loses 6.50, 4.00 loses 9.00, 6.00 loses 14.00.
+Spares read: 3.
 ```
 
 The first line of the totals counts the wheels that were measured. The metal includes fitted ones.
+The rules that are listed end like `change costs 40.00.` if that's set. `Spares read` counts all the
+stock's wheelsets, including those that can't be fitted, so a stock that's cut short shows there.
 
 Spares are fitted the way round that they're listed, and turned like any other wheels. One with a
 wheel that would be condemned, or has wear beyond the table, is never fitted. New wheelsets, with

@@ -11,3 +11,6 @@ B      2     right         854.00  0.90   0.00  854.00  needs no cut
 
 8 wheels on 4 axles in 2 bogies: 4 to cut, 3 to leave, 1 condemned.
 Sizes are in mm. A cut is what comes off the diameter, so its depth is half that.
+
+Rules used: minimum diameter 840.00, replacement diameter 920.00, axle limit 1.00, bogie limit 5.00, vehicle limit 12.00.
+Wear table: 1.00 loses 0.00, 2.00 loses 4.00, 3.00 loses 6.50, 4.00 loses 9.00, 6.00 loses 14.00.

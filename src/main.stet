@@ -70,7 +70,7 @@ fn run(rules_path: Path, wheels_path: Path, spares_path: Path?) {
           and depot.fits_range(rules.diameter_range, wheels)
           and last read_stock(spares_path, rules.diameter_range) returned spares
           and io.printed()
-            == report.render(rules, planner.plan(rules, wheels, spares), spares is not none).bytes
+            == report.render(rules, planner.plan(rules, wheels, spares), spares?.size).bytes
       }
     }
   }
@@ -88,7 +88,7 @@ fn run(rules_path: Path, wheels_path: Path, spares_path: Path?) {
     fail Failure.invalid("{wheels_path}: {e}")
   }
 
-  io.with_stdout(print => print(report.render(rules, entries, spares is not none))) catch e {
+  io.with_stdout(print => print(report.render(rules, entries, spares?.size))) catch e {
     fail Failure.write_failed("the plan is incomplete: {e.text()}")
   }
 }

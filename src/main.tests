@@ -155,6 +155,9 @@ test "a diameter may be on either end of the range, and one below the minimum is
       10 wheels on 5 axles in 2 bogies: 4 to cut, 5 to leave, 1 condemned.
       Sizes are in mm. A cut is what comes off the diameter, so its depth is half that.
 
+      Rules used: minimum diameter 840.00, replacement diameter 920.00, axle limit 1.00, bogie limit 5.00, vehicle limit 12.00.
+      Wear table: 1.00 loses 0.00, 2.00 loses 4.00, 3.00 loses 6.50, 4.00 loses 9.00, 6.00 loses 14.00.
+
       """
     expect run_with("layout 3 2\ndiameter range 800 to 925", wheels)
       == CommandResult { stdout: plan }
@@ -185,6 +188,9 @@ test "a spreadsheet's export is planned, though it ends with rows of blank cells
 
       4 wheels on 2 axles in 1 bogie: 3 to cut, 1 to leave, 0 condemned.
       Sizes are in mm. A cut is what comes off the diameter, so its depth is half that.
+
+      Rules used: minimum diameter 840.00, replacement diameter 920.00, axle limit 1.00, bogie limit 5.00, vehicle limit 12.00.
+      Wear table: 1.00 loses 0.00, 2.00 loses 4.00, 3.00 loses 6.50, 4.00 loses 9.00, 6.00 loses 14.00.
 
       """
     expect run_with("", wheels) == CommandResult { stdout: plan }
@@ -233,6 +239,10 @@ test "a small worn wheel's axle is changed, if that saves more than it costs" wi
       Wheelsets changed: 1. Metal cut: 4.00, of which 4.00 is for matching.
       Sizes are in mm. A cut is what comes off the diameter, so its depth is half that.
 
+      Rules used: minimum diameter 840.00, replacement diameter 920.00, axle limit 1.00, bogie limit 5.00, vehicle limit 12.00, change costs 40.00.
+      Wear table: 1.00 loses 0.00, 2.00 loses 4.00, 3.00 loses 6.50, 4.00 loses 9.00, 6.00 loses 14.00.
+      Spares read: 2.
+
       """
     expect run_with("diameter range 800 to 925\nchange costs 40", wheels, spares)
       == CommandResult { stdout: plan }
@@ -257,6 +267,9 @@ test "without a stock, the cost of a change makes no difference" with scenarios 
 
       8 wheels on 4 axles in 2 bogies: 8 to cut, 0 to leave, 0 condemned.
       Sizes are in mm. A cut is what comes off the diameter, so its depth is half that.
+
+      Rules used: minimum diameter 840.00, replacement diameter 920.00, axle limit 1.00, bogie limit 5.00, vehicle limit 12.00.
+      Wear table: 1.00 loses 0.00, 2.00 loses 4.00, 3.00 loses 6.50, 4.00 loses 9.00, 6.00 loses 14.00.
 
       """
     expect run_with("diameter range 800 to 925\nchange costs 40", wheels)
@@ -290,6 +303,10 @@ test "the spares are chosen for the whole vehicle, and a partner's wear doesn't 
       Wheelsets changed: 2. Metal cut: 2.00, of which 2.00 is for matching.
       Sizes are in mm. A cut is what comes off the diameter, so its depth is half that.
 
+      Rules used: minimum diameter 840.00, replacement diameter 920.00, axle limit 1.00, bogie limit 5.00, vehicle limit 12.00.
+      Wear table: 1.00 loses 0.00, 2.00 loses 4.00, 3.00 loses 6.50, 4.00 loses 9.00, 6.00 loses 14.00.
+      Spares read: 2.
+
       """
     expect run_with("diameter range 800 to 925", wheels, spares) == CommandResult { stdout: plan }
   })
@@ -316,6 +333,10 @@ test "unfit spares are passed over, and a new wheelset makes up the number" with
       Wheelsets changed: 2. Metal cut: 0.00, of which 0.00 is for matching.
       Sizes are in mm. A cut is what comes off the diameter, so its depth is half that.
 
+      Rules used: minimum diameter 840.00, replacement diameter 920.00, axle limit 1.00, bogie limit 5.00, vehicle limit 12.00.
+      Wear table: 1.00 loses 0.00, 2.00 loses 4.00, 3.00 loses 6.50, 4.00 loses 9.00, 6.00 loses 14.00.
+      Spares read: 3.
+
       """
     expect run_with("diameter range 800 to 925", wheels, spares) == CommandResult { stdout: plan }
   })
@@ -335,6 +356,10 @@ test "a change that saves just what it costs isn't made" with scenarios {
       4 wheels on 2 axles in 1 bogie: 2 to cut, 2 to leave, 0 condemned, 0 removed.
       Wheelsets changed: 0. Metal cut: 10.00, of which 10.00 is for matching.
       Sizes are in mm. A cut is what comes off the diameter, so its depth is half that.
+
+      Rules used: minimum diameter 840.00, replacement diameter 920.00, axle limit 1.00, bogie limit 5.00, vehicle limit 12.00, change costs 10.00.
+      Wear table: 1.00 loses 0.00, 2.00 loses 4.00, 3.00 loses 6.50, 4.00 loses 9.00, 6.00 loses 14.00.
+      Spares read: 1.
 
       """
     expect run_with("diameter range 800 to 925\nchange costs 10", wheels, spares)
@@ -358,6 +383,10 @@ test "with an empty stock, a whole new wheelset is fitted" with scenarios {
       4 wheels on 2 axles in 1 bogie: 0 to cut, 2 to leave, 1 condemned, 1 removed.
       Wheelsets changed: 1. Metal cut: 30.00, of which 30.00 is for matching.
       Sizes are in mm. A cut is what comes off the diameter, so its depth is half that.
+
+      Rules used: minimum diameter 840.00, replacement diameter 920.00, axle limit 1.00, bogie limit 5.00, vehicle limit 12.00.
+      Wear table: 1.00 loses 0.00, 2.00 loses 4.00, 3.00 loses 6.50, 4.00 loses 9.00, 6.00 loses 14.00.
+      Spares read: 0.
 
       """
     expect run_with("diameter range 800 to 925", wheels, spares) == CommandResult { stdout: plan }
@@ -412,6 +441,9 @@ test "a flat is skimmed off a wheel whose flange is perfect" with scenarios {
       4 wheels on 2 axles in 1 bogie: 2 to cut, 2 to leave, 0 condemned.
       Sizes are in mm. A cut is what comes off the diameter, so its depth is half that.
 
+      Rules used: minimum diameter 840.00, replacement diameter 920.00, axle limit 1.00, bogie limit 5.00, vehicle limit 12.00.
+      Wear table: 1.00 loses 0.00, 2.00 loses 4.00, 3.00 loses 6.50, 4.00 loses 9.00, 6.00 loses 14.00.
+
       """
     expect run_with("", wheels) == CommandResult { stdout: plan }
   })
@@ -431,6 +463,9 @@ test "a skim is the reason only where it's more than the flange needs" with scen
 
       4 wheels on 2 axles in 1 bogie: 4 to cut, 0 to leave, 0 condemned.
       Sizes are in mm. A cut is what comes off the diameter, so its depth is half that.
+
+      Rules used: minimum diameter 840.00, replacement diameter 920.00, axle limit 1.00, bogie limit 5.00, vehicle limit 12.00.
+      Wear table: 1.00 loses 0.00, 2.00 loses 4.00, 3.00 loses 6.50, 4.00 loses 9.00, 6.00 loses 14.00.
 
       """
     expect run_with("", wheels) == CommandResult { stdout: plan }
@@ -455,6 +490,9 @@ test "a skim forces cuts through every limit, and each reason has the wheel's la
 
       6 wheels on 3 axles in 2 bogies: 6 to cut, 0 to leave, 0 condemned.
       Sizes are in mm. A cut is what comes off the diameter, so its depth is half that.
+
+      Rules used: minimum diameter 840.00, replacement diameter 920.00, axle limit 1.00, bogie limit 5.00, vehicle limit 12.00.
+      Wear table: 1.00 loses 0.00, 2.00 loses 4.00, 3.00 loses 6.50, 4.00 loses 9.00, 6.00 loses 14.00.
 
       """
     expect run_with("", wheels) == CommandResult { stdout: plan }
@@ -483,6 +521,10 @@ test "a spare's skim is cut, and isn't counted as matching" with scenarios {
       Wheelsets changed: 1. Metal cut: 7.00, of which 1.00 is for matching.
       Sizes are in mm. A cut is what comes off the diameter, so its depth is half that.
 
+      Rules used: minimum diameter 840.00, replacement diameter 920.00, axle limit 1.00, bogie limit 5.00, vehicle limit 12.00.
+      Wear table: 1.00 loses 0.00, 2.00 loses 4.00, 3.00 loses 6.50, 4.00 loses 9.00, 6.00 loses 14.00.
+      Spares read: 3.
+
       """
     expect run_with("", wheels, spares) == CommandResult { stdout: plan }
   })
@@ -506,6 +548,10 @@ test "an axle with a deep flat is changed, if that saves more than it costs" wit
       4 wheels on 2 axles in 1 bogie: 1 to cut, 1 to leave, 0 condemned, 2 removed.
       Wheelsets changed: 1. Metal cut: 1.00, of which 0.00 is for matching.
       Sizes are in mm. A cut is what comes off the diameter, so its depth is half that.
+
+      Rules used: minimum diameter 840.00, replacement diameter 920.00, axle limit 1.00, bogie limit 5.00, vehicle limit 12.00, change costs 40.00.
+      Wear table: 1.00 loses 0.00, 2.00 loses 4.00, 3.00 loses 6.50, 4.00 loses 9.00, 6.00 loses 14.00.
+      Spares read: 1.
 
       """
     expect run_with("change costs 40", wheels, spares) == CommandResult { stdout: plan }
@@ -609,6 +655,67 @@ test "a stock that's cut short shows in the report" with scenarios {
   with_examples(() => {
     write_file("spares", example_spares.utf8_lossy().cut_text("W22").0)
     expect run_command("wheels -r rules --spares spares").stdout.ends_with("\nSpares read: 1.\n")
+  })
+}
+
+test "the wear table is listed in order, with a repeated row once, beside odd names and notes"
+    with scenarios {
+  with_examples(() => {
+    rules = "wear 6 loses 14\nchange costs 40\nvehicle limit 12\nwear 2 loses 4\nbogie limit 5\n"
+      + "wear 0 loses 0\naxle limit 1\nwear 2.0 loses 4\ndiameter range 800 to 920\n"
+      + "replacement diameter 920\nminimum diameter 840\n"
+    wheels = "bogie,axle,side,diameter,wear,skim,last skimmed,note\n"
+      + "#1,1,left,860,0,1.5,March,\"slid\non leaves\"\n"
+      + "#1,1,right,860,0,,March,\"checked, fine\"\n"
+    plan = """
+      Bogie  Axle  Side   Diameter  Wear   Cut   Final  Reason
+      #1     1     left     860.00  0.00  1.50  858.50  clears its tread
+      #1     1     right    860.00  0.00  0.50  859.50  axle limit: 1.00 above bogie #1 axle 1 left
+
+      2 wheels on 1 axle in 1 bogie: 2 to cut, 0 to leave, 0 condemned.
+      Sizes are in mm. A cut is what comes off the diameter, so its depth is half that.
+
+      Rules used: minimum diameter 840.00, replacement diameter 920.00, axle limit 1.00, bogie limit 5.00, vehicle limit 12.00.
+      Wear table: 0.00 loses 0.00, 2.00 loses 4.00, 6.00 loses 14.00.
+
+      """
+    write_file("rules", rules)
+    write_file("wheels", wheels)
+    expect run_command("wheels -r rules") == CommandResult { stdout: plan }
+  })
+}
+
+test "a spare that can't be fitted is counted, and a spare's name may begin with #" with scenarios {
+  with_examples(() => {
+    spares = "#,{stock_header}"
+      + "1,#17,left,841,3\n2,#17,right,841,0\n3,#22,left,860,1.5\n4,#22,right,857.5,0.2\n"
+    plan = """
+      Bogie  Axle  Side               Diameter  Wear    Cut   Final  Reason
+      A      1     left                 860.00  5.20  14.00  846.00  restores its flange
+      A      1     right                860.50  0.80  13.50  847.00  axle limit: 1.00 above bogie A axle 1 left
+      A      2     left                 858.00  1.60   7.00  851.00  bogie limit: 5.00 above bogie A axle 1 left (its flange needs 4.00)
+      A      2     right                850.50  0.40   0.00  850.50  needs no cut
+      B      1     left                 861.00  0.50   3.00  858.00  vehicle limit: 12.00 above bogie A axle 1 left
+      B      1     right                857.50  0.30   0.00  857.50  needs no cut
+      B      2     left                 853.00  5.50      -       -  CONDEMNED: its flange needs 14.00, which would take it below the minimum diameter of 840.00
+      B      2     left (spare #22)     860.00  1.50   4.00  856.00  restores its flange
+      B      2     right                854.00  0.90      -       -  REMOVED: its partner is condemned
+      B      2     right (spare #22)    857.50  0.20   0.50  857.00  axle limit: 1.00 above spare #22 left
+
+      8 wheels on 4 axles in 2 bogies: 4 to cut, 2 to leave, 1 condemned, 1 removed.
+      Wheelsets changed: 1. Metal cut: 42.00, of which 20.00 is for matching.
+      Sizes are in mm. A cut is what comes off the diameter, so its depth is half that.
+
+      Rules used: minimum diameter 840.00, replacement diameter 920.00, axle limit 1.00, bogie limit 5.00, vehicle limit 12.00, change costs 40.00.
+      Wear table: 1.00 loses 0.00, 2.00 loses 4.00, 3.00 loses 6.50, 4.00 loses 9.00, 6.00 loses 14.00.
+      Spares read: 2.
+
+      """
+    expect run_with(
+      "diameter range 800 to 925\nchange costs 40",
+      example_wheels.utf8_lossy(),
+      spares,
+    ) == CommandResult { stdout: plan }
   })
 }
 

@@ -1,4 +1,5 @@
-// Words a plan for the planner: a row for each wheel and each replacement, and then the totals.
+// Words a plan for the planner: a row for each wheel and each replacement, then the totals, and
+// then the rules that it used.
 import unicode { Align }
 import ./depot { Rules }
 import ./length { Length }
@@ -166,15 +167,36 @@ fn table_rows(rules: Rules, entries: [Entry]) -> List<List<Text>> {
   rows
 }
 
-pub fn render(rules: Rules, entries: [Entry], has_stock: Bool = false) -> Text {
+fn settings_line(rules: Rules, has_stock: Bool) -> Text {
+  limits = rules.limits
+  line = "Rules used: minimum diameter {rules.minimum}, replacement diameter {rules.replacement}, "
+    + "axle limit {limits.axle}, bogie limit {limits.bogie}, vehicle limit {limits.vehicle}"
+  if has_stock and rules.change_cost is some(cost) { return "{line}, change costs {cost}." }
+  "{line}."
+}
+
+fn wear_line(rules: Rules) -> Text {
+  rows = wear.in_order(rules.wear_table).map(row => "{row.up_to} loses {row.loss}")
+  "Wear table: {rows.join(", ")}."
+}
+
+// A slip in the rules, or a stock that's cut short, may not show anywhere else in the report.
+fn listing(rules: Rules, spares_read: Int?) -> Text {
+  lines = "{settings_line(rules, spares_read is not none)}\n{wear_line(rules)}\n"
+  if spares_read is some(count) { "{lines}Spares read: {count}.\n" } else { lines }
+}
+
+// `spares_read` is the size of the stock, if there is one.
+pub fn render(rules: Rules, entries: [Entry], spares_read: Int? = none) -> Text {
   proved require every entry in entries { is_planned(rules, entries, entry) }
   claim result.starts_with(unicode.format_table(table_rows(rules, entries), alignments))
 
   """
     {unicode.format_table(table_rows(rules, entries), alignments)}
-    {totals(entries, has_stock)}
+    {totals(entries, spares_read is not none)}
     Sizes are in mm. A cut is what comes off the diameter, so its depth is half that.
 
+    {listing(rules, spares_read)}
     """
 }
 
@@ -190,13 +212,13 @@ pub proof fn covered_skims_change_nothing(
   require has_whole_axles(a) and has_whole_axles(b) and are_like_vehicles(rules, a, b)
   require (stock_a is none) == (stock_b is none)
   require are_like_stocks(rules, stock_a else [], stock_b else [])
-  claim render(rules, planner.plan(rules, a, stock_a) catch _ { [] }, stock_a is not none)
-    == render(rules, planner.plan(rules, b, stock_b) catch _ { [] }, stock_b is not none)
+  claim render(rules, planner.plan(rules, a, stock_a) catch _ { [] }, stock_a?.size)
+    == render(rules, planner.plan(rules, b, stock_b) catch _ { [] }, stock_b?.size)
 
   planner.same_plan(rules, a, b, stock_a, stock_b)
   plan_a = planner.plan(rules, a, stock_a) catch _ { [] }
   plan_b = planner.plan(rules, b, stock_b) catch _ { [] }
-  same_report(rules, plan_a, plan_b, stock_a is not none)
+  same_report(rules, plan_a, plan_b, stock_a?.size)
 }
 
 // The terms that the claims use. They give the meaning of each thing that the report can say.

@@ -18,6 +18,9 @@ test "each kept wheel has its cut, its final diameter and the reason" {
     6 wheels on 3 axles in 2 bogies: 4 to cut, 2 to leave, 0 condemned.
     Sizes are in mm. A cut is what comes off the diameter, so its depth is half that.
 
+    Rules used: minimum diameter 840.00, replacement diameter 920.00, axle limit 1.00, bogie limit 5.00, vehicle limit 12.00.
+    Wear table: 1.00 loses 0.00, 3.00 loses 6.00, 6.00 loses 14.00.
+
     """
 }
 
@@ -82,7 +85,8 @@ test "so does the reason for condemning a wheel" {
 
 fn report_with(spares: [(Length, Length)], measurements: [(Length, Length)]) -> Text {
   rules = Rules { ..usual_rules(), change_cost: 10 }
-  render(rules, planner.plan(rules, vehicle(measurements), stock_of(spares)), has_stock: true)
+  stock = stock_of(spares)
+  render(rules, planner.plan(rules, vehicle(measurements), stock), spares_read: stock.size)
 }
 
 test "a wheel that leaves has no cut, and a spare has its own figures and reason" {

@@ -28,6 +28,13 @@ pub fn diameter_lost(rows: [Row], wear: Length) -> Length? {
 // More wear never costs less, so wear beyond the table costs at least this.
 pub fn largest_loss(rows: [Row]) -> Length { rows.max_by(row => row.loss)?.loss else 0 }
 
+// Returns the rows in order of wear, with a repeated row once.
+pub fn in_order(rows: [Row]) -> List<Row> {
+  var ordered = rows.sorted_by(row => row.up_to)
+  ordered.dedup()
+  ordered
+}
+
 spec fn is_next_row_up(rows: [Row], wear: Length, row: Row) -> Bool {
   wear <= row.up_to and every other in rows { other.up_to < wear or row.up_to <= other.up_to }
 }

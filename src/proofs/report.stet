@@ -84,11 +84,11 @@ proof fn same_metal(rules: Rules, a: [Entry], b: [Entry]) {
   prove identical(a.map(entry => entry.matching_cut()), b.map(entry => entry.matching_cut()))
 }
 
-proof fn same_report(rules: Rules, a: [Entry], b: [Entry], has_stock: Bool) {
+proof fn same_report(rules: Rules, a: [Entry], b: [Entry], spares_read: Int?) {
   require planner.are_like_plans(rules, a, b)
   require every entry in a { is_planned(rules, a, entry) }
   require every entry in b { is_planned(rules, b, entry) }
-  claim render(rules, a, has_stock) == render(rules, b, has_stock)
+  claim render(rules, a, spares_read) == render(rules, b, spares_read)
 
   (table_a, table_b) = (table_rows(rules, a), table_rows(rules, b))
   prove every i in 0..a.size { rows_for(rules, a, a[i]) == rows_for(rules, b, b[i]) } by {
@@ -98,6 +98,6 @@ proof fn same_report(rules: Rules, a: [Entry], b: [Entry], has_stock: Bool) {
   flat_map_same(a, entry => rows_for(rules, a, entry), b, entry => rows_for(rules, b, entry))
   prove table_a == table_b
 
-  same_counts(rules, a, b, has_stock)
+  same_counts(rules, a, b, spares_read is not none)
   same_metal(rules, a, b)
 }
