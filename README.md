@@ -216,7 +216,7 @@ those are what your files say, with no row or skim left out.
 
 It's only tested which plan is taken when two have the same cost and the same number of changes.
 
-**Proved of the report** (src/report.stet):
+**Proved of the report** (src/report.stet and src/wear.stet):
 - Its table has a row for every wheel, in order, and one for each replacement. Each row has the
   plan's figures, and that of a wheel that leaves has no cut.
 - The words in the Reason column are true. For instance, "already below" is said only of a wheel
@@ -225,13 +225,17 @@ It's only tested which plan is taken when two have the same cost and the same nu
 - A skim that's no larger than what its wheel's flange needs, on the vehicle or in the stock,
   changes no byte of the report, nor whether there's a plan. For wear beyond the table, that covers
   skims up to the table's largest cut.
+- It ends with a listing that's made from the same rules and stock as its plan.
+- The wear table, once it's put in order for that listing, has each of your rows once and no others.
+  It gives the same cut as the plan's table for any wear.
 
 One reason has no proof of its own. "Changing this axle costs less than keeping it" follows from
 what's proved of the choice, if the other axles have the wheelsets that the plan gives them. Changing
 another axle instead may cost the same.
 
 The totals below the table, including the metal cut, are only tested. So are the headings, the lining
-up of the columns, and how a size or a neighbor's name is written out.
+up of the columns, and how a size or a neighbor's name is written out. It's also only tested that the
+listing's words have each figure in its place, and leave none out.
 
 **Proved of the files** (src/rules_file.stet, src/wheels_file.stet and src/spares_file.stet):
 - Reading their text always finishes.
@@ -267,8 +271,8 @@ values, the error messages, and which argument names which file.
 vehicles, limits and wear tables, in hundredths of a millimeter. They do the same for plans and
 refusals with generated layouts, ranges, vehicle columns and skims, and with stocks of up to three
 spares, for which the model tries every choice. The search alone is compared with every choice from
-larger stocks. They also feed the command damaged files. Nothing above rests on the program checking
-its own answer at run time.
+larger stocks. They plan again from just the rules that a report lists, and feed the command damaged
+files. Nothing above rests on the program checking its own answer at run time.
 
 The time grows with the square of the number of wheels, and is under a second for 10,000. Choosing
 for six axles from 200 spares took under a second on every stock that we tried.

@@ -190,6 +190,7 @@ fn listing(rules: Rules, spares_read: Int?) -> Text {
 pub fn render(rules: Rules, entries: [Entry], spares_read: Int? = none) -> Text {
   proved require every entry in entries { is_planned(rules, entries, entry) }
   claim result.starts_with(unicode.format_table(table_rows(rules, entries), alignments))
+  claim result.ends_with(listing(rules, spares_read))
 
   """
     {unicode.format_table(table_rows(rules, entries), alignments)}

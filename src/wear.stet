@@ -30,6 +30,16 @@ pub fn largest_loss(rows: [Row]) -> Length { rows.max_by(row => row.loss)?.loss 
 
 // Returns the rows in order of wear, with a repeated row once.
 pub fn in_order(rows: [Row]) -> List<Row> {
+  claim every row in rows { result.has(row) } and every row in result { rows.has(row) }
+  claim if is_consistent(rows) {
+    every i in 1..result.size { result[i - 1].up_to < result[i].up_to }
+  }
+
+  // Whoever reads a cut off these rows gets the one that the plan used.
+  claim if is_consistent(rows) {
+    every wear: Length { diameter_lost(result, wear) == diameter_lost(rows, wear) }
+  }
+
   var ordered = rows.sorted_by(row => row.up_to)
   ordered.dedup()
   ordered
