@@ -598,6 +598,24 @@ test "ditto marks don't give a spare another's figures, or hide it" with scenari
   })
 }
 
+test "ditto marks don't hide a spare by keeping its commas and its line break apart"
+    with scenarios {
+  with_examples(() => {
+    spares = """
+      a,b,wheelset,side,diameter,wear,c,d,e
+      ok,ok,W1,left,880,0,",","
+      ",",W2,left,856,0,ok,ok,"
+      ok,ok,W1,right,880,0,",","
+      ",",W2,right,856,0,ok,ok,"
+
+      """
+    expect run_with("", example_wheels.utf8_lossy(), spares) == refusal(
+      1,
+      "spares: line 2: a cell is only a line break, so ditto marks (\") may have joined rows together",
+    )
+  })
+}
+
 test "a spare that's commented out isn't fitted" with scenarios {
   with_examples(() => {
     write_file("spares", example_spares.utf8_lossy().replace("W22", "#W22"))
