@@ -116,6 +116,35 @@ test "wherever there are ditto marks, every wheel has its own figures or the fil
   }
 }
 
+// Five columns of notes go around the figures, and the left wheels come first. Each bit of `marks`
+// puts a ditto mark in one note of one axle's rows, so an axle that's hidden is hidden whole.
+test "however ditto marks pair up within rows, no axle is hidden" {
+  file = each(File.all)
+  place = each(0..=5)
+  var unmarked = List<SpareWheel>()
+  for marks in 0..1024 {
+    var text = with_five_notes(file.header(), place, marks: 0)
+    for i in [0, 2, 1, 3] {
+      text.add(with_five_notes(file.row(i), place, marks >> (i / 2 * 5)))
+    }
+
+    found = file.figures(text) catch _ {
+      expect marks > 0
+      continue
+    }
+
+    if marks == 0 { unmarked = found }
+    expect (text, found) == (text, unmarked) and found.size == 4
+  }
+}
+
+// `place` of the notes come before the line's own cells.
+fn with_five_notes(line: Str, place: Int, marks: Int) -> Text {
+  var cells: List<Str> = List.filled_by(5, i => if ((marks >> i) & 1) == 1 { "\"" } else { "note" })
+  cells.insert(place, line)
+  "{cells.join(",")}\n"
+}
+
 test "ditto marks with no comma between them can't make rows part of the header" {
   file = each(File.all)
   expect file.mistake_in("note,{file.header()},\"\n\",{file.row(0)},\"\n\",{file.row(1)},ok\n")
