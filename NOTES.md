@@ -60,7 +60,9 @@ None.
 - A cell or a heading that holds a comma and any of those line breaks is an error, at the line where
   its row starts. It comes before the row's other mistakes, except broken CSV.
 - A blank heading that holds a line break is an error too, unless it's the last. Otherwise ditto
-  marks that end the header and start the next row would turn that row into headings.
+  marks that end the header and start the next row would turn that row into headings. So is such a
+  cell in a row whose cells hold as many commas as the header has between its columns. That's checked
+  just after the count of cells.
 - A third decimal place is an error even if it's 0, since 1.170 may mean 1,170. So is an exponent.
 - Columns may come in any order, and extra ones are ignored. So are case and surrounding spaces, in
   headings, names and sides. A side may be L or R.

@@ -51,8 +51,9 @@ A `vehicle` column is optional. If there's one, its cells that aren't blank must
 vehicle. Rows of blank cells after the last wheel are skipped.
 
 Don't use ditto marks (`"`), since CSV takes all that's between two of them for one cell. Any cell or
-heading that holds both a line break and a comma is refused, and so is a heading before the last
-that's only a line break. A note may have a line break or a comma.
+heading that holds both a line break and a comma is refused. A note may have one or the other. But a
+cell before the last that's only a line break is refused in the header, and in a row whose other
+cells hold enough commas to make a second row.
 
 A `skim` column is optional too, and is for a wheel that has slid and got a flat. It gives the
 millimeters that must come off the wheel's diameter to clear its tread, which is **twice the flat's

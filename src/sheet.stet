@@ -42,11 +42,21 @@ fn check_ditto_marks(row: [Text], line: Int) {
   }
 }
 
-// Marks that end one line and start the next have no comma between them. Two whole rows then have
-// too many cells, but a row that's joined to the header would pass for more headings.
+// Marks that end one line and start the next have no comma between them, just the line break.
+fn has_joint(row: [Text]) -> Bool {
+  row.find_where(cell => has_line_break(cell) and is_blank(cell)) is some(at) and at < row.size - 1
+}
+
+// A row that's joined to the header would pass for more headings.
 fn check_header_end(header: [Text], line: Int) {
-  at = header.find_where(heading => has_line_break(heading) and is_blank(heading)) else return
-  if at < header.size - 1 { fail joined_rows("a heading is only a line break", line) }
+  if has_joint(header) { fail joined_rows("a heading is only a line break", line) }
+}
+
+// Two joined rows have too many cells, unless other marks enclose a whole row's worth of commas.
+fn check_row_end(row: [Text], line: Int) {
+  if has_joint(row) and row.join("").count(",") >= row.size - 1 {
+    fail joined_rows("a cell is only a line break", line)
+  }
 }
 
 // Skims under a heading such as "Skim (mm)" would be left out, and their flats left on the wheels.
@@ -121,6 +131,7 @@ pub fn Sheet.next(edit self, is_stock: Bool = false) -> Bool {
     fail csv.ParseError { line: @line(), kind: :wrong_cell_count }
   }
 
+  check_row_end(@reader.row, @line())
   true
 }
 

@@ -154,6 +154,15 @@ test "ditto marks with no comma between them can't make rows part of the header"
   expect file.figures(file.with_columns("\"\n\"", "ok")).size == 2
 }
 
+test "a note may be only a line break, unless its row could be two rows" {
+  file = each(File.all)
+  commas = ",".repeat(file.header().count(",") + 1)
+  expect file.figures(file.with_columns("a,b", "\"\n\",\"{commas}\"")).size == 2
+  expect file.figures(file.with_columns("a,b", "\"{commas},\",\"\n\"")).size == 2
+  expect file.mistake_in(file.with_columns("a,b", "\"\n\",\"{commas},\""))
+    == "line 2: a cell is only a line break, so ditto marks (\") may have joined rows together"
+}
+
 table LineBreak       | written: Str {
   lf                  | "\n"
   cr_lf               | "\r\n"
