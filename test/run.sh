@@ -61,6 +61,16 @@ awk '{ print (NR == 1 ? "vehicle" : 7) "," $0 } END { for (i = 0; i < 100000; i+
 expect_exit 0 "$PROGRAM" export --rules rules
 cmp out unchecked
 
+# A long wear table, given backward and twice, is listed in order on one line.
+sed '/^wear/d' rules > long_table
+awk 'BEGIN { for (i = 3999; i >= 0; i--) print "wear", i % 2000 + 1, "loses", i % 2000 }' >> long_table
+expect_exit 0 "$PROGRAM" many --rules long_table
+awk 'BEGIN {
+  for (i = 0; i < 2000; i++) printf "%s %d.00 loses %d.00", (i ? "," : "Wear table:"), i + 1, i
+  print "."
+}' > listed
+tail -n 1 out | cmp - listed
+
 # With an axle missing, even the last of its bogies is named.
 sed 2,3d many > short
 expect_exit 1 "$PROGRAM" short --rules rules
@@ -87,6 +97,7 @@ for axles_per_bogie in 1 2 3 6; do
   }' > scrap
   expect_exit 0 timeout 5 "$PROGRAM" scrap --rules any_layout --spares spares
   expect_text out 'Wheelsets changed: 6. Metal cut: 0.00, of which 0.00 is for matching.'
+  expect_text out 'Spares read: 200.'
 
   # With one axle that has to stay, new wheelsets no longer match for nothing.
   sed 2,3s/830/860/ scrap > mostly_scrap
