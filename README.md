@@ -178,11 +178,16 @@ Even with both settings, these can give a wrong plan, so check the report's figu
 - A flat's depth given as its skim, or skims under a heading that doesn't contain "skim", such as
   `flat`. That column is ignored like any extra one, and so is a `skim mm` beside a real `skim`.
 - A file that's cut short inside its last figure, so that wear of 5.5 is read as 5.
+- A last skim that's been cut off. If the file ends just after its comma, it's blank, which means 0.
+- A decimal comma in a row that's also a cell short. With a blank `skim` left off the end, wear of
+  `2,5` is read as wear of 2 and a skim of 5.
 - Wheels or axles that are mixed up in a way that still fits the layout, such as two axles swapped
   between bogies, or left swapped with right.
 - The wrong vehicle's measurements. So too for rows from two vehicles that together fit the layout,
   unless a column headed `vehicle` names them both.
 - A stock that's out of date. The command never changes it, so take a spare off it once it's fitted.
+- A spare that's marked as gone in another column, such as `status`. That column is ignored, so the
+  spare may still be fitted.
 
 ## What's proved, and what's only tested
 The proofs are about the rules, wheels and spares as the program has read them. It's only tested that
@@ -248,7 +253,8 @@ listing's words have each figure in its place, and leave none out.
 
 It's only tested that a good file is accepted, that spellings such as A and a are one name, and that
 other mistakes are refused. Those include a file that names two vehicles, a spare with a wheel that's
-missing or repeated, and a skim that isn't a size.
+missing or repeated, a skim that isn't a size or is under a near heading, and a comment in the stock.
+That ditto marks never hide a row, or give a wheel another's figures, is only tested too.
 
 **Proved of the layout and the range** (src/depot.stet, src/sheet.stet and src/main.stet):
 - A vehicle is planned only if its bogies have the layout's counts of axles, in some order, and
