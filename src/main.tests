@@ -39,6 +39,22 @@ fn refusal(exit_code: u8, message: Str) -> CommandResult {
   CommandResult { exit_code, stderr: "reprofile: {message}\n" }
 }
 
+// A run that prints this table and these totals, and then lists the bare rules. The listing is
+// written out by hand, so that it doesn't depend on the code that prints it.
+fn report_of(plan: Str, spares_read: Int? = none, change_cost: Str? = none) -> CommandResult {
+  cost: Text = if change_cost is some(size) { ", change costs {size}" } else { "" }
+  var stdout = """
+    {plan}
+    Sizes are in mm. A cut is what comes off the diameter, so its depth is half that.
+
+    Rules used: minimum diameter 840.00, replacement diameter 920.00, axle limit 1.00, bogie limit 5.00, vehicle limit 12.00{cost}.
+    Wear table: 1.00 loses 0.00, 2.00 loses 4.00, 3.00 loses 6.50, 4.00 loses 9.00, 6.00 loses 14.00.
+
+    """
+  if spares_read is some(count) { stdout.add("Spares read: {count}.\n") }
+  CommandResult { stdout }
+}
+
 // Runs the command on these measurements, with `settings` added to the bare rules.
 fn run_with(settings: Str, wheels: Str, spares: Str? = none) -> CommandResult {
   write_file("rules", "{bare_rules}\n{settings}\n")
@@ -153,14 +169,8 @@ test "a diameter may be on either end of the range, and one below the minimum is
       B      3     right         924.00  0.00  2.00  922.00  vehicle limit: 12.00 above bogie A axle 2 left
 
       10 wheels on 5 axles in 2 bogies: 4 to cut, 5 to leave, 1 condemned.
-      Sizes are in mm. A cut is what comes off the diameter, so its depth is half that.
-
-      Rules used: minimum diameter 840.00, replacement diameter 920.00, axle limit 1.00, bogie limit 5.00, vehicle limit 12.00.
-      Wear table: 1.00 loses 0.00, 2.00 loses 4.00, 3.00 loses 6.50, 4.00 loses 9.00, 6.00 loses 14.00.
-
       """
-    expect run_with("layout 3 2\ndiameter range 800 to 925", wheels)
-      == CommandResult { stdout: plan }
+    expect run_with("layout 3 2\ndiameter range 800 to 925", wheels) == report_of(plan)
     expect run_with("diameter range 800.01 to 925", wheels).stderr.contains("line 2: the diameter")
     expect run_with("diameter range 800 to 924.99", wheels).stderr.contains("line 10: the diameter")
   })
@@ -187,13 +197,8 @@ test "a spreadsheet's export is planned, though it ends with rows of blank cells
       A      2     right    861.00  0.00  0.00  861.00  needs no cut
 
       4 wheels on 2 axles in 1 bogie: 3 to cut, 1 to leave, 0 condemned.
-      Sizes are in mm. A cut is what comes off the diameter, so its depth is half that.
-
-      Rules used: minimum diameter 840.00, replacement diameter 920.00, axle limit 1.00, bogie limit 5.00, vehicle limit 12.00.
-      Wear table: 1.00 loses 0.00, 2.00 loses 4.00, 3.00 loses 6.50, 4.00 loses 9.00, 6.00 loses 14.00.
-
       """
-    expect run_with("", wheels) == CommandResult { stdout: plan }
+    expect run_with("", wheels) == report_of(plan)
   })
 }
 
@@ -237,15 +242,9 @@ test "a small worn wheel's axle is changed, if that saves more than it costs" wi
 
       8 wheels on 4 axles in 2 bogies: 2 to cut, 4 to leave, 0 condemned, 2 removed.
       Wheelsets changed: 1. Metal cut: 4.00, of which 4.00 is for matching.
-      Sizes are in mm. A cut is what comes off the diameter, so its depth is half that.
-
-      Rules used: minimum diameter 840.00, replacement diameter 920.00, axle limit 1.00, bogie limit 5.00, vehicle limit 12.00, change costs 40.00.
-      Wear table: 1.00 loses 0.00, 2.00 loses 4.00, 3.00 loses 6.50, 4.00 loses 9.00, 6.00 loses 14.00.
-      Spares read: 2.
-
       """
     expect run_with("diameter range 800 to 925\nchange costs 40", wheels, spares)
-      == CommandResult { stdout: plan }
+      == report_of(plan, spares_read: 2, change_cost: "40.00")
   })
 }
 
@@ -266,14 +265,8 @@ test "without a stock, the cost of a change makes no difference" with scenarios 
       B      2     right    900.00  0.00  59.00  841.00  axle limit: 1.00 above bogie B axle 2 left
 
       8 wheels on 4 axles in 2 bogies: 8 to cut, 0 to leave, 0 condemned.
-      Sizes are in mm. A cut is what comes off the diameter, so its depth is half that.
-
-      Rules used: minimum diameter 840.00, replacement diameter 920.00, axle limit 1.00, bogie limit 5.00, vehicle limit 12.00.
-      Wear table: 1.00 loses 0.00, 2.00 loses 4.00, 3.00 loses 6.50, 4.00 loses 9.00, 6.00 loses 14.00.
-
       """
-    expect run_with("diameter range 800 to 925\nchange costs 40", wheels)
-      == CommandResult { stdout: plan }
+    expect run_with("diameter range 800 to 925\nchange costs 40", wheels) == report_of(plan)
   })
 }
 
@@ -301,14 +294,8 @@ test "the spares are chosen for the whole vehicle, and a partner's wear doesn't 
 
       8 wheels on 4 axles in 2 bogies: 0 to cut, 4 to leave, 3 condemned, 1 removed.
       Wheelsets changed: 2. Metal cut: 2.00, of which 2.00 is for matching.
-      Sizes are in mm. A cut is what comes off the diameter, so its depth is half that.
-
-      Rules used: minimum diameter 840.00, replacement diameter 920.00, axle limit 1.00, bogie limit 5.00, vehicle limit 12.00.
-      Wear table: 1.00 loses 0.00, 2.00 loses 4.00, 3.00 loses 6.50, 4.00 loses 9.00, 6.00 loses 14.00.
-      Spares read: 2.
-
       """
-    expect run_with("diameter range 800 to 925", wheels, spares) == CommandResult { stdout: plan }
+    expect run_with("diameter range 800 to 925", wheels, spares) == report_of(plan, spares_read: 2)
   })
 }
 
@@ -331,14 +318,8 @@ test "unfit spares are passed over, and a new wheelset makes up the number" with
 
       4 wheels on 2 axles in 1 bogie: 0 to cut, 0 to leave, 4 condemned, 0 removed.
       Wheelsets changed: 2. Metal cut: 0.00, of which 0.00 is for matching.
-      Sizes are in mm. A cut is what comes off the diameter, so its depth is half that.
-
-      Rules used: minimum diameter 840.00, replacement diameter 920.00, axle limit 1.00, bogie limit 5.00, vehicle limit 12.00.
-      Wear table: 1.00 loses 0.00, 2.00 loses 4.00, 3.00 loses 6.50, 4.00 loses 9.00, 6.00 loses 14.00.
-      Spares read: 3.
-
       """
-    expect run_with("diameter range 800 to 925", wheels, spares) == CommandResult { stdout: plan }
+    expect run_with("diameter range 800 to 925", wheels, spares) == report_of(plan, spares_read: 3)
   })
 }
 
@@ -355,15 +336,9 @@ test "a change that saves just what it costs isn't made" with scenarios {
 
       4 wheels on 2 axles in 1 bogie: 2 to cut, 2 to leave, 0 condemned, 0 removed.
       Wheelsets changed: 0. Metal cut: 10.00, of which 10.00 is for matching.
-      Sizes are in mm. A cut is what comes off the diameter, so its depth is half that.
-
-      Rules used: minimum diameter 840.00, replacement diameter 920.00, axle limit 1.00, bogie limit 5.00, vehicle limit 12.00, change costs 10.00.
-      Wear table: 1.00 loses 0.00, 2.00 loses 4.00, 3.00 loses 6.50, 4.00 loses 9.00, 6.00 loses 14.00.
-      Spares read: 1.
-
       """
     expect run_with("diameter range 800 to 925\nchange costs 10", wheels, spares)
-      == CommandResult { stdout: plan }
+      == report_of(plan, spares_read: 1, change_cost: "10.00")
   })
 }
 
@@ -382,14 +357,8 @@ test "with an empty stock, a whole new wheelset is fitted" with scenarios {
 
       4 wheels on 2 axles in 1 bogie: 0 to cut, 2 to leave, 1 condemned, 1 removed.
       Wheelsets changed: 1. Metal cut: 30.00, of which 30.00 is for matching.
-      Sizes are in mm. A cut is what comes off the diameter, so its depth is half that.
-
-      Rules used: minimum diameter 840.00, replacement diameter 920.00, axle limit 1.00, bogie limit 5.00, vehicle limit 12.00.
-      Wear table: 1.00 loses 0.00, 2.00 loses 4.00, 3.00 loses 6.50, 4.00 loses 9.00, 6.00 loses 14.00.
-      Spares read: 0.
-
       """
-    expect run_with("diameter range 800 to 925", wheels, spares) == CommandResult { stdout: plan }
+    expect run_with("diameter range 800 to 925", wheels, spares) == report_of(plan, spares_read: 0)
   })
 }
 
@@ -439,13 +408,8 @@ test "a flat is skimmed off a wheel whose flange is perfect" with scenarios {
       A      2     right    861.00  0.00  0.00  861.00  needs no cut
 
       4 wheels on 2 axles in 1 bogie: 2 to cut, 2 to leave, 0 condemned.
-      Sizes are in mm. A cut is what comes off the diameter, so its depth is half that.
-
-      Rules used: minimum diameter 840.00, replacement diameter 920.00, axle limit 1.00, bogie limit 5.00, vehicle limit 12.00.
-      Wear table: 1.00 loses 0.00, 2.00 loses 4.00, 3.00 loses 6.50, 4.00 loses 9.00, 6.00 loses 14.00.
-
       """
-    expect run_with("", wheels) == CommandResult { stdout: plan }
+    expect run_with("", wheels) == report_of(plan)
   })
 }
 
@@ -462,13 +426,8 @@ test "a skim is the reason only where it's more than the flange needs" with scen
       A      2     right    870.00  0.00  3.01  866.99  clears its tread
 
       4 wheels on 2 axles in 1 bogie: 4 to cut, 0 to leave, 0 condemned.
-      Sizes are in mm. A cut is what comes off the diameter, so its depth is half that.
-
-      Rules used: minimum diameter 840.00, replacement diameter 920.00, axle limit 1.00, bogie limit 5.00, vehicle limit 12.00.
-      Wear table: 1.00 loses 0.00, 2.00 loses 4.00, 3.00 loses 6.50, 4.00 loses 9.00, 6.00 loses 14.00.
-
       """
-    expect run_with("", wheels) == CommandResult { stdout: plan }
+    expect run_with("", wheels) == report_of(plan)
   })
 }
 
@@ -489,13 +448,8 @@ test "a skim forces cuts through every limit, and each reason has the wheel's la
       B      1     right    878.00  0.00   2.00  876.00  clears its tread
 
       6 wheels on 3 axles in 2 bogies: 6 to cut, 0 to leave, 0 condemned.
-      Sizes are in mm. A cut is what comes off the diameter, so its depth is half that.
-
-      Rules used: minimum diameter 840.00, replacement diameter 920.00, axle limit 1.00, bogie limit 5.00, vehicle limit 12.00.
-      Wear table: 1.00 loses 0.00, 2.00 loses 4.00, 3.00 loses 6.50, 4.00 loses 9.00, 6.00 loses 14.00.
-
       """
-    expect run_with("", wheels) == CommandResult { stdout: plan }
+    expect run_with("", wheels) == report_of(plan)
   })
 }
 
@@ -519,14 +473,8 @@ test "a spare's skim is cut, and isn't counted as matching" with scenarios {
 
       4 wheels on 2 axles in 1 bogie: 0 to cut, 2 to leave, 1 condemned, 1 removed.
       Wheelsets changed: 1. Metal cut: 7.00, of which 1.00 is for matching.
-      Sizes are in mm. A cut is what comes off the diameter, so its depth is half that.
-
-      Rules used: minimum diameter 840.00, replacement diameter 920.00, axle limit 1.00, bogie limit 5.00, vehicle limit 12.00.
-      Wear table: 1.00 loses 0.00, 2.00 loses 4.00, 3.00 loses 6.50, 4.00 loses 9.00, 6.00 loses 14.00.
-      Spares read: 3.
-
       """
-    expect run_with("", wheels, spares) == CommandResult { stdout: plan }
+    expect run_with("", wheels, spares) == report_of(plan, spares_read: 3)
   })
 }
 
@@ -547,14 +495,9 @@ test "an axle with a deep flat is changed, if that saves more than it costs" wit
 
       4 wheels on 2 axles in 1 bogie: 1 to cut, 1 to leave, 0 condemned, 2 removed.
       Wheelsets changed: 1. Metal cut: 1.00, of which 0.00 is for matching.
-      Sizes are in mm. A cut is what comes off the diameter, so its depth is half that.
-
-      Rules used: minimum diameter 840.00, replacement diameter 920.00, axle limit 1.00, bogie limit 5.00, vehicle limit 12.00, change costs 40.00.
-      Wear table: 1.00 loses 0.00, 2.00 loses 4.00, 3.00 loses 6.50, 4.00 loses 9.00, 6.00 loses 14.00.
-      Spares read: 1.
-
       """
-    expect run_with("change costs 40", wheels, spares) == CommandResult { stdout: plan }
+    expect run_with("change costs 40", wheels, spares)
+      == report_of(plan, spares_read: 1, change_cost: "40.00")
   })
 }
 
@@ -722,18 +665,12 @@ test "a spare that can't be fitted is counted, and a spare's name may begin with
 
       8 wheels on 4 axles in 2 bogies: 4 to cut, 2 to leave, 1 condemned, 1 removed.
       Wheelsets changed: 1. Metal cut: 42.00, of which 20.00 is for matching.
-      Sizes are in mm. A cut is what comes off the diameter, so its depth is half that.
-
-      Rules used: minimum diameter 840.00, replacement diameter 920.00, axle limit 1.00, bogie limit 5.00, vehicle limit 12.00, change costs 40.00.
-      Wear table: 1.00 loses 0.00, 2.00 loses 4.00, 3.00 loses 6.50, 4.00 loses 9.00, 6.00 loses 14.00.
-      Spares read: 2.
-
       """
     expect run_with(
       "diameter range 800 to 925\nchange costs 40",
       example_wheels.utf8_lossy(),
       spares,
-    ) == CommandResult { stdout: plan }
+    ) == report_of(plan, spares_read: 2, change_cost: "40.00")
   })
 }
 
