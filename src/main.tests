@@ -3,14 +3,14 @@ import server/scenarios { CommandResult, run_command, start_command, write_file 
 import ./fixtures { comment_message, ditto_message }
 import ./model { Extras, Job, Sample, SampleSkims, SampleStock }
 
-const example_rules: [u8] = embed "../examples/depot.rules"
-const example_wheels: [u8] = embed "../examples/coach.csv"
+pub const example_rules: [u8] = embed "../examples/depot.rules"
+pub const example_wheels: [u8] = embed "../examples/coach.csv"
 const example_plan: [u8] = embed "../examples/coach.plan"
-const example_spares: [u8] = embed "../examples/spares.csv"
+pub const example_spares: [u8] = embed "../examples/spares.csv"
 const example_spares_plan: [u8] = embed "../examples/coach-spares.plan"
 
 // The example's figures, with no optional setting.
-const bare_rules = """
+pub const bare_rules = """
   minimum diameter 840
   replacement diameter 920
   axle limit 1
@@ -23,10 +23,10 @@ const bare_rules = """
   wear 6 loses 14
   """
 
-const header = "bogie,axle,side,diameter,wear\n"
-const stock_header = "wheelset,side,diameter,wear\n"
+pub const header = "bogie,axle,side,diameter,wear\n"
+pub const stock_header = "wheelset,side,diameter,wear\n"
 
-fn with_examples(scene: fn()) {
+pub fn with_examples(scene: fn()) {
   scenarios.run(main, autostart: false, () => {
     write_file("rules", example_rules)
     write_file("wheels", example_wheels)
@@ -35,13 +35,13 @@ fn with_examples(scene: fn()) {
   })
 }
 
-fn refusal(exit_code: u8, message: Str) -> CommandResult {
+pub fn refusal(exit_code: u8, message: Str) -> CommandResult {
   CommandResult { exit_code, stderr: "reprofile: {message}\n" }
 }
 
 // A run that prints this table and these totals, and then lists the bare rules. The listing is
 // written out by hand, so that it doesn't depend on the code that prints it.
-fn report_of(plan: Str, spares_read: Int? = none, change_cost: Str? = none) -> CommandResult {
+pub fn report_of(plan: Str, spares_read: Int? = none, change_cost: Str? = none) -> CommandResult {
   cost: Text = if change_cost is some(size) { ", change costs {size}" } else { "" }
   var stdout = """
     {plan}
@@ -56,7 +56,7 @@ fn report_of(plan: Str, spares_read: Int? = none, change_cost: Str? = none) -> C
 }
 
 // Runs the command on these measurements, with `settings` added to the bare rules.
-fn run_with(settings: Str, wheels: Str, spares: Str? = none) -> CommandResult {
+pub fn run_with(settings: Str, wheels: Str, spares: Str? = none) -> CommandResult {
   write_file("rules", "{bare_rules}\n{settings}\n")
   write_file("wheels", wheels)
   stock_text = spares else return run_command("wheels --rules rules")
@@ -708,43 +708,6 @@ test "a name can't send control characters to the terminal" with scenarios {
       run_command("wheels -r rules --spares pair").stdout,
     ] {
       expect printed.contains("[2J") and not printed.contains("\u{1b}")
-    }
-  })
-}
-
-test "a damaged file gives a plan or an error, and never both" (
-  damages_rules: Bool,
-  position: u16,
-  new_byte: u8?,
-) with scenarios {
-  var damaged = if damages_rules { copy example_rules } else { copy example_wheels }
-  index = Int(position) % damaged.size
-  if new_byte is some(byte) { damaged[index] = byte } else { damaged.truncate(index) }
-  with_examples(() => {
-    write_file(if damages_rules { "rules" } else { "wheels" }, damaged)
-    outcome = run_command("wheels -r rules")
-    if outcome.exit_code == 0 {
-      expect outcome.stdout.contains("condemned.") and outcome.stderr == ""
-    } else {
-      expect outcome.exit_code == if damaged.utf8() is none { 2 } else { 1 }
-      expect outcome.stdout == "" and outcome.stderr.starts_with("reprofile: ")
-    }
-  })
-}
-
-test "a damaged stock gives a plan or an error, and never both" (position: u16, new_byte: u8?)
-    with scenarios {
-  var damaged = copy example_spares
-  index = Int(position) % damaged.size
-  if new_byte is some(byte) { damaged[index] = byte } else { damaged.truncate(index) }
-  with_examples(() => {
-    write_file("spares", damaged)
-    outcome = run_command("wheels -r rules --spares spares")
-    if outcome.exit_code == 0 {
-      expect outcome.stdout.contains("Wheelsets changed: 1.") and outcome.stderr == ""
-    } else {
-      expect outcome.exit_code == if damaged.utf8() is none { 2 } else { 1 }
-      expect outcome.stdout == "" and outcome.stderr.starts_with("reprofile: spares: ")
     }
   })
 }
