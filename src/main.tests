@@ -44,13 +44,18 @@ pub fn refusal(exit_code: u8, message: Str) -> CommandResult {
 
 // A run that prints this table and these totals, and then lists the bare rules. The listing is
 // written out by hand, so that it doesn't depend on the code that prints it.
-pub fn report_of(plan: Str, spares_read: Int? = none, change_cost: Str? = none) -> CommandResult {
+pub fn report_of(
+  plan: Str,
+  spares_read: Int? = none,
+  change_cost: Str? = none,
+  replacement: Str = "920.00",
+) -> CommandResult {
   cost: Text = if change_cost is some(size) { ", change costs {size}" } else { "" }
   var stdout = """
     {plan}
     Sizes are in mm. A cut is what comes off the diameter, so its depth is half that.
 
-    Rules used: minimum diameter 840.00, replacement diameter 920.00, axle limit 1.00, bogie limit 5.00, vehicle limit 12.00{cost}.
+    Rules used: minimum diameter 840.00, replacement diameter {replacement}, axle limit 1.00, bogie limit 5.00, vehicle limit 12.00{cost}.
     Wear table: 1.00 loses 0.00, 2.00 loses 4.00, 3.00 loses 6.50, 4.00 loses 9.00, 6.00 loses 14.00.
 
     """

@@ -80,6 +80,47 @@ test "a wheel that's scrap anyway is condemned, even if its wear is beyond the t
   })
 }
 
+test "the least skim condemns a wheel on the minimum, and a small replacement holds down its partner"
+    with scenarios {
+  with_examples(() => {
+    wheels =
+      "bogie,axle,side,diameter,wear,skim\n" + "A,1,left,840.00,0.00,0.01\nA,1,right,850.00,0.00,\n"
+    plan = """
+      Bogie  Axle  Side        Diameter  Wear   Cut   Final  Reason
+      A      1     left          840.00  0.00     -       -  CONDEMNED: its tread needs 0.01, which would take it below the minimum diameter of 840.00
+      A      1     left (new)    845.00     -  0.00  845.00  needs no cut
+      A      1     right         850.00  0.00  4.00  846.00  axle limit: 1.00 above the new bogie A axle 1 left
+
+      2 wheels on 1 axle in 1 bogie: 1 to cut, 0 to leave, 1 condemned.
+      """
+    write_file("rules", bare_rules.replace("920", "845"))
+    write_file("wheels", wheels)
+    expect run_command("wheels -r rules") == report_of(plan, replacement: "845.00")
+  })
+}
+
+test "a replacement is cut only for matching, whatever the condemned wheel needed" with scenarios {
+  with_examples(() => {
+    wheels = "bogie,axle,side,diameter,wear,skim\n"
+      + "A,1,left,842.00,0.00,2.01\nA,1,right,850.00,0.00,\n"
+      + "A,2,left,853.99,7.00,\nA,2,right,844.00,1.50,4.00\n"
+    plan = """
+      Bogie  Axle  Side        Diameter  Wear   Cut   Final  Reason
+      A      1     left          842.00  0.00     -       -  CONDEMNED: its tread needs 2.01, which would take it below the minimum diameter of 840.00
+      A      1     left (new)    845.00     -  0.00  845.00  needs no cut
+      A      1     right         850.00  0.00  5.00  845.00  bogie limit: 5.00 above bogie A axle 2 right
+      A      2     left          853.99  7.00     -       -  CONDEMNED: its wear is beyond the table, so its flange needs at least 14.00, which would take it below the minimum diameter of 840.00
+      A      2     left (new)    845.00     -  4.00  841.00  axle limit: 1.00 above bogie A axle 2 right
+      A      2     right         844.00  1.50  4.00  840.00  restores its flange
+
+      4 wheels on 2 axles in 1 bogie: 2 to cut, 0 to leave, 2 condemned.
+      """
+    write_file("rules", bare_rules.replace("920", "845"))
+    write_file("wheels", wheels)
+    expect run_command("wheels -r rules") == report_of(plan, replacement: "845.00")
+  })
+}
+
 // What doesn't change the plan.
 
 test "a diameter may be on either end of the range, and one below the minimum is still condemned"

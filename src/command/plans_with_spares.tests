@@ -102,6 +102,33 @@ test "a spare's skim is cut, and isn't counted as matching" with scenarios {
   })
 }
 
+test "equal spares go to the axles in the order of their first rows, in both files" with scenarios {
+  with_examples(() => {
+    wheels = "bogie,axle,side,diameter,wear,skim\n"
+      + "A,2,right,839.00,0.00,\nA,1,left,841.00,0.00,1.50\n"
+      + "A,1,right,860.00,0.00,\nA,2,left,860.00,0.00,\n"
+    spares = "wheelset,side,diameter,wear,skim\n"
+      + "W1,left,842.00,0.00,2.01\nW1,right,842.00,0.00,\n"
+      + "W3,right,870.00,0.00,\nW2,left,870.00,0.00,\n"
+      + "W2,right,870.00,0.00,\nW3,left,870.00,0.00,\n"
+    plan = """
+      Bogie  Axle  Side              Diameter  Wear   Cut   Final  Reason
+      A      2     right               839.00  0.00     -       -  CONDEMNED: already below the minimum diameter of 840.00
+      A      2     right (spare W3)    870.00  0.00  0.00  870.00  needs no cut
+      A      1     left                841.00  0.00     -       -  CONDEMNED: its tread needs 1.50, which would take it below the minimum diameter of 840.00
+      A      1     left (spare W2)     870.00  0.00  0.00  870.00  needs no cut
+      A      1     right               860.00  0.00     -       -  REMOVED: its partner is condemned
+      A      1     right (spare W2)    870.00  0.00  0.00  870.00  needs no cut
+      A      2     left                860.00  0.00     -       -  REMOVED: its partner is condemned
+      A      2     left (spare W3)     870.00  0.00  0.00  870.00  needs no cut
+
+      4 wheels on 2 axles in 1 bogie: 0 to cut, 0 to leave, 2 condemned, 2 removed.
+      Wheelsets changed: 2. Metal cut: 0.00, of which 0.00 is for matching.
+      """
+    expect run_with("", wheels, spares) == report_of(plan, spares_read: 3)
+  })
+}
+
 // When a sound axle is changed.
 
 test "a small worn wheel's axle is changed, if that saves more than it costs" with scenarios {

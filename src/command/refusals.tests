@@ -7,6 +7,8 @@ import ../main {
   stock_header, with_examples,
 }
 
+const one_axle = "bogie,axle,side,diameter,wear\nA,1,left,860,0\nA,1,right,860,0\n"
+
 // Where the mistake is.
 
 test "a mistake names its file, and gives no plan" with scenarios {
@@ -38,6 +40,22 @@ test "a mistake in the stock names its file and line" with scenarios {
     expect run_command("wheels -r rules --spares x") == refusal(2, "x: no such file or folder")
     expect run_command("wheels -r rules --spares").exit_code == 2
     expect run_command("wheels -r rules --spares x --spares spares").exit_code == 0
+  })
+}
+
+test "a missing column has a line in the stock, and none in the measurements" with scenarios {
+  with_examples(() => {
+    expect run_with("", "bogie,axle,side,diameter\nA,1,left,860\nA,1,right,860\n")
+      == refusal(1, "wheels: the header has no \"wear\" column")
+    expect run_with("", one_axle, "wheelset,side,diameter\nW1,left,860\nW1,right,860\n")
+      == refusal(1, "spares: line 1: the header has no \"wear\" column")
+  })
+}
+
+test "a repeated cost of change is refused at its second line, even with no stock" with scenarios {
+  with_examples(() => {
+    expect run_with("change costs 40\nchange costs 40", one_axle)
+      == refusal(1, "rules: line 12: \"change costs\" is given twice")
   })
 }
 
@@ -212,6 +230,22 @@ test "ditto marks don't hide a spare by keeping its commas and its line break ap
   })
 }
 
+test "ditto marks don't turn the stock's rows into headings" with scenarios {
+  with_examples(() => {
+    spares = """
+      note,wheelset,side,diameter,wear,"
+      ",W1,left,860,0,"
+      ",W1,right,860,0,ok
+
+      """
+    expect run_with("", one_axle, spares) == refusal(
+      1,
+      "spares: line 1: a heading is only a line break, "
+        + "so ditto marks (\") may have joined rows together",
+    )
+  })
+}
+
 // Comments in the stock.
 
 test "a spare that's commented out isn't fitted" with scenarios {
@@ -219,5 +253,13 @@ test "a spare that's commented out isn't fitted" with scenarios {
     write_file("spares", example_spares.utf8_lossy().replace("W22", "#W22"))
     expect run_command("wheels -r rules --spares spares")
       == refusal(1, "spares: line 4: {comment_message}")
+  })
+}
+
+test "a comment is reported before its count of cells, and before a missing partner"
+    with scenarios {
+  with_examples(() => {
+    expect run_with("", one_axle, stock_header + "W1,left,860,0\n# W1 right is on order\n")
+      == refusal(1, "spares: line 3: {comment_message}")
   })
 }
