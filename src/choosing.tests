@@ -1,4 +1,5 @@
 import random
+import ./fixtures { largest_size }
 import ./wheel
 
 const usual = Limits { axle: 1, bogie: 5, vehicle: 12 }
@@ -37,7 +38,7 @@ test "two axles can't share the only spare" {
 }
 
 test "the largest sizes don't overflow" {
-  huge: Length = 92_233_720_368_547_758.07
+  huge = largest_size
   limits = Limits { axle: each(0, huge), bogie: each(0, huge), vehicle: each(0, huge) }
   axles: List<Axle> = [
     Axle { bogie: "A", candidates: [even(:keep, 0)] },

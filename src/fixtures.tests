@@ -1,10 +1,15 @@
-// Rules and vehicles that several modules' tests share.
-import ./depot { Rules }
+// The rules, vehicles and helpers that several modules' tests share.
+import ./depot { DiameterRange, Rules }
 import ./length { Length }
 import ./matching { Limits }
+import ./rules_file
+import ./spares_file
 import ./stock { Spare, SpareWheel }
 import ./wear { Row }
 import ./wheel { Position, Wheel }
+import ./wheels_file
+
+pub const largest_size: Length = 92_233_720_368_547_758.07
 
 pub fn usual_rules() -> Rules {
   Rules {
@@ -61,6 +66,19 @@ pub const usual_rules_text = """
   wear 3 loses 6
   wear 6 loses 14
   """
+
+pub type InputFile = rules | wheels | spares
+
+// Returns what this file's reader says is wrong with the text.
+pub fn mistake_in(file: InputFile, text: Str, range: DiameterRange? = none) -> Text {
+  match file {
+    :rules => _ = rules_file.parse(text) catch mistake { return "{mistake}" }
+    :wheels => _ = wheels_file.parse(text, range) catch mistake { return "{mistake}" }
+    :spares => _ = spares_file.parse(text, range) catch mistake { return "{mistake}" }
+  }
+
+  "no mistake"
+}
 
 pub const ditto_message =
   "a cell holds a line break and a comma, so ditto marks (\") may have joined rows together"

@@ -1,4 +1,4 @@
-import ./fixtures { position_at }
+import ./fixtures { largest_size, position_at }
 
 const usual = Limits { axle: 1, bogie: 5, vehicle: 12 }
 
@@ -60,7 +60,7 @@ test "a neighbor that's held down itself isn't named, even if it's earlier" {
 }
 
 test "the largest limits don't overflow" {
-  huge: Length = 92_233_720_368_547_758.07
+  huge = largest_size
   expect diameters(Limits { axle: huge, bogie: huge, vehicle: huge }, [huge, 0, 900])
     == [huge, 0, 900]
 }

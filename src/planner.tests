@@ -1,4 +1,4 @@
-import ./fixtures { skimmed_vehicle, stock_of, usual_rules, vehicle }
+import ./fixtures { largest_size, skimmed_vehicle, stock_of, usual_rules, vehicle }
 
 fn actions(measurements: [(Length, Length)], rules: Rules = usual_rules()) -> List<Action> {
   plan(rules, vehicle(measurements)).map(entry => entry.action)
@@ -88,7 +88,7 @@ test "one cut restores the flange and clears the tread" {
 
 test "a skim may take a wheel exactly to the minimum, and any more condemns it" {
   expect skimmed_actions([(842, 0, 2), (842, 0, 0)]) == [:keep(2), :keep(1)]
-  skim: Length = each(2.01, 92_233_720_368_547_758.07)
+  skim: Length = each(2.01, largest_size)
   expect skimmed_actions([(842, 0, skim), (842, 0, 0)]) == [:condemn(77), :keep(0)]
   expect skimmed_actions([(842, 0, skim), (842, 0, 1)], stock_of([])) == [:condemn(0), :remove(0)]
 }

@@ -1,4 +1,4 @@
-import ./fixtures { skimmed_vehicle, stock_of, usual_rules, vehicle }
+import ./fixtures { largest_size, skimmed_vehicle, stock_of, usual_rules, vehicle }
 import ./length { Length }
 
 fn report_of(measurements: [(Length, Length)], rules: Rules = usual_rules()) -> Text {
@@ -109,7 +109,7 @@ test "a wheel that leaves has no cut, and a spare has its own figures and reason
 }
 
 test "the totals may be more than the largest size" {
-  huge: Length = 92_233_720_368_547_758.07
+  huge = largest_size
   entries =
     planner.plan(usual_rules(), vehicle([(huge, 3), (huge, 0), (huge, 0), (900, 0)]), stock_of([]))
   expect metal_totals(entries)

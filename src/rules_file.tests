@@ -1,12 +1,7 @@
 import unicode
-import ./fixtures { all_chars, usual_rules, usual_rules_text }
+import ./fixtures { all_chars, mistake_in, usual_rules, usual_rules_text }
 
-fn mistake_in(text: Str) -> Text {
-  _ = parse(text) catch mistake { return "{mistake}" }
-  "no mistake"
-}
-
-fn mistake_in_added(line: Str) -> Text { mistake_in("{usual_rules_text}\n{line}") }
+fn mistake_in_added(line: Str) -> Text { mistake_in(:rules, "{usual_rules_text}\n{line}") }
 
 expect parse(usual_rules_text) == usual_rules()
 
@@ -46,7 +41,8 @@ test "lines may come in any order" {
 
 test "each setting is needed exactly once" {
   key = each(Key.all)
-  expect mistake_in(usual_rules_text.replace(key.words, "#")) == "the {key.words} is missing"
+  expect mistake_in(:rules, usual_rules_text.replace(key.words, "#"))
+    == "the {key.words} is missing"
   expect mistake_in_added("{key.words} 900") == "line 9: the {key.words} is given twice"
 }
 
@@ -91,9 +87,9 @@ test "what follows a comment's line is read or refused, whatever ends that line"
 }
 
 test "a bad number is named" {
-  expect mistake_in("axle limit -1").starts_with("line 1: axle limit: expected millimeters")
-  expect mistake_in("wear x loses 1").starts_with("line 1: wear: expected millimeters")
-  expect mistake_in("wear 1 loses 0.001").starts_with("line 1: loss: expected millimeters")
+  expect mistake_in(:rules, "axle limit -1").starts_with("line 1: axle limit: expected millimeters")
+  expect mistake_in(:rules, "wear x loses 1").starts_with("line 1: wear: expected millimeters")
+  expect mistake_in(:rules, "wear 1 loses 0.001").starts_with("line 1: loss: expected millimeters")
 }
 
 test "more wear may cost the same, but never less" {
@@ -105,19 +101,20 @@ test "more wear may cost the same, but never less" {
 
 test "no wear costs nothing" {
   expect mistake_in_added("wear 0 loses 0") == "no mistake"
-  expect mistake_in("wear 0 loses 1") == "line 1: a flange with no wear can't lose any diameter"
+  expect mistake_in(:rules, "wear 0 loses 1")
+    == "line 1: a flange with no wear can't lose any diameter"
 }
 
-expect mistake_in(usual_rules_text.replace("wear", "#")) == "the wear table is missing"
+expect mistake_in(:rules, usual_rules_text.replace("wear", "#")) == "the wear table is missing"
 
 test "a replacement has to reach the minimum" {
-  expect mistake_in(usual_rules_text.replace("920", "840")) == "no mistake"
-  expect mistake_in(usual_rules_text.replace("920", "839.99"))
+  expect mistake_in(:rules, usual_rules_text.replace("920", "840")) == "no mistake"
+  expect mistake_in(:rules, usual_rules_text.replace("920", "839.99"))
     == "the replacement diameter is below the minimum diameter"
 }
 
 test "a minimum that's written with a point for thousands isn't read a thousand times too small" {
-  expect mistake_in(usual_rules_text.replace("840", "1.170").replace("920", "1250"))
+  expect mistake_in(:rules, usual_rules_text.replace("840", "1.170").replace("920", "1250"))
     .starts_with("line 1: minimum diameter: expected millimeters")
 }
 
@@ -147,16 +144,16 @@ test "a diameter range is read if it includes the minimum and the replacement, w
   if range.low <= 840 and range.high >= 920 {
     expect parse(text) == Rules { ..usual_rules(), diameter_range: range }
   } else if range.low <= 840 and range.high >= 840 {
-    expect mistake_in(text) == "the diameter range doesn't include the replacement diameter"
+    expect mistake_in(:rules, text) == "the diameter range doesn't include the replacement diameter"
   } else {
-    expect mistake_in(text) == "the diameter range doesn't include the minimum diameter"
+    expect mistake_in(:rules, text) == "the diameter range doesn't include the minimum diameter"
   }
 }
 
 test "the minimum and the replacement may be on either end of the range, but not outside it" {
   expect mistake_in_added("diameter range 840 to 920") == "no mistake"
   short = "diameter range " + each("840 to 919.99", "840 to 900", "800 to 840", "840 to 840")
-  expect mistake_in("{usual_rules_text.replace("920", "840")}\n{short}") == "no mistake"
+  expect mistake_in(:rules, "{usual_rules_text.replace("920", "840")}\n{short}") == "no mistake"
   expect mistake_in_added(short) == "the diameter range doesn't include the replacement diameter"
   expect mistake_in_added("diameter range " + each("840.01 to 925", "800 to 839.99", "925 to 800"))
     == "the diameter range doesn't include the minimum diameter"

@@ -1,13 +1,13 @@
 // What holds of both the measurements and the stock.
-import ./fixtures { comment_message, ditto_message }
+import ./fixtures { InputFile, comment_message, ditto_message, mistake_in }
 import ./spares_file
 import ./stock { SpareWheel }
 import ./wheels_file
 
 // `names` are the columns that name an axle, and `prefix` is what comes before an axle's number.
-table File     | names: Str   | prefix: Str {
-  measurements | "bogie,axle" | "A,"
-  spares       | "wheelset"   | "W"
+table File     | input: InputFile | names: Str   | prefix: Str {
+  measurements | :wheels          | "bogie,axle" | "A,"
+  spares       | :spares          | "wheelset"   | "W"
 }
 
 fn File.header(self) -> Text { "{@names},side,diameter,wear" }
@@ -25,11 +25,6 @@ fn File.figures(self, text: Str) -> List<SpareWheel> {
     })
     :spares => spares_file.parse(text).flat_map(spare => [spare.left, spare.right])
   }
-}
-
-fn File.mistake_in(self, text: Str) -> Text {
-  _ = @figures(text) catch mistake { return "{mistake}" }
-  "no mistake"
 }
 
 // One axle, with the same cells added to both its rows.
@@ -68,7 +63,7 @@ test "skims are read or refused under any heading that has the word in it" (
   if "{before.written}{after.written}".is_blank() {
     expect file.figures(alone).map(wheel => wheel.skim) == [1.5, 1.5]
   } else {
-    expect file.mistake_in(alone)
+    expect mistake_in(file.input, alone)
       == "line 1: the heading \"{heading.trim()}\" isn't read: use \"skim\" for the column of skims"
 
     // Beside the real column, it's just an extra one.
@@ -147,8 +142,10 @@ fn with_five_notes(line: Str, place: Int, marks: Int) -> Text {
 
 test "ditto marks with no comma between them can't make rows part of the header" {
   file = each(File.all)
-  expect file.mistake_in("note,{file.header()},\"\n\",{file.row(0)},\"\n\",{file.row(1)},ok\n")
-    == "line 1: a heading is only a line break, so ditto marks (\") may have joined rows together"
+  expect mistake_in(
+    file.input,
+    "note,{file.header()},\"\n\",{file.row(0)},\"\n\",{file.row(1)},ok\n",
+  ) == "line 1: a heading is only a line break, so ditto marks (\") may have joined rows together"
 
   // As the last heading, it has no row after it to hide.
   expect file.figures(file.with_columns("\"\n\"", "ok")).size == 2
@@ -159,7 +156,7 @@ test "a note may be only a line break, unless its row could be two rows" {
   commas = ",".repeat(file.header().count(",") + 1)
   expect file.figures(file.with_columns("a,b", "\"\n\",\"{commas}\"")).size == 2
   expect file.figures(file.with_columns("a,b", "\"{commas},\",\"\n\"")).size == 2
-  expect file.mistake_in(file.with_columns("a,b", "\"\n\",\"{commas},\""))
+  expect mistake_in(file.input, file.with_columns("a,b", "\"\n\",\"{commas},\""))
     == "line 2: a cell is only a line break, so ditto marks (\") may have joined rows together"
 }
 
@@ -181,24 +178,25 @@ test "a cell or a heading may hold a line break or a comma, but not both" {
   expect file.figures(file.with_columns(one, one)) == file.figures(file.with_columns("note", "ok"))
 
   both = each("\"slid,{line_break}twice\"", "\"{line_break},\"")
-  expect file.mistake_in(file.with_columns(both, "ok")) == "line 1: {ditto_message}"
-  expect file.mistake_in(file.with_columns("note", both)) == "line 2: {ditto_message}"
+  expect mistake_in(file.input, file.with_columns(both, "ok")) == "line 1: {ditto_message}"
+  expect mistake_in(file.input, file.with_columns("note", both)) == "line 2: {ditto_message}"
 }
 
 test "such a cell is reported where its row starts, and only broken CSV in that row comes first" {
   file = each(File.all)
   both = "\"a,\nb\""
   for header in [both, "{file.header()},wear,{both}", "{file.header()},skims,{both}"] {
-    expect file.mistake_in("\n{header}\n") == "line 2: {ditto_message}"
+    expect mistake_in(file.input, "\n{header}\n") == "line 2: {ditto_message}"
   }
 
   axle = file.with_columns("note", "\"two\nlines\"")
   for row in [both, "\"two\nlines\",{both}", "{file.row(0)},{both}", "{file.row(2)}x,{both}"] {
-    expect file.mistake_in("{axle}{row}\n") == "line 6: {ditto_message}"
+    expect mistake_in(file.input, "{axle}{row}\n") == "line 6: {ditto_message}"
   }
 
-  expect file.mistake_in("{axle}{both},5\"\n") == "line 7: an unquoted cell contains a quote"
-  expect file.mistake_in("{axle}{file.row(2)}x,ok\n{both}\n").starts_with("line 6: wear: expected")
+  expect mistake_in(file.input, "{axle}{both},5\"\n") == "line 7: an unquoted cell contains a quote"
+  expect mistake_in(file.input, "{axle}{file.row(2)}x,ok\n{both}\n")
+    .starts_with("line 6: wear: expected")
 }
 
 table Indent | written: Str {
@@ -226,13 +224,12 @@ test "a comment in the stock is refused, wherever it is and whatever it says" (
   ] {
     var lines = [stock_file.header()] + List.filled_by(4, i => stock_file.row(i))
     lines.insert(at, comment)
-    expect stock_file.mistake_in(lines.join("\n")) == "line {at + 1}: {comment_message}"
+    expect mistake_in(:spares, lines.join("\n")) == "line {at + 1}: {comment_message}"
   }
 }
 
 test "ditto marks come before a comment in the same row" {
-  expect File.spares.mistake_in("{File.spares.header()}\n#W1,\"\nW2,\"")
-    == "line 2: {ditto_message}"
+  expect mistake_in(:spares, "{File.spares.header()}\n#W1,\"\nW2,\"") == "line 2: {ditto_message}"
 }
 
 test "a # anywhere else is still part of a heading, a name or a note" {

@@ -1,9 +1,6 @@
-const header = "wheelset,side,diameter,wear\n"
+import ./fixtures { mistake_in }
 
-fn mistake_in(text: Str, range: DiameterRange? = none) -> Text {
-  _ = parse(text, range) catch mistake { return "{mistake}" }
-  "no mistake"
-}
+const header = "wheelset,side,diameter,wear\n"
 
 fn unworn(count: Int) -> Text {
   header + List.filled_by(count, i => "W{i},l,900,0\nW{i},r,900,0\n").join("")
@@ -49,42 +46,45 @@ test "other columns are ignored, even those that the measurements have" {
 }
 
 test "a wheel that's repeated or missing is refused" {
-  expect mistake_in(unworn(2) + "w1,R,890,0") == "line 6: spare W1 right is already on line 5"
-  expect mistake_in(unworn(1) + "1,l,900,0\n01,r,900,0")
+  expect mistake_in(:spares, unworn(2) + "w1,R,890,0")
+    == "line 6: spare W1 right is already on line 5"
+  expect mistake_in(:spares, unworn(1) + "1,l,900,0\n01,r,900,0")
     == "line 4: this wheel's partner, spare 1 right, is missing"
-  expect mistake_in(header + "W1,r,900,0")
+  expect mistake_in(:spares, header + "W1,r,900,0")
     == "line 2: this wheel's partner, spare W1 left, is missing"
 }
 
 test "a bad header, row or cell is refused, with its line" {
-  expect mistake_in("") == "line 1: the header has no \"wheelset\" column"
-  expect mistake_in("\nwheelset,side,diameter\n") == "line 2: the header has no \"wear\" column"
-  expect mistake_in("Side,{header}") == "line 1: two columns have the same name"
-  expect mistake_in(header + "W1,l,900")
+  expect mistake_in(:spares, "") == "line 1: the header has no \"wheelset\" column"
+  expect mistake_in(:spares, "\nwheelset,side,diameter\n")
+    == "line 2: the header has no \"wear\" column"
+  expect mistake_in(:spares, "Side,{header}") == "line 1: two columns have the same name"
+  expect mistake_in(:spares, header + "W1,l,900")
     == "line 2: a row has a different number of cells than the header"
-  expect mistake_in(header + ",,,\nW1,l,900,0") == "line 2: the wheelset is blank"
-  expect mistake_in(header + "W1,top,900,0").starts_with("line 2: side: expected")
-  expect mistake_in(header + "W1,l,900.000,0").starts_with("line 2: diameter: expected")
-  expect mistake_in(header + "W1,l,900,").starts_with("line 2: wear: expected")
+  expect mistake_in(:spares, header + ",,,\nW1,l,900,0") == "line 2: the wheelset is blank"
+  expect mistake_in(:spares, header + "W1,top,900,0").starts_with("line 2: side: expected")
+  expect mistake_in(:spares, header + "W1,l,900.000,0").starts_with("line 2: diameter: expected")
+  expect mistake_in(:spares, header + "W1,l,900,").starts_with("line 2: wear: expected")
 }
 
 test "a spare's skim is read as a measured wheel's is" {
   heading = each("skim", " SKIM ", "skim\u{200b}")
   spare = parse("{heading},{header} ,W1,l,900,0\n1.5,W1,r,900,0")[0]
   expect (spare.left.skim, spare.right.skim) == (0, 1.5)
-  expect mistake_in("{heading},{header}-1,W1,l,900,0").starts_with("line 2: skim: expected")
-  expect mistake_in("skim,{heading},{header}") == "line 1: two columns have the same name"
+  expect mistake_in(:spares, "{heading},{header}-1,W1,l,900,0")
+    .starts_with("line 2: skim: expected")
+  expect mistake_in(:spares, "skim,{heading},{header}") == "line 1: two columns have the same name"
 }
 
 test "a spare's diameter has to be in the range, and may be on either end" {
   range = DiameterRange { low: 800, high: 925 }
-  expect mistake_in(header + "W1,l,800,0\nW1,r,925,0", range) == "no mistake"
+  expect mistake_in(:spares, header + "W1,l,800,0\nW1,r,925,0", range) == "no mistake"
   diameter = each("799.99", "925.01")
-  expect mistake_in(header + "W1,l,900,0\nW1,r,{diameter},0", range)
+  expect mistake_in(:spares, header + "W1,l,900,0\nW1,r,{diameter},0", range)
     == "line 3: the diameter {diameter} is outside the range 800.00 to 925.00"
 }
 
 test "there may be 200 spares, and no more" {
   expect parse(unworn(200)).size == 200
-  expect mistake_in(unworn(201)) == "line 402: too many spares: there may be at most 200"
+  expect mistake_in(:spares, unworn(201)) == "line 402: too many spares: there may be at most 200"
 }

@@ -1,13 +1,8 @@
 import unicode
-import ./fixtures { all_chars, csv_of, vehicle }
+import ./fixtures { all_chars, csv_of, mistake_in, vehicle }
 import ./length { Length }
 
 const header = "bogie,axle,side,diameter,wear\n"
-
-fn mistake_in(text: Str) -> Text {
-  _ = parse(text) catch mistake { return "{mistake}" }
-  "no mistake"
-}
 
 test "any vehicle reads back as it was written" (axles: List<[(Length, Length); 2]>) {
   var measurements: List<(Length, Length)> = [(900, 1), (899.5, 0)]
@@ -70,7 +65,7 @@ test "no character that leaves no trace on screen splits a bogie, or counts as a
     other = "\"{char}A{char}\""
     wheels = parse(header + "A,1,l,860,0\nA,1,r,860,0\n{other},2,l,850,0\n{other},2,r,850,0")
     expect wheels.map(wheel => wheel.position.bogie) == ["A", "A", "A", "A"]
-    expect mistake_in(header + "\"{char}\",1,l,860,0") == "line 2: the bogie is blank"
+    expect mistake_in(:wheels, header + "\"{char}\",1,l,860,0") == "line 2: the bogie is blank"
   }
 }
 
@@ -81,19 +76,21 @@ test "a difference that can be seen makes another bogie" {
 }
 
 test "a wheel that's repeated or missing is refused" {
-  expect mistake_in(header + "A,1,left,900,0\nA,1,right,900,0\na,1,L,890,0")
+  expect mistake_in(:wheels, header + "A,1,left,900,0\nA,1,right,900,0\na,1,L,890,0")
     == "line 4: bogie A axle 1 left is already on line 2"
-  expect mistake_in(header + "A,1,left,900,0\nB,1,right,900,0")
+  expect mistake_in(:wheels, header + "A,1,left,900,0\nB,1,right,900,0")
     == "line 2: this wheel's partner, bogie A axle 1 right, is missing"
-  expect mistake_in(header) == "there are no wheels"
+  expect mistake_in(:wheels, header) == "there are no wheels"
 }
 
 // The vehicles' wheels have the same places, so the second's could be taken for repeats.
 test "a second vehicle is refused, however its column's heading is typed" {
   heading = each("vehicle", " VEHICLE\u{a0}", "vehicle\u{200b}", "Ve\u{ad}hicle")
-  expect mistake_in("{heading},{header}7,A,1,l,900,0\n,A,1,r,900,0\n8,A,1,l,850,0\n8,A,1,r,850,0")
-    == "line 4: vehicle 8 can't share a file with vehicle 7"
-  expect mistake_in("vehicle,{heading},{header}7,7,A,1,l,900,0\n7,7,A,1,r,900,0")
+  expect mistake_in(
+    :wheels,
+    "{heading},{header}7,A,1,l,900,0\n,A,1,r,900,0\n8,A,1,l,850,0\n8,A,1,r,850,0",
+  ) == "line 4: vehicle 8 can't share a file with vehicle 7"
+  expect mistake_in(:wheels, "vehicle,{heading},{header}7,7,A,1,l,900,0\n7,7,A,1,r,900,0")
     == "line 1: two columns have the same name"
 }
 
@@ -114,19 +111,19 @@ test "blank rows of any length are skipped after the last wheel, and refused bef
   wheels = vehicle([(900, 1), (899.5, 0), (898, 0), (897, 2)])
   blanks = ([first] + others).map(cells => blank_row(cells)).join("")
   expect parse(csv_of(wheels) + blanks) == wheels
-  expect mistake_in(header + blanks) == "there are no wheels"
+  expect mistake_in(:wheels, header + blanks) == "there are no wheels"
   for line in 2..=5 {
     var lines = csv_of(wheels).lines().map(text => "{text}\n")
     lines.insert(line - 1, blanks)
-    expect mistake_in(lines.join("") + blanks).starts_with("line {line}: ")
+    expect mistake_in(:wheels, lines.join("") + blanks).starts_with("line {line}: ")
   }
 }
 
 test "a last row with anything in it isn't skipped, and nor is a blank row before it" {
   axle = "vehicle,note,{header}7,,A,1,l,900,0\n7,,A,1,r,900,0\n"
   last = each("7,,,,,,", ",spare,,,,,", ",,,,,,0", "total", ",,\"")
-  expect mistake_in(axle + last).starts_with("line 4: ")
-  expect mistake_in(axle + ",,,,,,\n" + last) == "line 4: the bogie is blank"
+  expect mistake_in(:wheels, axle + last).starts_with("line 4: ")
+  expect mistake_in(:wheels, axle + ",,,,,,\n" + last) == "line 4: the bogie is blank"
 }
 
 test "a last line of spaces is skipped too" {
@@ -137,7 +134,7 @@ test "a skim is read however its heading is typed, and the heading can't be repe
   heading = each("skim", " SKIM\u{a0}", "skim\u{200b}", "Sk\u{ad}im")
   wheels = parse("{heading},vehicle,{header} 1.5 ,7,A,1,l,900,0\n0.01,7,A,1,r,900,0\n,,,,,,")
   expect wheels.map(wheel => wheel.skim) == [1.5, 0.01]
-  expect mistake_in("skim,{heading},{header},,A,1,l,900,0\n,,A,1,r,900,0")
+  expect mistake_in(:wheels, "skim,{heading},{header},,A,1,l,900,0\n,,A,1,r,900,0")
     == "line 1: two columns have the same name"
 }
 
@@ -149,27 +146,28 @@ test "a blank skim is 0" {
 
 test "any other skim has to be a size" {
   skim = each("yes", "-", "-1", "1.500", "1e1", "1.5mm", "\"1,5\"")
-  expect mistake_in("skim,{header},A,1,l,900,0\n{skim},A,1,r,900,0")
+  expect mistake_in(:wheels, "skim,{header},A,1,l,900,0\n{skim},A,1,r,900,0")
     .starts_with("line 3: skim: expected millimeters")
 }
 
 test "a bad cell is named" {
-  expect mistake_in(header + " ,1,left,900,0") == "line 2: the bogie is blank"
-  expect mistake_in(header + "\u{200b},1,left,900,0") == "line 2: the bogie is blank"
-  expect mistake_in(header + "A,,left,900,0") == "line 2: the axle is blank"
-  expect mistake_in(header + "A,1,top,900,0")
+  expect mistake_in(:wheels, header + " ,1,left,900,0") == "line 2: the bogie is blank"
+  expect mistake_in(:wheels, header + "\u{200b},1,left,900,0") == "line 2: the bogie is blank"
+  expect mistake_in(:wheels, header + "A,,left,900,0") == "line 2: the axle is blank"
+  expect mistake_in(:wheels, header + "A,1,top,900,0")
     == "line 2: side: expected left or right, but found \"top\""
-  expect mistake_in(header + "A,1,,900,0") == "line 2: side: expected left or right, but found \"\""
-  expect mistake_in(header + "A,1,left,-900,0").starts_with("line 2: diameter: expected")
-  expect mistake_in(header + "A,1,left,900,").starts_with("line 2: wear: expected")
+  expect mistake_in(:wheels, header + "A,1,,900,0")
+    == "line 2: side: expected left or right, but found \"\""
+  expect mistake_in(:wheels, header + "A,1,left,-900,0").starts_with("line 2: diameter: expected")
+  expect mistake_in(:wheels, header + "A,1,left,900,").starts_with("line 2: wear: expected")
 }
 
 test "a bad header or row is refused" {
-  expect mistake_in("") == "the header has no \"bogie\" column"
-  expect mistake_in("bogie,axle,side,diameter\n") == "the header has no \"wear\" column"
-  expect mistake_in("bogie,axle,side,diameter,wear,Wear\n")
+  expect mistake_in(:wheels, "") == "the header has no \"bogie\" column"
+  expect mistake_in(:wheels, "bogie,axle,side,diameter\n") == "the header has no \"wear\" column"
+  expect mistake_in(:wheels, "bogie,axle,side,diameter,wear,Wear\n")
     == "line 1: two columns have the same name"
-  expect mistake_in(header + each("A,1,left,900,5,2", "A,1,left,900"))
+  expect mistake_in(:wheels, header + each("A,1,left,900,5,2", "A,1,left,900"))
     == "line 2: a row has a different number of cells than the header"
 }
 
@@ -179,10 +177,10 @@ test "broken CSV after a whole axle isn't taken for the end of the file" {
     ("A,2,l,850\",0\nA,2,r,850,0", "an unquoted cell contains a quote"),
     ("A,2,l,850,0\rA,2,r,850,0", "a CR isn't followed by an LF"),
   )
-  expect mistake_in(header + "A,1,l,900,0\nA,1,r,900,0\n" + rest) == "line 4: {message}"
+  expect mistake_in(:wheels, header + "A,1,l,900,0\nA,1,r,900,0\n" + rest) == "line 4: {message}"
 }
 
 test "line numbers count blank lines, and line breaks inside a cell" {
   text = "note,{header}\"small\nflat\",A,1,l,900,0\n\n,A,1,r,900,0\n,A,1,r,900,0"
-  expect mistake_in(text) == "line 6: bogie A axle 1 right is already on line 5"
+  expect mistake_in(:wheels, text) == "line 6: bogie A axle 1 right is already on line 5"
 }
