@@ -2,7 +2,7 @@
 import ./length { Length }
 import ./matching { Limits }
 import ./wear
-import ./wheel { Wheel, axle_counts }
+import ./wheel { Figures, Wheel, axle_counts }
 
 // Each bogie's count of axles, in any order.
 pub type Layout = List<Int> where it.size > 0 and it.all(axles => axles >= 1)
@@ -43,13 +43,13 @@ pub fn Rules.flange_loss(self, flange_wear: Length) -> Length {
 }
 
 // What a wheel loses before it's matched. One cut both restores its flange and clears its tread.
-pub fn Rules.own_cut(self, flange_wear: Length, skim: Length) -> Length {
-  max(@flange_loss(flange_wear), skim)
+pub fn Rules.own_cut(self, figures: Figures) -> Length {
+  max(@flange_loss(figures.wear), figures.skim)
 }
 
 // Returns a wheel's diameter after its own cut, or none if that would condemn it.
-pub fn Rules.restored(self, diameter: Length, flange_wear: Length, skim: Length) -> Length? {
-  remaining = diameter - @own_cut(flange_wear, skim)
+pub fn Rules.restored(self, figures: Figures) -> Length? {
+  remaining = figures.diameter - @own_cut(figures)
   if remaining < @minimum { none } else { remaining }
 }
 
@@ -82,15 +82,16 @@ pub spec fn fits_layout(rules: Rules, wheels: [Wheel]) -> Bool {
 // Clearing this wheel's tread or restoring its flange would leave it below the minimum. Wear beyond
 // the table is taken to cost no less than any row.
 pub spec fn is_scrap(rules: Rules, wheel: Wheel) -> Bool {
-  if wheel.diameter - wheel.skim < rules.minimum { return true }
-  match wear.diameter_lost(rules.wear_table, wheel.wear) {
-    some(loss) => wheel.diameter - loss < rules.minimum
-    none => wheel.diameter < rules.minimum
-      or any row in rules.wear_table { wheel.diameter - row.loss < rules.minimum }
+  figures = wheel.figures
+  if figures.diameter - figures.skim < rules.minimum { return true }
+  match wear.diameter_lost(rules.wear_table, figures.wear) {
+    some(loss) => figures.diameter - loss < rules.minimum
+    none => figures.diameter < rules.minimum
+      or any row in rules.wear_table { figures.diameter - row.loss < rules.minimum }
   }
 }
 
 pub spec fn fits_range(range: DiameterRange?, wheels: [Wheel]) -> Bool {
   ends = range else return true
-  every wheel in wheels { ends.low <= wheel.diameter <= ends.high }
+  every wheel in wheels { ends.low <= wheel.figures.diameter <= ends.high }
 }

@@ -4,9 +4,9 @@ import ./length { Length }
 import ./matching { Limits }
 import ./rules_file
 import ./spares_file
-import ./stock { Spare, SpareWheel }
+import ./stock { Spare }
 import ./wear { Row }
-import ./wheel { Position, Wheel }
+import ./wheel { Figures, Position, Wheel }
 import ./wheels_file
 
 pub const largest_size: Length = 92_233_720_368_547_758.07
@@ -33,7 +33,7 @@ pub fn position_at(index: Int) -> Position {
 pub fn vehicle(measurements: [(Length, Length)]) -> List<Wheel> {
   List.filled_by(measurements.size, i => {
     (diameter, wear) = measurements[i]
-    Wheel { position: position_at(i), diameter, wear }
+    Wheel { position: position_at(i), figures: Figures { diameter, wear } }
   })
 }
 
@@ -41,13 +41,13 @@ pub fn vehicle(measurements: [(Length, Length)]) -> List<Wheel> {
 pub fn skimmed_vehicle(measurements: [(Length, Length, Length)]) -> List<Wheel> {
   List.filled_by(measurements.size, i => {
     (diameter, wear, skim) = measurements[i]
-    Wheel { position: position_at(i), diameter, wear, skim }
+    Wheel { position: position_at(i), figures: Figures { diameter, wear, skim } }
   })
 }
 
 // Takes each spare's left wheel and then its right, and names them W1, W2 and so on.
 pub fn stock_of(measurements: [(Length, Length)]) -> List<Spare> {
-  wheels = measurements.map(((diameter, wear)) => SpareWheel { diameter, wear })
+  wheels = measurements.map(((diameter, wear)) => Figures { diameter, wear })
   List.filled_by(wheels.size / 2, i => Spare {
     name: "W{i + 1}",
     left: wheels[2 * i],
@@ -88,8 +88,8 @@ pub const comment_message = "the stock can't have a comment, so remove this row 
 pub fn csv_of(wheels: [Wheel]) -> Text {
   var text = "bogie,axle,side,diameter,wear\n"
   for wheel in wheels {
-    at = wheel.position
-    text.add("{at.bogie},{at.axle},{at.side.name},{wheel.diameter},{wheel.wear}\n")
+    (at, figures) = (wheel.position, wheel.figures)
+    text.add("{at.bogie},{at.axle},{at.side.name},{figures.diameter},{figures.wear}\n")
   }
 
   text

@@ -1,12 +1,12 @@
 // Decides which wheels leave, and how much to cut from those that end up on the vehicle.
 import ./depot { Rules, is_scrap }
 import ./length { Length, Millimeters }
-import ./likeness { are_like_spare_wheels, are_like_stocks, are_like_vehicles, are_like_wheels }
+import ./likeness { are_like_figures, are_like_stocks, are_like_vehicles, are_like_wheels }
 import ./matching { Cause, Match, Slot, Scope, holds_both, is_allowed, is_at_limit, wins_tie }
 import ./selection { Choice, max_axles }
-import ./stock { Spare, SpareWheel, Stock }
+import ./stock { Spare, Stock }
 import ./wear
-import ./wheel { Wheel, are_partners, has_whole_axles }
+import ./wheel { Figures, Wheel, are_partners, has_whole_axles }
 import ./wheelsets { can_be_fitted, is_allowed_choice, is_cheapest, restored_size }
 
 part proofs/planner
@@ -19,7 +19,7 @@ pub type Action =
   | remove(replacement_cut: Length)
 
 // One wheel of the spare that has this index in the stock.
-pub data FittedSpare { index: Size, name: Text, wheel: SpareWheel, flange_loss: Length }
+pub data FittedSpare { index: Size, name: Text, wheel: Figures, flange_loss: Length }
 
 // The plan for one wheel. If it leaves, `final_diameter` and `cause` are its replacement's.
 pub data Entry {
@@ -40,7 +40,7 @@ pub fn Entry.cut(self) -> Length {
 
 // The part of that cut which neither the wheel's own flange nor its tread needs.
 pub fn Entry.matching_cut(self) -> Length {
-  if @action is :keep(cut) { return cut - max(@flange_loss, @wheel.skim) }
+  if @action is :keep(cut) { return cut - max(@flange_loss, @wheel.figures.skim) }
   spare = @spare else return @cut()
   @cut() - max(spare.flange_loss, spare.wheel.skim)
 }
@@ -57,14 +57,14 @@ pub data WearBeyondTable { wheel: Wheel }
 
 pub WearBeyondTable is Shown {
   fn text(self) -> Text {
-    "{@wheel.position} has {@wheel.wear} mm of flange wear, which is beyond the wear table"
+    "{@wheel.position} has {@wheel.figures.wear} mm of flange wear, which is beyond the wear table"
   }
 }
 
 fn is_condemned(rules: Rules, wheel: Wheel) -> Bool {
   claim result == is_scrap(rules, wheel)
 
-  rules.restored(wheel.diameter, wheel.wear, wheel.skim) is none
+  rules.restored(wheel.figures) is none
 }
 
 fn has_condemned_partner(rules: Rules, wheels: [Wheel], wheel: Wheel) -> Bool {
@@ -80,7 +80,7 @@ fn check_wear(rules: Rules, wheels: [Wheel], changes_wheelsets: Bool) {
   }
 
   for wheel in wheels {
-    if rules.covers(wheel.wear) or is_condemned(rules, wheel) { continue }
+    if rules.covers(wheel.figures.wear) or is_condemned(rules, wheel) { continue }
     if changes_wheelsets and has_condemned_partner(rules, wheels, wheel) { continue }
     fail WearBeyondTable { wheel }
   }
@@ -120,9 +120,9 @@ fn slot_for(rules: Rules, spares: [Spare], wheel: Wheel, choice: Choice) -> Slot
     and result.ceiling >= rules.minimum
 
   ceiling = if fitted_spare(rules, spares, wheel, choice) is some(spare) {
-    spare.wheel.diameter - rules.own_cut(spare.wheel.wear, spare.wheel.skim)
+    spare.wheel.diameter - rules.own_cut(spare.wheel)
   } else if choice is :keep {
-    wheel.diameter - rules.own_cut(wheel.wear, wheel.skim)
+    wheel.figures.diameter - rules.own_cut(wheel.figures)
   } else {
     rules.replacement
   }
@@ -148,7 +148,7 @@ fn entry_for(rules: Rules, spares: [Spare], wheel: Wheel, choice: Choice, matche
 
   spare = fitted_spare(rules, spares, wheel, choice)
   action: Action = if choice is :keep {
-    :keep(wheel.diameter - matched.diameter)
+    :keep(wheel.figures.diameter - matched.diameter)
   } else {
     cut: Length = (spare?.wheel.diameter else rules.replacement) - matched.diameter
     if is_condemned(rules, wheel) { :condemn(cut) } else { :remove(cut) }
@@ -156,7 +156,7 @@ fn entry_for(rules: Rules, spares: [Spare], wheel: Wheel, choice: Choice, matche
 
   Entry {
     wheel,
-    flange_loss: rules.flange_loss(wheel.wear),
+    flange_loss: rules.flange_loss(wheel.figures.wear),
     action,
     spare,
     final_diameter: matched.diameter,
@@ -281,19 +281,23 @@ pub fn plan(rules: Rules, wheels: [Wheel], stock: Stock? = none) -> List<Entry> 
 
 // No row covers this wheel's wear, and neither its skim nor any row shows that it's scrap.
 spec fn is_undecided(rules: Rules, wheel: Wheel) -> Bool {
-  wheel.wear > 0
-    and wheel.diameter - wheel.skim >= rules.minimum
+  wheel.figures.wear > 0
+    and wheel.figures.diameter - wheel.figures.skim >= rules.minimum
     and every row in rules.wear_table {
-      row.up_to < wheel.wear and wheel.diameter - row.loss >= rules.minimum
+      row.up_to < wheel.figures.wear and wheel.figures.diameter - row.loss >= rules.minimum
     }
 }
 
 // The loss is the table's for this wear. If the table stops short of that, the wheel is scrap,
 // since it's too small already, or its skim or a row for less wear would make it so.
 pub spec fn is_loss_from_table(rules: Rules, wheel: Wheel, loss: Length) -> Bool {
-  if wear.diameter_lost(rules.wear_table, wheel.wear) is some(listed) { return loss == listed }
-  wheel.diameter - max(loss, wheel.skim) < rules.minimum
-    and (loss == 0 or any row in rules.wear_table { row.up_to < wheel.wear and row.loss == loss })
+  if wear.diameter_lost(rules.wear_table, wheel.figures.wear) is some(listed) {
+    return loss == listed
+  }
+
+  wheel.figures.diameter - max(loss, wheel.figures.skim) < rules.minimum
+    and (loss == 0
+      or any row in rules.wear_table { row.up_to < wheel.figures.wear and row.loss == loss })
 }
 
 // A wheel that's removed needs no cut, so the table needn't cover it. It has to cover a spare.
@@ -314,16 +318,19 @@ pub spec fn has_scrap_partner(rules: Rules, wheels: [Wheel], wheel: Wheel) -> Bo
 
 spec fn is_fit_to_run(rules: Rules, wheels: [Wheel]) -> Bool {
   every a in wheels {
-    a.wear == 0 and a.skim == 0 and a.diameter >= rules.minimum and every b in wheels {
-      is_allowed(rules.limits, a.position, b.position, a.diameter - b.diameter)
-    }
+    a.figures.wear == 0
+      and a.figures.skim == 0
+      and a.figures.diameter >= rules.minimum
+      and every b in wheels {
+        is_allowed(rules.limits, a.position, b.position, a.figures.diameter - b.figures.diameter)
+      }
   }
 }
 
 // The largest that the wheel in this place can end up, whether it's the old one or a replacement.
 spec fn largest_possible(rules: Rules, entry: Entry) -> Millimeters {
   match entry.action {
-    :keep(_) => entry.wheel.diameter - max(entry.flange_loss, entry.wheel.skim)
+    :keep(_) => entry.wheel.figures.diameter - max(entry.flange_loss, entry.wheel.figures.skim)
     :condemn(_) | :remove(_) => match entry.spare {
       some(spare) => spare.wheel.diameter - max(spare.flange_loss, spare.wheel.skim)
       none => rules.replacement
@@ -335,8 +342,8 @@ pub spec fn cut_adds_up(rules: Rules, entry: Entry) -> Bool {
   match entry.action {
     :keep(cut) => entry.spare is none
       and cut >= entry.flange_loss
-      and cut >= entry.wheel.skim
-      and entry.final_diameter == entry.wheel.diameter - cut
+      and cut >= entry.wheel.figures.skim
+      and entry.final_diameter == entry.wheel.figures.diameter - cut
     :condemn(cut) | :remove(cut) => match entry.spare {
       some(spare) => cut >= spare.flange_loss
         and cut >= spare.wheel.skim

@@ -43,7 +43,9 @@ test "a small replacement holds its neighbors down" {
 
 test "wear beyond the table gives no plan, if the wheel might be worth keeping" {
   wheels = vehicle([(900, 0), (900, 6.01)])
-  expect plan(usual_rules(), wheels) fails WearBeyondTable { wheel: Wheel { wear: 6.01, .. } }
+  expect plan(usual_rules(), wheels) fails WearBeyondTable {
+    wheel: Wheel { figures: Figures { wear: 6.01, .. }, .. },
+  }
 }
 
 test "wear beyond the table condemns a wheel only if the last row would" {

@@ -34,7 +34,12 @@ fn cut_reason(rules: Rules, entries: [Entry], entry: Entry, loss: Length, skim: 
   proved require loss
     == if entry.action is :keep(_) { entry.flange_loss } else { entry.spare?.flange_loss else 0 }
   proved require skim
-    == if entry.action is :keep(_) { entry.wheel.skim } else { entry.spare?.wheel.skim else 0 }
+    == if entry.action is :keep(_) {
+      entry.wheel.figures.skim
+    } else {
+      entry.spare?.wheel.skim else 0
+    }
+
   claim is_true_of_cut(rules, entries, entry, loss, skim, entry.cut(), result)
 
   cause = entry.cause else {
@@ -53,12 +58,12 @@ fn condemned_reason(rules: Rules, entry: Entry) -> Text {
   claim is_true_of_condemned(rules, entry, result)
 
   limit = "below the minimum diameter of {rules.minimum}"
-  if entry.wheel.diameter < rules.minimum { return "CONDEMNED: already {limit}" }
-  if entry.wheel.skim > entry.flange_loss {
-    return "CONDEMNED: its tread needs {entry.wheel.skim}, which would take it {limit}"
+  if entry.wheel.figures.diameter < rules.minimum { return "CONDEMNED: already {limit}" }
+  if entry.wheel.figures.skim > entry.flange_loss {
+    return "CONDEMNED: its tread needs {entry.wheel.figures.skim}, which would take it {limit}"
   }
 
-  needs = if wear.diameter_lost(rules.wear_table, entry.wheel.wear) is none {
+  needs = if wear.diameter_lost(rules.wear_table, entry.wheel.figures.wear) is none {
     "its wear is beyond the table, so its flange needs at least"
   } else {
     "its flange needs"
@@ -106,10 +111,16 @@ fn rows_for(rules: Rules, entries: [Entry], entry: Entry) -> List<List<Text>> {
 
   wheel = entry.wheel
   at = wheel.position
-  measured: List<Text> = [at.bogie, at.axle, at.side.name, "{wheel.diameter}", "{wheel.wear}"]
+  measured: List<Text> = [
+    at.bogie,
+    at.axle,
+    at.side.name,
+    "{wheel.figures.diameter}",
+    "{wheel.figures.wear}",
+  ]
   match entry.action {
     :keep(cut) => {
-      reason = cut_reason(rules, entries, entry, entry.flange_loss, wheel.skim)
+      reason = cut_reason(rules, entries, entry, entry.flange_loss, wheel.figures.skim)
       [measured + ["{cut}", "{entry.final_diameter}", reason]]
     }
     :condemn(cut) => [
@@ -239,12 +250,20 @@ spec fn tells_truth(rules: Rules, entries: [Entry], entry: Entry, rows: [List<Te
   rows.size == (if entry.action is :keep(_) { 1 } else { 2 })
     and every row in rows { row.size == 8 and row[0] == at.bogie and row[1] == at.axle }
     and rows[0][2] == at.side.name
-    and rows[0][3] == "{wheel.diameter}"
-    and rows[0][4] == "{wheel.wear}"
+    and rows[0][3] == "{wheel.figures.diameter}"
+    and rows[0][4] == "{wheel.figures.wear}"
     and match entry.action {
       :keep(cut) => rows[0][5] == "{cut}"
         and rows[0][6] == "{entry.final_diameter}"
-        and is_true_of_cut(rules, entries, entry, entry.flange_loss, wheel.skim, cut, rows[0][7])
+        and is_true_of_cut(
+          rules,
+          entries,
+          entry,
+          entry.flange_loss,
+          wheel.figures.skim,
+          cut,
+          rows[0][7],
+        )
       :condemn(cut) => rows[0][5] == "-"
         and rows[0][6] == "-"
         and is_true_of_condemned(rules, entry, rows[0][7])
@@ -308,12 +327,12 @@ spec fn is_true_of_removed(entries: [Entry], entry: Entry, reason: Str) -> Bool 
 }
 
 spec fn is_true_of_condemned(rules: Rules, entry: Entry, reason: Str) -> Bool {
-  (diameter, loss, minimum) = (entry.wheel.diameter, entry.flange_loss, rules.minimum)
+  (diameter, loss, minimum) = (entry.wheel.figures.diameter, entry.flange_loss, rules.minimum)
   if diameter < minimum {
     return reason == "CONDEMNED: already below the minimum diameter of {minimum}"
   }
 
-  skim = entry.wheel.skim
+  skim = entry.wheel.figures.skim
   if skim > loss {
     return diameter - skim < minimum
       and reason
@@ -322,11 +341,13 @@ spec fn is_true_of_condemned(rules: Rules, entry: Entry, reason: Str) -> Bool {
   }
 
   ending = "{loss}, which would take it below the minimum diameter of {minimum}"
-  diameter - loss < minimum and match wear.diameter_lost(rules.wear_table, entry.wheel.wear) {
-    some(listed) => loss == listed and reason == "CONDEMNED: its flange needs {ending}"
-    none => any row in rules.wear_table { row.loss == loss }
-      and reason == "CONDEMNED: its wear is beyond the table, so its flange needs at least {ending}"
-  }
+  diameter - loss < minimum
+    and match wear.diameter_lost(rules.wear_table, entry.wheel.figures.wear) {
+      some(listed) => loss == listed and reason == "CONDEMNED: its flange needs {ending}"
+      none => any row in rules.wear_table { row.loss == loss }
+        and reason
+          == "CONDEMNED: its wear is beyond the table, so its flange needs at least {ending}"
+    }
 }
 
 // The figure in the reason is the real difference between the two wheels' final diameters.

@@ -4,7 +4,7 @@ import unicode
 import ./depot { DiameterRange }
 import ./input { Mistake, is_line_break, read_length }
 import ./length { Length }
-import ./wheel { Side }
+import ./wheel { Figures, Side }
 
 pub type Column = vehicle | bogie | axle | wheelset | side | diameter | wear | skim
 
@@ -189,13 +189,15 @@ pub fn Sheet.side(self) -> Side {
   }
 }
 
-pub fn Sheet.length(self, column: Column) -> Length {
-  read_length(@cell(column), column.name, @line())
-}
+fn Sheet.length(self, column: Column) -> Length { read_length(@cell(column), column.name, @line()) }
 
-// A blank cell means 0, and so does having no such column.
-pub fn Sheet.skim(self) -> Length {
-  if @optional_cell(:skim) is none { 0 } else { @length(:skim) }
+// A blank skim means 0, and so does having no such column.
+pub fn Sheet.figures(self) -> Figures {
+  Figures {
+    diameter: @length(:diameter),
+    wear: @length(:wear),
+    skim: if @optional_cell(:skim) is none { 0 } else { @length(:skim) },
+  }
 }
 
 // A mistyped diameter would get a huge cut, force cuts on the rest, or condemn a good wheel.

@@ -1,7 +1,6 @@
 // What holds of both the measurements and the stock.
 import ./fixtures { InputFile, comment_message, ditto_message, mistake_in }
 import ./spares_file
-import ./stock { SpareWheel }
 import ./wheels_file
 
 // `names` are the columns that name an axle, and `prefix` is what comes before an axle's number.
@@ -18,11 +17,9 @@ fn File.row(self, index: Int) -> Text {
 }
 
 // Returns each wheel's figures.
-fn File.figures(self, text: Str) -> List<SpareWheel> {
+fn File.figures(self, text: Str) -> List<Figures> {
   match self {
-    :measurements => wheels_file.parse(text).map(wheel => {
-      SpareWheel { diameter: wheel.diameter, wear: wheel.wear, skim: wheel.skim }
-    })
+    :measurements => wheels_file.parse(text).map(wheel => wheel.figures)
     :spares => spares_file.parse(text).flat_map(spare => [spare.left, spare.right])
   }
 }
@@ -88,7 +85,7 @@ test "wherever there are ditto marks, every wheel has its own figures or the fil
   file = each(File.all)
   lines = [file.header()] + List.filled_by(4, i => file.row(i))
   diameters: List<Length> = [850, 851, 852, 853]
-  figures = diameters.map(diameter => SpareWheel { diameter, wear: 0 })
+  figures = diameters.map(diameter => Figures { diameter, wear: 0 })
   width = file.header().split(',').count()
   places = each([0, width - 2], [0, width], [width - 2, width - 2], [width - 2, width])
   for marks in 0..1024 {
@@ -116,7 +113,7 @@ test "wherever there are ditto marks, every wheel has its own figures or the fil
 test "however ditto marks pair up within rows, no axle is hidden" {
   file = each(File.all)
   place = each(0..=5)
-  var unmarked = List<SpareWheel>()
+  var unmarked = List<Figures>()
   for marks in 0..1024 {
     var text = with_five_notes(file.header(), place, marks: 0)
     for i in [0, 2, 1, 3] {

@@ -3,12 +3,12 @@ import csv
 import ./depot { DiameterRange }
 import ./input { Mistake }
 import ./sheet { Column, MissingColumn, Sheet, Spellings, check_diameter }
-import ./stock { Spare, SpareWheel, Stock, max_spares }
-import ./wheel { Side }
+import ./stock { Spare, Stock, max_spares }
+import ./wheel { Figures, Side }
 
 const columns: List<Column> = [:wheelset, :side, :diameter, :wear]
 
-data Row { wheel: SpareWheel, line: Int }
+data Row { wheel: Figures, line: Int }
 
 // What the rows so far have said of one wheelset.
 data Draft { first_line: Int, left: Row? = none, right: Row? = none }
@@ -25,7 +25,7 @@ fn Draft.add(edit self, name: Str, side: Side, row: Row) {
   place = row
 }
 
-fn Draft.wheel(self, name: Str, side: Side) -> SpareWheel {
+fn Draft.wheel(self, name: Str, side: Side) -> Figures {
   row = (if side is :left { @left } else { @right }) else fail Mistake {
     line: @first_line,
     message: "this wheel's partner, spare {name} {side.name}, is missing",
@@ -50,12 +50,7 @@ fn read_spares(text: Str, range: DiameterRange?) -> Stock {
     line = sheet.line()
     name = sheet.name(:wheelset, edit spellings)
     side = sheet.side()
-    wheel = SpareWheel {
-      diameter: sheet.length(:diameter),
-      wear: sheet.length(:wear),
-      skim: sheet.skim(),
-    }
-
+    wheel = sheet.figures()
     check_diameter(wheel.diameter, range, line)
     drafts.get_or_insert(name, Draft { first_line: line }).add(name, side, Row { wheel, line })
     if drafts.size > max_spares {
@@ -91,7 +86,7 @@ spec fn is_sound_stock(range: DiameterRange?, spares: [Spare]) -> Bool {
   }
 }
 
-spec fn is_in(range: DiameterRange?, wheel: SpareWheel) -> Bool {
+spec fn is_in(range: DiameterRange?, wheel: Figures) -> Bool {
   ends = range else return true
   ends.low <= wheel.diameter <= ends.high
 }

@@ -6,7 +6,7 @@ fn unworn(count: Int) -> Text {
   header + List.filled_by(count, i => "W{i},l,900,0\nW{i},r,900,0\n").join("")
 }
 
-type Pairs = List<(SpareWheel, SpareWheel)> where it.size <= max_spares
+type Pairs = List<(Figures, Figures)> where it.size <= max_spares
 
 test "any stock reads back as it was written, in the order of its first rows" (pairs: Pairs) {
   spares =
@@ -34,8 +34,8 @@ test "a spreadsheet's export is read, and a name keeps its first spelling" {
   expect parse(text) == [
     Spare {
       name: "No 1",
-      left: SpareWheel { diameter: 900, wear: 2.5 },
-      right: SpareWheel { diameter: 899.5, wear: 0 },
+      left: Figures { diameter: 900, wear: 2.5 },
+      right: Figures { diameter: 899.5, wear: 0 },
     },
   ]
 }

@@ -1,15 +1,12 @@
 // The depot's spare wheelsets, as they were measured.
-import ./length { Length }
-import ./wheel { Side }
+import ./wheel { Figures, Side }
 
 pub const max_spares = 200
 
-pub data SpareWheel { diameter: Length, wear: Length, skim: Length = 0 }
-
 // A spare is fitted the way round that it's listed.
-pub data Spare { name: Text, left: SpareWheel, right: SpareWheel }
+pub data Spare { name: Text, left: Figures, right: Figures }
 
-pub fn Spare.on(self, side: Side) -> SpareWheel {
+pub fn Spare.on(self, side: Side) -> Figures {
   if side is :left { @left } else { @right }
 }
 

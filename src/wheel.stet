@@ -15,8 +15,11 @@ pub fn Position.partner(self) -> Position {
   Position { ..self, side: if @side is :left { :right } else { :left } }
 }
 
-// The skim is what has to come off the diameter to clear a flat from the tread.
-pub data Wheel { position: Position, diameter: Length, wear: Length, skim: Length = 0 }
+// What's measured of a wheel, on the vehicle or in the stock. The wear is its flange's, and the
+// skim is what has to come off the diameter to clear a flat from its tread.
+pub data Figures { diameter: Length, wear: Length, skim: Length = 0 }
+
+pub data Wheel { position: Position, figures: Figures }
 
 // Returns each bogie's count of axles, given that each axle has one left wheel.
 pub fn axle_counts(wheels: [Wheel]) -> Map<Text, Int> {

@@ -21,9 +21,7 @@ fn read_wheel(sheet: Sheet, edit spellings: Spellings) -> Wheel {
       axle: sheet.name(:axle, edit spellings),
       side: sheet.side(),
     },
-    diameter: sheet.length(:diameter),
-    wear: sheet.length(:wear),
-    skim: sheet.skim(),
+    figures: sheet.figures(),
   }
 }
 
@@ -65,7 +63,7 @@ fn read_wheels(text: Str, range: DiameterRange?) -> List<Wheel> {
     }
 
     wheel = read_wheel(sheet, edit spellings)
-    check_diameter(wheel.diameter, range, sheet.line())
+    check_diameter(wheel.figures.diameter, range, sheet.line())
     if line_of.get(wheel.position) is some(earlier) {
       fail Mistake { line: sheet.line(), message: "{wheel.position} is already on line {earlier}" }
     }

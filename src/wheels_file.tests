@@ -1,6 +1,7 @@
 import unicode
 import ./fixtures { all_chars, csv_of, mistake_in, vehicle }
 import ./length { Length }
+import ./wheel { Figures }
 
 const header = "bogie,axle,side,diameter,wear\n"
 
@@ -32,8 +33,7 @@ test "case and spaces are ignored beyond ASCII too" {
   wheels = parse(header + "Övre,1,l,900,0\nöVRE,1,\u{a0}r,\u{a0}890,0\u{a0}")
   expect wheels[1] == Wheel {
     position: Position { bogie: "Övre", axle: "1", side: :right },
-    diameter: 890,
-    wear: 0,
+    figures: Figures { diameter: 890, wear: 0 },
   }
 }
 
@@ -133,7 +133,7 @@ test "a last line of spaces is skipped too" {
 test "a skim is read however its heading is typed, and the heading can't be repeated" {
   heading = each("skim", " SKIM\u{a0}", "skim\u{200b}", "Sk\u{ad}im")
   wheels = parse("{heading},vehicle,{header} 1.5 ,7,A,1,l,900,0\n0.01,7,A,1,r,900,0\n,,,,,,")
-  expect wheels.map(wheel => wheel.skim) == [1.5, 0.01]
+  expect wheels.map(wheel => wheel.figures.skim) == [1.5, 0.01]
   expect mistake_in(:wheels, "skim,{heading},{header},,A,1,l,900,0\n,,A,1,r,900,0")
     == "line 1: two columns have the same name"
 }
@@ -141,7 +141,7 @@ test "a skim is read however its heading is typed, and the heading can't be repe
 test "a blank skim is 0" {
   blank = each(BlankCell.all).written
   wheels = parse("skim,{header}2,A,1,l,900,0\n{blank},A,1,r,900,0")
-  expect wheels.map(wheel => wheel.skim) == [2, 0]
+  expect wheels.map(wheel => wheel.figures.skim) == [2, 0]
 }
 
 test "any other skim has to be a size" {

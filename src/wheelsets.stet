@@ -7,9 +7,9 @@ import ./length { Length, Millimeters }
 import ./likeness { are_like_stocks, are_like_vehicles }
 import ./matching { is_allowed }
 import ./selection { Choice, Pick, are_same_spare, changes_in, cost_of, is_no_worse, max_axles }
-import ./stock { Spare, SpareWheel }
+import ./stock { Spare }
 import ./wear
-import ./wheel { Wheel, are_partners, has_whole_axles }
+import ./wheel { Figures, Wheel, are_partners, has_whole_axles }
 
 part proofs/wheelsets
 
@@ -48,8 +48,8 @@ fn spare_candidate(rules: Rules, spare: Spare, index: Size) -> Candidate? {
   if not rules.covers(spare.left.wear) or not rules.covers(spare.right.wear) { return none }
   Candidate {
     choice: :spare(index),
-    left: try rules.restored(spare.left.diameter, spare.left.wear, spare.left.skim),
-    right: try rules.restored(spare.right.diameter, spare.right.wear, spare.right.skim),
+    left: try rules.restored(spare.left),
+    right: try rules.restored(spare.right),
   }
 }
 
@@ -73,8 +73,8 @@ fn kept_candidate(rules: Rules, left: Wheel, right: Wheel) -> Candidate? {
 
   Candidate {
     choice: :keep,
-    left: try rules.restored(left.diameter, left.wear, left.skim),
-    right: try rules.restored(right.diameter, right.wear, right.skim),
+    left: try rules.restored(left.figures),
+    right: try rules.restored(right.figures),
   }
 }
 
@@ -142,10 +142,10 @@ pub fn choose(rules: Rules, spares: [Spare], wheels: [Wheel]) -> List<Choice> {
 
 // The terms that `choose`'s claims use. A plan has a choice and a final diameter for each wheel.
 
-pub spec fn can_be_fitted(rules: Rules, wheel: SpareWheel) -> Bool {
-  wear.diameter_lost(rules.wear_table, wheel.wear) is some(loss)
-    and wheel.diameter - loss >= rules.minimum
-    and wheel.diameter - wheel.skim >= rules.minimum
+pub spec fn can_be_fitted(rules: Rules, figures: Figures) -> Bool {
+  wear.diameter_lost(rules.wear_table, figures.wear) is some(loss)
+    and figures.diameter - loss >= rules.minimum
+    and figures.diameter - figures.skim >= rules.minimum
 }
 
 // Whether the axle with these two wheels may have this wheelset.
@@ -188,7 +188,7 @@ pub spec fn restored_size(
   choice: Choice,
 ) -> Millimeters {
   match choice {
-    :keep => wheel.diameter - max(rules.flange_loss(wheel.wear), wheel.skim)
+    :keep => wheel.figures.diameter - max(rules.flange_loss(wheel.figures.wear), wheel.figures.skim)
     :new => rules.replacement
     :spare(index) => {
       spare = spares.get(index) else return 0

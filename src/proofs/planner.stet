@@ -82,7 +82,7 @@ proof fn fit_vehicle_is_kept(
       and wheels.size <= 12
       and is_allowed_choice(rules, spares, wheels, choices)
       and is_cheapest(rules, spares, wheels, choices, finals) {
-    (kept, measured) = (wheels.map(_ => Choice.keep), wheels.map(wheel => wheel.diameter))
+    (kept, measured) = (wheels.map(_ => Choice.keep), wheels.map(wheel => wheel.figures.diameter))
     places = range_list(0, wheels.size)
     prove is_allowed_choice(rules, spares, wheels, kept)
     prove wheelsets.is_sound_turning(rules, spares, wheels, kept, measured)
@@ -119,7 +119,7 @@ proof fn kept_vehicle_is_uncut(
   if is_fit_to_run(rules, wheels)
       and wheels.size <= 1 << 48
       and every choice in choices { choice is :keep } {
-    measured = wheels.map(wheel => wheel.diameter)
+    measured = wheels.map(wheel => wheel.figures.diameter)
     prove restores_wheels(rules, entries, measured) and keeps_limits(rules, entries, measured)
     prove every i in 0..wheels.size { measured[i] <= entries[i].final_diameter }
   }
@@ -130,10 +130,10 @@ proof fn kept_vehicle_is_uncut(
 pub spec fn are_like_entries(rules: Rules, a: Entry, b: Entry) -> Bool {
   a == Entry { ..b, wheel: a.wheel, spare: a.spare }
     and are_like_wheels(rules, a.wheel, b.wheel)
-    and a.flange_loss == rules.flange_loss(a.wheel.wear)
+    and a.flange_loss == rules.flange_loss(a.wheel.figures.wear)
     and match (a.spare, b.spare) {
       (some(x), some(y)) =>
-        x == FittedSpare { ..y, wheel: x.wheel } and are_like_spare_wheels(rules, x.wheel, y.wheel)
+        x == FittedSpare { ..y, wheel: x.wheel } and are_like_figures(rules, x.wheel, y.wheel)
       (none, none) => true
       else => false
     }

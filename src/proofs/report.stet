@@ -42,8 +42,8 @@ proof fn same_rows(rules: Rules, a: [Entry], b: [Entry], x: Entry, y: Entry) {
       x,
       y,
       x.flange_loss,
-      x.wheel.skim,
-      y.wheel.skim,
+      x.wheel.figures.skim,
+      y.wheel.figures.skim,
       cut,
       rows_a[0][7],
       rows_b[0][7],

@@ -64,9 +64,8 @@ spec fn is_replacement(rules: Rules, spares: [Spare], candidate: Candidate) -> B
     :spare(index) => spares.get(index) is some(spare)
       and can_be_fitted(rules, spare.left)
       and can_be_fitted(rules, spare.right)
-      and candidate.left == spare.left.diameter - rules.own_cut(spare.left.wear, spare.left.skim)
-      and candidate.right
-        == spare.right.diameter - rules.own_cut(spare.right.wear, spare.right.skim)
+      and candidate.left == spare.left.diameter - rules.own_cut(spare.left)
+      and candidate.right == spare.right.diameter - rules.own_cut(spare.right)
   }
 }
 
