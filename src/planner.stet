@@ -11,39 +11,33 @@ import ./wheelsets { can_be_fitted, is_allowed_choice, is_cheapest, restored_siz
 
 part proofs/planner
 
-// A wheel that leaves has no cut of its own. Its replacement may need one. A wheel is removed if
-// its wheelset is changed, though it isn't condemned itself.
-pub type Action =
-  | keep(cut: Length)
-  | condemn(replacement_cut: Length)
-  | remove(replacement_cut: Length)
+// What happens to the wheel that was measured. It's removed if its wheelset is changed, though it
+// isn't condemned itself.
+pub type Action = keep | condemn | remove
 
-// One wheel of the spare that has this index in the stock.
-pub data FittedSpare { index: Size, name: Text, wheel: Figures, flange_loss: Length }
+// A spare has its index in the stock.
+pub type Source = kept | spare(index: Size, name: Text) | new
 
-// The plan for one wheel. If it leaves, `final_diameter` and `cause` are its replacement's.
+// The wheel that ends up in a place, as it is before it's turned. It has this one shape whether it
+// was there all along, or is a spare's, or is new.
+pub data FittedWheel { source: Source, figures: Figures, flange_loss: Length }
+
+// The cut that it would need if it had no neighbors.
+fn FittedWheel.own_cut(self) -> Length { max(@flange_loss, @figures.skim) }
+
+// The plan for one place on the vehicle. The cut, the final diameter and the cause are the fitted
+// wheel's, so a wheel that leaves is never cut.
 pub data Entry {
-  wheel: Wheel,
-  flange_loss: Length,  // for wear beyond the table, the least that it could be
+  wheel: Wheel,  // the one that was measured
   action: Action,
-  spare: FittedSpare?,  // none if the wheel stays, or its replacement is new
+  fitted: FittedWheel,
+  cut: Length,
   final_diameter: Length,
   cause: Cause?,
 }
 
-// The cut on the wheel that ends up in this place.
-pub fn Entry.cut(self) -> Length {
-  match @action {
-    :keep(cut) | :condemn(cut) | :remove(cut) => cut
-  }
-}
-
-// The part of that cut which neither the wheel's own flange nor its tread needs.
-pub fn Entry.matching_cut(self) -> Length {
-  if @action is :keep(cut) { return cut - max(@flange_loss, @wheel.figures.skim) }
-  spare = @spare else return @cut()
-  @cut() - max(spare.flange_loss, spare.wheel.skim)
-}
+// The part of the cut which neither the fitted wheel's own flange nor its tread needs.
+pub fn Entry.matching_cut(self) -> Length { @cut - @fitted.own_cut() }
 
 pub data TooManyAxles { count: Int }
 
@@ -101,64 +95,58 @@ fn decide(rules: Rules, wheels: [Wheel], stock: Stock?) -> List<Choice> {
   wheelsets.choose(rules, spares, wheels)
 }
 
-fn fitted_spare(rules: Rules, spares: [Spare], wheel: Wheel, choice: Choice) -> FittedSpare? {
-  :spare(index) = choice else return none
-  fitted = spares[index].on(wheel.position.side)
-  FittedSpare {
-    index,
-    name: spares[index].name,
-    wheel: fitted,
-    flange_loss: rules.flange_loss(fitted.wear),
+fn fitted_for(rules: Rules, spares: [Spare], wheel: Wheel, choice: Choice) -> FittedWheel {
+  proved require is_usable(rules, spares, wheel, choice)
+  claim is_fitted_for(rules, spares, wheel, choice, result)
+
+  (source, figures): (Source, Figures) = match choice {
+    :keep => (:kept, wheel.figures)
+    :spare(index) => (:spare(index, spares[index].name), spares[index].on(wheel.position.side))
+    :new => (:new, Figures { diameter: rules.replacement, wear: 0 })
   }
+
+  FittedWheel { source, figures, flange_loss: rules.flange_loss(figures.wear) }
+}
+
+fn fit_all(rules: Rules, spares: [Spare], wheels: [Wheel], choices: [Choice]) -> List<FittedWheel> {
+  proved require are_usable(rules, spares, wheels, choices)
+  claim result.size == wheels.size
+    and every i, wheel in wheels { is_fitted_for(rules, spares, wheel, choices[i], result[i]) }
+
+  List.filled_by(wheels.size, i => fitted_for(rules, spares, wheels[i], choices[i]))
 }
 
 // A wheel that leaves gives its slot to its replacement, so it never forces a cut on a good wheel.
-fn slot_for(rules: Rules, spares: [Spare], wheel: Wheel, choice: Choice) -> Slot {
-  proved require is_usable(rules, spares, wheel, choice)
-  claim result.position == wheel.position
-  claim result.ceiling == restored_size(rules, spares, wheel, choice)
-    and result.ceiling >= rules.minimum
-
-  ceiling = if fitted_spare(rules, spares, wheel, choice) is some(spare) {
-    spare.wheel.diameter - rules.own_cut(spare.wheel)
-  } else if choice is :keep {
-    wheel.figures.diameter - rules.own_cut(wheel.figures)
-  } else {
-    rules.replacement
-  }
-
-  Slot { position: wheel.position, ceiling }
-}
-
-fn slots_for(rules: Rules, spares: [Spare], wheels: [Wheel], choices: [Choice]) -> List<Slot> {
-  proved require are_usable(rules, spares, wheels, choices)
+fn slots_for(wheels: [Wheel], fitted: [FittedWheel]) -> List<Slot> {
+  proved require fitted.size == wheels.size and every one in fitted { largest_possible(one) >= 0 }
   claim result.size == wheels.size and every i, wheel in wheels {
-    result[i].position == wheel.position
-      and result[i].ceiling == restored_size(rules, spares, wheel, choices[i])
+    result[i].position == wheel.position and result[i].ceiling == largest_possible(fitted[i])
   }
 
-  List.filled_by(wheels.size, i => slot_for(rules, spares, wheels[i], choices[i]))
+  List.filled_by(wheels.size, i => Slot {
+    position: wheels[i].position,
+    ceiling: fitted[i].figures.diameter - fitted[i].own_cut(),
+  })
 }
 
-fn entry_for(rules: Rules, spares: [Spare], wheel: Wheel, choice: Choice, matched: Match) -> Entry {
-  proved require is_usable(rules, spares, wheel, choice)
-  proved require matched.diameter <= restored_size(rules, spares, wheel, choice)
-  claim result.wheel == wheel and follows_choice(rules, spares, result, choice)
+fn entry_for(rules: Rules, wheel: Wheel, fitted: FittedWheel, matched: Match) -> Entry {
+  proved require matched.diameter <= largest_possible(fitted)
+  claim result.wheel == wheel and result.fitted == fitted and cut_adds_up(result)
   claim result.final_diameter == matched.diameter and result.cause == matched.cause
 
-  spare = fitted_spare(rules, spares, wheel, choice)
-  action: Action = if choice is :keep {
-    :keep(wheel.figures.diameter - matched.diameter)
+  action: Action = if fitted.source is :kept {
+    :keep
+  } else if is_condemned(rules, wheel) {
+    :condemn
   } else {
-    cut: Length = (spare?.wheel.diameter else rules.replacement) - matched.diameter
-    if is_condemned(rules, wheel) { :condemn(cut) } else { :remove(cut) }
+    :remove
   }
 
   Entry {
     wheel,
-    flange_loss: rules.flange_loss(wheel.figures.wear),
     action,
-    spare,
+    fitted,
+    cut: fitted.figures.diameter - matched.diameter,
     final_diameter: matched.diameter,
     cause: matched.cause,
   }
@@ -175,17 +163,14 @@ fn turn(rules: Rules, spares: [Spare], wheels: [Wheel], choices: [Choice]) -> Li
   claim leaves_the_most(rules, result)
   claim every entry in result { reason_is_true(rules, result, entry) }
   claim every entry in result { reason_wins_ties(rules, result, entry) }
-  claim if matching.match_all(
-    rules.limits,
-    slots_for(rules, spares, wheels, choices),
-  ) returns matched {
-    every i, wheel in wheels {
-      result[i] == entry_for(rules, spares, wheel, choices[i], matched[i])
-    }
+  claim if fit_all(rules, spares, wheels, choices) returns fitted
+      and matching.match_all(rules.limits, slots_for(wheels, fitted)) returns matched {
+    every i, wheel in wheels { result[i] == entry_for(rules, wheel, fitted[i], matched[i]) }
   }
 
-  matches = matching.match_all(rules.limits, slots_for(rules, spares, wheels, choices))
-  List.filled_by(wheels.size, i => entry_for(rules, spares, wheels[i], choices[i], matches[i]))
+  fitted = fit_all(rules, spares, wheels, choices)
+  matches = matching.match_all(rules.limits, slots_for(wheels, fitted))
+  List.filled_by(wheels.size, i => entry_for(rules, wheels[i], fitted[i], matches[i]))
 }
 
 // Returns an entry for each wheel, in the same order. With a stock, wheelsets are changed whole.
@@ -212,9 +197,10 @@ pub fn plan(rules: Rules, wheels: [Wheel], stock: Stock? = none) -> List<Entry> 
   // either is too much for it.
   claim if succeeds {
     every entry in result {
-      has_table_losses(rules, entry)
-        and cut_adds_up(rules, entry)
-        and (entry.action is :condemn(_)) == is_scrap(rules, entry.wheel)
+      has_true_source(rules, entry)
+        and has_table_loss(rules, entry.fitted)
+        and cut_adds_up(entry)
+        and (entry.action is :condemn) == is_scrap(rules, entry.wheel)
     }
   }
 
@@ -240,13 +226,15 @@ pub fn plan(rules: Rules, wheels: [Wheel], stock: Stock? = none) -> List<Entry> 
 
   // Without a stock, only a condemned wheel leaves, and its replacement is new.
   claim if succeeds and stock is none {
-    every entry in result { entry.action is not :remove(_) and entry.spare is none }
+    every entry in result {
+      entry.action is not :remove and entry.fitted.source is :kept | :new
+    }
   }
 
   // With one, the choice of wheelsets is allowed, and no other allowed choice costs less.
   claim if succeeds and stock is some(spares) {
-    choices = result.map(entry => choice_in(entry))
-    every entry in result { is_from_stock(spares, entry) }
+    choices = result.map(entry => choice_in(entry.fitted))
+    every entry in result { is_from_stock(spares, entry.wheel, entry.fitted) }
       and is_allowed_choice(rules, spares, wheels, choices)
       and is_cheapest(rules, spares, wheels, choices, result.map(entry => entry.final_diameter))
   }
@@ -256,9 +244,9 @@ pub fn plan(rules: Rules, wheels: [Wheel], stock: Stock? = none) -> List<Entry> 
     every a in result {
       every b in result {
         if holds_both(:axle, a.wheel.position, b.wheel.position) {
-          (a.action is :keep(_)) == (b.action is :keep(_)) and a.spare?.index == b.spare?.index
+          choice_in(a.fitted) == choice_in(b.fitted)
         } else {
-          a.spare is none or a.spare?.index != b.spare?.index
+          a.fitted.source is not :spare(_, _) or choice_in(a.fitted) != choice_in(b.fitted)
         }
       }
     }
@@ -266,7 +254,7 @@ pub fn plan(rules: Rules, wheels: [Wheel], stock: Stock? = none) -> List<Entry> 
 
   // A vehicle that's fit to run as it is loses no metal and no wheels.
   claim if is_fit_to_run(rules, wheels) and (stock is none or wheels.size <= 12) {
-    succeeds and every entry in result { entry.action is :keep(0) }
+    succeeds and every entry in result { entry.action is :keep and entry.cut == 0 }
   }
 
   choices = decide(rules, wheels, stock)
@@ -288,26 +276,21 @@ spec fn is_undecided(rules: Rules, wheel: Wheel) -> Bool {
     }
 }
 
-// The loss is the table's for this wear. If the table stops short of that, the wheel is scrap,
-// since it's too small already, or its skim or a row for less wear would make it so.
-pub spec fn is_loss_from_table(rules: Rules, wheel: Wheel, loss: Length) -> Bool {
-  if wear.diameter_lost(rules.wear_table, wheel.figures.wear) is some(listed) {
-    return loss == listed
+// A wheel that's kept is the one that was measured, and a new one has the replacement diameter and
+// needs no cut of its own. `is_from_stock` says what a spare's is.
+pub spec fn has_true_source(rules: Rules, entry: Entry) -> Bool {
+  figures = entry.fitted.figures
+  match entry.fitted.source {
+    :kept => entry.action is :keep and figures == entry.wheel.figures
+    :spare(_, _) => entry.action is not :keep
+    :new => entry.action is not :keep
+      and figures == Figures { diameter: rules.replacement, wear: 0, skim: 0 }
   }
-
-  wheel.figures.diameter - max(loss, wheel.figures.skim) < rules.minimum
-    and (loss == 0
-      or any row in rules.wear_table { row.up_to < wheel.figures.wear and row.loss == loss })
 }
 
-// A wheel that's removed needs no cut, so the table needn't cover it. It has to cover a spare.
-pub spec fn has_table_losses(rules: Rules, entry: Entry) -> Bool {
-  (entry.action is :remove(_) or is_loss_from_table(rules, entry.wheel, entry.flange_loss))
-    and if entry.spare is some(spare) {
-      wear.diameter_lost(rules.wear_table, spare.wheel.wear) == spare.flange_loss
-    } else {
-      true
-    }
+// The table has to cover a wheel that ends up on the vehicle. One that leaves needs no cut.
+pub spec fn has_table_loss(rules: Rules, fitted: FittedWheel) -> Bool {
+  wear.diameter_lost(rules.wear_table, fitted.figures.wear) == fitted.flange_loss
 }
 
 pub spec fn has_scrap_partner(rules: Rules, wheels: [Wheel], wheel: Wheel) -> Bool {
@@ -318,47 +301,30 @@ pub spec fn has_scrap_partner(rules: Rules, wheels: [Wheel], wheel: Wheel) -> Bo
 
 spec fn is_fit_to_run(rules: Rules, wheels: [Wheel]) -> Bool {
   every a in wheels {
-    a.figures.wear == 0
-      and a.figures.skim == 0
-      and a.figures.diameter >= rules.minimum
-      and every b in wheels {
-        is_allowed(rules.limits, a.position, b.position, a.figures.diameter - b.figures.diameter)
-      }
-  }
-}
-
-// The largest that the wheel in this place can end up, whether it's the old one or a replacement.
-spec fn largest_possible(rules: Rules, entry: Entry) -> Millimeters {
-  match entry.action {
-    :keep(_) => entry.wheel.figures.diameter - max(entry.flange_loss, entry.wheel.figures.skim)
-    :condemn(_) | :remove(_) => match entry.spare {
-      some(spare) => spare.wheel.diameter - max(spare.flange_loss, spare.wheel.skim)
-      none => rules.replacement
+    own = a.figures
+    own.wear == 0 and own.skim == 0 and own.diameter >= rules.minimum and every b in wheels {
+      is_allowed(rules.limits, a.position, b.position, own.diameter - b.figures.diameter)
     }
   }
 }
 
-pub spec fn cut_adds_up(rules: Rules, entry: Entry) -> Bool {
-  match entry.action {
-    :keep(cut) => entry.spare is none
-      and cut >= entry.flange_loss
-      and cut >= entry.wheel.figures.skim
-      and entry.final_diameter == entry.wheel.figures.diameter - cut
-    :condemn(cut) | :remove(cut) => match entry.spare {
-      some(spare) => cut >= spare.flange_loss
-        and cut >= spare.wheel.skim
-        and entry.final_diameter == spare.wheel.diameter - cut
-      none => entry.final_diameter == rules.replacement - cut
-    }
-  }
+// The largest that this wheel can end up.
+spec fn largest_possible(fitted: FittedWheel) -> Millimeters {
+  fitted.figures.diameter - max(fitted.flange_loss, fitted.figures.skim)
+}
+
+pub spec fn cut_adds_up(entry: Entry) -> Bool {
+  entry.cut >= entry.fitted.flange_loss
+    and entry.cut >= entry.fitted.figures.skim
+    and entry.final_diameter == entry.fitted.figures.diameter - entry.cut
 }
 
 // With no cause, a wheel loses only what its flange or its tread needs. With one, it loses more,
 // and ends exactly the named limit above the named wheel, which nothing holds down in turn.
 pub spec fn reason_is_true(rules: Rules, entries: [Entry], entry: Entry) -> Bool {
-  cause = entry.cause else return entry.final_diameter == largest_possible(rules, entry)
+  cause = entry.cause else return entry.final_diameter == largest_possible(entry.fitted)
   neighbor = entries.get(cause.neighbor) else return false
-  entry.final_diameter < largest_possible(rules, entry)
+  entry.final_diameter < largest_possible(entry.fitted)
     and holds_down(rules, neighbor, entry, cause.scope)
 }
 
@@ -381,29 +347,32 @@ pub spec fn holds_down(rules: Rules, neighbor: Entry, entry: Entry, scope: Scope
 
 spec fn leaves_the_most(rules: Rules, entries: [Entry]) -> Bool {
   every rival: List<Length> {
-    if restores_wheels(rules, entries, rival) and keeps_limits(rules, entries, rival) {
+    if restores_wheels(entries, rival) and keeps_limits(rules, entries, rival) {
       every i in 0..entries.size { rival[i] <= entries[i].final_diameter }
     }
   }
 }
 
-spec fn choice_in(entry: Entry) -> Choice {
-  if entry.action is :keep(_) { return :keep }
-  if entry.spare is some(spare) { :spare(spare.index) } else { :new }
+spec fn choice_in(fitted: FittedWheel) -> Choice {
+  match fitted.source {
+    :kept => :keep
+    :spare(index, _) => :spare(index)
+    :new => :new
+  }
 }
 
 // A spare has the stock's name for it, and the figures of its wheel on this side.
-spec fn is_from_stock(spares: [Spare], entry: Entry) -> Bool {
-  fitted = entry.spare else return true
-  spare = spares.get(fitted.index) else return false
-  fitted.name == spare.name
-    and fitted.wheel == if entry.wheel.position.side is :left { spare.left } else { spare.right }
+spec fn is_from_stock(spares: [Spare], wheel: Wheel, fitted: FittedWheel) -> Bool {
+  :spare(index, name) = fitted.source else return true
+  spare = spares.get(index) else return false
+  name == spare.name
+    and fitted.figures == if wheel.position.side is :left { spare.left } else { spare.right }
 }
 
 // Here and below, `diameters` has a final diameter for each entry's place.
-spec fn restores_wheels(rules: Rules, entries: [Entry], diameters: [Length]) -> Bool {
+spec fn restores_wheels(entries: [Entry], diameters: [Length]) -> Bool {
   diameters.size == entries.size
-    and every i in 0..entries.size { diameters[i] <= largest_possible(rules, entries[i]) }
+    and every i in 0..entries.size { diameters[i] <= largest_possible(entries[i].fitted) }
 }
 
 spec fn keeps_limits(rules: Rules, entries: [Entry], diameters: [Length]) -> Bool {

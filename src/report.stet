@@ -8,7 +8,7 @@ import ./matching { Cause }
 import ./planner { Entry }
 import ./stock { Stock }
 import ./wear
-import ./wheel { Wheel, are_partners, has_whole_axles }
+import ./wheel { Figures, Wheel, are_partners, has_whole_axles }
 
 part proofs/report
 
@@ -18,30 +18,20 @@ const alignments: List<Align> = [:left, :left, :left, :right, :right, :right, :r
 fn matching_reason(rules: Rules, entries: [Entry], cause: Cause) -> Text {
   neighbor = entries[cause.neighbor]
   at = neighbor.wheel.position
-  name = match (neighbor.action, neighbor.spare) {
-    (:keep(_), _) => "{at}"
-    (_, some(spare)) => "spare {spare.name} {at.side.name}"
-    (_, none) => "the new {at}"
+  name = match neighbor.fitted.source {
+    :kept => "{at}"
+    :spare(_, spare) => "spare {spare} {at.side.name}"
+    :new => "the new {at}"
   }
 
   "{cause.scope.name} limit: {rules.limits.of(cause.scope)} above {name}"
 }
 
-// `loss` is what the flange needs and `skim` what the tread does, on the wheel that ends up in this
-// entry's place.
-fn cut_reason(rules: Rules, entries: [Entry], entry: Entry, loss: Length, skim: Length) -> Text {
+fn cut_reason(rules: Rules, entries: [Entry], entry: Entry) -> Text {
   proved require is_planned(rules, entries, entry)
-  proved require loss
-    == if entry.action is :keep(_) { entry.flange_loss } else { entry.spare?.flange_loss else 0 }
-  proved require skim
-    == if entry.action is :keep(_) {
-      entry.wheel.figures.skim
-    } else {
-      entry.spare?.wheel.skim else 0
-    }
+  claim is_true_of_cut(rules, entries, entry, result)
 
-  claim is_true_of_cut(rules, entries, entry, loss, skim, entry.cut(), result)
-
+  (loss, skim) = (entry.fitted.flange_loss, entry.fitted.figures.skim)
   cause = entry.cause else {
     if skim > loss { return "clears its tread" }
     return if loss > 0 { "restores its flange" } else { "needs no cut" }
@@ -52,85 +42,69 @@ fn cut_reason(rules: Rules, entries: [Entry], entry: Entry, loss: Length, skim: 
   if loss > 0 { "{reason} (its flange needs {loss})" } else { reason }
 }
 
-fn condemned_reason(rules: Rules, entry: Entry) -> Text {
-  proved require planner.is_loss_from_table(rules, entry.wheel, entry.flange_loss)
-  proved require depot.is_scrap(rules, entry.wheel)
-  claim is_true_of_condemned(rules, entry, result)
+fn condemned_reason(rules: Rules, wheel: Wheel) -> Text {
+  proved require depot.is_scrap(rules, wheel)
+  claim is_true_of_condemned(rules, wheel.figures, result)
 
+  figures = wheel.figures
   limit = "below the minimum diameter of {rules.minimum}"
-  if entry.wheel.figures.diameter < rules.minimum { return "CONDEMNED: already {limit}" }
-  if entry.wheel.figures.skim > entry.flange_loss {
-    return "CONDEMNED: its tread needs {entry.wheel.figures.skim}, which would take it {limit}"
+  if figures.diameter < rules.minimum { return "CONDEMNED: already {limit}" }
+  loss = rules.flange_loss(figures.wear)
+  if figures.skim > loss {
+    return "CONDEMNED: its tread needs {figures.skim}, which would take it {limit}"
   }
 
-  needs = if wear.diameter_lost(rules.wear_table, entry.wheel.figures.wear) is none {
-    "its wear is beyond the table, so its flange needs at least"
-  } else {
+  needs = if rules.covers(figures.wear) {
     "its flange needs"
+  } else {
+    "its wear is beyond the table, so its flange needs at least"
   }
 
-  "CONDEMNED: {needs} {entry.flange_loss}, which would take it {limit}"
+  "CONDEMNED: {needs} {loss}, which would take it {limit}"
 }
 
 fn removed_reason(entries: [Entry], entry: Entry) -> Text {
   claim is_true_of_removed(entries, entry, result)
 
   partner = entry.wheel.position.partner()
-  if entries.any(other => other.wheel.position == partner and other.action is :condemn(_)) {
+  if entries.any(other => other.wheel.position == partner and other.action is :condemn) {
     "REMOVED: its partner is condemned"
   } else {
     "REMOVED: changing this axle costs less than keeping it"
   }
 }
 
-fn replacement_row(rules: Rules, entries: [Entry], entry: Entry, cut: Length) -> List<Text> {
+// The row of the wheel that ends up in this entry's place.
+fn fitted_row(rules: Rules, entries: [Entry], entry: Entry) -> List<Text> {
   proved require is_planned(rules, entries, entry)
-    and entry.action is not :keep(_)
-    and cut == entry.cut()
-  claim shows_replacement(rules, entries, entry, cut, result)
-  claim result[0] == entry.wheel.position.bogie and result[1] == entry.wheel.position.axle
+  claim shows_fitted(rules, entries, entry, result)
 
-  at = entry.wheel.position
-  (side, diameter, flange_wear, loss): (Text, Length, Text, Length) = match entry.spare {
-    some(spare) => (
-      "{at.side.name} (spare {spare.name})",
-      spare.wheel.diameter,
-      "{spare.wheel.wear}",
-      spare.flange_loss,
-    )
-    none => ("{at.side.name} (new)", rules.replacement, "-", 0)
+  (at, figures) = (entry.wheel.position, entry.fitted.figures)
+  (side, flange_wear): (Text, Text) = match entry.fitted.source {
+    :kept => (at.side.name, "{figures.wear}")
+    :spare(_, spare) => ("{at.side.name} (spare {spare})", "{figures.wear}")
+    :new => ("{at.side.name} (new)", "-")
   }
 
-  reason = cut_reason(rules, entries, entry, loss, entry.spare?.wheel.skim else 0)
-  [at.bogie, at.axle, side, "{diameter}", flange_wear, "{cut}", "{entry.final_diameter}", reason]
+  (diameter, cut, final) = (figures.diameter, entry.cut, entry.final_diameter)
+  reason = cut_reason(rules, entries, entry)
+  [at.bogie, at.axle, side, "{diameter}", flange_wear, "{cut}", "{final}", reason]
+}
+
+fn leaving_row(wheel: Wheel, take reason: Text) -> List<Text> {
+  (at, figures) = (wheel.position, wheel.figures)
+  [at.bogie, at.axle, at.side.name, "{figures.diameter}", "{figures.wear}", "-", "-", reason]
 }
 
 fn rows_for(rules: Rules, entries: [Entry], entry: Entry) -> List<List<Text>> {
   proved require is_planned(rules, entries, entry)
   claim tells_truth(rules, entries, entry, result)
 
-  wheel = entry.wheel
-  at = wheel.position
-  measured: List<Text> = [
-    at.bogie,
-    at.axle,
-    at.side.name,
-    "{wheel.figures.diameter}",
-    "{wheel.figures.wear}",
-  ]
+  fitted = fitted_row(rules, entries, entry)
   match entry.action {
-    :keep(cut) => {
-      reason = cut_reason(rules, entries, entry, entry.flange_loss, wheel.figures.skim)
-      [measured + ["{cut}", "{entry.final_diameter}", reason]]
-    }
-    :condemn(cut) => [
-      measured + ["-", "-", condemned_reason(rules, entry)],
-      replacement_row(rules, entries, entry, cut),
-    ]
-    :remove(cut) => [
-      measured + ["-", "-", removed_reason(entries, entry)],
-      replacement_row(rules, entries, entry, cut),
-    ]
+    :keep => [fitted]
+    :condemn => [leaving_row(entry.wheel, condemned_reason(rules, entry.wheel)), fitted]
+    :remove => [leaving_row(entry.wheel, removed_reason(entries, entry)), fitted]
   }
 }
 
@@ -139,10 +113,10 @@ fn counts(entries: [Entry], has_stock: Bool) -> Text {
   positions = entries.map(entry => entry.wheel.position)
   axles = Set.of(positions.map(at => (at.bogie, at.axle))).size.with_noun("axle", "axles")
   bogies = Set.of(positions.map(at => at.bogie)).size.with_noun("bogie", "bogies")
-  to_cut = entries.count(entry => entry.action is :keep(cut) and cut > 0)
-  condemned = entries.count(entry => entry.action is :condemn(_))
-  untouched = entries.count(entry => entry.action is :keep(0))
-  removed = entries.count(entry => entry.action is :remove(_))
+  to_cut = entries.count(entry => entry.action is :keep and entry.cut > 0)
+  condemned = entries.count(entry => entry.action is :condemn)
+  untouched = entries.count(entry => entry.action is :keep and entry.cut == 0)
+  removed = entries.count(entry => entry.action is :remove)
   ending: Text = if has_stock { ", {removed} removed." } else { "." }
   "{entries.size.with_commas()} wheels on {axles} in {bogies}: {to_cut.with_commas()} to cut, "
     + "{untouched.with_commas()} to leave, {condemned.with_commas()} condemned{ending}"
@@ -155,8 +129,8 @@ fn total(sizes: [Length]) -> Text {
 }
 
 fn metal_totals(entries: [Entry]) -> Text {
-  changed = entries.count(entry => entry.action is not :keep(_)) / 2
-  metal = total(entries.map(entry => entry.cut()))
+  changed = entries.count(entry => entry.action is not :keep) / 2
+  metal = total(entries.map(entry => entry.cut))
   matching_metal = total(entries.map(entry => entry.matching_cut()))
   "Wheelsets changed: {changed}. Metal cut: {metal}, of which {matching_metal} is for matching."
 }
@@ -237,74 +211,50 @@ pub proof fn covered_skims_change_nothing(
 
 // What the wording relies on. It's true of whatever `planner.plan` returns for these rules.
 spec fn is_planned(rules: Rules, entries: [Entry], entry: Entry) -> Bool {
-  planner.has_table_losses(rules, entry)
-    and planner.cut_adds_up(rules, entry)
-    and (entry.action is :condemn(_)) == depot.is_scrap(rules, entry.wheel)
+  planner.has_true_source(rules, entry)
+    and planner.has_table_loss(rules, entry.fitted)
+    and planner.cut_adds_up(entry)
+    and (entry.action is :condemn) == depot.is_scrap(rules, entry.wheel)
     and planner.reason_is_true(rules, entries, entry)
 }
 
 // A wheel that stays has one row. One that leaves has no cut, and is followed by its replacement.
 spec fn tells_truth(rules: Rules, entries: [Entry], entry: Entry, rows: [List<Text>]) -> Bool {
-  wheel = entry.wheel
-  at = wheel.position
-  rows.size == (if entry.action is :keep(_) { 1 } else { 2 })
+  (at, measured) = (entry.wheel.position, entry.wheel.figures)
+  rows.size == (if entry.action is :keep { 1 } else { 2 })
     and every row in rows { row.size == 8 and row[0] == at.bogie and row[1] == at.axle }
     and rows[0][2] == at.side.name
-    and rows[0][3] == "{wheel.figures.diameter}"
-    and rows[0][4] == "{wheel.figures.wear}"
+    and rows[0][3] == "{measured.diameter}"
+    and rows[0][4] == "{measured.wear}"
+    and shows_fitted(rules, entries, entry, rows[rows.size - 1])
     and match entry.action {
-      :keep(cut) => rows[0][5] == "{cut}"
-        and rows[0][6] == "{entry.final_diameter}"
-        and is_true_of_cut(
-          rules,
-          entries,
-          entry,
-          entry.flange_loss,
-          wheel.figures.skim,
-          cut,
-          rows[0][7],
-        )
-      :condemn(cut) => rows[0][5] == "-"
-        and rows[0][6] == "-"
-        and is_true_of_condemned(rules, entry, rows[0][7])
-        and shows_replacement(rules, entries, entry, cut, rows[1])
-      :remove(cut) => rows[0][5] == "-"
-        and rows[0][6] == "-"
-        and is_true_of_removed(entries, entry, rows[0][7])
-        and shows_replacement(rules, entries, entry, cut, rows[1])
+      :keep => true
+      :condemn => has_no_cut(rows[0]) and is_true_of_condemned(rules, measured, rows[0][7])
+      :remove => has_no_cut(rows[0]) and is_true_of_removed(entries, entry, rows[0][7])
     }
 }
 
-spec fn shows_replacement(
-  rules: Rules,
-  entries: [Entry],
-  entry: Entry,
-  cut: Length,
-  row: [Text],
-) -> Bool {
-  side = entry.wheel.position.side
-  row.size == 8 and row[5] == "{cut}" and row[6] == "{entry.final_diameter}" and match entry.spare {
-    some(spare) => row[2] == "{side.name} (spare {spare.name})"
-      and row[3] == "{spare.wheel.diameter}"
-      and row[4] == "{spare.wheel.wear}"
-      and is_true_of_cut(rules, entries, entry, spare.flange_loss, spare.wheel.skim, cut, row[7])
-    none => row[2] == "{side.name} (new)"
-      and row[3] == "{rules.replacement}"
-      and row[4] == "-"
-      and is_true_of_cut(rules, entries, entry, 0, 0, cut, row[7])
-  }
+spec fn has_no_cut(row: [Text]) -> Bool { row.size == 8 and row[5] == "-" and row[6] == "-" }
+
+spec fn shows_fitted(rules: Rules, entries: [Entry], entry: Entry, row: [Text]) -> Bool {
+  (at, figures) = (entry.wheel.position, entry.fitted.figures)
+  row.size == 8
+    and row[0] == at.bogie
+    and row[1] == at.axle
+    and row[3] == "{figures.diameter}"
+    and row[5] == "{entry.cut}"
+    and row[6] == "{entry.final_diameter}"
+    and is_true_of_cut(rules, entries, entry, row[7])
+    and match entry.fitted.source {
+      :kept => row[2] == at.side.name and row[4] == "{figures.wear}"
+      :spare(_, spare) => row[2] == "{at.side.name} (spare {spare})" and row[4] == "{figures.wear}"
+      :new => row[2] == "{at.side.name} (new)" and row[4] == "-"
+    }
 }
 
-spec fn is_true_of_cut(
-  rules: Rules,
-  entries: [Entry],
-  entry: Entry,
-  loss: Length,
-  skim: Length,
-  cut: Length,
-  reason: Str,
-) -> Bool {
+spec fn is_true_of_cut(rules: Rules, entries: [Entry], entry: Entry, reason: Str) -> Bool {
   opaque
+  (cut, loss, skim) = (entry.cut, entry.fitted.flange_loss, entry.fitted.figures.skim)
   if cut == 0 { return reason == "needs no cut" }
   if cut == loss { return reason == "restores its flange" }
   if cut == skim { return reason == "clears its tread" }
@@ -319,20 +269,20 @@ spec fn is_true_of_cut(
 // `planner.plan` claims that any plan with fewer changes than its own costs more.
 spec fn is_true_of_removed(entries: [Entry], entry: Entry, reason: Str) -> Bool {
   has_condemned_partner = any other in entries {
-    are_partners(entry.wheel.position, other.wheel.position) and other.action is :condemn(_)
+    are_partners(entry.wheel.position, other.wheel.position) and other.action is :condemn
   }
 
   if has_condemned_partner { return reason == "REMOVED: its partner is condemned" }
   reason == "REMOVED: changing this axle costs less than keeping it"
 }
 
-spec fn is_true_of_condemned(rules: Rules, entry: Entry, reason: Str) -> Bool {
-  (diameter, loss, minimum) = (entry.wheel.figures.diameter, entry.flange_loss, rules.minimum)
+spec fn is_true_of_condemned(rules: Rules, figures: Figures, reason: Str) -> Bool {
+  (diameter, loss, minimum) = (figures.diameter, rules.flange_loss(figures.wear), rules.minimum)
   if diameter < minimum {
     return reason == "CONDEMNED: already below the minimum diameter of {minimum}"
   }
 
-  skim = entry.wheel.figures.skim
+  skim = figures.skim
   if skim > loss {
     return diameter - skim < minimum
       and reason
@@ -341,13 +291,11 @@ spec fn is_true_of_condemned(rules: Rules, entry: Entry, reason: Str) -> Bool {
   }
 
   ending = "{loss}, which would take it below the minimum diameter of {minimum}"
-  diameter - loss < minimum
-    and match wear.diameter_lost(rules.wear_table, entry.wheel.figures.wear) {
-      some(listed) => loss == listed and reason == "CONDEMNED: its flange needs {ending}"
-      none => any row in rules.wear_table { row.loss == loss }
-        and reason
-          == "CONDEMNED: its wear is beyond the table, so its flange needs at least {ending}"
-    }
+  diameter - loss < minimum and match wear.diameter_lost(rules.wear_table, figures.wear) {
+    some(listed) => loss == listed and reason == "CONDEMNED: its flange needs {ending}"
+    none => any row in rules.wear_table { row.loss == loss }
+      and reason == "CONDEMNED: its wear is beyond the table, so its flange needs at least {ending}"
+  }
 }
 
 // The figure in the reason is the real difference between the two wheels' final diameters.
@@ -362,12 +310,10 @@ spec fn blames_truly(
   neighbor = entries.get(cause.neighbor) else return false
   gap = Length.of(entry.final_diameter - neighbor.final_diameter) else return false
   at = neighbor.wheel.position
-  planner.holds_down(rules, neighbor, entry, cause.scope) and match neighbor.action {
-    :keep(_) => reason == "{cause.scope.name} limit: {gap} above {at}{ending}"
-    :condemn(_) | :remove(_) => match neighbor.spare {
-      some(spare) =>
-        reason == "{cause.scope.name} limit: {gap} above spare {spare.name} {at.side.name}{ending}"
-      none => reason == "{cause.scope.name} limit: {gap} above the new {at}{ending}"
-    }
+  planner.holds_down(rules, neighbor, entry, cause.scope) and match neighbor.fitted.source {
+    :kept => reason == "{cause.scope.name} limit: {gap} above {at}{ending}"
+    :spare(_, spare) =>
+      reason == "{cause.scope.name} limit: {gap} above spare {spare} {at.side.name}{ending}"
+    :new => reason == "{cause.scope.name} limit: {gap} above the new {at}{ending}"
   }
 }

@@ -17,13 +17,27 @@ spec fn are_usable(rules: Rules, spares: [Spare], wheels: [Wheel], choices: [Cho
     and every i, wheel in wheels { is_usable(rules, spares, wheel, choices[i]) }
 }
 
+spec fn is_fitted_for(
+  rules: Rules,
+  spares: [Spare],
+  wheel: Wheel,
+  choice: Choice,
+  fitted: FittedWheel,
+) -> Bool {
+  choice_in(fitted) == choice
+    and (choice is not :keep or fitted.figures == wheel.figures)
+    and (choice is not :new or fitted.figures == Figures { diameter: rules.replacement, wear: 0 })
+    and is_from_stock(spares, wheel, fitted)
+    and has_table_loss(rules, fitted)
+    and largest_possible(fitted) == restored_size(rules, spares, wheel, choice)
+    and largest_possible(fitted) >= rules.minimum
+}
+
 spec fn follows_choice(rules: Rules, spares: [Spare], entry: Entry, choice: Choice) -> Bool {
-  choice_in(entry) == choice
-    and is_from_stock(spares, entry)
-    and has_table_losses(rules, entry)
-    and cut_adds_up(rules, entry)
-    and (entry.action is :condemn(_)) == is_scrap(rules, entry.wheel)
-    and largest_possible(rules, entry) == restored_size(rules, spares, entry.wheel, choice)
+  is_fitted_for(rules, spares, entry.wheel, choice, entry.fitted)
+    and has_true_source(rules, entry)
+    and cut_adds_up(entry)
+    and (entry.action is :condemn) == is_scrap(rules, entry.wheel)
 }
 
 spec fn are_turned(
@@ -49,7 +63,7 @@ proof fn entries_are_the_plan(
   entries: [Entry],
 ) {
   require are_turned(rules, spares, wheels, choices, entries)
-  claim entries.map(entry => choice_in(entry)) == choices
+  claim entries.map(entry => choice_in(entry.fitted)) == choices
   claim wheelsets.wastes_nothing(
     rules,
     spares,
@@ -113,30 +127,28 @@ proof fn kept_vehicle_is_uncut(
   claim if is_fit_to_run(rules, wheels)
       and wheels.size <= 1 << 48
       and every choice in choices { choice is :keep } {
-    every entry in entries { entry.action is :keep(0) }
+    every entry in entries { entry.action is :keep and entry.cut == 0 }
   }
 
   if is_fit_to_run(rules, wheels)
       and wheels.size <= 1 << 48
       and every choice in choices { choice is :keep } {
     measured = wheels.map(wheel => wheel.figures.diameter)
-    prove restores_wheels(rules, entries, measured) and keeps_limits(rules, entries, measured)
+    prove restores_wheels(entries, measured) and keeps_limits(rules, entries, measured)
     prove every i in 0..wheels.size { measured[i] <= entries[i].final_diameter }
   }
 }
 
 // Skims that the flanges' cuts cover make no difference to the rest of a plan.
 
+spec fn are_like_fitted(rules: Rules, a: FittedWheel, b: FittedWheel) -> Bool {
+  a == FittedWheel { ..b, figures: a.figures } and are_like_figures(rules, a.figures, b.figures)
+}
+
 pub spec fn are_like_entries(rules: Rules, a: Entry, b: Entry) -> Bool {
-  a == Entry { ..b, wheel: a.wheel, spare: a.spare }
+  a == Entry { ..b, wheel: a.wheel, fitted: a.fitted }
     and are_like_wheels(rules, a.wheel, b.wheel)
-    and a.flange_loss == rules.flange_loss(a.wheel.figures.wear)
-    and match (a.spare, b.spare) {
-      (some(x), some(y)) =>
-        x == FittedSpare { ..y, wheel: x.wheel } and are_like_figures(rules, x.wheel, y.wheel)
-      (none, none) => true
-      else => false
-    }
+    and are_like_fitted(rules, a.fitted, b.fitted)
 }
 
 pub spec fn are_like_plans(rules: Rules, a: [Entry], b: [Entry]) -> Bool {
@@ -147,18 +159,16 @@ proof fn same_entry(
   rules: Rules,
   a: Wheel,
   b: Wheel,
-  spares_a: [Spare],
-  spares_b: [Spare],
-  choice: Choice,
+  fitted_a: FittedWheel,
+  fitted_b: FittedWheel,
   matched: Match,
 ) {
-  require are_like_wheels(rules, a, b) and are_like_stocks(rules, spares_a, spares_b)
-  require is_usable(rules, spares_a, a, choice) and is_usable(rules, spares_b, b, choice)
-  require matched.diameter <= restored_size(rules, spares_a, a, choice)
+  require are_like_wheels(rules, a, b) and are_like_fitted(rules, fitted_a, fitted_b)
+  require matched.diameter <= min(largest_possible(fitted_a), largest_possible(fitted_b))
   claim are_like_entries(
     rules,
-    entry_for(rules, spares_a, a, choice, matched),
-    entry_for(rules, spares_b, b, choice, matched),
+    entry_for(rules, a, fitted_a, matched),
+    entry_for(rules, b, fitted_b, matched),
   )
 }
 
@@ -175,11 +185,14 @@ proof fn same_turning(
   claim are_like_plans(rules, turn(rules, spares_a, a, choices), turn(rules, spares_b, b, choices))
 
   (plan_a, plan_b) = (turn(rules, spares_a, a, choices), turn(rules, spares_b, b, choices))
-  slots = slots_for(rules, spares_a, a, choices)
-  prove slots == slots_for(rules, spares_b, b, choices)
+  fitted_a = fit_all(rules, spares_a, a, choices)
+  fitted_b = fit_all(rules, spares_b, b, choices)
+  prove every i in 0..a.size { are_like_fitted(rules, fitted_a[i], fitted_b[i]) }
+  slots = slots_for(a, fitted_a)
+  prove slots == slots_for(b, fitted_b)
   matches = matching.match_all(rules.limits, slots)
   prove every i in 0..a.size { are_like_entries(rules, plan_a[i], plan_b[i]) } by {
-    same_entry(rules, a[i], b[i], spares_a, spares_b, choices[i], matches[i])
+    same_entry(rules, a[i], b[i], fitted_a[i], fitted_b[i], matches[i])
   }
 }
 

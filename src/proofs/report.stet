@@ -12,17 +12,12 @@ proof fn same_cut_reason(
   b: [Entry],
   x: Entry,
   y: Entry,
-  loss: Length,
-  skim_a: Length,
-  skim_b: Length,
-  cut: Length,
   reason_a: Str,
   reason_b: Str,
 ) {
   require planner.are_like_plans(rules, a, b) and planner.are_like_entries(rules, x, y)
-  require max(loss, skim_a) == max(loss, skim_b) and cut >= loss
-  require is_true_of_cut(rules, a, x, loss, skim_a, cut, reason_a)
-  require is_true_of_cut(rules, b, y, loss, skim_b, cut, reason_b)
+  require planner.has_table_loss(rules, x.fitted) and planner.cut_adds_up(x)
+  require is_true_of_cut(rules, a, x, reason_a) and is_true_of_cut(rules, b, y, reason_b)
   claim reason_a == reason_b
 }
 
@@ -33,28 +28,7 @@ proof fn same_rows(rules: Rules, a: [Entry], b: [Entry], x: Entry, y: Entry) {
 
   (rows_a, rows_b) = (rows_for(rules, a, x), rows_for(rules, b, y))
   same_removal(rules, a, b, x, y)
-
-  if x.action is :keep(cut) {
-    same_cut_reason(
-      rules,
-      a,
-      b,
-      x,
-      y,
-      x.flange_loss,
-      x.wheel.figures.skim,
-      y.wheel.figures.skim,
-      cut,
-      rows_a[0][7],
-      rows_b[0][7],
-    )
-  }
-
-  if x.action is :condemn(cut) | :remove(cut) {
-    (skim_a, skim_b) = (x.spare?.wheel.skim else 0, y.spare?.wheel.skim else 0)
-    loss = x.spare?.flange_loss else 0
-    same_cut_reason(rules, a, b, x, y, loss, skim_a, skim_b, cut, rows_a[1][7], rows_b[1][7])
-  }
+  same_cut_reason(rules, a, b, x, y, rows_a[rows_a.size - 1][7], rows_b[rows_b.size - 1][7])
 }
 
 proof fn same_counts(rules: Rules, a: [Entry], b: [Entry], has_stock: Bool) {
@@ -62,25 +36,25 @@ proof fn same_counts(rules: Rules, a: [Entry], b: [Entry], has_stock: Bool) {
   claim counts(a, has_stock) == counts(b, has_stock)
 
   prove a.map(entry => entry.wheel.position) == b.map(entry => entry.wheel.position)
-  prove every i in 0..a.size { a[i].action == b[i].action }
-  prove a.count(entry => entry.action is :keep(cut) and cut > 0)
-    == b.count(entry => entry.action is :keep(cut) and cut > 0)
-  prove a.count(entry => entry.action is :condemn(_))
-    == b.count(entry => entry.action is :condemn(_))
-  prove a.count(entry => entry.action is :keep(0)) == b.count(entry => entry.action is :keep(0))
-  prove a.count(entry => entry.action is :remove(_)) == b.count(entry => entry.action is :remove(_))
+  prove every i in 0..a.size { a[i].action == b[i].action and a[i].cut == b[i].cut }
+  prove a.count(entry => entry.action is :keep and entry.cut > 0)
+    == b.count(entry => entry.action is :keep and entry.cut > 0)
+  prove a.count(entry => entry.action is :condemn) == b.count(entry => entry.action is :condemn)
+  prove a.count(entry => entry.action is :keep and entry.cut == 0)
+    == b.count(entry => entry.action is :keep and entry.cut == 0)
+  prove a.count(entry => entry.action is :remove) == b.count(entry => entry.action is :remove)
 }
 
 proof fn same_metal(rules: Rules, a: [Entry], b: [Entry]) {
   require planner.are_like_plans(rules, a, b)
   require every entry in a {
-    planner.cut_adds_up(rules, entry) and planner.has_table_losses(rules, entry)
+    planner.cut_adds_up(entry) and planner.has_table_loss(rules, entry.fitted)
   }
 
   claim if metal_totals(a) returns line_a and metal_totals(b) returns line_b { line_a == line_b }
 
-  prove every i in 0..a.size { a[i].action == b[i].action }
-  prove identical(a.map(entry => entry.cut()), b.map(entry => entry.cut()))
+  prove every i in 0..a.size { a[i].action == b[i].action and a[i].cut == b[i].cut }
+  prove identical(a.map(entry => entry.cut), b.map(entry => entry.cut))
   prove identical(a.map(entry => entry.matching_cut()), b.map(entry => entry.matching_cut()))
 }
 
