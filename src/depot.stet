@@ -1,4 +1,5 @@
 // The depot's rules, which are the same for every vehicle of a class.
+import ./input { Mistake }
 import ./length { Length }
 import ./matching { Limits }
 import ./wear
@@ -51,6 +52,15 @@ pub fn Rules.own_cut(self, figures: Figures) -> Length {
 pub fn Rules.restored(self, figures: Figures) -> Length? {
   remaining = figures.diameter - @own_cut(figures)
   if remaining < @minimum { none } else { remaining }
+}
+
+// A mistyped diameter would get a huge cut, force cuts on the rest, or condemn a good wheel.
+pub fn check_diameter(diameter: Length, range: DiameterRange?, line: Int) {
+  claim fails == (range is some(ends) and not (ends.low <= diameter <= ends.high))
+
+  if range is some(ends) and not ends.includes(diameter) {
+    fail Mistake { line, message: "the diameter {diameter} is outside the range {ends}" }
+  }
 }
 
 pub data WrongLayout { expected: Layout, found: Map<Text, Int> }

@@ -1,9 +1,9 @@
 // Reads CSV that has a header and a row for each wheel, as a spreadsheet exports it.
 import csv
 import unicode
-import ./depot { DiameterRange }
 import ./input { Mistake, is_line_break, read_length }
 import ./length { Length }
+import ./spelling { Spellings, is_blank, spelling_key }
 import ./wheel { Figures, Side }
 
 pub type Column = vehicle | bogie | axle | wheelset | side | diameter | wear | skim
@@ -13,10 +13,6 @@ pub data MissingColumn { column: Column, line: Int }
 pub MissingColumn is Shown {
   fn text(self) -> Text { "the header has no \"{@column.name}\" column" }
 }
-
-// Each name's first spelling, by its key. If "A" and "a" were two bogies, the bogie limit would
-// silently stop applying between them.
-pub type Spellings = Map<(Column, Text), Text>
 
 // `headings` has the key of each column's name. Only those of the columns that we read have to be
 // unique, so csv's own named reader is too strict.
@@ -142,25 +138,6 @@ fn Sheet.cell(self, column: Column) -> Str {
   unicode.trim(@reader.row[index])
 }
 
-// A tab or a line break is a control character too, but it counts as a space.
-fn is_invisible(char: Char) -> Bool {
-  unicode.is_default_ignorable(char)
-    or (unicode.category(char) is :control | :format and not char.is_space())
-}
-
-// Text that's pasted into a spreadsheet can bring invisible characters and odd spaces with it.
-// Names that differ only in those look the same there, so they have the same key.
-pub fn spelling_key(name: Str) -> Text {
-  var visible = ""
-  for char in name.chars {
-    if not is_invisible(char) { visible.push_char(char) }
-  }
-
-  unicode.name_key(unicode.words(visible).join(" "))
-}
-
-fn is_blank(cell: Str) -> Bool { spelling_key(cell).is_empty() }
-
 // Returns the cell in an optional column, if there's such a column and the cell isn't blank.
 pub fn Sheet.optional_cell(self, column: Column) -> Str? {
   text = unicode.trim(@reader.row[try @headings.find(column.name)])
@@ -168,13 +145,8 @@ pub fn Sheet.optional_cell(self, column: Column) -> Str? {
 }
 
 pub fn Sheet.name(self, column: Column, edit spellings: Spellings) -> Text {
-  name = @cell(column)
-  key = spelling_key(name)
-  if key.is_empty() {
-    fail Mistake { line: @line(), message: "the {column.name} is blank" }
-  }
-
-  spellings.get_or_insert((column, key), name)
+  spellings.first_spelling(@cell(column))
+    else fail Mistake { line: @line(), message: "the {column.name} is blank" }
 }
 
 pub fn Sheet.side(self) -> Side {
@@ -197,14 +169,5 @@ pub fn Sheet.figures(self) -> Figures {
     diameter: @length(:diameter),
     wear: @length(:wear),
     skim: if @optional_cell(:skim) is none { 0 } else { @length(:skim) },
-  }
-}
-
-// A mistyped diameter would get a huge cut, force cuts on the rest, or condemn a good wheel.
-pub fn check_diameter(diameter: Length, range: DiameterRange?, line: Int) {
-  claim fails == (range is some(ends) and not (ends.low <= diameter <= ends.high))
-
-  if range is some(ends) and not ends.includes(diameter) {
-    fail Mistake { line, message: "the diameter {diameter} is outside the range {ends}" }
   }
 }

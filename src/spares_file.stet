@@ -1,8 +1,9 @@
 // Reads the depot's spare wheelsets, from CSV with a header and a row for each wheel.
 import csv
-import ./depot { DiameterRange }
+import ./depot { DiameterRange, check_diameter }
 import ./input { Mistake }
-import ./sheet { Column, MissingColumn, Sheet, Spellings, check_diameter }
+import ./sheet { Column, MissingColumn, Sheet }
+import ./spelling { Spellings }
 import ./stock { Spare, Stock, max_spares }
 import ./wheel { Figures, Side }
 
@@ -38,7 +39,7 @@ fn read_spares(text: Str, range: DiameterRange?) -> Stock {
   claim if succeeds { is_sound_stock(range, result) }
 
   var sheet = Sheet.open(text, columns, optional: [:skim])
-  var drafts = Map<Text, Draft>(), spellings: Spellings = Map()
+  var drafts = Map<Text, Draft>(), names = Spellings()
   while sheet.next(is_stock: true) {
     decreases sheet.reader.remaining().size
     invariant drafts.size <= max_spares
@@ -48,7 +49,7 @@ fn read_spares(text: Str, range: DiameterRange?) -> Stock {
     }
 
     line = sheet.line()
-    name = sheet.name(:wheelset, edit spellings)
+    name = sheet.name(:wheelset, edit names)
     side = sheet.side()
     wheel = sheet.figures()
     check_diameter(wheel.diameter, range, line)

@@ -1,8 +1,9 @@
 // Reads one vehicle's measurements, from CSV with a header and a row for each wheel.
 import csv
-import ./depot { DiameterRange }
+import ./depot { DiameterRange, check_diameter }
 import ./input { Mistake }
-import ./sheet { Column, MissingColumn, Sheet, Spellings, check_diameter, spelling_key }
+import ./sheet { Column, MissingColumn, Sheet }
+import ./spelling { Spellings, spelling_key }
 import ./wheel { Position, Wheel, are_partners, has_whole_axles }
 
 const columns: List<Column> = [:bogie, :axle, :side, :diameter, :wear]
@@ -14,11 +15,11 @@ fn check_vehicle(name: Str, first: Str, line: Int) {
   }
 }
 
-fn read_wheel(sheet: Sheet, edit spellings: Spellings) -> Wheel {
+fn read_wheel(sheet: Sheet, edit bogies: Spellings, edit axles: Spellings) -> Wheel {
   Wheel {
     position: Position {
-      bogie: sheet.name(:bogie, edit spellings),
-      axle: sheet.name(:axle, edit spellings),
+      bogie: sheet.name(:bogie, edit bogies),
+      axle: sheet.name(:axle, edit axles),
       side: sheet.side(),
     },
     figures: sheet.figures(),
@@ -45,8 +46,8 @@ fn read_wheels(text: Str, range: DiameterRange?) -> List<Wheel> {
   claim if succeeds { has_whole_axles(result) and depot.fits_range(range, result) }
 
   var sheet = Sheet.open(text, columns, optional: [:vehicle, :skim])
-  var wheels = List<Wheel>(), line_of = Map<Position, Int>(), spellings: Spellings = Map()
-  var vehicle: Text? = none
+  var wheels = List<Wheel>(), line_of = Map<Position, Int>()
+  var bogies = Spellings(), axles = Spellings(), vehicle: Text? = none
   while sheet.next() {
     decreases sheet.reader.remaining().size
     invariant every i, a in wheels {
@@ -62,7 +63,7 @@ fn read_wheels(text: Str, range: DiameterRange?) -> List<Wheel> {
       if vehicle is some(first) { check_vehicle(name, first, sheet.line()) } else { vehicle = name }
     }
 
-    wheel = read_wheel(sheet, edit spellings)
+    wheel = read_wheel(sheet, edit bogies, edit axles)
     check_diameter(wheel.figures.diameter, range, sheet.line())
     if line_of.get(wheel.position) is some(earlier) {
       fail Mistake { line: sheet.line(), message: "{wheel.position} is already on line {earlier}" }
