@@ -1,7 +1,8 @@
 // Reads CSV that has a header and a row for each wheel, as a spreadsheet exports it.
 import csv
 import unicode
-import ./input { Mistake, is_line_break, read_length }
+import ./ditto
+import ./input { Mistake, read_length }
 import ./length { Length }
 import ./spelling { Spellings, is_blank, spelling_key }
 import ./wheel { Figures, Side }
@@ -25,36 +26,6 @@ fn heading_key(heading: Str, optional: [Column]) -> Text {
   if optional.any(column => column.name == key) { key } else { unicode.name_key(heading) }
 }
 
-fn has_line_break(cell: Str) -> Bool { cell.chars.any(char => is_line_break(char)) }
-
-fn joined_rows(sign: Str, line: Int) -> Mistake {
-  Mistake { line, message: "{sign}, so ditto marks (\") may have joined rows together" }
-}
-
-// CSV takes all that's between two ditto marks for one cell, even if that's several rows.
-fn check_ditto_marks(row: [Text], line: Int) {
-  if row.any(cell => cell.has(',') and has_line_break(cell)) {
-    fail joined_rows("a cell holds a line break and a comma", line)
-  }
-}
-
-// Marks that end one line and start the next have no comma between them, just the line break.
-fn has_joint(row: [Text]) -> Bool {
-  row.find_where(cell => has_line_break(cell) and is_blank(cell)) is some(at) and at < row.size - 1
-}
-
-// A row that's joined to the header would pass for more headings.
-fn check_header_end(header: [Text], line: Int) {
-  if has_joint(header) { fail joined_rows("a heading is only a line break", line) }
-}
-
-// Two joined rows have too many cells, unless other marks enclose a whole row's worth of commas.
-fn check_row_end(row: [Text], line: Int) {
-  if has_joint(row) and row.join("").count(",") >= row.size - 1 {
-    fail joined_rows("a cell is only a line break", line)
-  }
-}
-
 // Skims under a heading such as "Skim (mm)" would be left out, and their flats left on the wheels.
 fn check_skim_heading(header: [Text], line: Int) {
   if header.any(heading => spelling_key(heading) == "skim") { return }
@@ -73,8 +44,7 @@ pub fn Sheet.open(text: Str, required: [Column], optional: [Column]) -> Sheet {
   var reader = csv.reader(text, ',')
   var headings = List<Text>()
   if reader.next() {
-    check_ditto_marks(reader.row, reader.line)
-    check_header_end(reader.row, reader.line)
+    ditto.check_header(reader.row, reader.line)
     headings = reader.row.map(name => heading_key(name, optional))
   }
 
@@ -121,13 +91,13 @@ pub fn Sheet.next(edit self, is_stock: Bool = false) -> Bool {
   claim if succeeds and result { @reader.remaining().size < (old @reader).remaining().size }
 
   if not @reader.next() or is_blank_to_end(@reader) { return false }
-  check_ditto_marks(@reader.row, @line())
+  ditto.check_cells(@reader.row, @line())
   if is_stock { check_comment(@reader.row, @line()) }
   if @reader.row.size != @headings.size {
     fail csv.ParseError { line: @line(), kind: :wrong_cell_count }
   }
 
-  check_row_end(@reader.row, @line())
+  ditto.check_full_row(@reader.row, @line())
   true
 }
 
