@@ -78,63 +78,60 @@ fn is_blank_to_end(reader: csv.Reader) -> Bool {
   false
 }
 
-// A spare that's commented out mustn't be fitted, but "#22" could be a name, so it isn't skipped.
-fn check_comment(row: [Text], line: Int) {
-  if row.first() is some(cell) and spelling_key(cell).starts_with("#") {
-    fail Mistake { line, message: "the stock can't have a comment, so remove this row or its #" }
-  }
-}
-
-// Moves to the next row, and returns false if there's none, or only blank ones.
-pub fn Sheet.next(edit self, is_stock: Bool = false) -> Bool {
-  claim if succeeds and result { @reader.row.size == @headings.size }
+// Moves to the next row, and returns false if there's none, or only blank ones. That row may have
+// any number of cells, so its columns can only be read through `row`.
+pub fn Sheet.next(edit self) -> Bool {
   claim if succeeds and result { @reader.remaining().size < (old @reader).remaining().size }
 
   if not @reader.next() or is_blank_to_end(@reader) { return false }
-  ditto.check_cells(@reader.row, @line())
-  if is_stock { check_comment(@reader.row, @line()) }
-  if @reader.row.size != @headings.size {
-    fail csv.ParseError { line: @line(), kind: :wrong_cell_count }
-  }
-
-  ditto.check_full_row(@reader.row, @line())
+  ditto.check_cells(@reader.row, @reader.line)
   true
 }
 
-pub fn Sheet.line(self) -> Int { @reader.line }
+// A row that has a cell for each heading.
+pub type Row { headings: [Text], cells: [Text], pub readonly line: Int }
+  claim @cells.size == @headings.size
 
-fn Sheet.cell(self, column: Column) -> Str {
+// Returns the row that `next` moved to.
+pub fn Sheet.row(self) -> Row {
+  (cells, line) = (@reader.row[..], @reader.line)
+  if cells.size != @headings.size { fail csv.ParseError { line, kind: :wrong_cell_count } }
+  ditto.check_full_row(cells, line)
+  Row { headings: @headings, cells, line }
+}
+
+fn Row.cell(self, column: Column) -> Str {
   index = @headings.find(column.name) else panic("the header was checked for every column")
-  unicode.trim(@reader.row[index])
+  unicode.trim(@cells[index])
 }
 
 // Returns the cell in an optional column, if there's such a column and the cell isn't blank.
-pub fn Sheet.optional_cell(self, column: Column) -> Str? {
-  text = unicode.trim(@reader.row[try @headings.find(column.name)])
+pub fn Row.optional_cell(self, column: Column) -> Str? {
+  text = unicode.trim(@cells[try @headings.find(column.name)])
   if is_blank(text) { none } else { text }
 }
 
-pub fn Sheet.name(self, column: Column, edit spellings: Spellings) -> Text {
+pub fn Row.name(self, column: Column, edit spellings: Spellings) -> Text {
   spellings.first_spelling(@cell(column))
-    else fail Mistake { line: @line(), message: "the {column.name} is blank" }
+    else fail Mistake { line: @line, message: "the {column.name} is blank" }
 }
 
-pub fn Sheet.side(self) -> Side {
+pub fn Row.side(self) -> Side {
   text = @cell(:side)
   match text.lower_ascii() {
     "left" | "l" => :left
     "right" | "r" => :right
     else => fail Mistake {
-      line: @line(),
+      line: @line,
       message: "side: expected left or right, but found \"{text}\"",
     }
   }
 }
 
-fn Sheet.length(self, column: Column) -> Length { read_length(@cell(column), column.name, @line()) }
+fn Row.length(self, column: Column) -> Length { read_length(@cell(column), column.name, @line) }
 
 // A blank skim means 0, and so does having no such column.
-pub fn Sheet.figures(self) -> Figures {
+pub fn Row.figures(self) -> Figures {
   Figures {
     diameter: @length(:diameter),
     wear: @length(:wear),

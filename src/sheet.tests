@@ -1,5 +1,5 @@
 // What holds of both the measurements and the stock.
-import ./fixtures { InputFile, comment_message, ditto_message, mistake_in }
+import ./fixtures { InputFile, mistake_in }
 import ./spares_file
 import ./wheels_file
 
@@ -77,39 +77,6 @@ test "a heading that doesn't have the word is still ignored" {
   file = each(File.all)
   text = file.with_columns(each("ski m", "skid", "flat"), "1.5")
   expect file.figures(text).map(wheel => wheel.skim) == [0, 0]
-}
-
-table Indent | written: Str {
-  space      | " "
-  tab        | "\t"
-  no_break   | "\u{a0}"
-  zero_width | "\u{200b}"
-  order_mark | "\u{feff}"
-  control    | "\u{7f}"
-}
-
-test "a comment in the stock is refused, wherever it is and whatever it says" (
-  indents: List<Indent>,
-  position: u8,
-) {
-  mark = indents.map(indent => "{indent.written}").join("") + "#"
-  stock_file = File.spares
-  at = Int(position) % 5 + 1
-  for comment in [
-    mark,
-    "{mark}{stock_file.row(4)}\n{mark}{stock_file.row(5)}",
-    "{mark} on coach 7",
-    "{mark},,,",
-    "\"{mark}W9\",top,big,0,extra",
-  ] {
-    var lines = [stock_file.header()] + List.filled_by(4, i => stock_file.row(i))
-    lines.insert(at, comment)
-    expect mistake_in(:spares, lines.join("\n")) == "line {at + 1}: {comment_message}"
-  }
-}
-
-test "ditto marks come before a comment in the same row" {
-  expect mistake_in(:spares, "{File.spares.header()}\n#W1,\"\nW2,\"") == "line 2: {ditto_message}"
 }
 
 test "a # anywhere else is still part of a heading, a name or a note" {

@@ -3,36 +3,45 @@ import csv
 import ./depot { DiameterRange, check_diameter }
 import ./input { Mistake }
 import ./sheet { Column, MissingColumn, Sheet }
-import ./spelling { Spellings }
+import ./spelling { Spellings, spelling_key }
 import ./stock { Spare, Stock, max_spares }
 import ./wheel { Figures, Side }
 
 const columns: List<Column> = [:wheelset, :side, :diameter, :wear]
 
-data Row { wheel: Figures, line: Int }
+// A wheel, and where it is in the file.
+data Listed { figures: Figures, line: Int }
 
 // What the rows so far have said of one wheelset.
-data Draft { first_line: Int, left: Row? = none, right: Row? = none }
+data Draft { first_line: Int, left: Listed? = none, right: Listed? = none }
 
-fn Draft.add(edit self, name: Str, side: Side, row: Row) {
+fn Draft.add(edit self, name: Str, side: Side, listed: Listed) {
   edit place = if side is :left { @left } else { @right }
   if place is some(earlier) {
     fail Mistake {
-      line: row.line,
+      line: listed.line,
       message: "spare {name} {side.name} is already on line {earlier.line}",
     }
   }
 
-  place = row
+  place = listed
 }
 
 fn Draft.wheel(self, name: Str, side: Side) -> Figures {
-  row = (if side is :left { @left } else { @right }) else fail Mistake {
+  listed = (if side is :left { @left } else { @right }) else fail Mistake {
     line: @first_line,
     message: "this wheel's partner, spare {name} {side.name}, is missing",
   }
 
-  row.wheel
+  listed.figures
+}
+
+// A spare that's commented out mustn't be fitted, but "#22" could be a name, so it isn't skipped.
+// A comment seldom has a row's count of cells, so this comes before they're counted.
+fn check_comment(cells: [Text], line: Int) {
+  if cells.first() is some(cell) and spelling_key(cell).starts_with("#") {
+    fail Mistake { line, message: "the stock can't have a comment, so remove this row or its #" }
+  }
 }
 
 fn read_spares(text: Str, range: DiameterRange?) -> Stock {
@@ -40,20 +49,22 @@ fn read_spares(text: Str, range: DiameterRange?) -> Stock {
 
   var sheet = Sheet.open(text, columns, optional: [:skim])
   var drafts = Map<Text, Draft>(), names = Spellings()
-  while sheet.next(is_stock: true) {
+  while sheet.next() {
     decreases sheet.reader.remaining().size
     invariant drafts.size <= max_spares
     invariant every _, draft in drafts {
-      (if draft.left is some(row) { is_in(range, row.wheel) } else { true })
-        and (if draft.right is some(row) { is_in(range, row.wheel) } else { true })
+      (if draft.left is some(listed) { is_in(range, listed.figures) } else { true })
+        and (if draft.right is some(listed) { is_in(range, listed.figures) } else { true })
     }
 
-    line = sheet.line()
-    name = sheet.name(:wheelset, edit names)
-    side = sheet.side()
-    wheel = sheet.figures()
-    check_diameter(wheel.diameter, range, line)
-    drafts.get_or_insert(name, Draft { first_line: line }).add(name, side, Row { wheel, line })
+    check_comment(sheet.reader.row, sheet.reader.line)
+    row = sheet.row()
+    line = row.line
+    name = row.name(:wheelset, edit names)
+    side = row.side()
+    figures = row.figures()
+    check_diameter(figures.diameter, range, line)
+    drafts.get_or_insert(name, Draft { first_line: line }).add(name, side, Listed { figures, line })
     if drafts.size > max_spares {
       fail Mistake { line, message: "too many spares: there may be at most {max_spares}" }
     }
@@ -87,7 +98,7 @@ spec fn is_sound_stock(range: DiameterRange?, spares: [Spare]) -> Bool {
   }
 }
 
-spec fn is_in(range: DiameterRange?, wheel: Figures) -> Bool {
+spec fn is_in(range: DiameterRange?, figures: Figures) -> Bool {
   ends = range else return true
-  ends.low <= wheel.diameter <= ends.high
+  ends.low <= figures.diameter <= ends.high
 }

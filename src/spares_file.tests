@@ -1,4 +1,5 @@
-import ./fixtures { mistake_in }
+import ./fixtures { comment_message, ditto_message, mistake_in }
+import ./sheet { File }
 
 const header = "wheelset,side,diameter,wear\n"
 
@@ -87,4 +88,37 @@ test "a spare's diameter has to be in the range, and may be on either end" {
 test "there may be 200 spares, and no more" {
   expect parse(unworn(200)).size == 200
   expect mistake_in(:spares, unworn(201)) == "line 402: too many spares: there may be at most 200"
+}
+
+table Indent | written: Str {
+  space      | " "
+  tab        | "\t"
+  no_break   | "\u{a0}"
+  zero_width | "\u{200b}"
+  order_mark | "\u{feff}"
+  control    | "\u{7f}"
+}
+
+test "a comment in the stock is refused, wherever it is and whatever it says" (
+  indents: List<Indent>,
+  position: u8,
+) {
+  mark = indents.map(indent => "{indent.written}").join("") + "#"
+  stock_file = File.spares
+  at = Int(position) % 5 + 1
+  for comment in [
+    mark,
+    "{mark}{stock_file.row(4)}\n{mark}{stock_file.row(5)}",
+    "{mark} on coach 7",
+    "{mark},,,",
+    "\"{mark}W9\",top,big,0,extra",
+  ] {
+    var lines = [stock_file.header()] + List.filled_by(4, i => stock_file.row(i))
+    lines.insert(at, comment)
+    expect mistake_in(:spares, lines.join("\n")) == "line {at + 1}: {comment_message}"
+  }
+}
+
+test "ditto marks come before a comment in the same row" {
+  expect mistake_in(:spares, "{File.spares.header()}\n#W1,\"\nW2,\"") == "line 2: {ditto_message}"
 }

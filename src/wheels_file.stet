@@ -2,7 +2,7 @@
 import csv
 import ./depot { DiameterRange, check_diameter }
 import ./input { Mistake }
-import ./sheet { Column, MissingColumn, Sheet }
+import ./sheet { Column, MissingColumn, Row, Sheet }
 import ./spelling { Spellings, spelling_key }
 import ./wheel { Position, Wheel, are_partners, has_whole_axles }
 
@@ -15,14 +15,14 @@ fn check_vehicle(name: Str, first: Str, line: Int) {
   }
 }
 
-fn read_wheel(sheet: Sheet, edit bogies: Spellings, edit axles: Spellings) -> Wheel {
+fn read_wheel(row: Row, edit bogies: Spellings, edit axles: Spellings) -> Wheel {
   Wheel {
     position: Position {
-      bogie: sheet.name(:bogie, edit bogies),
-      axle: sheet.name(:axle, edit axles),
-      side: sheet.side(),
+      bogie: row.name(:bogie, edit bogies),
+      axle: row.name(:axle, edit axles),
+      side: row.side(),
     },
-    figures: sheet.figures(),
+    figures: row.figures(),
   }
 }
 
@@ -59,17 +59,18 @@ fn read_wheels(text: Str, range: DiameterRange?) -> List<Wheel> {
       any a in wheels { a.position == position }
     }
 
-    if sheet.optional_cell(:vehicle) is some(name) {
-      if vehicle is some(first) { check_vehicle(name, first, sheet.line()) } else { vehicle = name }
+    row = sheet.row()
+    if row.optional_cell(:vehicle) is some(name) {
+      if vehicle is some(first) { check_vehicle(name, first, row.line) } else { vehicle = name }
     }
 
-    wheel = read_wheel(sheet, edit bogies, edit axles)
-    check_diameter(wheel.figures.diameter, range, sheet.line())
+    wheel = read_wheel(row, edit bogies, edit axles)
+    check_diameter(wheel.figures.diameter, range, row.line)
     if line_of.get(wheel.position) is some(earlier) {
-      fail Mistake { line: sheet.line(), message: "{wheel.position} is already on line {earlier}" }
+      fail Mistake { line: row.line, message: "{wheel.position} is already on line {earlier}" }
     }
 
-    line_of[wheel.position] = sheet.line()
+    line_of[wheel.position] = row.line
     wheels.push(wheel)
   }
 
