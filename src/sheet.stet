@@ -1,4 +1,5 @@
-// Reads CSV that has a header and a row for each wheel, as a spreadsheet exports it.
+// Reads CSV that has a header and a row for each wheel, as a spreadsheet exports it. Every failure
+// here is a Mistake, except that each file's reader decides how to report a MissingColumn.
 import csv
 import unicode
 import ./ditto
@@ -18,6 +19,14 @@ pub MissingColumn is Shown {
 // `headings` has the key of each column's name. Only those of the columns that we read have to be
 // unique, so csv's own named reader is too strict.
 pub type Sheet { pub readonly reader: csv.Reader, pub readonly headings: List<Text> }
+
+fn csv_mistake(kind: csv.ErrorKind, line: Int) -> Mistake {
+  Mistake { line, message: "{kind.message()}" }
+}
+
+fn read_row(edit reader: csv.Reader) -> Bool {
+  reader.next() catch broken { fail csv_mistake(broken.kind, broken.line) }
+}
 
 // A required heading that has an invisible character in it is reported as missing. An optional
 // one would be taken for an extra column's, and its cells would silently be left out.
@@ -43,7 +52,7 @@ pub fn Sheet.open(text: Str, required: [Column], optional: [Column]) -> Sheet {
 
   var reader = csv.reader(text, ',')
   var headings = List<Text>()
-  if reader.next() {
+  if read_row(edit reader) {
     ditto.check_header(reader.row, reader.line)
     headings = reader.row.map(name => heading_key(name, optional))
   }
@@ -51,14 +60,12 @@ pub fn Sheet.open(text: Str, required: [Column], optional: [Column]) -> Sheet {
   for column in required {
     count = headings.count(heading => heading == column.name)
     if count == 0 { fail MissingColumn { column, line: reader.line } }
-    if count > 1 {
-      fail csv.ParseError { line: reader.line, kind: :duplicate_column }
-    }
+    if count > 1 { fail csv_mistake(:duplicate_column, reader.line) }
   }
 
   for column in optional {
     if headings.count(heading => heading == column.name) > 1 {
-      fail csv.ParseError { line: reader.line, kind: :duplicate_column }
+      fail csv_mistake(:duplicate_column, reader.line)
     }
   }
 
@@ -83,7 +90,7 @@ fn is_blank_to_end(reader: csv.Reader) -> Bool {
 pub fn Sheet.next(edit self) -> Bool {
   claim if succeeds and result { @reader.remaining().size < (old @reader).remaining().size }
 
-  if not @reader.next() or is_blank_to_end(@reader) { return false }
+  if not read_row(edit @reader) or is_blank_to_end(@reader) { return false }
   ditto.check_cells(@reader.row, @reader.line)
   true
 }
@@ -95,7 +102,7 @@ pub type Row { headings: [Text], cells: [Text], pub readonly line: Int }
 // Returns the row that `next` moved to.
 pub fn Sheet.row(self) -> Row {
   (cells, line) = (@reader.row[..], @reader.line)
-  if cells.size != @headings.size { fail csv.ParseError { line, kind: :wrong_cell_count } }
+  if cells.size != @headings.size { fail csv_mistake(:wrong_cell_count, line) }
   ditto.check_full_row(cells, line)
   Row { headings: @headings, cells, line }
 }

@@ -1,5 +1,4 @@
 // Reads the depot's spare wheelsets, from CSV with a header and a row for each wheel.
-import csv
 import ./depot { DiameterRange, check_diameter }
 import ./input { Mistake }
 import ./sheet { Column, MissingColumn, Sheet }
@@ -44,10 +43,16 @@ fn check_comment(cells: [Text], line: Int) {
   }
 }
 
-fn read_spares(text: Str, range: DiameterRange?) -> Stock {
+pub fn parse(text: Str, range: DiameterRange? = none) -> Stock {
+  claim terminates
+  claim never panics
   claim if succeeds { is_sound_stock(range, result) }
 
-  var sheet = Sheet.open(text, columns, optional: [:skim])
+  var sheet = Sheet.open(text, columns, optional: [:skim]) catch MissingColumn(missing) {
+    // Unlike the measurements', this error has the header's line.
+    fail Mistake { line: missing.line, message: "{missing}" }
+  }
+
   var drafts = Map<Text, Draft>(), names = Spellings()
   while sheet.next() {
     decreases sheet.reader.remaining().size
@@ -73,20 +78,6 @@ fn read_spares(text: Str, range: DiameterRange?) -> Stock {
   drafts.map((name, draft) => {
     Spare { name, left: draft.wheel(name, :left), right: draft.wheel(name, :right) }
   })
-}
-
-pub fn parse(text: Str, range: DiameterRange? = none) -> Stock {
-  claim terminates
-  claim never panics
-  claim if succeeds { is_sound_stock(range, result) }
-
-  read_spares(text, range) catch e {
-    fail match e {
-      Mistake(mistake) => mistake
-      MissingColumn(missing) => Mistake { line: missing.line, message: "{missing}" }
-      csv.ParseError(broken) => Mistake { line: broken.line, message: "{broken.kind.message()}" }
-    }
-  }
 }
 
 // No two spares have the same name, and every diameter is in the range.

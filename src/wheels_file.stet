@@ -1,5 +1,4 @@
 // Reads one vehicle's measurements, from CSV with a header and a row for each wheel.
-import csv
 import ./depot { DiameterRange, check_diameter }
 import ./input { Mistake }
 import ./sheet { Column, MissingColumn, Row, Sheet }
@@ -42,10 +41,17 @@ fn check_pairs(line_of: Map<Position, Int>) {
   }
 }
 
-fn read_wheels(text: Str, range: DiameterRange?) -> List<Wheel> {
+// Returns the wheels in the file's order.
+pub fn parse(text: Str, range: DiameterRange? = none) -> List<Wheel> {
+  claim terminates
+  claim never panics
   claim if succeeds { has_whole_axles(result) and depot.fits_range(range, result) }
 
-  var sheet = Sheet.open(text, columns, optional: [:vehicle, :skim])
+  var sheet = Sheet.open(text, columns, optional: [:vehicle, :skim]) catch MissingColumn(missing) {
+    // Unlike the stock's, this error has no line.
+    fail Mistake { line: none, message: "{missing}" }
+  }
+
   var wheels = List<Wheel>(), line_of = Map<Position, Int>()
   var bogies = Spellings(), axles = Spellings(), vehicle: Text? = none
   while sheet.next() {
@@ -77,19 +83,4 @@ fn read_wheels(text: Str, range: DiameterRange?) -> List<Wheel> {
   if wheels.is_empty() { fail Mistake { line: none, message: "there are no wheels" } }
   check_pairs(line_of)
   wheels
-}
-
-// Returns the wheels in the file's order.
-pub fn parse(text: Str, range: DiameterRange? = none) -> List<Wheel> {
-  claim terminates
-  claim never panics
-  claim if succeeds { has_whole_axles(result) and depot.fits_range(range, result) }
-
-  read_wheels(text, range) catch e {
-    fail match e {
-      Mistake(mistake) => mistake
-      MissingColumn(missing) => Mistake { line: none, message: "{missing}" }
-      csv.ParseError(broken) => Mistake { line: broken.line, message: "{broken.kind.message()}" }
-    }
-  }
 }
