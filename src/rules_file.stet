@@ -10,38 +10,45 @@ import ./length { Length }
 import ./matching { Limits }
 import ./wear { Row }
 
-table Key     | words: Str {
-  minimum     | "minimum diameter"
-  replacement | "replacement diameter"
-  axle        | "axle limit"
-  bogie       | "bogie limit"
-  vehicle     | "vehicle limit"
+// The settings that are one size each. A message calls a setting by its `title`.
+table Key     | words: Str             | title: Str {
+  minimum     | "minimum diameter"     | "the minimum diameter"
+  replacement | "replacement diameter" | "the replacement diameter"
+  axle        | "axle limit"           | "the axle limit"
+  bogie       | "bogie limit"          | "the bogie limit"
+  vehicle     | "vehicle limit"        | "the vehicle limit"
+  change_cost | "change costs"         | "\"change costs\""
 }
 
 // What the lines so far have said.
 type Draft {
-  settings: Map<Key, Length> = Map(),
+  given: Set<Text> = Set(),  // the settings' titles
+  sizes: Map<Key, Length> = Map(),
   rows: List<Row> = [],
   layout: Layout? = none,
   diameter_range: DiameterRange? = none,
-  change_cost: Length? = none,
 }
   claim wear.is_consistent(@rows)
 
 fn unknown_line(line: Int) -> Mistake {
   forms = Key.all.map(key => "\"{key.words} N\"").join(", ")
-  optional_forms = "\"change costs N\", \"layout N N ...\", \"diameter range N to N\""
-  Mistake { line, message: "expected {forms}, {optional_forms} or \"wear N loses N\"" }
+  other_forms = "\"layout N N ...\", \"diameter range N to N\" or \"wear N loses N\""
+  Mistake { line, message: "expected {forms}, {other_forms}" }
 }
 
-fn Draft.add_setting(edit self, name: Str, value: Str, line: Int) {
+// A setting that's repeated is reported as that, even if its value is wrong too.
+fn Draft.mark_given(edit self, title: Str, line: Int) {
+  if not @given.add(title) { fail Mistake { line, message: "{title} is given twice" } }
+}
+
+fn Draft.add_size(edit self, name: Str, value: Str, line: Int) {
   key = Key.all.first_where(key => key.words == name) else fail unknown_line(line)
-  if @settings.has(key) { fail Mistake { line, message: "the {name} is given twice" } }
-  @settings[key] = read_length(value, name, line)
+  @mark_given(key.title, line)
+  @sizes[key] = read_length(value, name, line)
 }
 
 fn Draft.add_layout(edit self, words: [Str], line: Int) {
-  if @layout is not none { fail Mistake { line, message: "the layout is given twice" } }
+  @mark_given("the layout", line)
   counts = words.map(word => word.parse_digits(10) else fail bad_layout(words, line))
   @layout = Layout.of(counts) else fail bad_layout(words, line)
 }
@@ -52,22 +59,11 @@ fn bad_layout(words: [Str], line: Int) -> Mistake {
 }
 
 fn Draft.add_diameter_range(edit self, low: Str, high: Str, line: Int) {
-  if @diameter_range is not none {
-    fail Mistake { line, message: "the diameter range is given twice" }
-  }
-
+  @mark_given("the diameter range", line)
   @diameter_range = DiameterRange {
     low: read_length(low, "diameter range", line),
     high: read_length(high, "diameter range", line),
   }
-}
-
-fn Draft.add_change_cost(edit self, value: Str, line: Int) {
-  if @change_cost is not none {
-    fail Mistake { line, message: "\"change costs\" is given twice" }
-  }
-
-  @change_cost = read_length(value, "change costs", line)
 }
 
 // A table in which more wear costs less has a typo, which could leave a flange unrestored.
@@ -109,39 +105,35 @@ fn Draft.add_line(edit self, text: Str, line: Int) {
     [] => {}
     ["layout", ..] => @add_layout(words[1..], line)
     ["diameter", "range", low, "to", high] => @add_diameter_range(low, high, line)
-    ["change", "costs", value] => @add_change_cost(value, line)
     ["wear", up_to, "loses", loss] => {
       row = Row { up_to: read_length(up_to, "wear", line), loss: read_length(loss, "loss", line) }
       @add_row(row, line)
     }
-    [first, second, value] => @add_setting("{first} {second}", value, line)
+    [first, second, value] => @add_size("{first} {second}", value, line)
     else => fail unknown_line(line)
   }
 }
 
-fn Draft.setting(self, key: Key) -> Length {
-  @settings.get(key) else fail Mistake { line: none, message: "the {key.words} is missing" }
+fn Draft.required(self, key: Key) -> Length {
+  @sizes.get(key) else fail Mistake { line: none, message: "{key.title} is missing" }
+}
+
+fn Draft.check_in_range(self, key: Key) {
+  if @diameter_range is some(range) and not range.includes(@required(key)) {
+    fail Mistake { line: none, message: "the diameter range doesn't include {key.title}" }
+  }
 }
 
 fn Draft.finish(self) -> Rules {
-  minimum = @setting(:minimum)
-  replacement = @setting(:replacement)
-  limits = Limits { axle: @setting(:axle), bogie: @setting(:bogie), vehicle: @setting(:vehicle) }
+  minimum = @required(:minimum)
+  replacement = @required(:replacement)
+  limits = Limits { axle: @required(:axle), bogie: @required(:bogie), vehicle: @required(:vehicle) }
   if replacement < minimum {
     fail Mistake { line: none, message: "the replacement diameter is below the minimum diameter" }
   }
 
-  if @diameter_range is some(range) and not range.includes(minimum) {
-    fail Mistake { line: none, message: "the diameter range doesn't include the minimum diameter" }
-  }
-
-  if @diameter_range is some(range) and not range.includes(replacement) {
-    fail Mistake {
-      line: none,
-      message: "the diameter range doesn't include the replacement diameter",
-    }
-  }
-
+  @check_in_range(:minimum)
+  @check_in_range(:replacement)
   if @rows.is_empty() {
     fail Mistake { line: none, message: "the wear table is missing" }
   }
@@ -153,7 +145,7 @@ fn Draft.finish(self) -> Rules {
     wear_table: @rows,
     layout: @layout,
     diameter_range: @diameter_range,
-    change_cost: @change_cost,
+    change_cost: @sizes.get(:change_cost),
   }
 }
 

@@ -40,10 +40,10 @@ test "lines may come in any order" {
 }
 
 test "each setting is needed exactly once" {
-  key = each(Key.all)
-  expect mistake_in(:rules, usual_rules_text.replace(key.words, "#"))
-    == "the {key.words} is missing"
-  expect mistake_in_added("{key.words} 900") == "line 9: the {key.words} is given twice"
+  name =
+    each("minimum diameter", "replacement diameter", "axle limit", "bogie limit", "vehicle limit")
+  expect mistake_in(:rules, usual_rules_text.replace(name, "#")) == "the {name} is missing"
+  expect mistake_in_added("{name} 900") == "line 9: the {name} is given twice"
 }
 
 test "a line that isn't understood is never skipped" {
@@ -57,6 +57,13 @@ test "a line that isn't understood is never skipped" {
     "wear 7 gains 15",
   )
   expect mistake_in_added(line).starts_with("line 9: expected \"minimum diameter N\", ")
+}
+
+test "the error for such a line lists every form" {
+  expect mistake_in(:rules, "840")
+    == `line 1: expected "minimum diameter N", "replacement diameter N", "axle limit N", `
+      + `"bogie limit N", "vehicle limit N", "change costs N", "layout N N ...", `
+      + `"diameter range N to N" or "wear N loses N"`
 }
 
 test "a line that ends with a lone CR can't hide the next one in its comment" {
