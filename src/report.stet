@@ -109,17 +109,15 @@ fn rows_for(rules: Rules, entries: [Entry], entry: Entry) -> List<List<Text>> {
 }
 
 // Counting the axles and bogies shows up one that was left out or misspelled.
-fn counts(entries: [Entry], has_stock: Bool) -> Text {
+fn counts(entries: [Entry]) -> Text {
   positions = entries.map(entry => entry.wheel.position)
   axles = Set.of(positions.map(at => (at.bogie, at.axle))).size.with_noun("axle", "axles")
   bogies = Set.of(positions.map(at => at.bogie)).size.with_noun("bogie", "bogies")
   to_cut = entries.count(entry => entry.action is :keep and entry.cut > 0)
   condemned = entries.count(entry => entry.action is :condemn)
   untouched = entries.count(entry => entry.action is :keep and entry.cut == 0)
-  removed = entries.count(entry => entry.action is :remove)
-  ending: Text = if has_stock { ", {removed} removed." } else { "." }
   "{entries.size.with_commas()} wheels on {axles} in {bogies}: {to_cut.with_commas()} to cut, "
-    + "{untouched.with_commas()} to leave, {condemned.with_commas()} condemned{ending}"
+    + "{untouched.with_commas()} to leave, {condemned.with_commas()} condemned"
 }
 
 // Several cuts may come to more than a Length can hold.
@@ -135,9 +133,10 @@ fn metal_totals(entries: [Entry]) -> Text {
   "Wheelsets changed: {changed}. Metal cut: {metal}, of which {matching_metal} is for matching."
 }
 
-fn totals(entries: [Entry], has_stock: Bool) -> Text {
-  first_line = counts(entries, has_stock)
-  if has_stock { "{first_line}\n{metal_totals(entries)}" } else { first_line }
+fn totals(entries: [Entry], spares_read: Int?) -> Text {
+  if spares_read is none { return "{counts(entries)}." }
+  removed = entries.count(entry => entry.action is :remove)
+  "{counts(entries)}, {removed} removed.\n{metal_totals(entries)}"
 }
 
 fn table_rows(rules: Rules, entries: [Entry]) -> List<List<Text>> {
@@ -152,12 +151,11 @@ fn table_rows(rules: Rules, entries: [Entry]) -> List<List<Text>> {
   rows
 }
 
-fn settings_line(rules: Rules, has_stock: Bool) -> Text {
+// The settings that every plan uses.
+fn settings(rules: Rules) -> Text {
   limits = rules.limits
-  line = "Rules used: minimum diameter {rules.minimum}, replacement diameter {rules.replacement}, "
+  "Rules used: minimum diameter {rules.minimum}, replacement diameter {rules.replacement}, "
     + "axle limit {limits.axle}, bogie limit {limits.bogie}, vehicle limit {limits.vehicle}"
-  if has_stock and rules.change_cost is some(cost) { return "{line}, change costs {cost}." }
-  "{line}."
 }
 
 fn wear_line(rules: Rules) -> Text {
@@ -167,8 +165,9 @@ fn wear_line(rules: Rules) -> Text {
 
 // A slip in the rules, or a stock that's cut short, may not show anywhere else in the report.
 fn listing(rules: Rules, spares_read: Int?) -> Text {
-  lines = "{settings_line(rules, spares_read is not none)}\n{wear_line(rules)}\n"
-  if spares_read is some(count) { "{lines}Spares read: {count}.\n" } else { lines }
+  count = spares_read else return "{settings(rules)}.\n{wear_line(rules)}\n"
+  change_cost = rules.change_cost.map(cost => ", change costs {cost}") else ""
+  "{settings(rules)}{change_cost}.\n{wear_line(rules)}\nSpares read: {count}.\n"
 }
 
 // `spares_read` is the size of the stock, if there is one.
@@ -179,7 +178,7 @@ pub fn render(rules: Rules, entries: [Entry], spares_read: Int? = none) -> Text 
 
   """
     {unicode.format_table(table_rows(rules, entries), alignments)}
-    {totals(entries, spares_read is not none)}
+    {totals(entries, spares_read)}
     Sizes are in mm. A cut is what comes off the diameter, so its depth is half that.
 
     {listing(rules, spares_read)}

@@ -31,9 +31,10 @@ proof fn same_rows(rules: Rules, a: [Entry], b: [Entry], x: Entry, y: Entry) {
   same_cut_reason(rules, a, b, x, y, rows_a[rows_a.size - 1][7], rows_b[rows_b.size - 1][7])
 }
 
-proof fn same_counts(rules: Rules, a: [Entry], b: [Entry], has_stock: Bool) {
+proof fn same_counts(rules: Rules, a: [Entry], b: [Entry]) {
   require planner.are_like_plans(rules, a, b)
-  claim counts(a, has_stock) == counts(b, has_stock)
+  claim counts(a) == counts(b)
+  claim a.count(entry => entry.action is :remove) == b.count(entry => entry.action is :remove)
 
   prove a.map(entry => entry.wheel.position) == b.map(entry => entry.wheel.position)
   prove every i in 0..a.size { a[i].action == b[i].action and a[i].cut == b[i].cut }
@@ -42,7 +43,6 @@ proof fn same_counts(rules: Rules, a: [Entry], b: [Entry], has_stock: Bool) {
   prove a.count(entry => entry.action is :condemn) == b.count(entry => entry.action is :condemn)
   prove a.count(entry => entry.action is :keep and entry.cut == 0)
     == b.count(entry => entry.action is :keep and entry.cut == 0)
-  prove a.count(entry => entry.action is :remove) == b.count(entry => entry.action is :remove)
 }
 
 proof fn same_metal(rules: Rules, a: [Entry], b: [Entry]) {
@@ -72,6 +72,6 @@ proof fn same_report(rules: Rules, a: [Entry], b: [Entry], spares_read: Int?) {
   flat_map_same(a, entry => rows_for(rules, a, entry), b, entry => rows_for(rules, b, entry))
   prove table_a == table_b
 
-  same_counts(rules, a, b, spares_read is not none)
+  same_counts(rules, a, b)
   same_metal(rules, a, b)
 }
