@@ -1,4 +1,4 @@
-// What the readers of both input files share.
+// What the readers of the rules, the measurements and the stock share.
 import ./length { Length }
 
 // There's no line number if the mistake is that something is missing from the file.

@@ -1,5 +1,5 @@
-// A slow model of the whole command, from SPEC.md and NOTES.md. It shares no code with the program,
-// so keep it that way. Sizes are whole hundredths of a millimeter.
+// A slow model of the whole command, from SPEC.md, README.md and NOTES.md. It shares no code with
+// the program, so keep it that way. Sizes are whole hundredths of a millimeter.
 import random
 
 // A sample counts its sizes in steps. The ranges are narrow, so that ties, chains of cuts and
@@ -9,7 +9,7 @@ pub type BogieNumber = Int where 1 <= it <= 3
 pub type Step = Int where 1 <= it <= 100
 pub data SampleWheel { extra: Small, wear: Small }
 pub data SampleAxle { bogie: BogieNumber, left: SampleWheel, right: SampleWheel }
-pub data SampleRules { axle: Small, bogie: Small, vehicle: Small, spare_extra: Small }
+pub data SampleRules { axle: Small, bogie: Small, vehicle: Small, replacement_extra: Small }
 
 // What a row of the wear table adds to the loss of the row before it, if the table has that row.
 pub type SampleRow = Small?
@@ -59,8 +59,8 @@ pub data Extras {
 pub type SampleSpares = List<(SampleWheel, SampleWheel)> where it.size <= 3
 pub data SampleStock { spares: SampleSpares, change_cost: Small?, skims: SampleSkims? = none }
 
-data Tread { diameter: Int, wear: Int, skim: Int? }
-data Spare { name: Text, left: Tread, right: Tread }
+data Figures { diameter: Int, wear: Int, skim: Int? }
+data Spare { name: Text, left: Figures, right: Figures }
 type Source = kept | from_stock(Spare) | brand_new
 
 data Wheel {
@@ -75,7 +75,7 @@ data Wheel {
 
 pub type Job {
   minimum: Int,
-  spare: Int,
+  replacement: Int,          // the diameter of a new wheel
   limits: [(Text, Int); 3],  // from the narrowest scope to the widest
   wear_rows: List<(Int, Int)>,
   wheels: List<Wheel>,
@@ -121,7 +121,7 @@ pub fn Job.new(sample: Sample, extras: Extras, stock: SampleStock?) -> Job {
   rules = sample.rules
   Job {
     minimum,
-    spare: minimum + 3 * rules.spare_extra * step,
+    replacement: minimum + 3 * rules.replacement_extra * step,
     limits: [
       ("axle", rules.axle * step),
       ("bogie", rules.bogie * step),
@@ -139,8 +139,8 @@ pub fn Job.new(sample: Sample, extras: Extras, stock: SampleStock?) -> Job {
       (left, right) = given.spares[i]
       Spare {
         name: "W{9 - i}",
-        left: tread_for(left, skim_at(given.skims, 2 * i, step), minimum, step),
-        right: tread_for(right, skim_at(given.skims, 2 * i + 1, step), minimum, step),
+        left: figures_for(left, skim_at(given.skims, 2 * i, step), minimum, step),
+        right: figures_for(right, skim_at(given.skims, 2 * i + 1, step), minimum, step),
       }
     })),
     change_cost: (stock?.change_cost).map(steps => steps * step),
@@ -154,9 +154,9 @@ fn skim_at(skims: SampleSkims?, index: Int, step: Int) -> Int? {
   if index < cells.size { cells[index].map(steps => steps * step) } else { none }
 }
 
-fn tread_for(wheel: SampleWheel, skim: Int?, minimum: Int, step: Int) -> Tread {
+fn figures_for(wheel: SampleWheel, skim: Int?, minimum: Int, step: Int) -> Figures {
   wear = if wheel.wear == 6 { 7 } else { wheel.wear }
-  Tread { diameter: minimum + steps_above_minimum(wheel.extra) * step, wear: wear * step, skim }
+  Figures { diameter: minimum + steps_above_minimum(wheel.extra) * step, wear: wear * step, skim }
 }
 
 fn steps_above_minimum(extra: Small) -> Int { extra * (extra + 1) / 2 - 1 }
@@ -192,7 +192,7 @@ pub fn even_sample(seed: u32, is_overworn: Bool = false) -> Sample {
       axle: rng.below(4),
       bogie: rng.below(5),
       vehicle: rng.below(7),
-      spare_extra: rng.below(7),
+      replacement_extra: rng.below(7),
     },
     wear_rows: [
       even_row(edit rng),
@@ -274,7 +274,10 @@ fn layout_line(layout: [Int]) -> Text { "layout " + layout.map(count => "{count}
 
 // The lines are in any order, and a row of the wear table is given up to three times.
 pub fn Job.rules_text(self) -> Text {
-  var lines: List<Text> = ["minimum diameter {mm(@minimum)}", "replacement diameter {mm(@spare)}"]
+  var lines: List<Text> = [
+    "minimum diameter {mm(@minimum)}",
+    "replacement diameter {mm(@replacement)}",
+  ]
   for (scope, limit) in @limits { lines.push("{scope} limit {mm(limit)}") }
   var rng = random.new(@order_seed)
   for (up_to, loss) in @wear_rows {
@@ -315,9 +318,9 @@ pub fn Job.spares_text(self) -> Text? {
   has_skims = rows.any(row => row.1.skim is not none)
   var text = "wheelset,side,diameter,wear"
   if has_skims { text.add(",skim") }
-  for (name, tread) in rows {
-    text.add("\n{name},{mm(tread.diameter)},{mm(tread.wear)}")
-    if has_skims { text.add(",{skim_cell(tread.skim)}") }
+  for (name, figures) in rows {
+    text.add("\n{name},{mm(figures.diameter)},{mm(figures.wear)}")
+    if has_skims { text.add(",{skim_cell(figures.skim)}") }
   }
 
   text + "\n"
@@ -340,13 +343,14 @@ fn Job.has_to_leave(self, wheel: Wheel) -> Bool {
   @wheels.any(other => share("axle", wheel, other) and @is_condemned(other))
 }
 
-// Returns the file at fault and why there's no plan, if there's none.
+// Returns the file at fault and why there's no plan, if there's none. The model doesn't check the
+// spares against the range, so no test gives it both a stock and a range.
 pub fn Job.refusal(self) -> Text? {
-  if @range is some((low, high)) and (@spare < low or @spare > high) {
+  if @range is some((low, high)) and (@replacement < low or @replacement > high) {
     return "rules: the diameter range doesn't include the replacement diameter"
   }
 
-  why = try (@row_refusal() else @layout_refusal() else @size_refusal() else @wear_refusal())
+  why = try (@row_refusal() else @layout_refusal() else @axle_count_refusal() else @wear_refusal())
   "wheels: {why}"
 }
 
@@ -386,8 +390,7 @@ fn Job.layout_refusal(self) -> Text? {
   "expected the {layout_line(layout)}, but found {found.join(", ")}"
 }
 
-// A spare that's outside the range would be the stock's mistake, so no test gives both.
-fn Job.size_refusal(self) -> Text? {
+fn Job.axle_count_refusal(self) -> Text? {
   if @stock is none or @wheels.size <= 12 { return none }
   "too many axles to choose spares for: there are {@wheels.size / 2}, and there may be at most 6"
 }
@@ -401,13 +404,13 @@ fn Job.wear_refusal(self) -> Text? {
 
 // The wheel that ends up in this one's place.
 fn Job.fitted(self, wheel: Wheel) -> Wheel {
-  tread = match wheel.source {
+  figures = match wheel.source {
     :kept => return wheel
     :from_stock(spare) => if wheel.side == "left" { spare.left } else { spare.right }
-    :brand_new => Tread { diameter: @spare, wear: 0, skim: none }
+    :brand_new => Figures { diameter: @replacement, wear: 0, skim: none }
   }
 
-  Wheel { ..wheel, diameter: tread.diameter, wear: tread.wear, skim: tread.skim }
+  Wheel { ..wheel, diameter: figures.diameter, wear: figures.wear, skim: figures.skim }
 }
 
 // The size of what's in this wheel's place, before it's matched to its neighbors.
@@ -558,7 +561,7 @@ fn Job.rows(self, finals: [Int], i: Int) -> List<List<Text>> {
       mm(fitted.diameter),
       mm(fitted.wear),
     ]
-    :brand_new => ["{wheel.side} (new)", mm(@spare), "-"]
+    :brand_new => ["{wheel.side} (new)", mm(@replacement), "-"]
   }
 
   [measured + ["-", "-", @why_it_leaves(wheel)], axle + arriving + turned]
@@ -596,7 +599,7 @@ fn counted(count: Int, noun: Str) -> Text {
 pub fn Job.report(self) -> Text { "{@decided().written()}\n{@listing()}" }
 
 fn Job.listing(self) -> Text {
-  var text = "Rules used: minimum diameter {mm(@minimum)}, replacement diameter {mm(@spare)}"
+  var text = "Rules used: minimum diameter {mm(@minimum)}, replacement diameter {mm(@replacement)}"
   for (scope, limit) in @limits { text.add(", {scope} limit {mm(limit)}") }
   if @stock is not none and @change_cost is some(cost) { text.add(", change costs {mm(cost)}") }
   text.add(".\nWear table")
