@@ -3,8 +3,7 @@ import ./depot { Rules, is_scrap }
 import ./length { Length, Millimeters }
 import ./likeness { are_like_figures, are_like_stocks, are_like_vehicles, are_like_wheels }
 import ./matching { Cause, Match, Slot, Scope, holds_both, is_allowed, is_at_limit, wins_tie }
-import ./selection { Choice, max_axles }
-import ./stock { Spare, Stock }
+import ./stock { Choice, Spare, Stock, max_axles }
 import ./wear
 import ./wheel { Figures, Wheel, are_partners, has_whole_axles }
 import ./wheelsets { can_be_fitted, is_allowed_choice, is_cheapest, restored_size }

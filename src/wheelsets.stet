@@ -1,15 +1,18 @@
 // Decides which of a vehicle's wheelsets to change, and what to fit in their place.
-import ./choosing {
-  Axle, Candidate, Problem, are_matched, has_axle, is_offered, is_rival, is_sound, is_turned_from,
-}
+//
+// This pairs the wheels into axles, and lists each axle's candidates. It builds on wheelset_search,
+// which finds the cheapest of those, and that in turn builds on search_shortlists.
 import ./depot { Rules, is_scrap }
 import ./length { Length, Millimeters }
 import ./likeness { are_like_stocks, are_like_vehicles }
 import ./matching { is_allowed }
-import ./selection { Choice, Pick, are_same_spare, changes_in, cost_of, is_no_worse, max_axles }
-import ./stock { Spare }
+import ./search_shortlists { Pick, are_same_spare, changes_in, cost_of, is_no_worse }
+import ./stock { Choice, Spare, max_axles }
 import ./wear
 import ./wheel { Figures, Wheel, are_partners, has_whole_axles }
+import ./wheelset_search {
+  Axle, Candidate, Problem, are_matched, has_axle, is_offered, is_rival, is_sound, is_turned_from,
+}
 
 part proofs/wheelsets
 
@@ -17,7 +20,7 @@ part proofs/wheelsets
 data Pair { left: Size, right: Size }
 
 // Returns the axles in the order in which they first appear.
-fn pair_up(wheels: [Wheel]) -> List<Pair> {
+fn pair_wheels(wheels: [Wheel]) -> List<Pair> {
   proved require has_whole_axles(wheels)
   claim are_the_axles(wheels, result)
   claim result == pairs_before(wheels, wheels.size)
@@ -129,7 +132,7 @@ pub fn choose(rules: Rules, spares: [Spare], wheels: [Wheel]) -> List<Choice> {
     }
   }
 
-  pairs = pair_up(wheels)
+  pairs = pair_wheels(wheels)
   proof two_wheels_to_an_axle(wheels, pairs)
   problem = problem_for(rules, spares, wheels, pairs)
   proof some_plan_exists(rules, spares, wheels, pairs, problem)

@@ -544,8 +544,8 @@ pub proof fn same_choice(
 
   same_pairs(rules, a, b, a.size)
   same_replacements(rules, spares_a, spares_b, spares_a.size)
-  pairs = pair_up(a)
-  prove pairs == pair_up(b)
+  pairs = pair_wheels(a)
+  prove pairs == pair_wheels(b)
   two_wheels_to_an_axle(a, pairs)
   prove every pair in pairs {
     candidates_for(rules, spares_a, a[pair.left], a[pair.right])

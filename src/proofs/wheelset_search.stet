@@ -1,5 +1,5 @@
 // Why the search finds a sound plan, and misses no cheaper one.
-part of choosing
+part of wheelset_search
 
 spec fn spread_of(problem: Problem) -> Length {
   if problem.limits.bogie < problem.limits.vehicle {

@@ -1,5 +1,5 @@
 // Why a shortlist loses nothing.
-part of selection
+part of search_shortlists
 
 // If the other axles take `others`, nothing that's left is better than the best that was kept.
 spec fn is_settled(selections: [Selection], kept: [Selection], others: [Pick]) -> Bool {

@@ -1,17 +1,19 @@
-// Finds the cheapest wheelsets for a whole vehicle, without trying every combination.
+// The search behind wheelsets.stet. It finds the cheapest candidates for a whole vehicle, without
+// trying every combination.
 //
 // Give each bogie a floor. Its wheels have to reach that, and are turned down to at most the bogie
 // limit above it. What a wheelset costs on an axle then doesn't depend on the other axles, so all
-// that's left is to share out the spares. The vehicle limit holds if the floors are close enough
-// together, and only a few hundred floors are worth trying.
+// that's left is to share out the spares, which search_shortlists does. The vehicle limit holds if
+// the floors are close enough together, and only a few hundred floors are worth trying.
 import ./length { Length }
 import ./matching { Limits }
-import ./selection {
-  AxleNumber, Choice, Pick, Selection, combine, max_axles, are_apart, are_pairs, are_same_spare,
-  is_no_worse, is_pair, stands_in, can_replace, cost_of, changes_in,
+import ./search_shortlists {
+  AxleNumber, Pick, Selection, combine, are_apart, are_pairs, are_same_spare, is_no_worse, is_pair,
+  stands_in, can_replace, cost_of, changes_in,
 }
+import ./stock { Choice, max_axles }
 
-part proofs/choosing
+part proofs/wheelset_search
 
 // A wheelset that an axle may have, and its diameters once its flanges and treads are restored.
 pub data Candidate { choice: Choice, left: Length, right: Length }
@@ -201,7 +203,7 @@ pub fn Problem.cheapest(self) -> List<Pick>? {
     some_floor_is_reached(self, floors, bogies, rival)
   }
 
-  selection.best(finalists, [])?.picks
+  search_shortlists.best(finalists, [])?.picks
 }
 
 // The terms that `cheapest`'s claims use.

@@ -1,19 +1,18 @@
-// Choices of wheelsets for some of a vehicle's axles, and how to keep few enough of them to try.
+// The shortlists that wheelset_search works with. A selection is a choice of wheelsets for some of
+// a vehicle's axles, and a shortlist keeps few enough of them to try.
 //
 // Axles compete for spares, so the best selection for some axles may not be part of the best for
 // all of them. But if it isn't, that's because another axle has taken one of its spares, and the
 // others can only take one each. So a short list is enough: the best selection, the best without
 // each of its spares, and so on, once for each other axle.
 import ./length { Length }
+import ./stock { Choice, max_axles }
 
-part proofs/selection
+part proofs/search_shortlists
 
-pub const max_axles = 6
-
-// Axles are numbered as they first appear in the measurements, and spares as they do in the stock.
+// Axles are numbered as they first appear in the measurements.
 pub type AxleNumber = Int where 0 <= it < max_axles
 pub type AxleCount = Int where 0 <= it <= max_axles
-pub type Choice = keep | spare(Size) | new
 
 // In hundredths of a millimeter. Two cuts and a change may come to more than a Length can hold.
 pub type Cost = i128 where 0 <= it <= 3 * i128(Int.max_value())
@@ -175,7 +174,7 @@ fn pair_with(first: Selection, seconds: [Selection]) -> List<Selection> {
   pairs
 }
 
-fn pair_up(firsts: [Selection], seconds: [Selection]) -> List<Selection> {
+fn pair_selections(firsts: [Selection], seconds: [Selection]) -> List<Selection> {
   claim are_pairs(result, firsts, seconds)
   claim has_all_pairs(result, firsts, seconds)
 
@@ -204,7 +203,7 @@ pub fn combine(
   }
 
   short_seconds = shortlist(seconds, axle_count)
-  pairs = pair_up(firsts, short_seconds)
+  pairs = pair_selections(firsts, short_seconds)
   short_pairs = shortlist(pairs, axle_count)
   prove every a: List<Pick> {
     every b: List<Pick> {
