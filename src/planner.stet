@@ -162,6 +162,8 @@ fn turn(rules: Rules, spares: [Spare], wheels: [Wheel], choices: [Choice]) -> Li
   claim leaves_the_most(rules, result)
   claim every entry in result { reason_is_true(rules, result, entry) }
   claim every entry in result { reason_wins_ties(rules, result, entry) }
+
+  // `same_turning` needs to know exactly how each entry is made, to compare two plans.
   claim if fit_all(rules, spares, wheels, choices) returns fitted
       and matching.match_all(rules.limits, slots_for(wheels, fitted)) returns matched {
     every i, wheel in wheels { result[i] == entry_for(rules, wheel, fitted[i], matched[i]) }
@@ -183,7 +185,7 @@ pub fn plan(rules: Rules, wheels: [Wheel], stock: Stock? = none) -> List<Entry> 
 
   claim if stock is not none {
     fails
-      == (wheels.size > 12 or any wheel in wheels {
+      == (not has_at_most_six_axles(wheels) or any wheel in wheels {
         is_undecided(rules, wheel) and not has_scrap_partner(rules, wheels, wheel)
       })
   }
@@ -252,7 +254,7 @@ pub fn plan(rules: Rules, wheels: [Wheel], stock: Stock? = none) -> List<Entry> 
   }
 
   // A vehicle that's fit to run as it is loses no metal and no wheels.
-  claim if is_fit_to_run(rules, wheels) and (stock is none or wheels.size <= 12) {
+  claim if is_fit_to_run(rules, wheels) and (stock is none or has_at_most_six_axles(wheels)) {
     succeeds and every entry in result { entry.action is :keep and entry.cut == 0 }
   }
 
@@ -265,6 +267,10 @@ pub fn plan(rules: Rules, wheels: [Wheel], stock: Stock? = none) -> List<Entry> 
 }
 
 // The terms that `plan`'s claims use.
+
+// The limit that README.md gives, at two wheels to an axle. It doesn't use `max_axles`, so that a
+// slip in that constant breaks the claims.
+spec fn has_at_most_six_axles(wheels: [Wheel]) -> Bool { wheels.size <= 2 * 6 }
 
 // No row covers this wheel's wear, and neither its skim nor any row shows that it's scrap.
 spec fn is_undecided(rules: Rules, wheel: Wheel) -> Bool {

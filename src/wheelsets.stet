@@ -23,6 +23,9 @@ data Pair { left: Size, right: Size }
 fn pair_wheels(wheels: [Wheel]) -> List<Pair> {
   proved require has_whole_axles(wheels)
   claim are_the_axles(wheels, result)
+
+  // This fixes the pairs' order too. `same_choice` needs that, to show that a skim which the
+  // flange's cut covers can't change how a tie is broken.
   claim result == pairs_before(wheels, wheels.size)
 
   var pairs = List<Pair>()
@@ -58,6 +61,9 @@ fn spare_candidate(rules: Rules, spare: Spare, index: Size) -> Candidate? {
 
 fn replacements(rules: Rules, spares: [Spare]) -> List<Candidate> {
   claim are_replacements(rules, spares, spares.size, result)
+
+  // This fixes the exact list. `same_choice` needs that, to show that a spare's skim changes
+  // nothing if its flange's cut covers it.
   claim result == replacements_before(rules, spares, spares.size)
 
   var candidates: List<Candidate> = [

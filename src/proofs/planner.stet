@@ -84,7 +84,7 @@ proof fn fit_vehicle_is_kept(
   require are_turned(rules, spares, wheels, choices, entries)
   claim if is_fit_to_run(rules, wheels)
       and has_whole_axles(wheels)
-      and wheels.size <= 12
+      and has_at_most_six_axles(wheels)
       and is_allowed_choice(rules, spares, wheels, choices)
       and is_cheapest(rules, spares, wheels, choices, entries.map(entry => entry.final_diameter)) {
     every choice in choices { choice is :keep }
@@ -93,7 +93,7 @@ proof fn fit_vehicle_is_kept(
   finals = entries.map(entry => entry.final_diameter)
   if is_fit_to_run(rules, wheels)
       and has_whole_axles(wheels)
-      and wheels.size <= 12
+      and has_at_most_six_axles(wheels)
       and is_allowed_choice(rules, spares, wheels, choices)
       and is_cheapest(rules, spares, wheels, choices, finals) {
     (kept, measured) = (wheels.map(_ => Choice.keep), wheels.map(wheel => wheel.figures.diameter))
@@ -124,15 +124,11 @@ proof fn kept_vehicle_is_uncut(
   entries: [Entry],
 ) {
   require are_turned(rules, spares, wheels, choices, entries)
-  claim if is_fit_to_run(rules, wheels)
-      and wheels.size <= 1 << 48
-      and every choice in choices { choice is :keep } {
+  claim if is_fit_to_run(rules, wheels) and every choice in choices { choice is :keep } {
     every entry in entries { entry.action is :keep and entry.cut == 0 }
   }
 
-  if is_fit_to_run(rules, wheels)
-      and wheels.size <= 1 << 48
-      and every choice in choices { choice is :keep } {
+  if is_fit_to_run(rules, wheels) and every choice in choices { choice is :keep } {
     measured = wheels.map(wheel => wheel.figures.diameter)
     prove restores_wheels(entries, measured) and keeps_limits(rules, entries, measured)
     prove every i in 0..wheels.size { measured[i] <= entries[i].final_diameter }

@@ -491,6 +491,8 @@ proof fn picks_are_cheapest(
 
 // Skims that the flanges' cuts cover make no difference to the choice.
 
+// What `pair_wheels` has made of the first `count` wheels. Two runs of a loop can't be compared
+// directly, but this and `replacements_before` can be, by induction.
 spec fn pairs_before(wheels: [Wheel], count: Int) -> [Pair] {
   decreases count
 
@@ -499,6 +501,9 @@ spec fn pairs_before(wheels: [Wheel], count: Int) -> [Pair] {
   earlier = pairs_before(wheels, i)
   partner = wheel.position.partner()
   j = wheels.find_where(other => other.position == partner) else return earlier
+
+  // A list in the program has at most 2^48 items, so no real `j` is beyond that. But a spec's lists
+  // have no limit, and the indexes have to fit in a Pair.
   if j <= i or j > 1 << 48 { return earlier }
   earlier
     + [if partner.side is :right { Pair { left: i, right: j } } else { Pair { left: j, right: i } }]
@@ -512,6 +517,7 @@ proof fn same_pairs(rules: Rules, a: [Wheel], b: [Wheel], count: Int) {
   if count > 0 { same_pairs(rules, a, b, count - 1) }
 }
 
+// What `replacements` has made of the first `count` spares.
 spec fn replacements_before(rules: Rules, spares: [Spare], count: Size) -> [Candidate] {
   decreases count
 
