@@ -138,8 +138,6 @@ fn shortlist(selections: [Selection], axle_count: AxleCount) -> List<Selection> 
   first = selections.first() else return []
   var round = Round { kept: [], cases: [[]] }
   for depth in 0..axle_count - first.picks.size + 1 {
-    invariant every kept in round.kept { selections.has(kept) }
-
     cases = replace(edit round.cases, [])
     for at, taken in cases {
       // Each round takes one more of the others' spares, so the rounds can't outlast them.

@@ -56,6 +56,8 @@ pub fn parse(text: Str, range: DiameterRange? = none) -> List<Wheel> {
   var bogies = Spellings(), axles = Spellings(), vehicle: Text? = none
   while sheet.next() {
     decreases sheet.reader.remaining().size
+
+    // No place has two wheels, and `line_of` has exactly the places of the wheels so far.
     invariant every i, a in wheels {
       every j, b in wheels { i == j or a.position != b.position }
     }

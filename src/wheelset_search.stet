@@ -80,7 +80,6 @@ fn Problem.level(self, bogie: Str, floor: Length) -> Level {
   claim result.floor == floor and is_level(self, bogie, floor, @axles.size, result.selections)
 
   var selections: List<Selection> = [Selection([])]
-  proof first_level(self, bogie, floor, selections)
   for number, axle in @axles {
     // For the bogie's axles so far, the shortlist can stand in for any rival that suits this floor.
     invariant is_level(self, bogie, floor, number, selections)
@@ -138,7 +137,6 @@ fn Problem.whole_vehicle(self, bogies: [Bogie], lowest: Length) -> List<Selectio
   }
 
   var selections: List<Selection> = [Selection([])]
-  proof no_bogies_yet(self, bogies, lowest, selections)
   for at, bogie in bogies {
     // For the bogies so far, the shortlist can stand in for any rival whose floors are in reach.
     invariant is_progress(self, bogies, at, lowest, selections)

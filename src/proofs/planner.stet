@@ -151,23 +151,6 @@ pub spec fn are_like_plans(rules: Rules, a: [Entry], b: [Entry]) -> Bool {
   a.size == b.size and every i in 0..a.size { are_like_entries(rules, a[i], b[i]) }
 }
 
-proof fn same_entry(
-  rules: Rules,
-  a: Wheel,
-  b: Wheel,
-  fitted_a: FittedWheel,
-  fitted_b: FittedWheel,
-  matched: Match,
-) {
-  require are_like_wheels(rules, a, b) and are_like_fitted(rules, fitted_a, fitted_b)
-  require matched.diameter <= min(largest_possible(fitted_a), largest_possible(fitted_b))
-  claim are_like_entries(
-    rules,
-    entry_for(rules, a, fitted_a, matched),
-    entry_for(rules, b, fitted_b, matched),
-  )
-}
-
 proof fn same_turning(
   rules: Rules,
   a: [Wheel],
@@ -180,16 +163,11 @@ proof fn same_turning(
   require are_usable(rules, spares_a, a, choices) and are_usable(rules, spares_b, b, choices)
   claim are_like_plans(rules, turn(rules, spares_a, a, choices), turn(rules, spares_b, b, choices))
 
-  (plan_a, plan_b) = (turn(rules, spares_a, a, choices), turn(rules, spares_b, b, choices))
   fitted_a = fit_all(rules, spares_a, a, choices)
   fitted_b = fit_all(rules, spares_b, b, choices)
   prove every i in 0..a.size { are_like_fitted(rules, fitted_a[i], fitted_b[i]) }
   slots = slots_for(a, fitted_a)
   prove slots == slots_for(b, fitted_b)
-  matches = matching.match_all(rules.limits, slots)
-  prove every i in 0..a.size { are_like_entries(rules, plan_a[i], plan_b[i]) } by {
-    same_entry(rules, a[i], b[i], fitted_a[i], fitted_b[i], matches[i])
-  }
 }
 
 pub proof fn same_plan(rules: Rules, a: [Wheel], b: [Wheel], stock_a: Stock?, stock_b: Stock?) {

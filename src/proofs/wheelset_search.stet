@@ -117,11 +117,6 @@ spec fn is_level(
     }
 }
 
-proof fn first_level(problem: Problem, bogie: Str, floor: Length, selections: [Selection]) {
-  require selections.size == 1 and selections[0].picks.size == 0
-  claim is_level(problem, bogie, floor, 0, selections)
-}
-
 proof fn part_grows(problem: Problem, rival: [Pick], bogie: Str, count: Int) {
   require is_rival(problem, rival) and 0 <= count < rival.size
   claim part_of(problem, rival[..count + 1], bogie)
@@ -303,11 +298,6 @@ spec fn is_progress(
         stands_in(selections, parts_of(problem, rival, bogies[..count]), problem.axles.size)
       }
     }
-}
-
-proof fn no_bogies_yet(problem: Problem, bogies: [Bogie], lowest: Length, selections: [Selection]) {
-  require selections.size == 1 and selections[0].picks.size == 0
-  claim is_progress(problem, bogies, 0, lowest, selections)
 }
 
 proof fn bogie_fills(
@@ -558,11 +548,6 @@ proof fn some_level_suits(
     prove rival.has(own) and bogie_of(problem, own) == bogie.name
 
     prove has_floors_for(problem, floors, candidate_for(problem, own))
-    prove every pick in rival {
-      are_matched(problem, pick, own) and are_matched(problem, pick, least)
-    }
-
-    prove low_of(own) <= ceiling_of(problem, own) and low_of(least) <= lowest
     if is_in_reach(problem, ceiling_of(problem, own), lowest) {
       floor_suits(problem, rival, bogie.name, ceiling_of(problem, own))
     } else {
