@@ -4,8 +4,8 @@
 None.
 
 ## Rules that must always hold
-1. Every wheel that ends up on the vehicle, a spare's too, is cut by at least what the table asks for
-   its flange, and by at least its skim.
+1. Every wheel that ends up on the vehicle, a spare's too, is cut by at least what the table asks
+   for its flange, and by at least its skim.
 2. After the plan, every axle, every bogie and the vehicle are within their limits, and no wheel is
    below the minimum diameter. That includes the replacement wheels.
 3. No wheel loses more metal than it has to, given the wheels that end up on the vehicle.
@@ -15,9 +15,9 @@ None.
 6. Every wheel is in the report, the reason beside it is true, and the rules that the report lists
    are the ones that its plan used.
 7. A skim that's no larger than what its wheel's flange needs changes nothing in the report.
-8. Files with a mistake in them give an error, and never a plan. It's a mistake to name more than one
-   vehicle, or not to fit the rules' layout or range. Those three checks never refuse a file that
-   fits, and never change its plan.
+8. Files with a mistake in them give an error, and never a plan. It's a mistake to name more than
+   one vehicle, or not to fit the rules' layout or range. Those three checks never refuse a file
+   that fits, and never change its plan.
 9. Ditto marks never hide a row, or give a wheel another's figures.
 
 ## Other rules
@@ -35,8 +35,8 @@ These are the ones that neither SPEC.md nor README.md gives.
 - A condemned wheel that's already below the minimum is only said to be that. Otherwise its reason
   names the tread if the skim is the larger, even if the flange alone would condemn the wheel.
 - If wear beyond the table is what condemns a wheel, the report says so, in case it's a typo. It
-  names the tread instead if the skim is larger than the last row's cut. If such wear stops the plan,
-  the error names the wheel.
+  names the tread instead if the skim is larger than the last row's cut. If such wear stops the
+  plan, the error names the wheel.
 - The metal that's cut has no mark for thousands, and leaves out what `change costs` adds.
 
 ### The rules file
@@ -77,5 +77,5 @@ These are the ones that neither SPEC.md nor README.md gives.
   starts. It comes before the row's other mistakes, except broken CSV.
 - In a header, a missing or repeated column comes before a heading that only contains "skim". The
   first such heading is quoted.
-- In a row, a comment in the stock comes before a wrong count of cells, and that before a cell that's
-  only a line break. Too many spares is a mistake in the row that names the 201st.
+- In a row, a comment in the stock comes before a wrong count of cells, and that before a cell
+  that's only a line break. Too many spares is a mistake in the row that names the 201st.

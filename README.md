@@ -1,9 +1,19 @@
 # Wheel reprofiling planner
 
-`reprofile` plans the smallest lathe cuts that restore one vehicle's worn flanges and keep its wheel
-diameters matched across each axle, each bogie and the vehicle. It prints each wheel's cut, its
-final diameter and the reason, and condemns a wheel that would end up below the minimum. Given
-the depot's spares, it also chooses which whole wheelsets to change.
+`reprofile` is a command for a rail depot's planner, who runs it before sending a vehicle to the
+lathe. It plans the smallest cuts that restore the vehicle's worn wheels and keep their diameters
+matched. It prints each wheel's cut, its final diameter and the reason.
+
+A train wheel runs on its **tread**, and has a **flange**, which is the lip that keeps it on the
+track. Restoring a worn flange means cutting the whole wheel smaller, which is called turning it. An
+axle with its two wheels is a **wheelset**, and a **bogie** is a frame that holds several axles
+under the vehicle. Diameters may differ only so much on one axle, in one bogie and across the
+vehicle, so cutting one wheel can force cuts on its healthy neighbors. A wheel that would end up
+below the minimum diameter is **condemned**, which means that it's marked for replacement.
+
+## Planning a vehicle
+You need a file of your depot's rules, and a file of the vehicle's measurements. To build the
+command and try it on the examples, run these lines from the top of the project:
 
     stet build -o tmp/reprofile
     tmp/reprofile examples/coach.csv --rules examples/depot.rules
@@ -27,54 +37,20 @@ Rules used: minimum diameter 840.00, replacement diameter 920.00, axle limit 1.0
 Wear table: 1.00 loses 0.00, 2.00 loses 4.00, 3.00 loses 6.50, 4.00 loses 9.00, 6.00 loses 14.00.
 ```
 
-The last cell of the second row says that this wheel may end at most 1.00 mm above the wheel that's
-named. A condemned wheel is never cut. Its replacement has the next row, and is turned down to match
-the rest like any other wheel.
+The wheels are in the order of the measurements. The reason in the second row says that this wheel
+may end at most 1.00 mm above the wheel that's named. A condemned wheel is never cut. Its
+replacement has the next row, and is turned down to match the rest like any other wheel. The line of
+totals counts only the wheels that were measured.
 
 The report ends with the rules that the plan used, so **check those for a slip.** The wear table has
 the rows that you gave, in order of wear, and a repeated row once. The layout and the range aren't
 listed.
 
-## The files
-Sizes are in millimeters, with up to two decimal places and no mark for thousands.
+In every file, sizes are in millimeters, with up to two decimal places and no mark for thousands.
 
-**The measurements** are CSV, with a row for each wheel of one vehicle. Every axle needs a left and a
-right wheel. A bogie may have any number of axles, and you choose the names.
-
-```text
-bogie,axle,side,diameter,wear
-A,1,left,860,5.2
-A,1,right,860.5,0.8
-```
-
-A `vehicle` column is optional. If there's one, its cells that aren't blank must all name the same
-vehicle. Rows of blank cells after the last wheel are skipped.
-
-Don't use ditto marks (`"`), since CSV takes all that's between two of them for one cell. Any cell or
-heading that holds both a line break and a comma is refused. A note may have one or the other. But a
-cell before the last that's only a line break is refused in the header, and in a row whose other
-cells hold enough commas to make a second row.
-
-A `skim` column is optional too, and is for a wheel that has slid and got a flat. It gives the
-millimeters that must come off the wheel's diameter to clear its tread, which is **twice the flat's
-depth**. So a flat that's 0.75 deep has a skim of 1.5. A blank cell means 0. If there's no `skim`
-column, any heading that contains "skim", such as `Skim (mm)`, is refused. Beside a real one, others
-such as `last skimmed` are ignored.
-
-```text
-bogie,axle,side,diameter,wear,skim
-A,1,left,860,0,1.5
-A,1,right,860,0,
-```
-
-One cut does both jobs, so a wheel loses its skim or what its flange needs, whichever is larger, and
-then whatever matching takes. Where the skim is the larger, the reason is `clears its tread`, or if
-a limit takes more, it ends like `(its tread needs 1.50)`. A skim that would take a wheel below the
-minimum condemns it.
-
-**The rules** need the minimum and replacement diameters, all three limits, and at least one `wear`
-row. Wear between two rows takes the next row up. Wear beyond the last row is an error, unless that
-row's cut or the wheel's skim would already condemn the wheel.
+### The rules
+The rules need the minimum diameter, the diameter of a new replacement wheel, all three limits, and
+at least one `wear` row. A `#` starts a comment. This is examples/depot.rules:
 
 ```text
 # Made-up figures, in millimeters. Use your own fleet's.
@@ -98,36 +74,61 @@ wear 4  loses 9
 wear 6  loses 14
 ```
 
-**We recommend both of the optional settings.** Without one, its check isn't made.
+The `wear` rows are the wear table. Wear between two rows takes the next row up, so add rows if you
+want finer steps. A flange with no wear costs nothing, and a row that loses 0 leaves slight wear
+alone too. Wear beyond the last row is an error, unless that row's cut or the wheel's skim (see
+below) would already condemn the wheel.
+
+The `layout` and the `diameter range` are optional, but **we recommend both.** Without one, its
+check isn't made.
 - `layout` gives each bogie's count of axles, in any order, and a vehicle with other counts is
   refused. That catches an axle that's left out, or is listed under a misspelled bogie.
 - `diameter range` refuses a measured diameter outside it, such as 8600 or 86 for 860. Its ends are
   allowed, and it has to include both the minimum and the replacement diameter. Start it below the
   minimum, so that a wheel that has worn too small is condemned and not refused.
 
-It exits with 0 for a plan, even one that condemns wheels, 1 for a mistake in a file, 2 for a wrong
-option or a file that can't be read as UTF-8 text, and 3 if the plan couldn't be written. A closed
-pipe ends it quietly with 141.
-
-## Changing whole wheelsets
-With `--spares`, an axle with a condemned wheel is changed whole, for a spare or a new wheelset.
-
-    tmp/reprofile examples/coach.csv --rules examples/depot.rules --spares examples/spares.csv
-
-**The stock** is CSV, with a row for each wheel. Every wheelset needs a left and a right wheel. It's
-read as the measurements are, with the range and the optional `skim`, and any other column is
-ignored. A header alone is an empty stock. The stock can't have comments, so a row below the header
-whose first cell begins with `#` is refused. To take a spare off, delete its rows.
+### The measurements
+The measurements are CSV, with a row for each wheel of one vehicle. Every axle needs a left and a
+right wheel. A bogie may have any number of axles, and you choose the names. Extra columns are
+ignored, and rows of blank cells after the last wheel are skipped.
 
 ```text
-wheelset,side,diameter,wear
-W17,left,880,0
-W17,right,880,0
-W22,left,860,1.5
-W22,right,857.5,0.2
-W31,left,844,0
-W31,right,844,0
+bogie,axle,side,diameter,wear
+A,1,left,860,5.2
+A,1,right,860.5,0.8
 ```
+
+A `vehicle` column is optional. If there's one, its cells that aren't blank must all name the same
+vehicle.
+
+A `skim` column is optional too, and is for a wheel that has slid and got a flat spot on its tread.
+The **skim** is the millimeters that must come off the wheel's diameter to clear that, which is
+**twice the flat's depth**. So a flat that's 0.75 deep has a skim of 1.5. A blank cell means 0. If
+there's no `skim` column, any heading that contains "skim", such as `Skim (mm)`, is refused. Beside
+a real one, others such as `last skimmed` are ignored.
+
+```text
+bogie,axle,side,diameter,wear,skim
+A,1,left,860,0,1.5
+A,1,right,860,0,
+```
+
+One cut does both jobs, so a wheel loses its skim or what its flange needs, whichever is larger, and
+then whatever matching takes. Where the skim is the larger, the reason is `clears its tread`, or if
+a limit takes more, it ends like `(its tread needs 1.50)`. A skim that would take a wheel below the
+minimum condemns it.
+
+### Exit codes
+The command exits with 0 for a plan, even one that condemns wheels. It exits with 1 for a mistake in
+a file, 2 for a wrong option or a file that can't be read as UTF-8 text, and 3 if the plan couldn't
+be written. A closed pipe ends it quietly with 141.
+
+## Changing whole wheelsets
+Ordinarily a condemned wheel is replaced alone, by a new one, and those never run out. If you give
+the depot's stock of spare wheelsets with `--spares`, its axle is changed whole instead, for a spare
+or a new wheelset. The other wheel on that axle, its **partner**, is then removed with it.
+
+    tmp/reprofile examples/coach.csv --rules examples/depot.rules --spares examples/spares.csv
 
 ```text
 Bogie  Axle  Side               Diameter  Wear    Cut   Final  Reason
@@ -151,10 +152,31 @@ Wear table: 1.00 loses 0.00, 2.00 loses 4.00, 3.00 loses 6.50, 4.00 loses 9.00, 
 Spares read: 3.
 ```
 
-The first line of the totals counts the wheels that were measured. The metal includes fitted ones.
-The rules that are listed end like `change costs 40.00.` if that's set. `Spares read` counts all the
-stock's wheelsets, including those that can't be fitted, so a stock that's cut short shows there.
+The metal in the totals includes what's cut from the wheelsets that are fitted. `Spares read` counts
+all the stock's wheelsets, including those that can't be fitted, so a stock that's cut short shows
+there.
 
+With `--spares`, more than six axles or 200 spares is refused, with exit code 1.
+
+### The stock
+The stock is CSV, with a row for each wheel. Every wheelset needs a left and a right wheel. It's
+read as the measurements are, with the range and the optional `skim`, and any other column is
+ignored. This is examples/spares.csv:
+
+```text
+wheelset,side,diameter,wear
+W17,left,880,0
+W17,right,880,0
+W22,left,860,1.5
+W22,right,857.5,0.2
+W31,left,844,0
+W31,right,844,0
+```
+
+A header alone is an empty stock. The stock can't have comments, so a row below the header whose
+first cell begins with `#` is refused. To take a spare off, delete its rows.
+
+### How wheelsets are chosen
 Spares are fitted the way round that they're listed, and turned like any other wheels. One with a
 wheel that would be condemned, or has wear beyond the table, is never fitted. New wheelsets, with
 both wheels at the replacement diameter, never run out. A condemned wheel's partner leaves too, so
@@ -167,13 +189,20 @@ wheel's skim or what its flange needs, whichever is larger. The plan is the chea
 vehicle. If plans tie, it has the fewest changes. Then each axle, in the order of the measurements,
 prefers to be kept, then the earliest spare, and then a new wheelset.
 
+If `change costs` is set, it ends the report's line of rules, as in `change costs 40.00`.
+
 **Don't set `change costs` too low.** A new wheelset costs the same as a spare, and new ones all
 match each other. So a very small `change costs` can renew every axle to save a little metal.
 
-With `--spares`, more than six axles or 200 spares is refused, with exit code 1.
+## Ditto marks and line breaks in CSV
+Don't use ditto marks (`"`) in the measurements or the stock, since CSV takes all that's between two
+of them for one cell. Any cell or heading that holds both a line break and a comma is refused. A
+note may have one or the other. But a cell before the last that's only a line break is refused in
+the header, and in a row whose other cells hold enough commas to make a second row.
 
 ## What still can't be caught
-Even with both settings, these can give a wrong plan, so check the report's figures before you cut:
+Even with a layout and a range, these mistakes can give a wrong plan, so check the report's figures
+before you cut:
 - A wrong figure that's believable, such as 868 for 886, or 0.5 of wear for 5.0.
 - A flat's depth given as its skim, or skims under a heading that doesn't contain "skim", such as
   `flat`. That column is ignored like any extra one, and so is a `skim mm` beside a real `skim`.
@@ -189,11 +218,17 @@ Even with both settings, these can give a wrong plan, so check the report's figu
 - A spare that's marked as gone in another column, such as `status`. That column is ignored, so the
   spare may still be fitted.
 
-## What's proved, and what's only tested
-The proofs are about the rules, wheels and spares as the program has read them. It's only tested that
-those are what your files say, with no row or skim left out.
+## Speed
+The time grows with the square of the number of wheels, and is under a second for 10,000. Choosing
+for six axles from 200 spares took under a second on every stock that we tried.
 
-**Proved of the plan** (src/planner.stet and src/wear.stet):
+## What's proved
+The compiler proves each of these statements for every input, from claims that are written beside
+the code. None of them rests on the program checking its own answer at run time. They're about the
+rules, wheels and spares as the program has read them.
+
+### The plan
+These claims are in src/planner.stet and src/wear.stet.
 - Planning always finishes, and gives a plan for every wheel, except in two cases. One is a stock
   used with more than six axles. The other is wear beyond the table, on a wheel that isn't condemned
   and isn't leaving with a condemned partner.
@@ -209,9 +244,11 @@ those are what your files say, with no row or skim left out.
 - If a wheel loses any metal for matching, its reason names a limit and a neighbor. It ends exactly
   that limit above that neighbor, which itself loses nothing for matching.
 - If reasons tie, the wheel's own flange is given, then its tread, and then the neighbor that's
-  earliest in the file. If limits tie, the axle's is given, then the bogie's, and then the vehicle's.
+  earliest in the file. If limits tie, the axle's is given, then the bogie's, and then the
+  vehicle's.
 
-**Proved of the choice of wheelsets** (src/planner.stet and src/wheelsets.stet):
+### The choice of wheelsets
+These claims are in src/planner.stet and src/wheelsets.stet.
 - Without a stock, only condemned wheels leave, and their replacements are new.
 - With one, wheelsets are changed whole, and no spare is fitted twice. An axle with a condemned
   wheel is always changed, and any other only if the rules have `change costs`.
@@ -220,14 +257,14 @@ those are what your files say, with no row or skim left out.
 - No allowed choice of wheelsets, however it's turned, costs less than the plan's. None that costs
   the same has fewer changes.
 
-It's only tested which plan is taken when two have the same cost and the same number of changes.
-
-**Proved of the report** (src/report.stet and src/wear.stet):
+### The report
+These claims are in src/report.stet and src/wear.stet.
 - Its table has a row for every wheel, in order, and one for each replacement. Each row has the
   plan's figures, and that of a wheel that leaves has no cut.
-- The words in the Reason column are true. For instance, "already below" is said only of a wheel
-  that measured below the minimum, and "needs no cut" only beside a cut of 0. A wheel that's removed
-  is said to have a condemned partner exactly when it has one.
+- The words in the Reason column are true, apart from one reason that's listed as only tested. For
+  instance, "already below" is said only of a wheel that measured below the minimum, and "needs no
+  cut" only beside a cut of 0. A wheel that's removed is said to have a condemned partner exactly
+  when it has one.
 - A skim that's no larger than what its wheel's flange needs, on the vehicle or in the stock,
   changes no byte of the report, nor whether there's a plan. For wear beyond the table, that covers
   skims up to the table's largest cut.
@@ -235,15 +272,8 @@ It's only tested which plan is taken when two have the same cost and the same nu
 - The wear table, once it's put in order for that listing, has each of your rows once and no others.
   It gives the same cut as the plan's table for any wear.
 
-One reason has no proof of its own. "Changing this axle costs less than keeping it" follows from
-what's proved of the choice, if the other axles have the wheelsets that the plan gives them. Changing
-another axle instead may cost the same.
-
-The totals below the table, including the metal cut, are only tested. So are the headings, the lining
-up of the columns, and how a size or a neighbor's name is written out. It's also only tested that the
-listing's words have each figure in its place, and leave none out.
-
-**Proved of the files** (src/rules_file.stet, src/wheels_file.stet and src/spares_file.stet):
+### The files
+These claims are in src/rules_file.stet, src/wheels_file.stet and src/spares_file.stet.
 - Reading their text always finishes.
 - A wear table that's accepted has a row, and in it no wear costs nothing, the same wear costs the
   same, and more wear never costs less.
@@ -251,35 +281,52 @@ listing's words have each figure in its place, and leave none out.
 - A vehicle that's accepted has an axle, and each axle has exactly one wheel on each side.
 - A stock that's accepted has every diameter in the range.
 
-It's only tested that a good file is accepted, that spellings such as A and a are one name, and that
-other mistakes are refused. Those include a file that names two vehicles, a spare with a wheel that's
-missing or repeated, a skim that isn't a size or is under a near heading, and a comment in the stock.
-That ditto marks never hide a row, or give a wheel another's figures, is only tested too.
-
-**Proved of the layout and the range** (src/depot.stet, src/sheet.stet and src/main.stet):
+### The layout and the range
+These claims are in src/depot.stet and src/main.stet.
 - A vehicle is planned only if its bogies have the layout's counts of axles, in some order, and
   every measured diameter is in the range.
 - The layout's check never refuses a vehicle that fits, and the range's never refuses a diameter
   that's in it.
 
-It's only tested that a file that fits has the same report with these settings as without them, and
-which mistake is reported first.
-
-**Proved of the command** (src/main.stet):
+### The command
+These claims are in src/main.stet.
 - No input crashes it, as long as memory lasts.
 - Apart from its help, it prints nothing to standard output until all the files have been accepted
   and planned. A run that then succeeds has printed exactly the report of that plan.
 - If a file is refused or the plan can't be written, the exit code isn't 0.
 
-It's only tested that good files get a report and an exit code of 0. So are the other exit codes'
-values, the error messages, and which argument names which file.
+## What's only tested
+Nothing in this list is proved.
 
-**The tests** compare every byte of the report with a slow model's (src/model.tests), on generated
+- **Reading the files.** It's only tested that the rules, wheels and spares that are read are what
+  your files say, with no row or skim left out. The same goes for accepting a good file, and for
+  taking spellings such as A and a as one name.
+- **Refusing mistakes.** The refusals that aren't listed as proved are only tested. Those include a
+  file that names two vehicles, a spare with a wheel that's missing or repeated, a skim that isn't a
+  size or is under a near heading, and a comment in the stock. So is which mistake is reported
+  first.
+- **Ditto marks.** It's only tested that they never hide a row, or give a wheel another's figures.
+- **The layout and the range.** It's only tested that a file that fits has the same report with
+  these settings as without them.
+- **Ties.** It's only tested which plan is taken when two have the same cost and the same number of
+  changes.
+- **One reason.** "Changing this axle costs less than keeping it" has no proof of its own. It
+  follows from what's proved of the choice, if the other axles have the wheelsets that the plan
+  gives them. Changing another axle instead may cost the same.
+- **The rest of the report.** The totals below the table, including the metal cut, are only tested.
+  So are the headings, the lining up of the columns, and how a size or a neighbor's name is written
+  out. It's also only tested that the listing's words have each figure in its place, and leave none
+  out.
+- **The command.** It's only tested that good files get a report and an exit code of 0. So are the
+  other exit codes' values, the error messages, and which argument names which file.
+
+The tests compare every byte of the report with a slow model's (src/model.tests), on generated
 vehicles, limits and wear tables, in hundredths of a millimeter. They do the same for plans and
 refusals with generated layouts, ranges, vehicle columns and skims, and with stocks of up to three
 spares, for which the model tries every choice. The search alone is compared with every choice from
 larger stocks. They plan again from just the rules that a report lists, and feed the command damaged
-files. Nothing above rests on the program checking its own answer at run time.
+files.
 
-The time grows with the square of the number of wheels, and is under a second for 10,000. Choosing
-for six axles from 200 spares took under a second on every stock that we tried.
+To check it all, run `stet prove --thorough` and then `stet test --thorough --scripts`. Each
+module's tests are beside it in src/, and those of the whole command are in src/main.tests and
+src/command/.
